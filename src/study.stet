@@ -1,0 +1,157 @@
+// Reads a study file, which says how to launch the application and what its plug-ins are.
+import shlex
+import ./rules { Combination, Exclusion, Need, Rules, only }
+import ./template { Template }
+
+pub data Study {
+  template: Template,
+  plugins: List<Text>,  // In the file's order, which is also the order that they're passed in.
+  rules: Rules,
+  in_use: Combination,  // What the studio loads today.
+}
+
+pub data Mistake { line_number: Int?, message: Text }
+
+type BadLine { message: Text }
+
+type Clause = needs | excludes | unused
+
+pub fn parse(text: Str) -> Study {
+  var study = Study {
+    template: Template { launch: [], each: [template.name_word] },
+    plugins: [],
+    rules: Rules {},
+    in_use: Set(),
+  }
+
+  var keywords = Set<Text>(), first_mentions = Map<Text, Int>()
+  for index, line in text.trim_prefix("\u{feff}").lines() {
+    line_number = index + 1
+    words = shlex.split(line, skip_comments: true)
+      else fail Mistake { line_number, message: "a quote is left open, or the line ends with \\" }
+    keyword = words.first() else continue
+    {
+      if keyword == "plugin" {
+        for name in study.add_plugin(words[1..]) {
+          _ = first_mentions.get_or_insert(name, line_number)
+        }
+      } else if keywords.add(keyword) {
+        study.set(keyword, words[1..])
+      } else {
+        fail BadLine { message: "{keyword} is given twice" }
+      }
+    } catch bad {
+      fail Mistake { line_number, message: bad.message }
+    }
+  }
+
+  for name, line_number in first_mentions {
+    if not study.plugins.has(name) {
+      fail Mistake { line_number, message: "no plug-in is named {name}" }
+    }
+  }
+
+  if study.whole_file_problem() is some(message) { fail Mistake { line_number: none, message } }
+  study
+}
+
+fn Study.whole_file_problem(self) -> Text? {
+  if @template.launch.is_empty() { return "there's no launch line" }
+  if @plugins.is_empty() { return "there's no plugin line" }
+  none
+}
+
+// Reads the words of a line such as `plugin a needs b c excludes d unused`. Returns the other
+// plug-ins that it names, which may be declared further down.
+fn Study.add_plugin(edit self, words: [Text]) -> List<Text> {
+  plugin = words.first() else fail BadLine { message: "plugin needs a name" }
+  if not is_name(plugin) {
+    fail BadLine {
+      message: "a name can't be empty, be needs, excludes or unused, or have , \{ or } in it",
+    }
+  }
+
+  if @plugins.has(plugin) { fail BadLine { message: "{plugin} is declared twice" } }
+  @plugins.push(plugin)
+  if not words.has("unused") { @in_use.add(plugin) }
+
+  var clause: Clause? = none, others = List<Text>()
+  for at in 1..words.size {
+    word = words[at]
+    if Clause.from_name(word) is some(next) {
+      has_name_after = words.get(at + 1) is some(following) and Clause.from_name(following) is none
+      if next is not :unused and not has_name_after {
+        fail BadLine { message: "{word} has to be followed by a plug-in" }
+      }
+
+      clause = next
+      continue
+    }
+
+    match clause {
+      some(:needs) => @rules.needs.push(Need { plugin, needed: word })
+      some(:excludes) => @rules.exclusions.push(Exclusion { plugin, excluded: word })
+      else => fail BadLine { message: "expected needs or excludes before {word}" }
+    }
+
+    others.push(word)
+  }
+
+  others
+}
+
+// A comma would split a name in a list, and braces could be taken for a placeholder.
+fn is_name(word: Str) -> Bool {
+  not word.is_empty()
+    and Clause.from_name(word) is none
+    and not word.chars.any(c => c is ',' | '{' | '}' or c.is_unsafe_to_print())
+}
+
+fn Study.set(edit self, keyword: Str, words: [Text]) {
+  match keyword {
+    "launch" => {
+      if template.launch_problem(words) is some(message) { fail BadLine { message } }
+      @template.launch = copy words
+    }
+    "each" => {
+      if not words.any(word => word.contains(template.name_word)) {
+        fail BadLine { message: "each needs {template.name_word} somewhere after it" }
+      }
+
+      @template.each = copy words
+    }
+    else => fail BadLine { message: "{keyword} isn't a keyword" }
+  }
+}
+
+// The combination's plug-ins, in the file's order.
+pub fn Study.names(self, combination: Combination) -> List<Text> {
+  @plugins.filter(name => combination.has(name))
+}
+
+// The program and its arguments.
+pub fn Study.command(self, loaded: Combination) -> List<Text> {
+  @template.command(@names(loaded), @plugins.filter(name => not loaded.has(name)))
+}
+
+// The plug-ins that can be loaded, with those that can never be tested apart in one group.
+pub fn Study.groups(self) -> List<List<Text>> {
+  var groups = List<List<Text>>()
+  for name in @plugins {
+    if @rules.complete(only(name)) is none { continue }
+    if groups.find_where(group => @rules.are_inseparable(group[0], name)) is some(at) {
+      groups[at].push(name)
+    } else {
+      groups.push([name])
+    }
+  }
+
+  groups
+}
+
+// Says which rule the combination breaks.
+pub fn Study.objection(self, loaded: Combination) -> Text? {
+  if @rules.unmet_need(loaded) is some(need) { return "{need.plugin} needs {need.needed}" }
+  exclusion = try @rules.broken_exclusion(loaded)
+  "{exclusion.plugin} excludes {exclusion.excluded}"
+}

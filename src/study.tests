@@ -1,0 +1,51 @@
+const launch_line = `launch app {each}`
+
+fn mistake_in(text: Str) -> Text {
+  _ = parse(text) catch e { return "{e.line_number else 0}: {e.message}" }
+  "no mistake"
+}
+
+test "a study has plug-ins, rules and a template" {
+  study = parse(
+    [
+      "\u{feff}# The studio's plug-ins",
+      `launch "my app" {each} --off={omitted}`,
+      `each -p {name}`,
+      "",
+      "plugin tones needs 筆 'old paper' excludes flat  # it's slow",
+      "plugin 筆",
+      "plugin 'old paper' needs tones",
+      "plugin flat unused",
+      "plugin broken unused needs tones flat",
+    ].join("\r\n")
+  )
+
+  expect study.groups() == [["tones", "old paper"], ["筆"], ["flat"]]
+  expect study.names(study.in_use) == ["tones", "筆", "old paper"]
+  expect study.command(Set.of(["flat", "筆"]))
+    == ["my app", "-p", "筆", "-p", "flat", "--off=tones,old paper,broken"]
+  expect study.objection(study.in_use) is none
+  expect study.objection(only("tones")) == "tones needs 筆"
+  expect study.objection(Set.of(study.plugins)) == "tones excludes flat"
+}
+
+test "a mistake is reported with its line" {
+  expect mistake_in("plugin a") == "0: there's no launch line"
+  expect mistake_in(launch_line) == "0: there's no plugin line"
+  expect mistake_in("{launch_line}\n{launch_line}") == "2: launch is given twice"
+  expect mistake_in("plugin a\nplugin a") == "2: a is declared twice"
+  expect mistake_in("\nplugin a excludes b") == "2: no plug-in is named b"
+  expect mistake_in("plugin a b") == "1: expected needs or excludes before b"
+  expect mistake_in("plugin a needs unused") == "1: needs has to be followed by a plug-in"
+  expect mistake_in("plugin a,b").starts_with("1: a name can't")
+  expect mistake_in("plugin 'a").starts_with("1: a quote is left open")
+  expect mistake_in("plugins a") == "1: plugins isn't a keyword"
+  expect mistake_in("launch app").starts_with("1: the command needs")
+  expect mistake_in(`launch {each}`) == "1: the command has to begin with a program"
+  expect mistake_in(`launch app -p{each}`) == `1: {each} has to be a word by itself`
+  expect mistake_in("each --load") == `1: each needs {name} somewhere after it`
+}
+
+test "no text makes the reader panic" (before: Text, after: Text) {
+  _ = mistake_in("{before}\nplugin {after}")
+}
