@@ -1,6 +1,9 @@
 // Reads a study file, which says how to launch the application and what its plug-ins are.
+import settings
 import shlex
+import time
 import ./rules { Combination, Exclusion, Need, Rules, only }
+import ./settling { Criteria, Window }
 import ./template { Template }
 
 pub data Study {
@@ -8,6 +11,8 @@ pub data Study {
   plugins: List<Text>,  // In the file's order, which is also the order that they're passed in.
   rules: Rules,
   in_use: Combination,  // What the studio loads today.
+  criteria: Criteria = Criteria {},
+  timeout: Duration = 60s,  // How long a trial has to settle.
 }
 
 pub data Mistake { line_number: Int?, message: Text }
@@ -58,6 +63,10 @@ pub fn parse(text: Str) -> Study {
 fn Study.whole_file_problem(self) -> Text? {
   if @template.launch.is_empty() { return "there's no launch line" }
   if @plugins.is_empty() { return "there's no plugin line" }
+  if @timeout <= @criteria.warmup + @criteria.window {
+    return "the timeout, {@timeout}, has to be longer than the warmup and the window together"
+  }
+
   none
 }
 
@@ -120,8 +129,39 @@ fn Study.set(edit self, keyword: Str, words: [Text]) {
 
       @template.each = copy words
     }
+    "warmup" => @criteria.warmup = duration_of(keyword, words)
+    "window" => @criteria.window = Window.of(duration_of(keyword, words))
+      else fail BadLine { message: "window has to be at least 100ms" }
+    "timeout" => @timeout = duration_of(keyword, words)
+    "memory-wobble" => @criteria.memory_wobble_kib = kib_of(keyword, words)
+    "thread-wobble" => @criteria.thread_wobble = count_of(keyword, words)
+    "cpu-wobble" => @criteria.cpu_wobble_percent = count_of(keyword, words)
     else => fail BadLine { message: "{keyword} isn't a keyword" }
   }
+}
+
+fn duration_of(keyword: Str, words: [Text]) -> Duration {
+  if words is [word] and time.parse_duration(word) is some(duration) and duration >= 0s {
+    return duration
+  }
+
+  fail BadLine { message: "{keyword} needs a length of time, such as 500ms, 5s or 2m" }
+}
+
+fn kib_of(keyword: Str, words: [Text]) -> Size {
+  if words is [word] and settings.SizeBase.binary.parse_size(word) is some(bytes) {
+    return bytes / 1024
+  }
+
+  fail BadLine { message: "{keyword} needs a size, such as 512K or 4M" }
+}
+
+fn count_of(keyword: Str, words: [Text]) -> Size {
+  if words is [word] and word.to_int() is some(number) and Size.of(number) is some(count) {
+    return count
+  }
+
+  fail BadLine { message: "{keyword} needs a whole number, 0 or more" }
 }
 
 // The combination's plug-ins, in the file's order.

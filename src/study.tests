@@ -49,3 +49,22 @@ test "a mistake is reported with its line" {
 test "no text makes the reader panic" (before: Text, after: Text) {
   _ = mistake_in("{before}\nplugin {after}")
 }
+
+test "a study can say what counts as settled" {
+  settings_text =
+    "warmup 0s\nwindow 1s\ntimeout 2m\nmemory-wobble 4M\nthread-wobble 1\ncpu-wobble 5"
+  study = parse("{launch_line}\nplugin a\n{settings_text}")
+  expect study.timeout == 2m
+  expect study.criteria == Criteria {
+    warmup: 0s,
+    window: 1s,
+    memory_wobble_kib: 4096,
+    thread_wobble: 1,
+    cpu_wobble_percent: 5,
+  }
+
+  expect mistake_in("window 1ms") == "1: window has to be at least 100ms"
+  expect mistake_in("warmup soon").starts_with("1: warmup needs a length of time")
+  expect mistake_in("thread-wobble -1").starts_with("1: thread-wobble needs a whole number")
+  expect mistake_in("{launch_line}\nplugin a\ntimeout 9s").starts_with("0: the timeout, 9s, has to")
+}

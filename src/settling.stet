@@ -1,0 +1,88 @@
+// Decides when a process family has settled, and what it costs then.
+
+// One look at the whole family.
+pub data Sample {
+  at: Duration,  // Since the launch.
+  memory_kib: Size,
+  threads: Size,
+  cpu_time: Duration,       // All that the family has used so far.
+  is_paused: Bool = false,  // A stopped process looks idle, but hasn't settled.
+}
+
+pub data Usage { memory_kib: Size, threads: Size, cpu_percent: F64 }
+
+pub type Window = Duration where it >= 100ms
+
+// What counts as settled. A wobble is how far a figure may move within the window.
+pub data Criteria {
+  warmup: Duration = 3s,
+  window: Window = 6s,
+  memory_wobble_kib: Size = 1024,
+  thread_wobble: Size = 0,
+  cpu_wobble_percent: Size = 2,
+}
+
+// A window is judged by at least this many intervals, so two distant looks can't pass for calm.
+pub const intervals = 20
+
+// Linux reports processor time in whole ticks.
+pub const tick = 10ms
+
+// The time to leave between samples.
+pub fn Criteria.interval(self) -> Duration { @window / intervals + 1us }
+
+// Returns the family's usage if it has settled by the last of the samples.
+pub fn Criteria.settled_usage(self, samples: [Sample]) -> Usage? {
+  claim if result is some(usage) {
+    samples.size > intervals
+      and samples[samples.size - 1 - intervals].at >= @warmup
+      and samples[samples.size - 1].at - samples[samples.size - 1 - intervals].at >= @window
+      and every sample in samples[samples.size - 1 - intervals..] {
+        not sample.is_paused
+          and (sample.memory_kib - usage.memory_kib).abs() <= @memory_wobble_kib
+          and (sample.threads - usage.threads).abs() <= @thread_wobble
+      }
+  }
+
+  if samples.size <= intervals { return none }
+  window = samples[samples.size - 1 - intervals..]
+  (first, last) = (window[0], window[intervals])
+  if first.at < @warmup or last.at - first.at < @window { return none }
+  if not window.all(sample => @is_level(sample, last)) or not @is_load_steady(window) {
+    return none
+  }
+
+  // The first window to pass may begin with the very end of starting up, which isn't idle load.
+  cpu_percent = load_between(window[intervals / 4], last)
+  Usage { memory_kib: last.memory_kib, threads: last.threads, cpu_percent }
+}
+
+fn Criteria.is_level(self, sample: Sample, last: Sample) -> Bool {
+  not sample.is_paused
+    and (sample.memory_kib - last.memory_kib).abs() <= @memory_wobble_kib
+    and (sample.threads - last.threads).abs() <= @thread_wobble
+}
+
+// A load needn't be low, since a plug-in that spins for ever is just what we're looking for. But
+// both halves of the window have to agree on it.
+fn Criteria.is_load_steady(self, window: [Sample]) -> Bool {
+  require window.size == intervals + 1
+
+  for at in 1..window.size {
+    // A process that nobody waited for takes its time with it, which would hide others' load.
+    if window[at].cpu_time < window[at - 1].cpu_time { return false }
+  }
+
+  middle = window[intervals / 2]
+  (early, late) = (load_between(window[0], middle), load_between(middle, window[intervals]))
+  rounding = percent(tick * 2, @window / 2)
+  (early - late).abs() <= F64(@cpu_wobble_percent) + rounding + max(early, late) / 5.0
+}
+
+fn load_between(from: Sample, to: Sample) -> F64 {
+  percent(to.cpu_time - from.cpu_time, to.at - from.at)
+}
+
+fn percent(part: Duration, whole: Duration) -> F64 {
+  100.0 * F64(part.micros()) / F64(whole.micros())
+}
