@@ -1,0 +1,130 @@
+// Reads processes and their usage from /proc. See proc(5) for the formats.
+import io
+import ./settling { Sample }
+
+pub data Task {
+  pid: Int,
+  parent: Int,
+  state: u8,
+  threads: Size,
+  cpu_ticks: Size,   // Its own, and those of the children that it has waited for.
+  start_time: Int,   // With the pid, this names one process, even after the pid is reused.
+  wait_status: Int,  // How it ended, once it's dead.
+}
+
+// A process whose first thread has exited shows as a zombie too, while its others run on.
+pub fn Task.is_dead(self) -> Bool { @state is 'Z' | 'X' and @threads <= 1 }
+
+pub fn Task.is_same_as(self, other: Task) -> Bool {
+  @pid == other.pid and @start_time == other.start_time
+}
+
+// The second field is the program's name in parentheses, which may hold any bytes, even ") ".
+fn parse_stat(pid: Int, line: [u8]) -> Task? {
+  (_, after_name) = line.cut_last(')')
+  fields = (try after_name).words().list()
+  var cpu_ticks = 0
+  for number in 14..=17 { cpu_ticks += try field(fields, number) }
+  Task {
+    pid,
+    parent: try field(fields, 4),
+    state: try (try fields.first()).first(),
+    threads: try Size.of(try field(fields, 20)),
+    cpu_ticks: try Size.of(cpu_ticks),
+    start_time: try field(fields, 22),
+    wait_status: try field(fields, 52),
+  }
+}
+
+// Takes the field's number in proc(5), where the state is the third.
+fn field(fields: [[u8]], number: Int) -> Int? { (try fields.get(number - 3)).to_int() }
+
+// Returns none if the process has gone, or if this user may not see that file.
+fn read_if_visible(path: Path) -> List<u8>? {
+  io.read(path) catch e {
+    if e.reason is :missing | :denied { return none }
+    fail e
+  }
+}
+
+fn all_processes() -> List<Task> {
+  var processes = List<Task>()
+  for name in io.list_names("/proc") {
+    pid = name.to_int() else continue
+    line = read_if_visible("/proc/{pid}/stat") else continue
+    processes.push(parse_stat(pid, line) else fail io.error("/proc/{pid}/stat", :invalid))
+  }
+
+  processes
+}
+
+// Every process below `ancestor`, apart from the strangers and those below them.
+pub fn descendants(ancestor: Int, strangers: [Task]) -> List<Task> {
+  below(
+    ancestor,
+    all_processes().filter(task => not strangers.any(other => task.is_same_as(other))),
+  )
+}
+
+fn below(ancestor: Int, processes: [Task]) -> List<Task> {
+  var found = List<Task>(), parents: List<Int> = [ancestor]
+  while parents.pop() is some(parent) {
+    for task in processes {
+      if task.parent == parent and task.pid != ancestor {
+        found.push(task)
+        parents.push(task.pid)
+      }
+    }
+  }
+
+  found
+}
+
+// Reads a line such as "Pss:   785 kB".
+fn kib_in(text: [u8], label: Str) -> Int? {
+  for line in text.split('\n') {
+    (name, value) = line.cut(':')
+    if name == label.bytes { return (try (try value).words().first()).to_int() }
+  }
+
+  none
+}
+
+// Counts the proportional set size, in which a page that several processes share is split among
+// them, so that a family's total has it once. Memory that's swapped out counts too. A process that
+// hides those figures, as a set-id one does, is counted by its resident size, which is no smaller.
+fn memory_kib_in(folder: Path) -> Int? {
+  if read_if_visible("{folder}/smaps_rollup") is some(rollup)
+      and kib_in(rollup, "Pss") is some(kib) {
+    return kib + (kib_in(rollup, "SwapPss") else 0)
+  }
+
+  status = try read_if_visible("{folder}/status")
+  (try kib_in(status, "VmRSS")) + (kib_in(status, "VmSwap") else 0)
+}
+
+fn memory_kib(task: Task) -> Int {
+  if memory_kib_in("/proc/{task.pid}") is some(kib) { return kib }
+
+  // Once its first thread has exited, only the others show a process's memory.
+  threads = io.list_names("/proc/{task.pid}/task") catch io.Error { reason: :missing, .. } { [] }
+  for name in threads {
+    thread = name.to_int() else continue
+    if memory_kib_in("/proc/{task.pid}/task/{thread}") is some(kib) { return kib }
+  }
+
+  0  // It has just exited.
+}
+
+pub fn sample(family: [Task], at: Duration) -> Sample {
+  living = family.filter(task => not task.is_dead())
+  var total_kib = 0
+  for task in living { total_kib += memory_kib(task) }
+  Sample {
+    at,
+    memory_kib: total_kib,
+    threads: living.sum(task => task.threads),
+    cpu_time: settling.tick * family.sum(task => task.cpu_ticks),
+    is_paused: living.any(task => task.state is 'T' | 't'),
+  }
+}
