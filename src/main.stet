@@ -1,19 +1,24 @@
 // plugcost: finds out what each of an application's plug-ins costs.
 import cli
 import io
+import sockets
 import system
+import ./launcher { CannotRun, Interrupted }
 import ./overview
+import ./rules { Combination }
 import ./study { Study }
 
 // Finds out what each of an application's plug-ins costs in memory, threads and idle CPU.
 type Command =
   | check(study: cli.File)  // show how the study file is understood, and launch nothing
+  | once(study: cli.File, plugins: List<Text>)  // launch one combination, and show its output
 
 Command is cli.Cli
 
 // Ends the program with a message.
 type Stop { exit_code: u8, message: Text }
 
+const failed: u8 = 1
 const bad_input: u8 = 2
 
 fn read_study(path: Path) -> Study {
@@ -24,11 +29,52 @@ fn read_study(path: Path) -> Study {
   }
 }
 
+fn named_plugins(study: Study, names: [Text]) -> Combination {
+  if study.first_unknown(names) is some(name) {
+    fail Stop { exit_code: bad_input, message: "no plug-in is named {name}" }
+  }
+
+  Set.of(names)
+}
+
+// Lets a signal cancel the work, which then stops the application before this program ends.
+fn with_launches(work: fn() fails Stop | CannotRun | Interrupted | io.Error) {
+  (stop, received) = sockets.until_signal([:int, :term, :hup, :quit], 20s, () => {
+    work() catch e {
+      return some(match e {
+        Stop(stop) => stop
+        CannotRun(cannot) => Stop { exit_code: failed, message: cannot.reason }
+        Interrupted(_) => Stop { exit_code: failed, message: "interrupted" }
+        io.Error(error) => Stop { exit_code: failed, message: error.unquoted() }
+      })
+    }
+
+    none
+  })
+
+  if received is some(signal) { Signals.exit_with_signal(signal) }
+  if stop is some(reason) { fail reason }
+}
+
+fn launch_once(study: Study, names: [Text]) {
+  loaded = study.rules.with_needs(named_plugins(study, names))
+  if study.objection(loaded) is some(objection) {
+    fail Stop { exit_code: bad_input, message: "those can't be loaded together, since {objection}" }
+  }
+
+  with_launches(() => {
+    outcome = launcher.run_trial(study, loaded, shows_output: true)
+    if outcome is not :settled(_) { fail Stop { exit_code: failed, message: outcome.describe() } }
+    print(outcome.describe())
+  })
+}
+
 fn print(text: Str) { Console.print(text.trim_suffix("\n")) }
 
 fn perform(command: Command) {
   match command {
     :check(study_file) => print(overview.describe(read_study(study_file.path())))
+    :once(study_file, names) => launch_once(read_study(study_file.path()), names)
   }
 }
 

@@ -39,3 +39,16 @@ test "a study that's missing or has a mistake is refused" with scenarios {
     }
   })
 }
+
+// The simulated machine fails the test if any program is started.
+test "once launches nothing that breaks a rule" with scenarios {
+  with_tool(() => {
+    expect run_command("once study flat tones") == CommandResult {
+      exit_code: 2,
+      stderr: "plugcost: those can't be loaded together, since flat excludes tones\n",
+    }
+
+    expect run_command("once study quill")
+      == CommandResult { exit_code: 2, stderr: "plugcost: no plug-in is named quill\n" }
+  })
+}

@@ -1,5 +1,6 @@
 // Reads processes and their usage from /proc. See proc(5) for the formats.
 import io
+import unix
 import ./settling { Sample }
 
 pub data Task {
@@ -42,9 +43,15 @@ fn field(fields: [[u8]], number: Int) -> Int? { (try fields.get(number - 3)).to_
 // Returns none if the process has gone, or if this user may not see that file.
 fn read_if_visible(path: Path) -> List<u8>? {
   io.read(path) catch e {
-    if e.reason is :missing | :denied { return none }
-    fail e
+    if not is_out_of_sight(e) { fail e }
+    none
   }
+}
+
+const no_such_process = 3  // ESRCH, from a process that exits between the open and the read.
+
+fn is_out_of_sight(error: io.Error) -> Bool {
+  error.reason is :missing | :denied or FileInfo.take_cause(error.reason)?.number == no_such_process
 }
 
 fn all_processes() -> List<Task> {
@@ -107,7 +114,11 @@ fn memory_kib(task: Task) -> Int {
   if memory_kib_in("/proc/{task.pid}") is some(kib) { return kib }
 
   // Once its first thread has exited, only the others show a process's memory.
-  threads = io.list_names("/proc/{task.pid}/task") catch io.Error { reason: :missing, .. } { [] }
+  threads = io.list_names("/proc/{task.pid}/task") catch e {
+    if not is_out_of_sight(e) { fail e }
+    []
+  }
+
   for name in threads {
     thread = name.to_int() else continue
     if memory_kib_in("/proc/{task.pid}/task/{thread}") is some(kib) { return kib }

@@ -13,6 +13,7 @@ pub data Study {
   in_use: Combination,  // What the studio loads today.
   criteria: Criteria = Criteria {},
   timeout: Duration = 60s,  // How long a trial has to settle.
+  detaches: Bool = false,   // Whether the command exits, and leaves the application running.
 }
 
 pub data Mistake { line_number: Int?, message: Text }
@@ -129,6 +130,10 @@ fn Study.set(edit self, keyword: Str, words: [Text]) {
 
       @template.each = copy words
     }
+    "detaches" => {
+      if not words.is_empty() { fail BadLine { message: "detaches takes nothing after it" } }
+      @detaches = true
+    }
     "warmup" => @criteria.warmup = duration_of(keyword, words)
     "window" => @criteria.window = Window.of(duration_of(keyword, words))
       else fail BadLine { message: "window has to be at least 100ms" }
@@ -167,6 +172,11 @@ fn count_of(keyword: Str, words: [Text]) -> Size {
 // The combination's plug-ins, in the file's order.
 pub fn Study.names(self, combination: Combination) -> List<Text> {
   @plugins.filter(name => combination.has(name))
+}
+
+// Returns the first of the names that isn't a plug-in's.
+pub fn Study.first_unknown(self, names: [Text]) -> Text? {
+  names.first_where(name => not @plugins.has(name))
 }
 
 // The program and its arguments.

@@ -1,0 +1,116 @@
+"""A stand-in for a drawing program, whose plug-ins have known costs.
+
+    python3 app.py COSTS [PLUGIN...]
+
+Each line of COSTS is a condition and an action, such as `tones memory 30`. The condition `a|b`
+holds if either plug-in is loaded, `a&b` if both are, and `*` always.
+"""
+import mmap
+import os
+import signal
+import sys
+import threading
+import time
+
+kept = []
+
+
+def in_thread(work):
+    threading.Thread(target=work, daemon=True).start()
+
+
+def idle():
+    while True:
+        time.sleep(3600)
+
+
+def memory(mib):
+    size = int(float(mib) * 2**20)
+    kept.append(mmap.mmap(-1, size, mmap.MAP_PRIVATE | mmap.MAP_POPULATE))
+
+
+def threads(count):
+    for _ in range(int(count)):
+        in_thread(idle)
+
+
+def cpu(percent):
+    """Starts a thread that uses this share of a processor."""
+    def work():
+        started = time.monotonic()
+        while True:
+            due = (time.monotonic() - started) * float(percent) / 100
+            while time.thread_time() < due:
+                pass
+            time.sleep(0.02)
+    in_thread(work)
+
+
+def leak():
+    def work():
+        while True:
+            memory(1)
+            time.sleep(0.1)
+    in_thread(work)
+
+
+def crash():
+    os.kill(os.getpid(), signal.SIGKILL)
+
+
+def helper(action, *arguments):
+    """Does the action in a child process."""
+    if os.fork() == 0:
+        ACTIONS[action](*arguments)
+        idle()
+
+
+def detach():
+    """Exits, and carries on in an orphan that has a session of its own."""
+    if os.fork() != 0:
+        os._exit(0)
+    os.setsid()
+
+
+def daemon(action, *arguments):
+    """Does the action in an orphan that ignores SIGTERM."""
+    if os.fork() == 0:
+        detach()
+        signal.signal(signal.SIGTERM, signal.SIG_IGN)
+        ACTIONS[action](*arguments)
+        idle()
+
+
+def churn():
+    """Keeps starting processes that exit at once."""
+    while True:
+        if os.fork() == 0:
+            os._exit(0)
+        os.wait()
+
+
+def freeze():
+    os.kill(os.getpid(), signal.SIGSTOP)
+
+
+ACTIONS = {
+    action.__name__: action
+    for action in (memory, threads, cpu, leak, crash, helper, detach, daemon, churn, freeze)
+}
+
+
+def holds(condition, loaded):
+    options = condition.split("|")
+    return condition == "*" or any(loaded.issuperset(option.split("&")) for option in options)
+
+
+def main(costs, *plugins):
+    with open(costs) as lines:
+        for line in lines.readlines():
+            words = line.split("#")[0].split()
+            if words and holds(words[0], set(plugins)):
+                ACTIONS[words[1]](*words[2:])
+    idle()
+
+
+main(*sys.argv[1:])

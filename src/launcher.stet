@@ -1,0 +1,156 @@
+// Runs one trial: launches the application, watches its family, and stops all of it.
+//
+// This program adopts orphans, so the family is just its own descendants, even those that have
+// detached themselves. It reaps none until the trial is over, so /proc goes on showing how each
+// one ended, and what processor time it used.
+import exec
+import tasks
+import unix { SignalKind }
+import ./outcome { Outcome }
+import ./procfs { Task }
+import ./rules { Combination }
+import ./settling { Sample }
+import ./study { Study }
+
+// Something kept the trial from being made, so it says nothing about the plug-ins.
+pub data CannotRun { reason: Text }
+
+pub data Interrupted {}
+
+// How long the family has to exit after SIGTERM, and then after SIGKILL.
+const exit_grace = 2s
+const kill_grace = 10s
+
+pub fn run_trial(study: Study, loaded: Combination, shows_output: Bool = false) -> Outcome {
+  require study.rules.allows(loaded)
+
+  if Exec.adopt_orphans() is :failed(cause) {
+    fail CannotRun { reason: "the application's helpers can't be followed: {cause}" }
+  }
+
+  // A shell can leave us children of its own, as with `plugcost > >(tee log)`.
+  strangers = procfs.descendants(Process.pid(), [])
+  child = launch(study.command(loaded), shows_output)
+  outcome = watch(study, child, strangers) catch e {
+    stop_family(child, strangers)
+    fail e
+  }
+
+  stop_family(child, strangers)
+  outcome
+}
+
+fn launch(words: [Text], shows_output: Bool) -> exec.Child {
+  // In a session of its own, it's out of reach of the terminal's Ctrl-C and Ctrl-Z.
+  options = exec.Start {
+    output: if shows_output { :inherit } else { :discard },
+    error: if shows_output { :inherit } else { :discard },
+    group: :new_session,
+  }
+
+  match exec.start(exec.any_program(words[0], words[1..]), options) {
+    :started(child) => child
+    :not_runnable => fail CannotRun { reason: "{words[0]} isn't a program" }
+    :failed(cause) => fail CannotRun { reason: "{words[0]} can't be started: {cause}" }
+  }
+}
+
+fn watch(study: Study, child: exec.Child, strangers: [Task]) -> Outcome {
+  started = Clock.monotonic()
+  launched = Launched { pid: Exec.pid(child), parent: Process.pid(), detaches: study.detaches }
+  var samples = List<Sample>()
+  var family = procfs.descendants(launched.parent, strangers)
+  loop {
+    sample = procfs.sample(family, Clock.monotonic() - started)
+    samples.push(sample)
+
+    // This look comes after the sample, so a family that died while it was read isn't measured.
+    if launched.crash_in(procfs.descendants(launched.parent, strangers)) is some(how) {
+      return :crashed(how)
+    }
+
+    if study.criteria.settled_usage(samples) is some(usage) { return :settled(usage) }
+    if sample.at >= study.timeout { return :never_settled(study.timeout.ms()) }
+    if tasks.sleep(study.criteria.interval()) is not :woke { fail Interrupted {} }
+    family = procfs.descendants(launched.parent, strangers)
+  }
+}
+
+type Launched { pid: Int, parent: Int, detaches: Bool }
+
+// Says how the family has crashed, if it has.
+fn Launched.crash_in(self, family: [Task]) -> Text? {
+  for task in family {
+    if not task.is_dead() { continue }
+    ending = ending_of(task.wait_status)
+    if task.pid == @pid {
+      if not (@detaches and ending == :exited(0)) { return "the application {ending.describe()}" }
+    } else if ending.is_helper_crash(is_orphan: task.parent == @parent) {
+      return "a helper {ending.describe()}"
+    }
+  }
+
+  if family.all(task => task.is_dead()) { return "the application quit" }
+  none
+}
+
+type Ending = exited(code: Int) | killed(signal: Int)
+
+fn ending_of(wait_status: Int) -> Ending {
+  signal = wait_status & 0x7f
+  if signal == 0 { :exited((wait_status >> 8) & 0xff) } else { :killed(signal) }
+}
+
+// Helpers come and go. An exit code is an answer for the helper's parent, if it still has one, and
+// these signals are how a parent sends a helper away.
+fn Ending.is_helper_crash(self, is_orphan: Bool) -> Bool {
+  match self {
+    :exited(code) => code != 0 and is_orphan
+    :killed(signal) => SignalKind.of_number(signal) is not some(:term | :int | :hup | :pipe)
+  }
+}
+
+fn Ending.describe(self) -> Text {
+  match self {
+    :exited(code) => "exited with {code}"
+    :killed(signal) if SignalKind.of_number(signal) is some(kind) =>
+      "was killed by SIG{kind.name.upper_ascii()}"
+    :killed(signal) => "was killed by signal {signal}"
+  }
+}
+
+// Returns only once the whole family has gone, even if the run was interrupted.
+fn stop_family(child: exec.Child, strangers: [Task]) {
+  tasks.uncanceled(forever, () => {
+    if not signal_until_dead(:term, exit_grace, strangers)
+        and not signal_until_dead(:kill, kill_grace, strangers) {
+      fail CannotRun { reason: "some of the application's processes can't be stopped" }
+    }
+
+    _ = exec.wait_for_end(child)
+    while Exec.reap() is :exited(_, _) | :killed(_, _) {}
+  })
+}
+
+// Signals each process once, including those that appear meanwhile. Returns false if any is still
+// alive after the grace period.
+fn signal_until_dead(signal: SignalKind, grace: Duration, strangers: [Task]) -> Bool {
+  deadline = Clock.monotonic() + grace
+  var signaled = List<Task>(), last_look: List<Task>? = none
+  loop {
+    family = procfs.descendants(Process.pid(), strangers)
+    living = family.filter(task => not task.is_dead())
+
+    // One look can miss the child of a process that forks and exits while /proc is being read.
+    if living.is_empty() and last_look == family { return true }
+    if Clock.monotonic() >= deadline { return false }
+    for task in living {
+      if signaled.any(other => task.is_same_as(other)) { continue }
+      _ = ProcessControl.signal_exact(task.pid, task.start_time, signal)  // The next look tells.
+      signaled.push(task)
+    }
+
+    last_look = family
+    _ = tasks.sleep(10ms)
+  }
+}

@@ -1,0 +1,39 @@
+"""What the scripts share. Each runs in an empty folder, with the built program in $PROGRAM."""
+import os
+import pathlib
+import shlex
+import subprocess
+import sys
+
+PROGRAM = os.environ["PROGRAM"]
+APP = pathlib.Path(__file__).resolve().parent.parent / "demo" / "app.py"
+COSTS = os.path.abspath("costs")
+
+
+def write_study(lines, costs):
+    """Writes the file `study`, for a stand-in application with these costs."""
+    pathlib.Path(COSTS).write_text(costs)
+    launch = shlex.join([sys.executable, "-S", str(APP), COSTS])
+    pathlib.Path("study").write_text(f"launch {launch} {{each}}\n{lines}")
+
+
+def plugcost(*arguments, exit_code=0):
+    result = subprocess.run([PROGRAM, *arguments], capture_output=True, text=True)
+    assert result.returncode == exit_code, result
+    return result
+
+
+def running_apps():
+    """The processes of this script's application that are still alive."""
+    found = []
+    for folder in pathlib.Path("/proc").glob("[0-9]*"):
+        try:
+            if COSTS.encode() in (folder / "cmdline").read_bytes():
+                found.append(folder.name)
+        except (FileNotFoundError, ProcessLookupError):
+            pass
+    return found
+
+
+def expect_near(actual, expected, tolerance):
+    assert abs(actual - expected) <= tolerance, f"expected {expected}, but got {actual}"
