@@ -9,7 +9,9 @@ pub data Sample {
   is_paused: Bool = false,  // A stopped process looks idle, but hasn't settled.
 }
 
-pub data Usage { memory_kib: Size, threads: Size, cpu_percent: F64 }
+pub type Percent = F64 where it >= 0.0
+
+pub data Usage { memory_kib: Size, threads: Size, cpu_percent: Percent }
 
 pub type Window = Duration where it >= 100ms
 

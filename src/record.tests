@@ -1,0 +1,70 @@
+import sim
+import system { FakeDisk }
+import tasks
+import ./settling { Usage }
+import ./study
+
+const study_text = "launch app \{each}\nplugin a\nplugin b\n"
+
+fn example_trials() -> List<Trial> {
+  [
+    Trial {
+      loaded: Set.of(["a"]),
+      outcome: :settled(Usage { memory_kib: 5, threads: 2, cpu_percent: 0.3 }),
+    },
+    Trial { loaded: Set.of(["b"]), outcome: :crashed("boom") },
+    Trial { loaded: Set.of(["a", "b"]), outcome: :never_settled(60_000) },
+  ]
+}
+
+// Which of the example trials still count under a changed study.
+fn kept_under(changed: Str) -> List<Int> {
+  made = example_trials()
+  lines = made.map(trial => line_for(study.parse(study_text), trial))
+  record = parse(study.parse(changed), lines.join(""))
+  expect record.trials.size + record.set_aside == 3
+  record.trials.filter_map(trial => made.find(trial))
+}
+
+with Fs, Disk, FileInfo, FileControl = FakeDisk.new()
+
+test "a trial counts for as long as the study would make it in the same way" {
+  expect kept_under(study_text) == [0, 1, 2]
+  expect kept_under("{study_text}plugin c") == [0, 1, 2]
+  expect kept_under("{study_text}timeout 2m") == [0, 1]
+  expect kept_under(study_text.replace("plugin a", "plugin a needs b")) == [1, 2]
+  expect kept_under(study_text.replace("plugin a", "plugin c")) == [1]
+  expect kept_under(study_text.replace("app", "app -q")) == []
+  expect kept_under("{study_text}warmup 9s") == []
+}
+
+test "a line that isn't a trial is refused" {
+  parsed = study.parse(study_text)
+  line = line_for(parsed, example_trials()[0])
+  expect parse(parsed, "{line}launch app") fails Damaged { line_number: 2, .. }
+  expect parse(parsed, line.replace("0.3", "-0.3")) fails Damaged { line_number: 1, .. }
+}
+
+test "trials that are added at the same time are all kept" {
+  parsed = study.parse(study_text)
+  _ = tasks.map(example_trials(), trial => add("record", parsed, trial))
+  kept = parse(parsed, io.read("record")).trials
+  expect kept.size == 3 and example_trials().all(trial => kept.has(trial))
+}
+
+test "whatever fails, the record can be read, and has every trial that was added" {
+  parsed = study.parse(study_text)
+  added = simulate(() => sim.with_crashes(() => {
+    var saved = List<Trial>()
+    for trial in example_trials() {
+      add("record", parsed, trial) catch _ { continue }
+      saved.push(trial)
+    }
+
+    saved
+  }))
+
+  Disk.restart(Sim.below(9))
+  kept = parse(parsed, Fs.files.get("record") else []).trials
+  expect added.all(trial => kept.has(trial))
+}

@@ -1,0 +1,71 @@
+// What the trials so far have shown.
+import ./outcome { Outcome }
+import ./rules { Combination }
+import ./settling { Usage }
+
+pub data Trial { loaded: Combination, outcome: Outcome }
+
+// A trial that settled. Costs are fitted to these alone.
+pub data Reading { loaded: Combination, usage: Usage }
+
+pub fn readings(trials: [Trial]) -> List<Reading> {
+  claim result.size == trials.count(trial => trial.outcome is :settled(_))
+  claim every reading in result {
+    any trial in trials {
+      trial.outcome is :settled(usage)
+        and identical(reading.usage, usage)
+        and identical(reading.loaded, trial.loaded)
+    }
+  }
+
+  trials.filter_map(trial => {
+    :settled(usage) = trial.outcome else return none
+    Reading { loaded: trial.loaded, usage }
+  })
+}
+
+// How often a combination is tried before it's believed, whether it settles or fails.
+pub const repeats = 2
+
+// All the trials of one combination.
+pub data Tally { loaded: Combination, usages: List<Usage> = [], failures: List<Outcome> = [] }
+
+pub fn Tally.tries(self) -> Int { @usages.size + @failures.size }
+
+pub fn Tally.has_settled(self) -> Bool { not @usages.is_empty() }
+
+fn Tally.always_fails(self) -> Bool { not @has_settled() and @failures.size >= repeats }
+
+pub type Tallies { by_names: Map<List<Text>, Tally> }
+
+pub fn Tallies.new(trials: [Trial]) -> Tallies {
+  var by_names = Map<List<Text>, Tally>()
+  for trial in trials {
+    edit tally =
+      by_names.get_or_insert(trial.loaded.keys().sorted(), Tally { loaded: trial.loaded })
+    if trial.outcome is :settled(usage) {
+      tally.usages.push(usage)
+    } else {
+      tally.failures.push(trial.outcome)
+    }
+  }
+
+  Tallies { by_names }
+}
+
+pub fn Tallies.all(self) -> List<Tally> { @by_names.values() }
+
+pub fn Tallies.of(self, loaded: Combination) -> Tally {
+  @by_names.get(loaded.keys().sorted()) else Tally { loaded }
+}
+
+// Whether these plug-ins have been in one trial that settled, with or without others.
+pub fn Tallies.have_settled_together(self, plugins: Combination) -> Bool {
+  @by_names.any((_, tally) => tally.has_settled() and tally.loaded.has_all(plugins))
+}
+
+// The combinations that always fail, and have no smaller one inside them that does.
+pub fn Tallies.culprits(self) -> List<Combination> {
+  failing = @all().filter(tally => tally.always_fails()).map(tally => tally.loaded)
+  failing.filter(whole => not failing.any(part => part.size < whole.size and whole.has_all(part)))
+}
