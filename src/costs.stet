@@ -1,0 +1,89 @@
+// Explains one metric's readings as a sum of costs.
+import ./least_squares { Estimate, Fit }
+import ./metrics { Metric, Noise }
+import ./rules { Combination }
+import ./trials { Reading }
+
+// What a cost is paid for. The lists of plug-ins are sorted.
+pub type Cause =
+  | application
+  | own(plugin: Text)
+  | shared(plugins: List<Text>)  // Paid once if any of them is loaded, as a runtime is.
+  | clash(plugins: List<Text>)   // Paid only if all of them are loaded.
+
+pub fn Cause.applies_to(self, loaded: Combination) -> Bool {
+  match self {
+    :application => true
+    :own(plugin) => loaded.has(plugin)
+    :shared(plugins) => plugins.any(plugin => loaded.has(plugin))
+    :clash(plugins) => plugins.all(plugin => loaded.has(plugin))
+  }
+}
+
+// How many times a cost counts towards what's saved by going from one combination to another.
+fn Cause.times_saved(self, before: Combination, after: Combination) -> Int {
+  claim -1 <= result <= 1
+  claim if self is :shared(plugins) {
+    (result == 1)
+      == ((any plugin in plugins { before.has(plugin) })
+        and (every plugin in plugins { not after.has(plugin) }))
+  }
+
+  (if @applies_to(before) { 1 } else { 0 }) - (if @applies_to(after) { 1 } else { 0 })
+}
+
+// The readings stay with the caller, who passes the same ones to each method that takes them.
+pub type Costs { pub readonly causes: List<Cause>, fit: Fit }
+
+// Fits a cost to the application and to each plug-in, with none between plug-ins.
+pub fn Costs.new(plugins: [Text], readings: [Reading], metric: Metric, noise: Noise) -> Costs {
+  values = readings.map(reading => metric.of(reading.usage))
+  var costs = Costs { causes: [], fit: Fit(values, values.map(value => noise.deviation(value))) }
+  costs.add(:application, readings)
+  for plugin in plugins { costs.add(:own(plugin), readings) }
+  costs
+}
+
+pub fn Costs.add(edit self, cause: Cause, readings: [Reading]) {
+  @fit.add(rows_of(cause, readings))
+  @causes.push(cause)
+}
+
+// The cost that this cause would get if it were added, in standard errors.
+pub fn Costs.score(self, cause: Cause, readings: [Reading]) -> F64 {
+  @fit.score(rows_of(cause, readings))
+}
+
+fn rows_of(cause: Cause, readings: [Reading]) -> List<Int> {
+  var rows = List<Int>()
+  for row, reading in readings {
+    if cause.applies_to(reading.loaded) { rows.push(row) }
+  }
+
+  rows
+}
+
+// How many times further off the readings are than noise would explain, and at least 1.
+pub fn Costs.misfit(self) -> F64 { @fit.misfit() }
+
+// How far each reading is above the fit, in standard deviations.
+pub fn Costs.residuals(self) -> [F64] { @fit.residuals }
+
+// The sum of these causes' costs. Like the next two, it's none if the readings don't determine it.
+pub fn Costs.amount(self, causes: [Cause]) -> Estimate? {
+  @estimate(cause => if causes.has(cause) { 1 } else { 0 })
+}
+
+pub fn Costs.total(self, loaded: Combination) -> Estimate? {
+  @estimate(cause => if cause.applies_to(loaded) { 1 } else { 0 })
+}
+
+pub fn Costs.saving(self, before: Combination, after: Combination) -> Estimate? {
+  @estimate(cause => cause.times_saved(before, after))
+}
+
+// What the fit leaves unexplained widens the error.
+fn Costs.estimate(self, times: fn(Cause) -> Int) -> Estimate? {
+  estimate = try @fit.estimate(@causes.map(cause => F64(times(cause))))
+  Estimate { ..estimate, error: estimate.error * @misfit() }
+}

@@ -1,0 +1,54 @@
+// The three things that are measured, and how noisy each is.
+import ./settling { Criteria, Usage }
+import ./trials { Tallies }
+
+// `blur` is the share of a total that's never trusted, even if repeats agree to the last digit,
+// since allocators and caches keep costs from adding up exactly.
+pub table Metric | title: Str   | blur: F64 {
+  memory         | "Memory MiB" | 0.002
+  threads        | "Threads"    | 0.0
+  cpu            | "Idle CPU %" | 0.02
+}
+
+pub fn Metric.of(self, usage: Usage) -> F64 {
+  match self {
+    :memory => F64(usage.memory_kib) / 1024.0
+    :threads => F64(usage.threads)
+    :cpu => usage.cpu_percent
+  }
+}
+
+// The standard deviation of the quietest possible reading.
+fn Metric.resolution(self, criteria: Criteria) -> F64 {
+  match self {
+    :memory => 0.25
+    :threads => 0.05
+    :cpu => 100.0 * settling.tick.float_seconds() / criteria.window.float_seconds()
+  }
+}
+
+// Each part of an application adds its own noise, so the variance grows with the reading.
+pub type Noise { metric: Metric, resolution: F64, variance_per_unit: F64 }
+
+// Learns the noise from how far the repeats of one combination differ.
+pub fn Noise.new(metric: Metric, criteria: Criteria, tallies: Tallies) -> Noise {
+  var squares = 0.0, units = 0.0
+  for tally in tallies.all() {
+    if tally.usages.size < 2 { continue }
+    values = tally.usages.map(usage => metric.of(usage))
+    mean = values.sum() / F64(values.size)
+    squares += values.sum(value => (value - mean).powi(2))
+    units += mean * F64(values.size - 1)
+  }
+
+  Noise {
+    metric,
+    resolution: metric.resolution(criteria),
+    variance_per_unit: if units > 0.0 { squares / units } else { 0.0 },
+  }
+}
+
+// The standard deviation of one reading of this size.
+pub fn Noise.deviation(self, value: F64) -> F64 {
+  (@resolution.powi(2) + (@metric.blur * value).powi(2) + @variance_per_unit * value).sqrt()
+}
