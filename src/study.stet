@@ -199,6 +199,29 @@ pub fn Study.groups(self) -> List<List<Text>> {
   groups
 }
 
+// The smallest combination that has each group, in the order of `groups`.
+pub fn Study.singles(self) -> List<Combination> {
+  @groups().filter_map(group => @rules.complete(only(group[0])))
+}
+
+// Two groups, each named by its first plug-in, and the smallest combination that has both.
+pub data Pair { first: Text, second: Text, loaded: Combination }
+
+// The pairs of groups that can be loaded together, and where neither needs the other.
+pub fn Study.pairs(self) -> List<Pair> {
+  leaders = @groups().map(group => (group[0], @rules.with_needs(only(group[0]))))
+  var pairs = List<Pair>()
+  for at, (second, with_second) in leaders {
+    for (first, with_first) in leaders[..at] {
+      if with_first.has(second) or with_second.has(first) { continue }
+      loaded = @rules.complete(with_first.union(with_second)) else continue
+      pairs.push(Pair { first, second, loaded })
+    }
+  }
+
+  pairs
+}
+
 // Says which rule the combination breaks.
 pub fn Study.objection(self, loaded: Combination) -> Text? {
   if @rules.unmet_need(loaded) is some(need) { return "{need.plugin} needs {need.needed}" }

@@ -21,6 +21,7 @@ test "a study has plug-ins, rules and a template" {
   )
 
   expect study.groups() == [["tones", "old paper"], ["筆"], ["flat"]]
+  expect study.pairs().map(pair => study.names(pair.loaded)) == [["筆", "flat"]]
   expect study.names(study.in_use) == ["tones", "筆", "old paper"]
   expect study.command(Set.of(["flat", "筆"]))
     == ["my app", "-p", "筆", "-p", "flat", "--off=tones,old paper,broken"]

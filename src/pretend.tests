@@ -1,0 +1,78 @@
+// An imaginary application with known costs, for the tests of the fit, the plan and the report.
+// It shares no logic with them.
+import random
+import ./rules { Combination }
+import ./settling { Usage }
+import ./study { Study }
+import ./trials { Trial }
+
+// A cost is paid if at least `at_least` of its plug-ins are loaded.
+pub data Cost {
+  plugins: List<Text>,
+  at_least: Int = 1,
+  mib: Int = 0,
+  threads: Int = 0,
+  cpu: F64 = 0.0,
+}
+
+pub data App {
+  costs: List<Cost>,
+  crashes: List<List<Text>> = [],  // It crashes if all of one of these are loaded.
+  leaks: List<List<Text>> = [],
+  noise: F64 = 0.0,  // The standard deviation of memory in MiB, and five times that of the CPU.
+}
+
+pub fn own(plugin: Str, mib: Int) -> Cost { Cost { plugins: [plugin], mib } }
+
+pub fn study_of(lines: [Text]) -> Study {
+  study.parse("launch app \{each}\n{lines.map(line => "plugin {line}").join("\n")}")
+}
+
+pub fn App.true_usage(self, loaded: Combination) -> Usage {
+  paid = @costs.filter(cost => cost.plugins.count(plugin => loaded.has(plugin)) >= cost.at_least)
+  Usage {
+    memory_kib: 1024 * (200 + paid.sum(cost => cost.mib)),
+    threads: 4 + paid.sum(cost => cost.threads),
+    cpu_percent: 1.0 + paid.sum(cost => cost.cpu),
+  }
+}
+
+pub fn App.trial(self, loaded: Combination, edit rng: random.Rng) -> Trial {
+  if @crashes.any(plugins => plugins.all(plugin => loaded.has(plugin))) {
+    return Trial { loaded, outcome: :crashed("the application was killed by SIGSEGV") }
+  }
+
+  if @leaks.any(plugins => plugins.all(plugin => loaded.has(plugin))) {
+    return Trial { loaded, outcome: :never_settled(60_000) }
+  }
+
+  exact = @true_usage(loaded)
+  usage = Usage {
+    memory_kib: exact.memory_kib + (1024.0 * @noise * rng.normal()).to_int_clamped(-99_999, 99_999),
+    threads: exact.threads,
+    cpu_percent: max(exact.cpu_percent + @noise / 5.0 * rng.normal(), 0.0),
+  }
+
+  Trial { loaded, outcome: :settled(usage) }
+}
+
+// Every combination that the study's plug-ins can make, allowed or not.
+pub fn subsets(plugins: [Text]) -> List<Combination> {
+  var found: List<Combination> = [Set()]
+  for plugin in plugins {
+    found.append(found.map(subset => subset.union(Set.of([plugin]))))
+  }
+
+  found
+}
+
+// Two trials of every allowed combination.
+pub fn App.all_trials(self, study: Study) -> List<Trial> {
+  var made = List<Trial>(), rng = random.new(1)
+  for loaded in subsets(study.plugins) {
+    if not study.rules.allows(loaded) { continue }
+    for _ in 0..2 { made.push(@trial(loaded, edit rng)) }
+  }
+
+  made
+}
