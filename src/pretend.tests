@@ -1,6 +1,7 @@
 // An imaginary application with known costs, for the tests of the fit, the plan and the report.
 // It shares no logic with them.
 import random
+import ./planner
 import ./rules { Combination }
 import ./settling { Usage }
 import ./study { Study }
@@ -74,5 +75,12 @@ pub fn App.all_trials(self, study: Study) -> List<Trial> {
     for _ in 0..2 { made.push(@trial(loaded, edit rng)) }
   }
 
+  made
+}
+
+// Follows the plan to its end.
+pub fn App.planned_trials(self, study: Study, earlier: [Trial] = [], seed: Int = 1) -> List<Trial> {
+  var made = copy earlier, rng = random.new(seed)
+  while planner.next_step(study, made) is some(step) { made.push(@trial(step.loaded, edit rng)) }
   made
 }

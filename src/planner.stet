@@ -1,0 +1,132 @@
+// Chooses the next trial. The choice depends only on the study and the trials so far, so a run
+// that was stopped carries on where it left off.
+import random
+import ./rules { Combination, respects }
+import ./study { Study }
+import ./trials { Tallies, Trial, repeats }
+
+pub table Purpose | text: Str {
+  baseline        | "baseline"
+  single          | "alone"
+  failure         | "tracing a failure"
+  mixture         | "mixture"
+}
+
+pub data Step { loaded: Combination, purpose: Purpose }
+
+type Planner { study: read Study, tallies: Tallies, culprits: List<Combination> }
+
+// Returns none when there's nothing left to find out.
+pub fn next_step(study: Study, made: [Trial]) -> Step? {
+  claim if result is some(step) { respects(study.rules, step.loaded) }
+
+  tallies = Tallies(made)
+  planner = Planner { study, culprits: tallies.culprits(), tallies }
+  (wanted, purpose) = try planner.wish()
+  loaded = study.rules.complete(wanted) else panic("the planner only wants what can be loaded")
+  Step { loaded, purpose }
+}
+
+fn Planner.wish(self) -> (Combination, Purpose)? {
+  if @tallies.of(Set()).usages.size < repeats { return (Set(), :baseline) }
+  if @next_single() is some(loaded) { return (loaded, :single) }
+  if @next_to_trace() is some(loaded) { return (loaded, :failure) }
+  if @next_mixture() is some(loaded) { return (loaded, :mixture) }
+  none
+}
+
+// Each group with just what it needs. The rounds are in different orders, so that a slow drift in
+// the machine shows up as noise, and not as a difference between plug-ins.
+fn Planner.next_single(self) -> Combination? {
+  for round in 0..repeats {
+    for loaded in @shuffled_singles(seed: round) {
+      if @tallies.of(loaded).tries() <= round { return loaded }
+    }
+  }
+
+  none
+}
+
+fn Planner.shuffled_singles(self, seed: Int) -> List<Combination> {
+  var singles = @study.singles(), rng = random.new(seed)
+  rng.shuffle(edit singles)
+  singles
+}
+
+fn Planner.has_culprit(self, loaded: Combination) -> Bool {
+  @culprits.any(culprit => loaded.has_all(culprit))
+}
+
+// Repeats a failure that nothing explains yet. If it fails again, looks for a smaller part of it
+// that fails too, so that later trials can avoid just that.
+fn Planner.next_to_trace(self) -> Combination? {
+  for tally in @tallies.all() {
+    if not tally.has_settled() and not @has_culprit(tally.loaded) { return tally.loaded }
+  }
+
+  for culprit in @culprits {
+    if @untried_part(culprit) is some(part) { return part }
+  }
+
+  none
+}
+
+// Leaves out a half, then a quarter, and so on down to one plug-in.
+fn Planner.untried_part(self, culprit: Combination) -> Combination? {
+  names = @study.names(culprit)
+  var chunk_size = names.size
+  while chunk_size > 1 {
+    chunk_size = chunk_size.ceil_div(2)
+    for chunk in names.chunks(chunk_size) {
+      part = @study.rules.without(culprit, Set.of(chunk))
+      if not @tallies.have_settled_together(part) { return part }
+    }
+  }
+
+  none
+}
+
+// The share of the groups that each mixture has, in turn. Large ones meet many pairs. Small ones
+// tell who shares a cost, since a large one nearly always pays it.
+const mixture_divisors = [1, 2, 4, 8, 3, 6]
+
+// What's in use today, then one random mixture for each group, and then as many more as it takes
+// for every pair to have met.
+fn Planner.next_mixture(self) -> Combination? {
+  in_use = @study.in_use
+  if @study.rules.allows(in_use)
+      and not @has_culprit(in_use)
+      and @tallies.of(in_use).tries() < repeats {
+    return in_use
+  }
+
+  group_count = @study.groups().size
+  for index in 0..group_count {
+    size = group_count.ceil_div(mixture_divisors[index % mixture_divisors.size])
+    mixture = @grown(Set(), size, seed: repeats + index)
+    if @tallies.of(mixture).tries() == 0 { return mixture }
+  }
+
+  for index, pair in @study.pairs() {
+    if not @has_culprit(pair.loaded) and not @tallies.have_settled_together(pair.loaded) {
+      return @grown(pair.loaded, group_count, seed: -index)
+    }
+  }
+
+  none
+}
+
+// Adds up to `count` groups at random, passing over any that would break a rule or bring a culprit.
+fn Planner.grown(self, start: Combination, count: Int, seed: Int) -> Combination {
+  var loaded = copy start, added = 0
+  for single in @shuffled_singles(seed) {
+    if added == count { break }
+    larger = loaded.union(single)
+    if @study.rules.allows(larger) and not @has_culprit(larger) {
+      loaded = larger
+      added += 1
+    }
+  }
+
+  loaded
+}
