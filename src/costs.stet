@@ -20,6 +20,14 @@ pub fn Cause.applies_to(self, loaded: Combination) -> Bool {
   }
 }
 
+pub fn Cause.plugins(self) -> List<Text> {
+  match self {
+    :application => []
+    :own(plugin) => [plugin]
+    :shared(plugins) | :clash(plugins) => plugins
+  }
+}
+
 // How many times a cost counts towards what's saved by going from one combination to another.
 fn Cause.times_saved(self, before: Combination, after: Combination) -> Int {
   claim -1 <= result <= 1
@@ -33,7 +41,7 @@ fn Cause.times_saved(self, before: Combination, after: Combination) -> Int {
 }
 
 // The readings stay with the caller, who passes the same ones to each method that takes them.
-pub type Costs { pub readonly causes: List<Cause>, fit: Fit }
+pub type Costs { causes: List<Cause>, fit: Fit }
 
 // Fits a cost to the application and to each plug-in, with none between plug-ins.
 pub fn Costs.new(plugins: [Text], readings: [Reading], metric: Metric, noise: Noise) -> Costs {
@@ -45,29 +53,38 @@ pub fn Costs.new(plugins: [Text], readings: [Reading], metric: Metric, noise: No
 }
 
 pub fn Costs.add(edit self, cause: Cause, readings: [Reading]) {
-  @fit.add(rows_of(cause, readings))
+  @fit.add(rows_where(readings, loaded => cause.applies_to(loaded)))
   @causes.push(cause)
 }
 
 // The cost that this cause would get if it were added, in standard errors.
 pub fn Costs.score(self, cause: Cause, readings: [Reading]) -> F64 {
-  @fit.score(rows_of(cause, readings))
+  @fit.score(rows_where(readings, loaded => cause.applies_to(loaded)))
 }
 
-fn rows_of(cause: Cause, readings: [Reading]) -> List<Int> {
+// The same, for a cost that only these readings have.
+pub fn Costs.score_of_rows(self, rows: [Int]) -> F64 { @fit.score(rows) }
+
+pub fn rows_where(readings: [Reading], is_wanted: fn(Combination) -> Bool) -> List<Int> {
   var rows = List<Int>()
   for row, reading in readings {
-    if cause.applies_to(reading.loaded) { rows.push(row) }
+    if is_wanted(reading.loaded) { rows.push(row) }
   }
 
   rows
 }
 
+pub fn Costs.between_plugins(self) -> List<Cause> {
+  @causes.filter(cause => cause is :shared(_) | :clash(_))
+}
+
+// A circle is the plug-ins that share one cost.
+pub fn Costs.circles(self) -> List<List<Text>> {
+  @causes.filter_map(cause => if cause is :shared(plugins) { plugins } else { none })
+}
+
 // How many times further off the readings are than noise would explain, and at least 1.
 pub fn Costs.misfit(self) -> F64 { @fit.misfit() }
-
-// How far each reading is above the fit, in standard deviations.
-pub fn Costs.residuals(self) -> [F64] { @fit.residuals }
 
 // The sum of these causes' costs. Like the next two, it's none if the readings don't determine it.
 pub fn Costs.amount(self, causes: [Cause]) -> Estimate? {

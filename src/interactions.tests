@@ -3,9 +3,9 @@ import ./pretend { App, Cost, own, study_of }
 // What's found between the plug-ins' memory, given trials of every combination.
 fn found(plugins: [Text], app: App) -> List<Text> {
   study = study_of(plugins)
-  costs = explain(study, app.all_trials(study), :memory).costs
-  described = between_plugins(costs).map(cause => {
-    amount = costs.amount([cause]) else panic("a chosen cause has an amount")
+  fitted = explain(study, app.all_trials(study), :memory)
+  described = fitted.between_plugins().map(cause => {
+    amount = fitted.amount([cause]) else panic("a chosen cause has an amount")
     match cause {
       :shared(names) => "{names.join("|")} {amount.value.to_fixed(0)}"
       :clash(names) => "{names.join("&")} {amount.value.to_fixed(0)}"

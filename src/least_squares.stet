@@ -7,8 +7,8 @@
 pub data Estimate { value: F64, error: F64 }
 
 pub type Fit {
-  weights: List<F64>,                 // One over each row's standard deviation.
-  pub readonly residuals: List<F64>,  // In standard deviations.
+  weights: List<F64>,    // One over each row's standard deviation.
+  residuals: List<F64>,  // In standard deviations.
   axes: List<Axis> = [],
   columns: List<Column> = [],
 }

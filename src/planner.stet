@@ -1,8 +1,9 @@
 // Chooses the next trial. The choice depends only on the study and the trials so far, so a run
 // that was stopped carries on where it left off.
 import random
+import ./follow_up
 import ./rules { Combination, respects }
-import ./study { Study }
+import ./study { Pair, Study }
 import ./trials { Tallies, Trial, repeats }
 
 pub table Purpose | text: Str {
@@ -10,29 +11,40 @@ pub table Purpose | text: Str {
   single          | "alone"
   failure         | "tracing a failure"
   mixture         | "mixture"
+  surprise        | "following up"
 }
 
 pub data Step { loaded: Combination, purpose: Purpose }
 
-type Planner { study: read Study, tallies: Tallies, culprits: List<Combination> }
+type Planner {
+  study: read Study,
+  tallies: Tallies,
+  singles: List<Combination>,
+  culprits: List<Combination>,
+}
 
 // Returns none when there's nothing left to find out.
 pub fn next_step(study: Study, made: [Trial]) -> Step? {
   claim if result is some(step) { respects(study.rules, step.loaded) }
 
   tallies = Tallies(made)
-  planner = Planner { study, culprits: tallies.culprits(), tallies }
-  (wanted, purpose) = try planner.wish()
+  planner = Planner { study, singles: study.singles(), culprits: tallies.culprits(), tallies }
+  (wanted, purpose) = try planner.wish(made)
   loaded = study.rules.complete(wanted) else panic("the planner only wants what can be loaded")
   Step { loaded, purpose }
 }
 
-fn Planner.wish(self) -> (Combination, Purpose)? {
+fn Planner.wish(self, made: [Trial]) -> (Combination, Purpose)? {
   if @tallies.of(Set()).usages.size < repeats { return (Set(), :baseline) }
   if @next_single() is some(loaded) { return (loaded, :single) }
   if @next_to_trace() is some(loaded) { return (loaded, :failure) }
   if @next_mixture() is some(loaded) { return (loaded, :mixture) }
-  none
+  (try follow_up.next(@study, made, @untried_pairs()), :surprise)
+}
+
+fn Planner.untried_pairs(self) -> List<Pair> {
+  @study.pairs()
+    .filter(pair => @tallies.of(pair.loaded).tries() == 0 and not @has_culprit(pair.loaded))
 }
 
 // Each group with just what it needs. The rounds are in different orders, so that a slow drift in
@@ -48,7 +60,7 @@ fn Planner.next_single(self) -> Combination? {
 }
 
 fn Planner.shuffled_singles(self, seed: Int) -> List<Combination> {
-  var singles = @study.singles(), rng = random.new(seed)
+  var singles = copy @singles, rng = random.new(seed)
   rng.shuffle(edit singles)
   singles
 }
@@ -90,7 +102,10 @@ fn Planner.untried_part(self, culprit: Combination) -> Combination? {
 // tell who shares a cost, since a large one nearly always pays it.
 const mixture_divisors = [1, 2, 4, 8, 3, 6]
 
-// What's in use today, then one random mixture for each group, and then as many more as it takes
+// With fewer, a small study would have hardly more readings than costs to fit.
+const fewest_mixtures = 24
+
+// What's in use today, then a random mixture for each group, and then as many more as it takes
 // for every pair to have met.
 fn Planner.next_mixture(self) -> Combination? {
   in_use = @study.in_use
@@ -100,8 +115,8 @@ fn Planner.next_mixture(self) -> Combination? {
     return in_use
   }
 
-  group_count = @study.groups().size
-  for index in 0..group_count {
+  group_count = @singles.size
+  for index in 0..max(group_count, fewest_mixtures) {
     size = group_count.ceil_div(mixture_divisors[index % mixture_divisors.size])
     mixture = @grown(Set(), size, seed: repeats + index)
     if @tallies.of(mixture).tries() == 0 { return mixture }
