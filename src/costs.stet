@@ -86,6 +86,9 @@ pub fn Costs.circles(self) -> List<List<Text>> {
 // How many times further off the readings are than noise would explain, and at least 1.
 pub fn Costs.misfit(self) -> F64 { @fit.misfit() }
 
+// Whether the readings as a whole, or any one of them, are further off than noise is likely to be.
+pub fn Costs.leaves_unexplained(self) -> Bool { @misfit() > 1.5 or @fit.largest_residual() > 5.0 }
+
 // The sum of these causes' costs. Like the next two, it's none if the readings don't determine it.
 pub fn Costs.amount(self, causes: [Cause]) -> Estimate? {
   @estimate(cause => if causes.has(cause) { 1 } else { 0 })

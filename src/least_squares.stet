@@ -86,6 +86,11 @@ pub fn Fit.misfit(self) -> F64 {
   max((dot(@residuals, @residuals) / F64(spare_rows)).sqrt(), 1.0)
 }
 
+// In standard deviations.
+pub fn Fit.largest_residual(self) -> F64 {
+  @residuals.map(residual => residual.abs()).max() else 0.0
+}
+
 fn Fit.weighted_sum(self, vector: [F64], rows: [Int]) -> F64 {
   var total = 0.0
   for row in rows { total += vector[row] * @weights[row] }

@@ -1,0 +1,109 @@
+// The answers that a study's trials give.
+import ./costs { Cause, Costs }
+import ./interactions
+import ./least_squares { Estimate }
+import ./metrics { Metric }
+import ./rules { Combination }
+import ./study { Study }
+import ./trials { Tallies, Trial }
+
+pub type Findings {
+  pub readonly study: read Study,
+  pub readonly tallies: Tallies,
+  fits: List<Costs>,  // In the order of Metric.all.
+}
+
+// One estimate for each metric, in the order of Metric.all.
+pub type Figures = List<Estimate>
+
+pub fn Findings.new(study: Study, made: [Trial]) -> Findings {
+  fits = Metric.all.map(metric => interactions.explain(study, made, metric))
+  Findings { study, tallies: Tallies(made), fits }
+}
+
+fn Findings.figures(self, ask: fn(Costs) -> Estimate?) -> Figures? {
+  var figures = List<Estimate>()
+  for fitted in @fits { figures.push(try ask(fitted)) }
+  figures
+}
+
+// What the application costs with no plug-ins.
+pub fn Findings.baseline(self) -> Figures? { @figures(fitted => fitted.total(Set())) }
+
+// What these plug-ins cost between them, apart from what they share with others or need.
+pub data OwnCost { plugins: List<Text>, figures: Figures? }
+
+// The study's groups, dearest first. Groups are merged if no settled trial had one without the
+// other, as when a plug-in crashes unless another is there.
+pub fn Findings.own_costs(self) -> List<OwnCost> {
+  settled = @tallies.all().filter(tally => tally.has_settled())
+  var by_presence = Map<List<Bool>, List<Text>>(), unmeasured = List<OwnCost>()
+  for group in @study.groups() {
+    presence = settled.map(tally => tally.loaded.has(group[0]))
+    if presence.has(true) {
+      by_presence.get_or_insert(presence, []).append(group)
+    } else {
+      unmeasured.push(OwnCost { plugins: group, figures: none })
+    }
+  }
+
+  measured = by_presence.values().map(plugins => {
+    causes = plugins.map(plugin => Cause.own(plugin))
+    OwnCost { plugins, figures: @figures(fitted => fitted.amount(causes)) }
+  })
+
+  measured.sorted_by(cost => cost.figures.map(figures => -figures[0].value) else F64.infinity())
+    + unmeasured
+}
+
+// A shared cost or a clash. It has an amount for each metric in which it was found.
+pub data JointCost { cause: Cause, amounts: List<Estimate?> }
+
+pub fn Findings.joint_costs(self) -> List<JointCost> {
+  causes = Set.of(@fits.flat_map(fitted => fitted.between_plugins()))
+  joint = causes.map(cause => JointCost {
+    cause,
+    amounts: @fits.map(fitted => if fitted.between_plugins().has(cause) {
+      fitted.amount([cause])
+    } else {
+      none
+    }),
+  })
+
+  joint.sorted_by(cost => cost.amounts[0].map(memory => -memory.value) else 0.0)
+}
+
+// The metrics whose readings differ from the fit by more than noise.
+pub fn Findings.unexplained(self) -> List<Metric> {
+  Metric.all.filter(metric => @fits[Int(metric)].leaves_unexplained())
+}
+
+pub type Saving =
+  | expected(Figures)
+  | ends_failure(culprit: Combination)  // What a failure costs isn't known, and it isn't nothing.
+  | unmeasured
+
+// `removed` includes the plug-ins that need the unwanted ones. `remaining_culprits` would still
+// make the application fail.
+pub data Removal { removed: Combination, saving: Saving, remaining_culprits: List<Combination> }
+
+// Predicts the effect of taking plug-ins out of those in use.
+pub fn Findings.removal(self, unwanted: Combination) -> Removal {
+  before = @study.in_use
+  after = @study.rules.without(before, unwanted)
+  culprits = @tallies.culprits()
+  ended = culprits.first_where(culprit => before.has_all(culprit) and not after.has_all(culprit))
+  saving: Saving = if ended is some(culprit) {
+    :ends_failure(culprit)
+  } else if @figures(fitted => fitted.saving(before, after)) is some(figures) {
+    :expected(figures)
+  } else {
+    :unmeasured
+  }
+
+  Removal {
+    removed: before.difference(after),
+    saving,
+    remaining_culprits: culprits.filter(culprit => after.has_all(culprit)),
+  }
+}

@@ -1,0 +1,72 @@
+import ./pretend { App, Cost, own, study_of }
+import ./rules
+
+fn mib(figures: Figures?) -> Text { figures.map(found => found[0].value.to_fixed(0)) else "?" }
+
+fn own_memory(findings: Findings) -> List<Text> {
+  findings.own_costs().map(cost => "{cost.plugins.join("+")} {mib(cost.figures)}")
+}
+
+fn saved_memory(findings: Findings, unwanted: [Text]) -> Text {
+  match findings.removal(Set.of(unwanted)).saving {
+    :expected(figures) => mib(figures)
+    :ends_failure(culprit) => "ends {findings.study.names(culprit).join("+")}"
+    :unmeasured => "?"
+  }
+}
+
+test "a removal takes dependents with it, and frees a shared cost only with its last user" {
+  study = study_of(["a", "b needs a", "c", "d needs e", "e needs d"])
+  shared = Cost { plugins: ["b", "c", "e"], mib: 100 }
+  app = App { costs: [own("a", 1), own("b", 2), own("c", 4), own("d", 8), own("e", 16), shared] }
+  findings = Findings(study, app.planned_trials(study))
+  expect own_memory(findings) == ["d+e 24", "c 4", "b 2", "a 1"]
+  expect saved_memory(findings, ["a"]) == "3"
+  expect saved_memory(findings, ["c", "d"]) == "28"
+  expect saved_memory(findings, ["a", "c", "d"]) == "131"
+  expect findings.unexplained() == []
+}
+
+test "a plug-in that fails gets no figure, and nor does ending a failure" {
+  study = study_of(["a", "b", "c", "d"])
+  app = App {
+    costs: [own("b", 2), own("c", 4), own("d", 8)],
+    crashes: [["a"]],
+    leaks: [["b", "c"]],
+  }
+
+  findings = Findings(study, app.planned_trials(study))
+  expect own_memory(findings) == ["d 8", "c 4", "b 2", "a ?"]
+  expect saved_memory(findings, ["a"]) == "ends a"
+  expect saved_memory(findings, ["c"]) == "ends b+c"
+  expect saved_memory(findings, ["d"]) == "8"
+  expect findings.removal(rules.only("d")).remaining_culprits.size == 2
+}
+
+test "plug-ins that only ever settled together get one figure" {
+  study = study_of(["a needs b", "b"])
+  made = App { costs: [own("a", 1), own("b", 2)] }.all_trials(study)
+  findings = Findings(study, made.filter(trial => trial.loaded.size != 1))
+  expect own_memory(findings) == ["a+b 3"]
+  expect saved_memory(findings, ["a"]) == "?" and saved_memory(findings, ["b"]) == "3"
+}
+
+test "failed trials change no cost" (failures: List<(u8, Bool)>) {
+  study = study_of(["a", "b", "c"])
+  app = App { costs: [own("a", 9), Cost { plugins: ["b", "c"], mib: 50 }], noise: 1.0 }
+  settled = app.all_trials(study)
+  failed = failures.map(((at, crashed)) => Trial {
+    loaded: settled[Int(at) % settled.size].loaded,
+    outcome: if crashed { :crashed("boom") } else { :never_settled(1) },
+  })
+
+  (clean, mixed) = (Findings(study, settled), Findings(study, failed + settled))
+  expect own_memory(mixed) == own_memory(clean) and mib(mixed.baseline()) == mib(clean.baseline())
+  expect saved_memory(mixed, ["b", "c"]) == saved_memory(clean, ["b", "c"])
+}
+
+test "a cost that takes three plug-ins is admitted to be unexplained" {
+  study = study_of(["a", "b", "c", "d", "e", "f"])
+  app = App { costs: [Cost { plugins: ["a", "b", "c"], at_least: 3, mib: 100 }] }
+  expect Findings(study, app.planned_trials(study)).unexplained() == [:memory]
+}
