@@ -5,6 +5,8 @@ import sockets
 import system
 import ./launcher { CannotRun, Interrupted }
 import ./overview
+import ./record { Record }
+import ./report
 import ./rules { Combination }
 import ./study { Study }
 
@@ -12,6 +14,10 @@ import ./study { Study }
 type Command =
   | check(study: cli.File)  // show how the study file is understood, and launch nothing
   | once(study: cli.File, plugins: List<Text>)  // launch one combination, and show its output
+  | report(study: cli.File, record: cli.File)  // show the costs
+  | savings(study: cli.File, record: cli.File, plugins: Names)  // predict what removing these saves
+
+type Names = List<Text> where it.size > 0
 
 Command is cli.Cli
 
@@ -26,6 +32,14 @@ fn read_study(path: Path) -> Study {
   study.parse(text) catch mistake {
     place = if mistake.line_number is some(number) { ", line {number}" } else { "" }
     fail Stop { exit_code: bad_input, message: "the study{place}: {mistake.message}" }
+  }
+}
+
+fn read_record(study: Study, path: Path) -> Record {
+  contents = io.read(path) catch e { fail Stop { exit_code: bad_input, message: e.unquoted() } }
+  record.parse(study, contents) catch damaged {
+    message = "the record, line {damaged.line_number}, isn't a trial: {damaged.reason}"
+    fail Stop { exit_code: bad_input, message }
   }
 }
 
@@ -69,12 +83,28 @@ fn launch_once(study: Study, names: [Text]) {
   })
 }
 
+fn print_savings(study: Study, record_path: Path, names: [Text]) {
+  unwanted = named_plugins(study, names)
+  if names.first_where(name => not study.in_use.has(name)) is some(name) {
+    fail Stop { exit_code: bad_input, message: "{name} is already unused" }
+  }
+
+  if study.in_use_problem() is some(message) { fail Stop { exit_code: bad_input, message } }
+  print(report.savings(study, read_record(study, record_path), unwanted))
+}
+
 fn print(text: Str) { Console.print(text.trim_suffix("\n")) }
 
 fn perform(command: Command) {
   match command {
     :check(study_file) => print(overview.describe(read_study(study_file.path())))
     :once(study_file, names) => launch_once(read_study(study_file.path()), names)
+    :report(study_file, record_file) => {
+      study = read_study(study_file.path())
+      print(report.costs(study, read_record(study, record_file.path())))
+    }
+    :savings(study_file, record_file, names) =>
+      print_savings(read_study(study_file.path()), record_file.path(), names)
   }
 }
 

@@ -1,5 +1,6 @@
 // These tests run the real main on a simulated machine.
 import server/scenarios { CommandResult, run_command, write_file }
+import ./pretend { App, Cost, own }
 
 const study_text = """
   launch app --on=\{loaded}
@@ -50,5 +51,110 @@ test "once launches nothing that breaks a rule" with scenarios {
 
     expect run_command("once study quill")
       == CommandResult { exit_code: 2, stderr: "plugcost: no plug-in is named quill\n" }
+  })
+}
+
+const studio_text = """
+  launch app \{each}
+  plugin ink needs pen
+  plugin pen needs ink
+  plugin 網点
+  plugin script needs 網点
+  plugin sync
+  plugin old unused
+  plugin leaky unused
+  """
+
+// Writes a study, and the record of its first trials.
+fn write_studio(trial_count: Size = 1000) {
+  app = App {
+    costs: [
+      own("ink", 5),
+      own("pen", 7),
+      own("網点", 30),
+      Cost { plugins: ["script"], mib: 2, threads: 1 },
+      Cost { plugins: ["sync"], mib: 1, cpu: 6.0 },
+      Cost { plugins: ["pen", "script", "sync"], mib: 80, threads: 2 },
+      Cost { plugins: ["網点", "sync"], at_least: 2, cpu: 20.0 },
+    ],
+    crashes: [["old"]],
+    leaks: [["leaky", "sync"]],
+  }
+
+  studio = study.parse(studio_text)
+  made = app.planned_trials(studio)
+  write_file("study", studio_text)
+  write_file(
+    "record",
+    made.first_items(trial_count).map(trial => record.line_for(studio, trial)).join(""),
+  )
+}
+
+test "report shows own costs, shared costs, clashes and failures" with scenarios {
+  with_tool(() => {
+    write_studio()
+    expected = """
+      30 trials: 24 settled, 2 crashed, 4 never settled.
+
+      Own cost           Memory MiB   Threads  Idle CPU %
+      (the application)  200.0 ±0.5  4.0 ±0.0    1.0 ±0.2
+      網点                30.0 ±0.6  0.0 ±0.1    0.0 ±0.2
+      ink + pen           12.0 ±0.7  0.0 ±0.1    0.0 ±0.2
+      script               2.0 ±0.8  1.0 ±0.1    0.0 ±0.2
+      sync                 1.0 ±0.7  0.0 ±0.1    6.0 ±0.3
+      leaky                0.0 ±0.6  0.0 ±0.1    0.0 ±0.2
+      old                         ?         ?           ?
+
+      Shared: paid once if any is loaded  Memory MiB   Threads  Idle CPU %
+      ink + pen, script, sync              80.0 ±0.9  2.0 ±0.1           -
+
+      Clash: paid only if both are loaded  Memory MiB  Threads  Idle CPU %
+      網点, sync                                    -        -   20.0 ±0.6
+
+      Failed trials, which count towards no figure:
+        old: crashed: the application was killed by SIGSEGV (2 of 2)
+        sync, leaky: never settled in 60s (2 of 2)
+        and 2 more that included one of those
+
+      """
+    expect run_command("report study record") == CommandResult { stdout: expected }
+  })
+}
+
+test "savings says what else goes, and what's saved" with scenarios {
+  with_tool(() => {
+    write_studio()
+    expected = """
+      Removing 網点 also removes script. That is expected to save:
+        Memory MiB  32.0 ±0.7
+        Threads      1.0 ±0.1
+        Idle CPU %  20.0 ±0.6
+
+      """
+    expect run_command("savings study record 網点") == CommandResult { stdout: expected }
+  })
+}
+
+test "savings refuses a question that has no answer" with scenarios {
+  with_tool(() => {
+    write_studio()
+    expect run_command("savings study record old")
+      == CommandResult { exit_code: 2, stderr: "plugcost: old is already unused\n" }
+    expect run_command("savings study record").exit_code == 2
+    expect run_command("savings study study ink").stderr.contains("line 1, isn't a trial")
+    write_file("study", studio_text.replace("old unused", "old"))
+    expect run_command("savings study record old").stdout
+      .contains("has no figure, because the application fails with old")
+    expect run_command("savings study record ink").stdout.contains("would still fail with old")
+    write_file("study", studio_text.replace("old unused", "old excludes sync"))
+    expect run_command("savings study record ink").stderr.contains("since old excludes sync")
+  })
+}
+
+test "an unfinished study says so" with scenarios {
+  with_tool(() => {
+    write_studio(each(0, 1, 5, 20))
+    expect run_command("report study record").stdout.contains("The study isn't finished")
+    expect run_command("savings study record sync").stdout.contains("The study isn't finished")
   })
 }

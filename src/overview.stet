@@ -1,6 +1,7 @@
 // Tells the user how a study file was understood, before anything is launched.
 import shlex
-import ./rules { Combination, only }
+import ./report
+import ./rules { Combination }
 import ./study { Study }
 
 pub fn describe(study: Study) -> Text {
@@ -12,17 +13,10 @@ pub fn describe(study: Study) -> Text {
     }
   }
 
-  for name in study.plugins {
-    if study.objection(study.rules.with_needs(only(name))) is some(objection) {
-      text.add("{name} can never be loaded, since {objection}.\n")
-    }
-  }
-
+  text.add(report.left_out(study))
   text.add("With no plug-ins: {command_line(study, Set())}\n")
-  if study.objection(study.in_use) is some(objection) {
-    text.add(
-      "The plug-ins in use can't be loaded together, since {objection}. Mark those that aren't in use as unused.\n"
-    )
+  if study.in_use_problem() is some(problem) {
+    text.add("No savings can be predicted: {problem}.\n")
   } else {
     text.add("With those in use: {command_line(study, study.in_use)}\n")
   }

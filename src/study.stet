@@ -228,3 +228,9 @@ pub fn Study.objection(self, loaded: Combination) -> Text? {
   exclusion = try @rules.broken_exclusion(loaded)
   "{exclusion.plugin} excludes {exclusion.excluded}"
 }
+
+// Says why there's no present state to predict savings from.
+pub fn Study.in_use_problem(self) -> Text? {
+  objection = try @objection(@in_use)
+  "the plug-ins in use can't all be loaded, since {objection}, so mark one as unused"
+}

@@ -1,0 +1,159 @@
+// Puts the findings into words and tables.
+import unicode
+import ./findings { Figures, Findings }
+import ./least_squares { Estimate }
+import ./metrics { Metric }
+import ./planner
+import ./record { Record }
+import ./rules { Combination, only }
+import ./study { Study }
+import ./trials { Tally }
+
+pub fn costs(study: Study, record: Record) -> Text {
+  findings = Findings(study, record.trials)
+  paragraphs([
+    count_trials(record),
+    own_table(findings),
+    joint_table(findings, "Shared: paid once if any is loaded", wants_shared: true),
+    joint_table(findings, "Clash: paid only if both are loaded", wants_shared: false),
+    failures(findings),
+    left_out(study),
+    cautions(findings, record),
+  ])
+}
+
+pub fn savings(study: Study, record: Record, unwanted: Combination) -> Text {
+  findings = Findings(study, record.trials)
+  removal = findings.removal(unwanted)
+  var removed = "Removing {listed(study, unwanted)}"
+  dependents = removal.removed.difference(unwanted)
+  if not dependents.is_empty() {
+    removed.add(" also removes {listed(study, dependents)}. That")
+  }
+
+  answer = match removal.saving {
+    :expected(figures) => "{removed} is expected to save:\n{saving_table(figures)}"
+    :unmeasured => "{removed} has no figure, because too few trials have settled to tell.\n"
+    :ends_failure(culprit) => "{removed} has no figure, because the application fails with {listed(study, culprit)}, and this would end that. Mark a plug-in as unused to see what the others would save.\n"
+  }
+
+  remaining = removal.remaining_culprits.map(
+    culprit => "The application would still fail with {listed(study, culprit)}.\n"
+  )
+  paragraphs([answer, remaining.join(""), cautions(findings, record)])
+}
+
+fn paragraphs(texts: [Text]) -> Text { texts.filter(text => not text.is_empty()).join("\n") }
+
+pub fn listed(study: Study, plugins: Combination) -> Text {
+  if plugins.is_empty() { "no plug-ins" } else { study.names(plugins).join(", ") }
+}
+
+fn count_trials(record: Record) -> Text {
+  settled = record.trials.count(trial => trial.outcome is :settled(_))
+  crashed = record.trials.count(trial => trial.outcome is :crashed(_))
+  unsettled = record.trials.count(trial => trial.outcome is :never_settled(_))
+  total = record.trials.size.with_noun("trial", "trials")
+  "{total}: {settled} settled, {crashed} crashed, {unsettled} never settled.\n"
+}
+
+// The margin is two standard errors.
+fn cell(estimate: Estimate) -> Text {
+  value = estimate.value.to_fixed(1)
+  "{if value == "-0.0" { "0.0" } else { value }} ±{(2.0 * estimate.error).to_fixed(1)}"
+}
+
+fn row(label: Str, figures: Figures?) -> List<Text> {
+  cells: List<Text> =
+    figures.map(known => known.map(figure => cell(figure))) else Metric.all.map(_ => "?")
+  [copy label] + cells
+}
+
+fn table_of(title: Str, rows: [List<Text>]) -> Text {
+  heading = [copy title] + Metric.all.map(metric => copy metric.title)
+  unicode.format_table([heading] + rows, [:left, :right, :right, :right])
+}
+
+fn own_table(findings: Findings) -> Text {
+  rows = findings.own_costs().map(cost => row(cost.plugins.join(" + "), cost.figures))
+  table_of("Own cost", [row("(the application)", findings.baseline())] + rows)
+}
+
+fn joint_table(findings: Findings, title: Str, wants_shared: Bool) -> Text {
+  groups = findings.study.groups()
+  joint = findings.joint_costs().filter(cost => (cost.cause is :shared(_)) == wants_shared)
+  if joint.is_empty() { return "" }
+  table_of(title, joint.map(cost => {
+    members = groups.filter(group => cost.cause.plugins().has(group[0]))
+    label = members.map(group => group.join(" + ")).join(", ")
+    [label] + cost.amounts.map(amount => amount.map(known => cell(known)) else "-")
+  }))
+}
+
+fn saving_table(figures: Figures) -> Text {
+  rows: List<List<Text>> =
+    Metric.all.map(metric => ["  {metric.title}", cell(figures[Int(metric)])])
+  unicode.format_table(rows, [:left, :right])
+}
+
+// A combination that fails because of a culprit inside it is only counted.
+fn failures(findings: Findings) -> Text {
+  culprits = findings.tallies.culprits()
+  failed = findings.tallies.all().filter(tally => not tally.failures.is_empty())
+  if failed.is_empty() { return "" }
+
+  var text = "Failed trials, which count towards no figure:\n", explained = 0
+  for tally in failed.sorted_by(tally => tally.loaded.size) {
+    if culprits.any(culprit => culprit != tally.loaded and tally.loaded.has_all(culprit)) {
+      explained += tally.failures.size
+    } else {
+      text.add("  {listed(findings.study, tally.loaded)}: {describe_failures(tally)}\n")
+    }
+  }
+
+  if explained > 0 {
+    text.add("  and {explained} more that included one of those\n")
+  }
+
+  text
+}
+
+fn describe_failures(tally: Tally) -> Text {
+  endings = Set.of(tally.failures.map(failure => failure.describe())).keys()
+  "{endings.join("; ")} ({tally.failures.size} of {tally.tries()})"
+}
+
+// The plug-ins that the rules keep out of every trial.
+pub fn left_out(study: Study) -> Text {
+  var text = ""
+  for name in study.plugins {
+    if study.objection(study.rules.with_needs(only(name))) is some(objection) {
+      text.add("{name} can never be loaded, since {objection}.\n")
+    }
+  }
+
+  text
+}
+
+fn cautions(findings: Findings, record: Record) -> Text {
+  var text = ""
+  if planner.next_step(findings.study, record.trials) is not none {
+    text.add(
+      "The study isn't finished, so a shared cost may still be counted as a plug-in's own.\n"
+    )
+  }
+
+  for metric in findings.unexplained() {
+    text.add(
+      "{metric.title}: some readings aren't explained by single plug-ins and pairs, so these figures are rough.\n"
+    )
+  }
+
+  if record.set_aside > 0 {
+    text.add(
+      "{record.set_aside.with_noun("trial", "trials")} from before the study was changed went unused.\n"
+    )
+  }
+
+  text
+}
