@@ -62,9 +62,9 @@ pub data JointCost { cause: Cause, amounts: List<Estimate?> }
 pub fn Findings.joint_costs(self) -> List<JointCost> {
   causes = Set.of(@fits.flat_map(fitted => fitted.between_plugins()))
   joint = causes.map(cause => JointCost {
-    cause: copy cause,
+    cause,
     amounts: @fits.map(fitted => if fitted.between_plugins().has(cause) {
-      fitted.amount([cause])
+      fitted.amount([copy cause])
     } else {
       none
     }),

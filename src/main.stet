@@ -8,15 +8,25 @@ import ./overview
 import ./record { Record }
 import ./report
 import ./rules { Combination }
+import ./session
 import ./study { Study }
 
 // Finds out what each of an application's plug-ins costs in memory, threads and idle CPU.
 type Command =
   | check(study: cli.File)  // show how the study file is understood, and launch nothing
   | once(study: cli.File, plugins: List<Text>)  // launch one combination, and show its output
-  | report(study: cli.File, record: cli.File)  // show the costs
+  // make the trials that the record lacks, and report
+  | run(study: cli.File, record: cli.File, RunOptions)
+  | report(study: cli.File, record: cli.File)                   // show the costs
   | savings(study: cli.File, record: cli.File, plugins: Names)  // predict what removing these saves
 
+data RunOptions {
+  trials: TrialCount?,  // stop after N more trials (by default, 12 for each plug-in and 40 more)
+}
+
+RunOptions is cli.Cli { trials as "--trials N" }
+
+type TrialCount = Int where it >= 1
 type Names = List<Text> where it.size > 0
 
 Command is cli.Cli
@@ -70,17 +80,43 @@ fn with_launches(work: fn() fails Stop | CannotRun | Interrupted | io.Error) {
   if stop is some(reason) { fail reason }
 }
 
-fn launch_once(study: Study, names: [Text]) {
+fn launch_once(study_path: Path, names: [Text]) {
+  study = read_study(study_path)
   loaded = study.rules.with_needs(named_plugins(study, names))
   if study.objection(loaded) is some(objection) {
     fail Stop { exit_code: bad_input, message: "those can't be loaded together, since {objection}" }
   }
 
   with_launches(() => {
+    _lock = lock_study(study_path)
     outcome = launcher.run_trial(study, loaded, shows_output: true)
     if outcome is not :settled(_) { fail Stop { exit_code: failed, message: outcome.describe() } }
     print(outcome.describe())
   })
+}
+
+// Two copies of an application share memory and compete for processors, which would spoil the
+// figures of both. A study that this user can't write can't be locked, and is run without.
+fn lock_study(path: Path) -> io.Lock? {
+  io.lock(path, wait: 0s) catch e {
+    match e.reason {
+      :busy => fail Stop { exit_code: failed, message: "this study is already being run" }
+      :denied | :read_only | :not_file => none
+      else => fail e
+    }
+  }
+}
+
+fn run_trials(study_path: Path, record_path: Path, options: RunOptions) {
+  study = read_study(study_path)
+  with_launches(() => {
+    _lock = lock_study(study_path)
+    record.create_if_missing(record_path)
+    earlier = read_record(study, record_path).trials
+    session.run(study, record_path, earlier, options.trials else session.usual_limit(study))
+  })
+
+  print(report.costs(study, read_record(study, record_path)))
 }
 
 fn print_savings(study: Study, record_path: Path, names: [Text]) {
@@ -98,7 +134,9 @@ fn print(text: Str) { Console.print(text.trim_suffix("\n")) }
 fn perform(command: Command) {
   match command {
     :check(study_file) => print(overview.describe(read_study(study_file.path())))
-    :once(study_file, names) => launch_once(read_study(study_file.path()), names)
+    :once(study_file, names) => launch_once(study_file.path(), names)
+    :run(study_file, record_file, options) =>
+      run_trials(study_file.path(), record_file.path(), options)
     :report(study_file, record_file) => {
       study = read_study(study_file.path())
       print(report.costs(study, read_record(study, record_file.path())))

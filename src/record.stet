@@ -62,6 +62,9 @@ pub fn line_for(study: Study, trial: Trial) -> Text {
   "{json.encode(entry)}\n"
 }
 
+// Makes an empty record if there's none, so that a wrong path shows before any trial is made.
+pub fn create_if_missing(path: Path) { io.update(path, contents => copy contents else []) }
+
 // Replaces the file in one step, so that a crash can't leave half a line.
 pub fn add(path: Path, study: Study, trial: Trial) {
   line = line_for(study, trial)

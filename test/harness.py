@@ -1,6 +1,7 @@
 """What the scripts share. Each runs in an empty folder, with the built program in $PROGRAM."""
 import os
 import pathlib
+import re
 import shlex
 import subprocess
 import sys
@@ -37,3 +38,12 @@ def running_apps():
 
 def expect_near(actual, expected, tolerance):
     assert abs(actual - expected) <= tolerance, f"expected {expected}, but got {actual}"
+
+
+def row_of(report, label):
+    """The values in the row of a table that has this label, without their margins."""
+    for line in report.splitlines():
+        name, *cells = re.split(r"  +", line.strip())
+        if name == label:
+            return [cell.split()[0] for cell in cells]
+    raise AssertionError(f"no row for {label} in:\n{report}")
