@@ -33,6 +33,13 @@ pub fn Findings.baseline(self) -> Figures? { @figures(fitted => fitted.total(Set
 // What these plug-ins cost between them, apart from what they share with others or need.
 pub data OwnCost { plugins: List<Text>, figures: Figures? }
 
+// A plug-in that clearly makes the application smaller has probably broken some part of it, such as
+// a helper whose crash couldn't be seen.
+pub fn OwnCost.is_too_good(self) -> Bool {
+  @figures is some(figures)
+    and figures.any(figure => figure.value < -interactions.convincing * figure.error)
+}
+
 // The study's groups, dearest first. Groups are merged if no settled trial had one without the
 // other, as when a plug-in crashes unless another is there.
 pub fn Findings.own_costs(self) -> List<OwnCost> {

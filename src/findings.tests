@@ -70,3 +70,10 @@ test "a cost that takes three plug-ins is admitted to be unexplained" {
   app = App { costs: [Cost { plugins: ["a", "b", "c"], at_least: 3, mib: 100 }] }
   expect Findings(study, app.planned_trials(study)).unexplained() == [:memory]
 }
+
+test "a plug-in that makes the application smaller is suspected, and a free one isn't" {
+  study = study_of(["a", "b"])
+  findings = Findings(study, App { costs: [own("a", -40)], noise: 1.0 }.planned_trials(study))
+  expect findings.own_costs().filter(cost => cost.is_too_good()).map(cost => cost.plugins)
+    == [["a"]]
+}

@@ -16,6 +16,7 @@ pub fn costs(study: Study, record: Record) -> Text {
     own_table(findings),
     joint_table(findings, "Shared: paid once if any is loaded", wants_shared: true),
     joint_table(findings, "Clash: paid only if both are loaded", wants_shared: false),
+    too_good(findings),
     failures(findings),
     left_out(study),
     cautions(findings, record),
@@ -77,6 +78,14 @@ fn table_of(title: Str, rows: [List<Text>]) -> Text {
 fn own_table(findings: Findings) -> Text {
   rows = findings.own_costs().map(cost => row(cost.plugins.join(" + "), cost.figures))
   table_of("Own cost", [row("(the application)", findings.baseline())] + rows)
+}
+
+fn too_good(findings: Findings) -> Text {
+  suspicious = findings.own_costs().filter(cost => cost.is_too_good())
+  lines = suspicious.map(
+    cost => "{cost.plugins.join(" + ")} costs less than nothing. Check that it doesn't break something.\n"
+  )
+  lines.join("")
 }
 
 fn joint_table(findings: Findings, title: Str, wants_shared: Bool) -> Text {
