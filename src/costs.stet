@@ -86,6 +86,9 @@ pub fn Costs.circles(self) -> List<List<Text>> {
 // How many times further off the readings are than noise would explain, and at least 1.
 pub fn Costs.misfit(self) -> F64 { @fit.misfit() }
 
+// The score of a cause that would explain this share of what's still unexplained.
+pub fn Costs.score_to_explain(self, share: F64) -> F64 { (share * @fit.excess_squares()).sqrt() }
+
 // Whether the readings as a whole, or any one of them, are further off than noise is likely to be.
 pub fn Costs.leaves_unexplained(self) -> Bool { @misfit() > 1.5 or @fit.largest_residual() > 5.0 }
 

@@ -24,8 +24,13 @@ pub fn next(study: Study, made: [Trial], untried: [Pair]) -> Combination? {
   }
 
   if leads.max_by(lead => lead.score) is some(best) { return best.loaded }
+  tried = study.pairs().filter(pair => tallies.of(pair.loaded).tries() > 0)
   for fitted in fits {
-    if next_cross_check(study, fitted, untried) is some(loaded) { return loaded }
+    if fitted.leaves_unexplained() and first_meeting(tried, untried) is some(loaded) {
+      return loaded
+    }
+
+    if next_cross_check(study, fitted, tried, untried) is some(loaded) { return loaded }
     if next_confirmation(study, fitted, tallies) is some(loaded) { return loaded }
   }
 
@@ -61,10 +66,20 @@ fn suspects(fitted: Costs, readings: [Reading], untried: [Pair]) -> List<Lead> {
   })
 }
 
+// A cost that nearly every plug-in shares looks like the application's own, and makes no one pair
+// suspect. It shows once each plug-in has been in a pair, and those that haven't are paired up.
+fn first_meeting(tried: [Pair], untried: [Pair]) -> Combination? {
+  paired = Set.of(tried.flat_map(pair => [pair.first, pair.second]))
+  untried.first_where(pair => not paired.has(pair.first) and not paired.has(pair.second))?.loaded
+}
+
+// In a large circle, each plug-in is cross-checked with only this many others.
+const enough_partners = 5
+
 // Different causes can fit the same readings, and yet predict different savings. A cost may really
 // be that of a plug-in which is only needed by the one that's blamed. Two shared costs that overlap
-// may be one, and one may be two. Trying every pair of the plug-ins involved tells these apart.
-fn next_cross_check(study: Study, fitted: Costs, untried: [Pair]) -> Combination? {
+// may be one, and one may be two. Trying pairs of the plug-ins involved tells these apart.
+fn next_cross_check(study: Study, fitted: Costs, tried: [Pair], untried: [Pair]) -> Combination? {
   var scopes =
     fitted.between_plugins().map(cause => study.rules.with_needs(Set.of(cause.plugins())))
   circles = fitted.circles().map(circle => Set.of(circle))
@@ -74,9 +89,25 @@ fn next_cross_check(study: Study, fitted: Costs, untried: [Pair]) -> Combination
     }
   }
 
-  untried.first_where(
-    pair => scopes.any(scope => scope.has(pair.first) and scope.has(pair.second))
-  )?.loaded
+  for scope in scopes {
+    inside = tried.filter(pair => is_inside(pair, scope))
+    for pair in untried {
+      if is_inside(pair, scope)
+          and min(partners(pair.first, inside), partners(pair.second, inside)) < enough_partners {
+        return pair.loaded
+      }
+    }
+  }
+
+  none
+}
+
+fn is_inside(pair: Pair, scope: Combination) -> Bool {
+  scope.has(pair.first) and scope.has(pair.second)
+}
+
+fn partners(plugin: Str, pairs: [Pair]) -> Int {
+  pairs.count(pair => pair.first == plugin or pair.second == plugin)
 }
 
 // A cost of just two plug-ins has no other pair to vouch for it, so its own trial is repeated.

@@ -100,3 +100,13 @@ test "one wrong reading is repeated, and isn't taken for a cost" {
   expect made[earlier.size].loaded == mixture
   expect interactions.explain(study, made, :memory).between_plugins() == []
 }
+
+test "a runtime that many plug-ins share is found without trying every pair of them" {
+  set_time_limit(120s)
+  (study, plain) = studio(40, runtimes: 0, clashes: 0, noise: 0.5, seed: 1)
+  runtime = Cost { plugins: study.plugins.last_items(each(20, 35, 40)), mib: 100 }
+  app = App { ..plain, costs: plain.costs + [runtime] }
+  made = app.planned_trials(study)
+  expect made.size < 300
+  expect_savings_within([8.0, 0.01, 1.5], study, app, made)
+}

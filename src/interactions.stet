@@ -12,6 +12,10 @@ pub const convincing = 4.0
 const still_convincing = 3.5  // Lower, so that a cost doesn't come and go on the border.
 const surprising = 2.5
 
+// While much is unexplained, almost any cause would explain a little of it. Without this floor the
+// fit fills up with those, which is slow and hides the real ones.
+const least_share = 0.05
+
 // A pair that has run by itself. `excess` is how far it was above the sum of its two halves, in
 // standard errors, and `rows` says which readings are its own.
 type TriedPair { pair: Pair, excess: F64, rows: List<Int> }
@@ -54,7 +58,7 @@ fn Evidence.select(self, pairs: [TriedPair]) -> Costs {
     open = candidates(fitted, pairs).filter(cause => (times_added.get(cause) else 0) < 2)
     scores = open.map(cause => fitted.score(cause, @readings))
     best = scores.find_max_by(score => score) else return fitted
-    if scores[best] < convincing { return fitted }
+    if scores[best] < max(convincing, fitted.score_to_explain(least_share)) { return fitted }
 
     times_added.increment(open[best])
     fitted.add(open[best], @readings)
@@ -100,6 +104,14 @@ fn candidates(fitted: Costs, pairs: [TriedPair]) -> List<Cause> {
     for left in circles_of(first, circles) {
       for right in circles_of(second, circles) { causes.add(:shared(joined(left, right))) }
     }
+  }
+
+  // A cost that nearly all share can't grow from a pair, since a small circle explains none of it.
+  cheap = pairs.filter(tried => tried.excess <= -surprising)
+  if cheap.size > 1 {
+    causes.add(
+      :shared(joined(cheap.map(tried => tried.pair.first), cheap.map(tried => tried.pair.second)))
+    )
   }
 
   for circle in circles {

@@ -86,6 +86,11 @@ pub fn Fit.misfit(self) -> F64 {
   max((dot(@residuals, @residuals) / F64(spare_rows)).sqrt(), 1.0)
 }
 
+// The part of the residuals' sum of squares that's more than their deviations would explain.
+pub fn Fit.excess_squares(self) -> F64 {
+  max(dot(@residuals, @residuals) - F64(@weights.size - @axes.size), 0.0)
+}
+
 // In standard deviations.
 pub fn Fit.largest_residual(self) -> F64 {
   @residuals.map(residual => residual.abs()).max() else 0.0
