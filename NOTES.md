@@ -12,3 +12,18 @@
 5. A cost that plug-ins share is counted once, and is promised as a saving only when the last of them goes.
 6. Nothing from one trial is left running for the next, and no other process is counted or stopped.
 7. Stopping a run loses no finished trial.
+
+## Other rules
+- Plug-ins are passed in the order of the study file. An exclusion works both ways.
+- Plug-ins also get one combined figure if no trial that settled had one without the other.
+- An application that exits, even with 0, has crashed, unless the study says `detaches`. So has a family in which a helper is killed by any signal but TERM, INT, HUP or PIPE, or an orphan exits with an error.
+- A steady load settles however high it is. A family with a stopped process doesn't.
+- A combination is blamed once it has failed twice and never settled. One that fails only sometimes is listed, and its settled trials count.
+- A removal that would end a failure gets no figure, since what the failure costs is unknown.
+- Savings start from the plug-ins that aren't marked `unused`, and are refused if those break a rule.
+- A plug-in that clearly costs less than nothing is pointed out as suspect.
+- A failure with no plug-ins is recorded, and ends the run. A trial that's interrupted, or whose program can't be started, isn't recorded.
+- A run makes at most 12 trials for each figure and 40 more, unless `--trials` says otherwise. The report says if the plan isn't finished.
+- A recorded trial goes unused once the study would launch or judge it differently, and one that never settled is made again if the timeout is raised. An update of the application or a plug-in isn't noticed, so start a new record then.
+- The family gets SIGTERM after each trial, and SIGKILL 2 s later. If plugcost itself gets SIGKILL, only the process that it launched is killed.
+- A study can't be run twice at once, unless its file is read-only and so can't be locked.

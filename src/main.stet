@@ -13,15 +13,14 @@ import ./study { Study }
 
 // Finds out what each of an application's plug-ins costs in memory, threads and idle CPU.
 type Command =
-  | check(study: cli.File)  // show how the study file is understood, and launch nothing
-  | once(study: cli.File, plugins: List<Text>)  // launch one combination, and show its output
-  // make the trials that the record lacks, and report
-  | run(study: cli.File, record: cli.File, RunOptions)
+  | check(study: cli.File)                                      // show how the study is read
+  | once(study: cli.File, plugins: List<Text>)                  // launch one combination
+  | run(study: cli.File, record: cli.File, RunOptions)          // make the trials, and report
   | report(study: cli.File, record: cli.File)                   // show the costs
   | savings(study: cli.File, record: cli.File, plugins: Names)  // predict what removing these saves
 
 data RunOptions {
-  trials: TrialCount?,  // stop after N more trials (by default, 12 for each plug-in and 40 more)
+  trials: TrialCount?,  // stop after N more trials
 }
 
 RunOptions is cli.Cli { trials as "--trials N" }
