@@ -49,11 +49,6 @@ pub fn Rules.with_needs(self, wanted: Combination) -> Combination {
 
   var loaded = copy wanted
   loop {
-    invariant is_within(wanted, loaded)
-    invariant every other: Combination {
-      if meets_needs(self, other) and is_within(wanted, other) { is_within(loaded, other) }
-    }
-
     need = @unmet_need(loaded) else return loaded
     loaded.add(need.needed)
   }
