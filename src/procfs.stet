@@ -20,18 +20,21 @@ pub fn Task.is_same_as(self, other: Task) -> Bool {
   @pid == other.pid and @start_time == other.start_time
 }
 
+// A count of KiB, ticks or threads. No real process comes near this, and a family's sum fits.
+type Amount = Int where 0 <= it <= 1 << 40
+
 // The second field is the program's name in parentheses, which may hold any bytes, even ") ".
 fn parse_stat(pid: Int, line: [u8]) -> Task? {
   (_, after_name) = line.cut_last(')')
   fields = (try after_name).words().list()
   var cpu_ticks = 0
-  for number in 14..=17 { cpu_ticks += try field(fields, number) }
+  for number in 14..=17 { cpu_ticks += try Amount.of(try field(fields, number)) }
   Task {
     pid,
     parent: try field(fields, 4),
     state: try (try fields.first()).first(),
-    threads: try Size.of(try field(fields, 20)),
-    cpu_ticks: try Size.of(cpu_ticks),
+    threads: try Amount.of(try field(fields, 20)),
+    cpu_ticks,
     start_time: try field(fields, 22),
     wait_status: try field(fields, 52),
   }
@@ -87,11 +90,16 @@ fn below(ancestor: Int, processes: [Task]) -> List<Task> {
   found
 }
 
-// Reads a line such as "Pss:   785 kB".
-fn kib_in(text: [u8], label: Str) -> Int? {
+// Reads a line such as "Pss:   785 kB". Returns none if there's no such line.
+fn kib_in(text: [u8], label: Str) -> Amount? {
   for line in text.split('\n') {
-    (name, value) = line.cut(':')
-    if name == label.bytes { return (try (try value).words().first()).to_int() }
+    (name, some(value)) = line.cut(':') else continue
+    if name != label.bytes { continue }
+    if value.words().first()?.to_int() is some(number) and Amount.of(number) is some(kib) {
+      return kib
+    }
+
+    fail io.error("/proc", :invalid)
   }
 
   none

@@ -60,3 +60,8 @@ test "strangers and their children are left out" {
 }
 
 test "a stopped process is noticed" { expect sample(descendants(1, []), 1s).is_paused }
+
+test "an impossible figure is refused" {
+  expect parse_stat(5, stat_line(5, 4, "S", 1).replace(" 3 4 ", " 9223372036854775807 4 ")) is none
+  expect kib_in("VmRSS:303030303030303030", "VmRSS") fails io.Error { reason: :invalid, .. }
+}
