@@ -1,6 +1,7 @@
 // These tests run the real main on a simulated machine.
 import server/scenarios { CommandResult, run_command, write_file }
-import ./pretend { App, Cost, own }
+import ./pretend { App, Cost, needs, own }
+import ./trials { Trial }
 
 const study_text = """
   launch app --on=\{loaded}
@@ -81,13 +82,13 @@ fn write_studio(trial_count: Size = 1000) {
     leaks: [["leaky", "sync"]],
   }
 
-  studio = study.parse(studio_text)
-  made = app.planned_trials(studio)
-  write_file("study", studio_text)
-  write_file(
-    "record",
-    made.first_items(trial_count).map(trial => record.line_for(studio, trial)).join(""),
-  )
+  write_files(studio_text, app.planned_trials(study.parse(studio_text)).first_items(trial_count))
+}
+
+fn write_files(text: Str, made: [Trial]) {
+  parsed = study.parse(text)
+  write_file("study", text)
+  write_file("record", made.map(trial => record.line_for(parsed, trial)).join(""))
 }
 
 test "report shows own costs, shared costs, clashes and failures" with scenarios {
@@ -156,5 +157,38 @@ test "an unfinished study says so" with scenarios {
     write_studio(each(0, 1, 5, 20))
     expect run_command("report study record").stdout.contains("The study isn't finished")
     expect run_command("savings study record sync").stdout.contains("The study isn't finished")
+  })
+}
+
+const lettering_text = "launch app \{each}\nplugin tones\nplugin lettering\nplugin fonts"
+
+// Lettering crashes without fonts, and the study doesn't say so.
+fn lettering_app() -> App {
+  App {
+    base_mib: 40,
+    costs: [own("tones", 30), own("lettering", 80), own("fonts", 20)],
+    hidden: [needs("lettering", "fonts")],
+  }
+}
+
+fn write_lettering(app: App) {
+  write_files(lettering_text, app.planned_trials(study.parse(lettering_text)))
+}
+
+fn savings_for(names: Str) -> Text { run_command("savings study record {names}").stdout }
+
+// The answer is a figure, with no word of a failure.
+fn expect_saving(names: Str, mib: Int) {
+  answer = savings_for(names)
+  expect answer.contains("Memory MiB  {mib}.0 ")
+  expect not answer.contains("fail")
+}
+
+test "a set in use that works isn't said to fail" with scenarios {
+  with_tool(() => {
+    write_lettering(lettering_app())
+    expect_saving("tones", 30)
+    expect_saving("lettering", 80)
+    expect_saving("lettering fonts", 100)
   })
 }

@@ -16,14 +16,21 @@ pub data Cost {
   cpu: F64 = 0.0,
 }
 
+// A need that the study doesn't state. With all of `plugins` and none of `any_of`, it fails.
+pub data Hidden { plugins: List<Text>, any_of: List<Text>, leaks: Bool = false }
+
 pub data App {
+  base_mib: Int = 200,
   costs: List<Cost>,
+  hidden: List<Hidden> = [],
   crashes: List<List<Text>> = [],  // It crashes if all of one of these are loaded.
   leaks: List<List<Text>> = [],
   noise: F64 = 0.0,  // The standard deviation of memory in MiB, and five times that of the CPU.
 }
 
 pub fn own(plugin: Str, mib: Int) -> Cost { Cost { plugins: [plugin], mib } }
+
+pub fn needs(plugin: Str, needed: Str) -> Hidden { Hidden { plugins: [plugin], any_of: [needed] } }
 
 pub fn study_of(lines: [Text]) -> Study {
   study.parse("launch app \{each}\n{lines.map(line => "plugin {line}").join("\n")}")
@@ -32,18 +39,23 @@ pub fn study_of(lines: [Text]) -> Study {
 pub fn App.true_usage(self, loaded: Combination) -> Usage {
   paid = @costs.filter(cost => cost.plugins.count(plugin => loaded.has(plugin)) >= cost.at_least)
   Usage {
-    memory_kib: 1024 * (200 + paid.sum(cost => cost.mib)),
+    memory_kib: 1024 * (@base_mib + paid.sum(cost => cost.mib)),
     threads: 4 + paid.sum(cost => cost.threads),
     cpu_percent: 1.0 + paid.sum(cost => cost.cpu),
   }
 }
 
 pub fn App.trial(self, loaded: Combination, edit rng: random.Rng) -> Trial {
-  if @crashes.any(plugins => plugins.all(plugin => loaded.has(plugin))) {
+  unmet = @hidden.filter(
+    need => need.plugins.all(plugin => loaded.has(plugin))
+      and not need.any_of.any(plugin => loaded.has(plugin))
+  )
+  if unmet.any(need => not need.leaks)
+      or @crashes.any(plugins => plugins.all(plugin => loaded.has(plugin))) {
     return Trial { loaded, outcome: :crashed("the application was killed by SIGSEGV") }
   }
 
-  if @leaks.any(plugins => plugins.all(plugin => loaded.has(plugin))) {
+  if not unmet.is_empty() or @leaks.any(plugins => plugins.all(plugin => loaded.has(plugin))) {
     return Trial { loaded, outcome: :never_settled(60_000) }
   }
 
