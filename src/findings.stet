@@ -96,6 +96,17 @@ pub data Removal { removed: Combination, saving: Saving, remaining_culprits: Lis
 
 // Predicts the effect of taking plug-ins out of those in use.
 pub fn Findings.removal(self, unwanted: Combination) -> Removal {
+  // The set in use is said to fail only if it has been tried, and has never settled.
+  claim if result.saving is :ends_failure(_) or not result.remaining_culprits.is_empty() {
+    not @tallies.of(@study.in_use).failures.is_empty()
+      and @tallies.of(@study.in_use).usages.is_empty()
+  }
+
+  // What's left is never said to fail if it has settled.
+  claim if not result.remaining_culprits.is_empty() {
+    @tallies.of(@study.rules.without(@study.in_use, unwanted)).usages.is_empty()
+  }
+
   before = @study.in_use
   after = @study.rules.without(before, unwanted)
   culprits = @tallies.culprits()

@@ -1,4 +1,4 @@
-import ./pretend { App, Cost, own, study_of }
+import ./pretend { App, Cost, Hidden, own, study_of }
 import ./rules
 
 fn mib(figures: Figures?) -> Text { figures.map(found => found[0].value.to_fixed(0)) else "?" }
@@ -76,4 +76,71 @@ test "a plug-in that makes the application smaller is suspected, and a free one 
   findings = Findings(study, App { costs: [own("a", -40)], noise: 1.0 }.planned_trials(study))
   expect findings.own_costs().filter(cost => cost.is_too_good()).map(cost => cost.plugins)
     == [["a"]]
+}
+
+type Plugin = Int where 0 <= it < 5
+
+// Something that's so of two plug-ins, or of one if both are the same.
+type Fact =
+  | stated_need(Plugin, Plugin)
+  | stated_exclusion(Plugin, Plugin)
+  | unused(Plugin)
+  | crash(Plugin, Plugin)
+  | hidden_need(Plugin, Plugin)
+  | either_need(Plugin, Plugin, Plugin)  // The first needs one of the other two.
+  | joint_need(Plugin, Plugin, Plugin)   // The first two together need the third.
+
+type Facts = List<Fact> where it.size <= 6
+
+fn studio_of(facts: Facts) -> (Study, App) {
+  var lines = List.filled_by(5, index => "p{index}")
+  var app = App { costs: List.filled_by(5, index => own("p{index}", 10 << index)) }
+  for fact in facts {
+    match fact {
+      :stated_need(a, b) => lines[a].add(" needs p{b}")
+      :stated_exclusion(a, b) => lines[a].add(" excludes p{b}")
+      :unused(a) => lines[a].add(" unused")
+      :crash(a, b) => app.crashes.push(["p{a}", "p{b}"])
+      :hidden_need(a, b) => app.hidden.push(pretend.needs("p{a}", "p{b}"))
+      :either_need(a, b, c) =>
+        app.hidden.push(Hidden { plugins: ["p{a}"], any_of: ["p{b}", "p{c}"] })
+      :joint_need(a, b, c) =>
+        app.hidden.push(Hidden { plugins: ["p{a}", "p{b}"], any_of: ["p{c}"], leaks: true })
+    }
+  }
+
+  (study_of(lines), app)
+}
+
+fn has_settled(made: [Trial], loaded: Combination) -> Bool {
+  made.any(trial => trial.loaded == loaded and trial.outcome is :settled(_))
+}
+
+fn was_tried(made: [Trial], loaded: Combination) -> Bool {
+  made.any(trial => trial.loaded == loaded)
+}
+
+fn expect_no_false_alarm(study: Study, made: [Trial]) {
+  findings = Findings(study, made)
+  for unwanted in pretend.subsets(study.names(study.in_use)) {
+    removal = findings.removal(unwanted)
+    says_still_fails = not removal.remaining_culprits.is_empty()
+    if says_still_fails or removal.saving is :ends_failure(_) {
+      expect was_tried(made, study.in_use) and not has_settled(made, study.in_use)
+    }
+
+    if says_still_fails {
+      expect not has_settled(made, study.in_use.difference(removal.removed))
+    }
+  }
+}
+
+test "the set in use is tried, and no set that settled is ever said to fail" (facts: Facts) {
+  set_time_limit(120s)
+  (study, app) = studio_of(facts)
+  made = app.planned_trials(study)
+  expect made.all(trial => study.rules.allows(trial.loaded))
+  if not study.rules.allows(study.in_use) { return }
+  expect was_tried(made, study.in_use)
+  for count in 0..=made.size { expect_no_false_alarm(study, made[..count]) }
 }
