@@ -12,6 +12,7 @@
 5. A cost that plug-ins share is counted once, and is promised as a saving only when the last of them goes.
 6. Nothing from one trial is left running for the next, and no other process is counted or stopped.
 7. Stopping a run loses no finished trial.
+8. I'm never told that the application would fail with a set that has settled, or that it fails with the set in use before that has been tried.
 
 ## Other rules
 - Plug-ins are passed in the order of the study file. An exclusion works both ways.
@@ -19,7 +20,8 @@
 - An application that exits, even with 0, has crashed, unless the study says `detaches`. So has a family in which a helper is killed by any signal but TERM, INT, HUP or PIPE, or an orphan exits with an error.
 - A steady load settles however high it is. A family with a stopped process doesn't.
 - A combination is blamed once it has failed twice and never settled. One that fails only sometimes is listed, and its settled trials count.
-- A removal that would end a failure gets no figure, since what the failure costs is unknown.
+- The set in use is launched whenever the stated rules allow it, whatever else has failed.
+- A removal that would end a failure gets no figure, since what the failure costs is unknown. Nor does one that might, while the set in use is untried.
 - Savings start from the plug-ins that aren't marked `unused`, and are refused if those break a rule.
 - A plug-in that clearly costs less than nothing is pointed out as suspect.
 - A failure with no plug-ins is recorded, and ends the run. A trial that's interrupted, or whose program can't be started, isn't recorded.

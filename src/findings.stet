@@ -92,7 +92,11 @@ pub type Saving =
 
 // `removed` includes the plug-ins that need the unwanted ones. `remaining_culprits` would still
 // make the application fail.
-pub data Removal { removed: Combination, saving: Saving, remaining_culprits: List<Combination> }
+pub data Removal {
+  removed: Combination,
+  saving: Saving,
+  remaining_culprits: List<Combination> = [],
+}
 
 // Predicts the effect of taking plug-ins out of those in use.
 pub fn Findings.removal(self, unwanted: Combination) -> Removal {
@@ -109,19 +113,27 @@ pub fn Findings.removal(self, unwanted: Combination) -> Removal {
 
   before = @study.in_use
   after = @study.rules.without(before, unwanted)
-  culprits = @tallies.culprits()
-  ended = culprits.first_where(culprit => before.has_all(culprit) and not after.has_all(culprit))
-  saving: Saving = if ended is some(culprit) {
-    :ends_failure(culprit)
-  } else if @figures(fitted => fitted.saving(before, after)) is some(figures) {
-    :expected(figures)
-  } else {
-    :unmeasured
+  removed = before.difference(after)
+  culprits = @tallies.culprits().filter(culprit => before.has_all(culprit))
+  ended = culprits.first_where(culprit => not after.has_all(culprit))
+  if @tallies.of(before).has_only_failed() and not culprits.is_empty() {
+    if @tallies.of(after).has_settled() {
+      return Removal { removed, saving: :ends_failure(ended else before) }
+    }
+
+    return Removal {
+      removed,
+      saving: if ended is some(culprit) { :ends_failure(culprit) } else { @predicted(after) },
+      remaining_culprits: culprits.filter(culprit => after.has_all(culprit)),
+    }
   }
 
-  Removal {
-    removed: before.difference(after),
-    saving,
-    remaining_culprits: culprits.filter(culprit => after.has_all(culprit)),
-  }
+  // A part may fail just for want of the rest, so only a trial of the whole can tell.
+  may_end_failure = ended is not none and not @tallies.of(before).has_settled()
+  Removal { removed, saving: if may_end_failure { :unmeasured } else { @predicted(after) } }
+}
+
+fn Findings.predicted(self, after: Combination) -> Saving {
+  figures = @figures(fitted => fitted.saving(@study.in_use, after)) else return :unmeasured
+  :expected(figures)
 }

@@ -43,6 +43,14 @@ test "a plug-in that fails gets no figure, and nor does ending a failure" {
   expect findings.removal(rules.only("d")).remaining_culprits.size == 2
 }
 
+test "a removal that leaves a set that has settled ends the failure, whatever was blamed" {
+  study = study_of(["a", "b", "c needs a b", "d"])
+  app = App { costs: [], hidden: [pretend.needs("a", "b")], crashes: [["c", "d"]] }
+  findings = Findings(study, app.planned_trials(study))
+  expect saved_memory(findings, ["d"]) == "ends a+b+c+d"
+  expect findings.removal(rules.only("d")).remaining_culprits == []
+}
+
 test "plug-ins that only ever settled together get one figure" {
   study = study_of(["a needs b", "b"])
   made = App { costs: [own("a", 1), own("b", 2)] }.all_trials(study)

@@ -67,7 +67,7 @@ const studio_text = """
   """
 
 // Writes a study, and the record of its first trials.
-fn write_studio(trial_count: Size = 1000) {
+fn write_studio(trial_count: Size = 1000, text: Str = studio_text) {
   app = App {
     costs: [
       own("ink", 5),
@@ -82,7 +82,7 @@ fn write_studio(trial_count: Size = 1000) {
     leaks: [["leaky", "sync"]],
   }
 
-  write_files(studio_text, app.planned_trials(study.parse(studio_text)).first_items(trial_count))
+  write_files(text, app.planned_trials(study.parse(text)).first_items(trial_count))
 }
 
 fn write_files(text: Str, made: [Trial]) {
@@ -144,6 +144,9 @@ test "savings refuses a question that has no answer" with scenarios {
     expect run_command("savings study record").exit_code == 2
     expect run_command("savings study study ink").stderr.contains("line 1, isn't a trial")
     write_file("study", studio_text.replace("old unused", "old"))
+    expect savings_for("old").contains("has no figure, because too few trials have settled")
+    expect not savings_for("ink").contains("fail")
+    write_studio(text: studio_text.replace("old unused", "old"))
     expect run_command("savings study record old").stdout
       .contains("has no figure, because the application fails with old")
     expect run_command("savings study record ink").stdout.contains("would still fail with old")
@@ -175,6 +178,8 @@ fn write_lettering(app: App) {
   write_files(lettering_text, app.planned_trials(study.parse(lettering_text)))
 }
 
+fn report_text() -> Text { run_command("report study record").stdout }
+
 fn savings_for(names: Str) -> Text { run_command("savings study record {names}").stdout }
 
 // The answer is a figure, with no word of a failure.
@@ -190,5 +195,20 @@ test "a set in use that works isn't said to fail" with scenarios {
     expect_saving("tones", 30)
     expect_saving("lettering", 80)
     expect_saving("lettering fonts", 100)
+  })
+}
+
+test "a plug-in that crashes whatever else is loaded is blamed" with scenarios {
+  with_tool(() => {
+    app = App { ..lettering_app(), crashes: [["lettering"]] }
+    expect app.planned_trials(study.parse(lettering_text))
+      .any(trial => trial.loaded.size == 3 and trial.outcome is :crashed(_))
+    write_lettering(app)
+    expect report_text().contains("lettering                   ?         ?           ?\n")
+    expect not report_text().contains("fails without")
+    expect savings_for("lettering")
+      .contains("has no figure, because the application fails with lettering, and this would end")
+    expect savings_for("tones").contains("Memory MiB  30.0 ")
+    expect savings_for("tones").ends_with("The application would still fail with lettering.\n")
   })
 }

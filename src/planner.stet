@@ -37,6 +37,7 @@ pub fn next_step(study: Study, made: [Trial]) -> Step? {
 fn Planner.wish(self, made: [Trial]) -> (Combination, Purpose)? {
   if @tallies.of(Set()).usages.size < repeats { return (Set(), :baseline) }
   if @next_single() is some(loaded) { return (loaded, :single) }
+  if @wants_in_use() { return (@study.in_use, :mixture) }
   if @next_to_trace() is some(loaded) { return (loaded, :failure) }
   if @next_mixture() is some(loaded) { return (loaded, :mixture) }
   (try follow_up.next(@study, made, @untried_pairs()), :surprise)
@@ -63,6 +64,11 @@ fn Planner.shuffled_singles(self, seed: Int) -> List<Combination> {
   var singles = copy @singles, rng = random.new(seed)
   rng.shuffle(edit singles)
   singles
+}
+
+// The set in use is tried even if a part of it fails, since that part may only lack the rest.
+fn Planner.wants_in_use(self) -> Bool {
+  @study.rules.allows(@study.in_use) and @tallies.of(@study.in_use).tries() < repeats
 }
 
 fn Planner.has_culprit(self, loaded: Combination) -> Bool {
@@ -105,16 +111,8 @@ const mixture_divisors = [1, 2, 4, 8, 3, 6]
 // With fewer, a small study would have hardly more readings than costs to fit.
 const fewest_mixtures = 24
 
-// What's in use today, then a random mixture for each group, and then as many more as it takes
-// for every pair to have met.
+// A random mixture for each group, and then as many more as it takes for every pair to have met.
 fn Planner.next_mixture(self) -> Combination? {
-  in_use = @study.in_use
-  if @study.rules.allows(in_use)
-      and not @has_culprit(in_use)
-      and @tallies.of(in_use).tries() < repeats {
-    return in_use
-  }
-
   group_count = @singles.size
   for index in 0..max(group_count, fewest_mixtures) {
     size = group_count.ceil_div(mixture_divisors[index % mixture_divisors.size])
