@@ -24,7 +24,7 @@
 - A removal that would end a failure gets no figure, since what the failure costs is unknown. Nor does one that might, while the set in use is untried.
 - Savings start from the plug-ins that aren't marked `unused`, and are refused if those break a rule.
 - A plug-in that clearly costs less than nothing is pointed out as suspect.
-- A failure with no plug-ins is recorded, and ends the run. A trial that's interrupted, or whose program can't be started, isn't recorded.
+- A failure with no plug-ins is recorded, and ends the run once the set in use has had a trial. A trial that's interrupted, or whose program can't be started, isn't recorded.
 - A run makes at most 12 trials for each figure and 40 more, unless `--trials` says otherwise. The report says if the plan isn't finished.
 - A recorded trial goes unused once the study would launch or judge it differently, and one that never settled is made again if the timeout is raised. An update of the application or a plug-in isn't noticed, so start a new record then.
 - The family gets SIGTERM after each trial, and SIGKILL 2 s later. If plugcost itself gets SIGKILL, only the process that it launched is killed.

@@ -3,7 +3,7 @@
     python3 app.py COSTS [PLUGIN...]
 
 Each line of COSTS is a condition and an action, such as `tones memory 30`. The condition `a|b`
-holds if either plug-in is loaded, `a&b` if both are, and `*` always.
+holds if either plug-in is loaded, `a&b` if both are, `a&!b` if a is and b isn't, and `*` always.
 """
 import mmap
 import os
@@ -100,8 +100,11 @@ ACTIONS = {
 
 
 def holds(condition, loaded):
+    def is_met(term):
+        return term[1:] not in loaded if term.startswith("!") else term in loaded
+
     options = condition.split("|")
-    return condition == "*" or any(loaded.issuperset(option.split("&")) for option in options)
+    return condition == "*" or any(all(map(is_met, option.split("&"))) for option in options)
 
 
 def main(costs, *plugins):

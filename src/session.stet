@@ -1,7 +1,8 @@
 // Makes the planned trials one after another, and records each.
 import io
 import ./launcher { CannotRun }
-import ./planner
+import ./outcome { Outcome }
+import ./planner { Step }
 import ./record
 import ./report
 import ./rules { Combination }
@@ -15,24 +16,42 @@ pub fn usual_limit(study: Study) -> Int { 12 * study.groups().size + 40 }
 // Adds at most `limit` trials to the earlier ones.
 pub fn run(study: Study, record_path: Path, earlier: [Trial], limit: Int) {
   var made = copy earlier
-  for _ in 0..limit {
+  for count in 1..=limit {
     step = planner.next_step(study, made) else return
-    trial = make_trial(study, record_path, step.loaded)
-    made.push(trial)
+    outcome = take_step(study, record_path, step, edit made)
+    if step.loaded.is_empty() and outcome is not :settled(_) {
+      // The set in use may work all the same, so it gets its trial before the run ends.
+      if count < limit
+          and study.rules.allows(study.in_use)
+          and not made.any(trial => trial.loaded == study.in_use) {
+        _ = take_step(
+          study,
+          record_path,
+          Step { loaded: study.in_use, purpose: :mixture },
+          edit made,
+        )
+      }
 
-    names = if trial.loaded.size > 4 {
-      "{trial.loaded.size} plug-ins"
-    } else {
-      report.listed(study, trial.loaded)
-    }
-
-    io.print_error("trial {made.size} ({step.purpose.text}), {names}: {trial.outcome.describe()}")
-    if trial.loaded.is_empty() and trial.outcome is not :settled(_) {
       fail CannotRun {
         reason: "the application fails with no plug-ins. To see its output, use the command once",
       }
     }
   }
+}
+
+// Adds the step's trial to those made, and tells the user how it ended.
+fn take_step(study: Study, record_path: Path, step: Step, edit made: List<Trial>) -> Outcome {
+  trial = make_trial(study, record_path, step.loaded)
+  made.push(trial)
+
+  names = if trial.loaded.size > 4 {
+    "{trial.loaded.size} plug-ins"
+  } else {
+    report.listed(study, trial.loaded)
+  }
+
+  io.print_error("trial {made.size} ({step.purpose.text}), {names}: {trial.outcome.describe()}")
+  trial.outcome
 }
 
 fn make_trial(study: Study, record_path: Path, loaded: Combination) -> Trial {

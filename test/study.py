@@ -76,3 +76,9 @@ assert open("study").read() == before
 write_study("plugin a", "* crash")
 assert "fails with no plug-ins" in plugcost("run", "study", "hopeless", exit_code=1).stderr
 assert "crashed" in open("hopeless").read()
+
+# The set in use is launched even then.
+write_study("warmup 500ms\nwindow 300ms\nplugin a", "!a crash")
+assert "fails with no plug-ins" in plugcost("run", "study", "bare", exit_code=1).stderr
+trials = [json.loads(line) for line in open("bare")]
+assert [(trial["plugins"], *trial["outcome"]) for trial in trials] == [([], "crashed"), (["a"], "settled")]
