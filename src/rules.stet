@@ -3,7 +3,8 @@
 // The names of the plug-ins that are loaded together.
 pub type Combination = Set<Text>
 
-pub data Need { plugin: Text, needed: Text }
+// A need applies only while all of `alongside` are loaded too. One that a study states has none.
+pub data Need { plugin: Text, needed: Text, alongside: Combination = Set() }
 
 // An exclusion works both ways, whichever plug-in states it.
 pub data Exclusion { plugin: Text, excluded: Text }
@@ -12,8 +13,12 @@ pub data Rules { needs: List<Need> = [], exclusions: List<Exclusion> = [] }
 
 spec fn meets_needs(rules: Rules, loaded: Combination) -> Bool {
   every need in rules.needs {
-    if loaded.has(need.plugin) { loaded.has(need.needed) }
+    if loaded.has(need.plugin) and is_within(need.alongside, loaded) { loaded.has(need.needed) }
   }
+}
+
+spec fn has_no_joint_needs(rules: Rules) -> Bool {
+  every need in rules.needs { need.alongside.is_empty() }
 }
 
 pub spec fn respects(rules: Rules, loaded: Combination) -> Bool {
@@ -27,7 +32,11 @@ spec fn is_within(part: Combination, whole: Combination) -> Bool {
 }
 
 pub fn Rules.unmet_need(self, loaded: Combination) -> Need? {
-  @needs.first_where(need => loaded.has(need.plugin) and not loaded.has(need.needed))
+  @needs.first_where(
+    need => loaded.has(need.plugin)
+      and not loaded.has(need.needed)
+      and loaded.has_all(need.alongside)
+  )
 }
 
 pub fn Rules.broken_exclusion(self, loaded: Combination) -> Exclusion? {
@@ -72,9 +81,10 @@ pub fn Rules.without(self, loaded: Combination, unwanted: Combination) -> Combin
   claim if respects(self, loaded) { respects(self, result) }
   claim every name in result { loaded.has(name) and not unwanted.has(name) }
 
-  // Nothing goes that could have stayed.
+  // Nothing goes that could have stayed. A need that several have together leaves a choice.
   claim every other: Combination {
-    if meets_needs(self, other)
+    if has_no_joint_needs(self)
+        and meets_needs(self, other)
         and (every name in other { loaded.has(name) and not unwanted.has(name) }) {
       is_within(other, result)
     }
@@ -84,7 +94,8 @@ pub fn Rules.without(self, loaded: Combination, unwanted: Combination) -> Combin
   loop {
     invariant every name in kept { loaded.has(name) and not unwanted.has(name) }
     invariant every other: Combination {
-      if meets_needs(self, other)
+      if has_no_joint_needs(self)
+          and meets_needs(self, other)
           and (every name in other { loaded.has(name) and not unwanted.has(name) }) {
         is_within(other, kept)
       }

@@ -26,6 +26,13 @@ test "needs are followed through other plug-ins" {
   expect rules.without(set_of([:a, :b, :c]), only("b")) == only("c")
 }
 
+test "a need that two plug-ins have together applies to neither by itself" {
+  rules = Rules { needs: [Need { plugin: "a", needed: "c", alongside: only("b") }] }
+  expect rules.allows(only("a")) and rules.allows(only("b"))
+  expect rules.complete(set_of([:a, :b])) == set_of([:a, :b, :c])
+  expect rules.without(set_of([:a, :b, :c]), only("c")) == only("b")
+}
+
 test "a plug-in that excludes what it needs can't be loaded" {
   expect rules_of([(:a, :b)], [(:b, :a)]).complete(only("a")) is none
 }
