@@ -21,6 +21,8 @@
 - A steady load settles however high it is. A family with a stopped process doesn't.
 - A combination is blamed once it has failed twice and never settled. One that fails only sometimes is listed, and its settled trials count.
 - The set in use is launched whenever the stated rules allow it, whatever else has failed.
+- If the set in use settles and a part of it always fails, the run finds what that part is missing, among the plug-ins in use and with none to spare. Later trials and the fit treat that as a need. Launches are still refused only by the stated rules.
+- A found need's line leaves out what the stated rules bring along. Two plug-ins that need something only when they're together are written `a + b fails without c.`
 - A removal that would end a failure gets no figure, since what the failure costs is unknown. Nor does one that might, while the set in use is untried.
 - Savings start from the plug-ins that aren't marked `unused`, and are refused if those break a rule.
 - A plug-in that clearly costs less than nothing is pointed out as suspect.

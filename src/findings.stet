@@ -1,5 +1,6 @@
 // The answers that a study's trials give.
 import ./costs { Cause, Costs }
+import ./diagnosis { Diagnosis }
 import ./interactions
 import ./least_squares { Estimate }
 import ./metrics { Metric }
@@ -10,6 +11,7 @@ import ./trials { Tallies, Trial }
 pub type Findings {
   pub readonly study: read Study,
   pub readonly tallies: Tallies,
+  pub readonly diagnosis: Diagnosis,
   fits: List<Costs>,  // In the order of Metric.all.
 }
 
@@ -17,8 +19,10 @@ pub type Findings {
 pub type Figures = List<Estimate>
 
 pub fn Findings.new(study: Study, made: [Trial]) -> Findings {
-  fits = Metric.all.map(metric => interactions.explain(study, made, metric))
-  Findings { study, tallies: Tallies(made), fits }
+  tallies = Tallies(made)
+  diagnosis = Diagnosis(study, tallies)
+  fits = Metric.all.map(metric => interactions.explain(diagnosis.study, made, metric))
+  Findings { study, tallies, diagnosis, fits }
 }
 
 fn Findings.figures(self, ask: fn(Costs) -> Estimate?) -> Figures? {
@@ -114,7 +118,7 @@ pub fn Findings.removal(self, unwanted: Combination) -> Removal {
   before = @study.in_use
   after = @study.rules.without(before, unwanted)
   removed = before.difference(after)
-  culprits = @tallies.culprits().filter(culprit => before.has_all(culprit))
+  culprits = @diagnosis.culprits.filter(culprit => before.has_all(culprit))
   ended = culprits.first_where(culprit => not after.has_all(culprit))
   if @tallies.of(before).has_only_failed() and not culprits.is_empty() {
     if @tallies.of(after).has_settled() {

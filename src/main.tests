@@ -1,6 +1,6 @@
 // These tests run the real main on a simulated machine.
 import server/scenarios { CommandResult, run_command, write_file }
-import ./pretend { App, Cost, needs, own }
+import ./pretend { App, Cost, Hidden, needs, own }
 import ./trials { Trial }
 
 const study_text = """
@@ -210,5 +210,61 @@ test "a plug-in that crashes whatever else is loaded is blamed" with scenarios {
       .contains("has no figure, because the application fails with lettering, and this would end")
     expect savings_for("tones").contains("Memory MiB  30.0 ")
     expect savings_for("tones").ends_with("The application would still fail with lettering.\n")
+  })
+}
+
+test "report says what a failing plug-in is missing, and gives it its figures" with scenarios {
+  with_tool(() => {
+    leaks = each(false, true)
+    write_lettering(App {
+      ..lettering_app(),
+      hidden: [Hidden { ..needs("lettering", "fonts"), leaks }],
+    })
+
+    ending = if leaks {
+      "never settled in 60s"
+    } else {
+      "crashed: the application was killed by SIGSEGV"
+    }
+
+    expected = """
+      Own cost           Memory MiB   Threads  Idle CPU %
+      (the application)   40.0 ±0.3  4.0 ±0.1    1.0 ±0.2
+      lettering           80.0 ±0.6  0.0 ±0.1    0.0 ±0.3
+      tones               30.0 ±0.5  0.0 ±0.1    0.0 ±0.2
+      fonts               20.0 ±0.5  0.0 ±0.1    0.0 ±0.3
+
+      Failed trials, which count towards no figure:
+        lettering: {ending} (2 of 2)
+
+      lettering fails without fonts.
+
+      """
+    expect report_text().cut_text("\n\n").1 == expected
+  })
+}
+
+test "two that each fail without the other get one figure" with scenarios {
+  with_tool(() => {
+    write_lettering(App {
+      ..lettering_app(),
+      hidden: [needs("lettering", "fonts"), needs("fonts", "lettering")],
+    })
+
+    expect report_text().contains("\nlettering + fonts  100.0 ")
+    expect report_text().contains("\nlettering fails without fonts.\n")
+    expect report_text().contains("\nfonts fails without lettering.\n")
+    expect_saving("lettering fonts", 100)
+  })
+}
+
+test "a plug-in whose need was found has its shared costs looked for" with scenarios {
+  with_tool(() => {
+    var app = lettering_app()
+    app.costs.push(Cost { plugins: ["tones", "lettering"], mib: 50 })
+    write_lettering(app)
+    expect report_text().contains("\ntones, lettering                     50.0 ")
+    expect_saving("lettering", 80)
+    expect_saving("lettering tones", 160)
   })
 }

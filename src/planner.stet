@@ -1,6 +1,7 @@
 // Chooses the next trial. The choice depends only on the study and the trials so far, so a run
 // that was stopped carries on where it left off.
 import random
+import ./diagnosis { Diagnosis }
 import ./follow_up
 import ./rules { Combination, respects }
 import ./study { Pair, Study }
@@ -17,10 +18,10 @@ pub table Purpose | text: Str {
 pub data Step { loaded: Combination, purpose: Purpose }
 
 type Planner {
-  study: read Study,
+  study: read Study,  // With the needs that were found.
+  diagnosis: read Diagnosis,
   tallies: Tallies,
   singles: List<Combination>,
-  culprits: List<Combination>,
 }
 
 // Returns none when there's nothing left to find out.
@@ -28,7 +29,14 @@ pub fn next_step(study: Study, made: [Trial]) -> Step? {
   claim if result is some(step) { respects(study.rules, step.loaded) }
 
   tallies = Tallies(made)
-  planner = Planner { study, singles: study.singles(), culprits: tallies.culprits(), tallies }
+  diagnosis = Diagnosis(study, tallies)
+  planner = Planner {
+    study: diagnosis.study,
+    diagnosis,
+    singles: diagnosis.study.singles(),
+    tallies,
+  }
+
   (wanted, purpose) = try planner.wish(made)
   loaded = study.rules.complete(wanted) else panic("the planner only wants what can be loaded")
   Step { loaded, purpose }
@@ -72,36 +80,27 @@ fn Planner.wants_in_use(self) -> Bool {
 }
 
 fn Planner.has_culprit(self, loaded: Combination) -> Bool {
-  @culprits.any(culprit => loaded.has_all(culprit))
+  @diagnosis.culprits.any(culprit => loaded.has_all(culprit))
 }
 
 // Repeats a failure that nothing explains yet. If it fails again, looks for a smaller part of it
-// that fails too, so that later trials can avoid just that.
+// that fails too, so that later trials can avoid just that, and then for what that part is missing.
 fn Planner.next_to_trace(self) -> Combination? {
   for tally in @tallies.all() {
-    if not tally.has_settled() and not @has_culprit(tally.loaded) { return tally.loaded }
+    if not tally.has_settled()
+        and @study.rules.allows(tally.loaded)
+        and not @has_culprit(tally.loaded) {
+      return tally.loaded
+    }
   }
 
-  for culprit in @culprits {
-    if @untried_part(culprit) is some(part) { return part }
-  }
-
-  none
-}
-
-// Leaves out a half, then a quarter, and so on down to one plug-in.
-fn Planner.untried_part(self, culprit: Combination) -> Combination? {
-  names = @study.names(culprit)
-  var chunk_size = names.size
-  while chunk_size > 1 {
-    chunk_size = chunk_size.ceil_div(2)
-    for chunk in names.chunks(chunk_size) {
-      part = @study.rules.without(culprit, Set.of(chunk))
+  for culprit in @diagnosis.culprits {
+    for part in @study.cut_down(culprit, culprit) {
       if not @tallies.have_settled_together(part) { return part }
     }
   }
 
-  none
+  @diagnosis.next_trial
 }
 
 // The share of the groups that each mixture has, in turn. Large ones meet many pairs. Small ones

@@ -18,6 +18,7 @@ pub fn costs(study: Study, record: Record) -> Text {
     joint_table(findings, "Clash: paid only if both are loaded", wants_shared: false),
     too_good(findings),
     failures(findings),
+    found_needs(findings),
     left_out(study),
     cautions(findings, record),
   ])
@@ -89,7 +90,7 @@ fn too_good(findings: Findings) -> Text {
 }
 
 fn joint_table(findings: Findings, title: Str, wants_shared: Bool) -> Text {
-  groups = findings.study.groups()
+  groups = findings.diagnosis.study.groups()
   joint = findings.joint_costs().filter(cost => (cost.cause is :shared(_)) == wants_shared)
   if joint.is_empty() { return "" }
   table_of(title, joint.map(cost => {
@@ -105,15 +106,14 @@ fn saving_table(figures: Figures) -> Text {
   unicode.format_table(rows, [:left, :right])
 }
 
-// A combination that fails because of a culprit inside it is only counted.
+// A combination that fails because of a smaller one inside it is only counted.
 fn failures(findings: Findings) -> Text {
-  culprits = findings.tallies.culprits()
   failed = findings.tallies.all().filter(tally => not tally.failures.is_empty())
   if failed.is_empty() { return "" }
 
   var text = "Failed trials, which count towards no figure:\n", explained = 0
   for tally in failed.sorted_by(tally => tally.loaded.size) {
-    if culprits.any(culprit => culprit != tally.loaded and tally.loaded.has_all(culprit)) {
+    if findings.diagnosis.blames_part_of(tally.loaded) {
       explained += tally.failures.size
     } else {
       text.add("  {listed(findings.study, tally.loaded)}: {describe_failures(tally)}\n")
@@ -130,6 +130,14 @@ fn failures(findings: Findings) -> Text {
 fn describe_failures(tally: Tally) -> Text {
   endings = Set.of(tally.failures.map(failure => failure.describe())).keys()
   "{endings.join("; ")} ({tally.failures.size} of {tally.tries()})"
+}
+
+fn found_needs(findings: Findings) -> Text {
+  study = findings.study
+  lines = findings.diagnosis.found.map(
+    need => "{study.names(need.failing).join(" + ")} fails without {listed(study, need.missing)}.\n"
+  )
+  lines.join("")
 }
 
 // The plug-ins that the rules keep out of every trial.

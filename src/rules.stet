@@ -111,6 +111,15 @@ pub fn Rules.are_inseparable(self, first: Str, second: Str) -> Bool {
   @with_needs(only(first)).has(second) and @with_needs(only(second)).has(first)
 }
 
+// Leaves out each plug-in that another of these brings with it, unless each needs the other.
+pub fn Rules.heads(self, plugins: Combination) -> Combination {
+  plugins.filter(
+    name => not plugins.any(
+      other => @with_needs(only(other)).has(name) and not @are_inseparable(name, other)
+    )
+  )
+}
+
 pub fn only(name: Str) -> Combination {
   var combination = Set<Text>()
   combination.add(name)

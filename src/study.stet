@@ -222,6 +222,18 @@ pub fn Study.pairs(self) -> List<Pair> {
   pairs
 }
 
+// Leaves out each half of the optional plug-ins, then each quarter, and so on down to each one.
+pub fn Study.cut_down(self, whole: Combination, optional: Combination) -> List<Combination> {
+  names = @names(optional)
+  var cuts = List<Combination>(), chunk_size = names.size
+  while chunk_size > 1 {
+    chunk_size = chunk_size.ceil_div(2)
+    for chunk in names.chunks(chunk_size) { cuts.push(@rules.without(whole, Set.of(chunk))) }
+  }
+
+  cuts
+}
+
 // Says which rule the combination breaks.
 pub fn Study.objection(self, loaded: Combination) -> Text? {
   if @rules.unmet_need(loaded) is some(need) { return "{need.plugin} needs {need.needed}" }

@@ -1,6 +1,6 @@
 // What the trials so far have shown.
 import ./outcome { Outcome }
-import ./rules { Combination }
+import ./rules { Combination, Rules }
 import ./settling { Usage }
 
 pub data Trial { loaded: Combination, outcome: Outcome }
@@ -66,8 +66,25 @@ pub fn Tallies.have_settled_together(self, plugins: Combination) -> Bool {
   @by_names.any((_, tally) => tally.has_settled() and tally.loaded.has_all(plugins))
 }
 
-// The combinations that always fail, and have no smaller one inside them that does.
-pub fn Tallies.culprits(self) -> List<Combination> {
-  failing = @all().filter(tally => tally.always_fails()).map(tally => tally.loaded)
+// The smallest combination that has settled with all of `part`, and nothing outside `whole`.
+pub fn Tallies.smallest_settled(self, part: Combination, whole: Combination) -> Combination? {
+  between = @by_names.filter_map(
+    (_, tally) => if tally.has_settled()
+        and tally.loaded.has_all(part)
+        and whole.has_all(tally.loaded) {
+      tally.loaded
+    } else {
+      none
+    }
+  )
+  between.min_by(loaded => loaded.size)
+}
+
+// The combinations that always fail though they keep the rules, and have no smaller one inside them
+// that does.
+pub fn Tallies.culprits(self, rules: Rules = Rules {}) -> List<Combination> {
+  failing = @all()
+    .filter(tally => tally.always_fails() and rules.allows(tally.loaded))
+    .map(tally => tally.loaded)
   failing.filter(whole => not failing.any(part => part.size < whole.size and whole.has_all(part)))
 }

@@ -1,0 +1,103 @@
+// Tells a failure that's caused by what's loaded from one that's caused by what's missing.
+//
+// If the set in use settles and a part of it always fails, that part lacks something that the rest
+// has. The smallest settled set around the part is cut down until it has no plug-in to spare.
+import ./rules { Combination, Need, Rules, only }
+import ./study { Study }
+import ./trials { Tallies, repeats }
+
+// A need that the study doesn't state: `failing` fails without all of `missing`. `part` is the
+// combination that showed it, which also has what `failing` was already known to need.
+pub data FoundNeed { part: Combination, failing: Combination, missing: Combination }
+
+pub type Diagnosis {
+  pub readonly study: Study,  // As if it stated the needs that were found.
+  pub readonly found: List<FoundNeed> = [],
+  pub readonly culprits: List<Combination>,  // Those that no found need explains.
+  pub readonly next_trial: Combination? = none,
+}
+
+pub fn Diagnosis.new(stated: Study, tallies: Tallies) -> Diagnosis {
+  var diagnosis = Diagnosis { study: stated, culprits: tallies.culprits() }
+  if not tallies.of(stated.in_use).has_settled() { return diagnosis }
+
+  // A need that's found can uncover another failure, which its part was taken to explain.
+  while diagnosis.closest_search(tallies) is some(search) {
+    diagnosis.next_trial =
+      diagnosis.smaller_part(search.part, tallies) else diagnosis.smaller_whole(search, tallies)
+    if diagnosis.next_trial is not none { return diagnosis }
+
+    diagnosis.add(FoundNeed {
+      part: search.part,
+      failing: diagnosis.study.rules.heads(search.part),
+      missing: stated.rules.heads(search.whole.difference(search.part)),
+    })
+
+    diagnosis.culprits = tallies.culprits(diagnosis.study.rules)
+  }
+
+  // An unused plug-in may have been blamed only because it ran with a failing part of those in use.
+  diagnosis.next_trial = diagnosis.culprits
+    .map(culprit => culprit.intersection(stated.in_use))
+    .first_where(part => not tallies.of(part).has_settled())
+  diagnosis
+}
+
+// Whether a smaller combination inside this one explains why it fails.
+pub fn Diagnosis.blames_part_of(self, loaded: Combination) -> Bool {
+  if @found.any(need => need.part == loaded) { return false }
+  not @study.rules.allows(loaded)
+    or @culprits.any(culprit => culprit != loaded and loaded.has_all(culprit))
+}
+
+fn Diagnosis.add(edit self, take need: FoundNeed) {
+  plugin = @study.names(need.failing)[0]
+  for needed in need.missing {
+    @study.rules.needs.push(Need {
+      plugin,
+      needed,
+      alongside: need.failing.difference(only(plugin)),
+    })
+  }
+
+  @found.push(need)
+}
+
+// A culprit among those in use, and the smallest set of those that has it and has settled.
+data Search { part: Combination, whole: Combination }
+
+// The search that's nearest to its end comes first, since its answer can shorten the others.
+fn Diagnosis.closest_search(self, tallies: Tallies) -> Search? {
+  searches = @culprits
+    .filter(part => not part.is_empty())
+    .filter_map(part => Search { part, whole: try tallies.smallest_settled(part, @study.in_use) })
+  searches.min_by(search => search.whole.size)
+}
+
+// Every part of the set in use has settled with others, so here only its own trial can clear it.
+fn Diagnosis.smaller_part(self, part: Combination, tallies: Tallies) -> Combination? {
+  @study.cut_down(part, part).first_where(smaller => not tallies.of(smaller).has_settled())
+}
+
+// The other plug-ins that fail are left out first, all of them or all but one. They would spoil
+// most other cuts, and those that need each other can only go together.
+fn Diagnosis.smaller_whole(self, search: Search, tallies: Tallies) -> Combination? {
+  spare = search.whole.difference(search.part)
+  others = @culprits.filter(culprit => culprit != search.part and search.whole.has_all(culprit))
+  failing =
+    Set.of(others.flat_map(culprit => @study.rules.heads(culprit).keys())).intersection(spare)
+
+  var cuts = [@study.rules.without(search.whole, failing)]
+    + others.map(kept => @study.rules.without(search.whole, failing.difference(kept)))
+    + @study.cut_down(search.whole, spare)
+  for at, second in others {
+    for first in others[..at] {
+      cuts.push(@study.rules.without(search.whole, failing.difference(first.union(second))))
+    }
+  }
+
+  // One failure is enough to pass over a cut, but not to say that a plug-in can't be spared.
+  closest = spare.map(name => @study.rules.without(search.whole, only(name)))
+  cuts.first_where(cut => cut.has_all(search.part) and tallies.of(cut).tries() == 0)
+    else closest.first_where(cut => cut.has_all(search.part) and tallies.of(cut).tries() < repeats)
+}
