@@ -50,6 +50,19 @@ pub fn Diagnosis.blames_part_of(self, loaded: Combination) -> Bool {
     or @culprits.any(culprit => culprit != loaded and loaded.has_all(culprit))
 }
 
+// The found needs that would make these plug-ins fail, each with just what's lacking. Something
+// else may do instead, and has if the failing plug-ins have settled with no more than these.
+pub fn Diagnosis.unmet_by(self, loaded: Combination, tallies: Tallies) -> List<FoundNeed> {
+  @found
+    .filter(
+      need => loaded.has_all(need.failing)
+        and not loaded.has_all(need.missing)
+        and (tallies.of(loaded).always_fails()
+          or tallies.smallest_settled(need.failing, loaded) is none)
+    )
+    .map(need => FoundNeed { ..need, missing: need.missing.difference(loaded) })
+}
+
 fn Diagnosis.add(edit self, take need: FoundNeed) {
   plugin = @study.names(need.failing)[0]
   for needed in need.missing {

@@ -1,6 +1,6 @@
 // The answers that a study's trials give.
 import ./costs { Cause, Costs }
-import ./diagnosis { Diagnosis }
+import ./diagnosis { Diagnosis, FoundNeed }
 import ./interactions
 import ./least_squares { Estimate }
 import ./metrics { Metric }
@@ -92,6 +92,7 @@ pub fn Findings.unexplained(self) -> List<Metric> {
 pub type Saving =
   | expected(Figures)
   | ends_failure(culprit: Combination)  // What a failure costs isn't known, and it isn't nothing.
+  | starts_failure(unmet: List<FoundNeed>)
   | unmeasured
 
 // `removed` includes the plug-ins that need the unwanted ones. `remaining_culprits` would still
@@ -111,7 +112,7 @@ pub fn Findings.removal(self, unwanted: Combination) -> Removal {
   }
 
   // What's left is never said to fail if it has settled.
-  claim if not result.remaining_culprits.is_empty() {
+  claim if result.saving is :starts_failure(_) or not result.remaining_culprits.is_empty() {
     @tallies.of(@study.rules.without(@study.in_use, unwanted)).usages.is_empty()
   }
 
@@ -119,22 +120,35 @@ pub fn Findings.removal(self, unwanted: Combination) -> Removal {
   after = @study.rules.without(before, unwanted)
   removed = before.difference(after)
   culprits = @diagnosis.culprits.filter(culprit => before.has_all(culprit))
-  ended = culprits.first_where(culprit => not after.has_all(culprit))
-  if @tallies.of(before).has_only_failed() and not culprits.is_empty() {
-    if @tallies.of(after).has_settled() {
-      return Removal { removed, saving: :ends_failure(ended else before) }
-    }
-
-    return Removal {
-      removed,
-      saving: if ended is some(culprit) { :ends_failure(culprit) } else { @predicted(after) },
-      remaining_culprits: culprits.filter(culprit => after.has_all(culprit)),
-    }
+  if @tallies.of(before).has_settled() {
+    return Removal { removed, saving: @saving_from_working(after, culprits) }
   }
 
-  // A part may fail just for want of the rest, so only a trial of the whole can tell.
-  may_end_failure = ended is not none and not @tallies.of(before).has_settled()
-  Removal { removed, saving: if may_end_failure { :unmeasured } else { @predicted(after) } }
+  ended = culprits.first_where(culprit => not after.has_all(culprit))
+  if culprits.is_empty() or @tallies.of(before).failures.is_empty() {
+    // A part may fail just for want of the rest, so only a trial of the whole can tell.
+    return Removal { removed, saving: if ended is none { @predicted(after) } else { :unmeasured } }
+  }
+
+  if @tallies.of(after).has_settled() {
+    return Removal { removed, saving: :ends_failure(ended else before) }
+  }
+
+  Removal {
+    removed,
+    saving: if ended is some(culprit) { :ends_failure(culprit) } else { @predicted(after) },
+    remaining_culprits: culprits.filter(culprit => after.has_all(culprit)),
+  }
+}
+
+// The set in use has settled, so its culprits are parts whose needs are still being looked for.
+fn Findings.saving_from_working(self, after: Combination, culprits: [Combination]) -> Saving {
+  if @tallies.of(after).has_settled() { return @predicted(after) }
+  unmet = @diagnosis.unmet_by(after, @tallies)
+  if not unmet.is_empty() { return :starts_failure(unmet) }
+  may_fail =
+    culprits.any(part => after.has_all(part) and @tallies.smallest_settled(part, after) is none)
+  if may_fail { :unmeasured } else { @predicted(after) }
 }
 
 fn Findings.predicted(self, after: Combination) -> Saving {

@@ -1,5 +1,7 @@
+import random
 import ./pretend { App, Cost, Hidden, own, study_of }
 import ./rules
+import ./session
 
 fn mib(figures: Figures?) -> Text { figures.map(found => found[0].value.to_fixed(0)) else "?" }
 
@@ -11,6 +13,7 @@ fn saved_memory(findings: Findings, unwanted: [Text]) -> Text {
   match findings.removal(Set.of(unwanted)).saving {
     :expected(figures) => mib(figures)
     :ends_failure(culprit) => "ends {findings.study.names(culprit).join("+")}"
+    :starts_failure(_) => "fails"
     :unmeasured => "?"
   }
 }
@@ -49,6 +52,27 @@ test "a removal that leaves a set that has settled ends the failure, whatever wa
   findings = Findings(study, app.planned_trials(study))
   expect saved_memory(findings, ["d"]) == "ends a+b+c+d"
   expect findings.removal(rules.only("d")).remaining_culprits == []
+}
+
+test "a removal gets no figure while it may take away what a failing plug-in needs" {
+  study = study_of(["a", "b", "c", "d"])
+  app = App { costs: [own("a", 1), own("b", 2), own("c", 4)], hidden: [pretend.needs("a", "b")] }
+  made = app.planned_trials(study)
+  in_use_at = made.find_where(trial => trial.loaded == study.in_use) else panic("it's always tried")
+  findings = Findings(study, made[..in_use_at + 1])
+  expect saved_memory(findings, ["b"]) == "?" and saved_memory(findings, ["a"]) == "1"
+}
+
+test "a found need may be removed if something else has been seen to do instead" {
+  study = study_of(["a", "b", "c", "d"])
+  app = App {
+    costs: [own("b", 2), own("c", 2)],
+    hidden: [Hidden { plugins: ["a"], any_of: ["b", "c"] }],
+  }
+
+  findings = Findings(study, app.all_trials(study).filter(trial => trial.loaded.size != 3))
+  expect saved_memory(findings, [each("b", "c")]) == "2"
+  expect saved_memory(findings, ["b", "c"]) == "fails"
 }
 
 test "plug-ins that only ever settled together get one figure" {
@@ -151,4 +175,43 @@ test "the set in use is tried, and no set that settled is ever said to fail" (fa
   if not study.rules.allows(study.in_use) { return }
   expect was_tried(made, study.in_use)
   for count in 0..=made.size { expect_no_false_alarm(study, made[..count]) }
+}
+
+fn works(app: App, loaded: Combination) -> Bool {
+  var rng = random.new(1)
+  app.trial(loaded, edit rng).outcome is :settled(_)
+}
+
+test "if the set in use works, each removal gets its true saving or is said to fail" (
+  facts: Facts,
+) {
+  set_time_limit(120s)
+  (study, app) = studio_of(facts)
+  if not study.rules.allows(study.in_use) or not works(app, study.in_use) { return }
+  made = app.planned_trials(study)
+  findings = Findings(study, made)
+  expect made.size <= session.usual_limit(study)
+  expect findings.own_costs()
+    .all(cost => cost.plugins.all(name => not study.in_use.has(name)) or cost.figures is not none)
+  for need in findings.diagnosis.found {
+    whole = study.rules.with_needs(need.part.union(need.missing))
+    expect not works(app, need.part) and works(app, whole)
+    expect need.missing.all(name => not works(app, study.rules.without(whole, rules.only(name))))
+  }
+
+  for unwanted in pretend.subsets(study.names(study.in_use)) {
+    after = study.rules.without(study.in_use, unwanted)
+    answer = saved_memory(findings, unwanted.keys())
+    truth = (app.true_usage(study.in_use).memory_kib - app.true_usage(after).memory_kib) / 1024
+    expect findings.removal(unwanted).removed == study.in_use.difference(after)
+
+    // The plan doesn't try every set, so it can miss a joint need, or a second way to meet a need.
+    if works(app, after) {
+      expect answer == "{truth}"
+        or (answer == "fails" and facts.any(fact => fact is :either_need(_, _, _)))
+    } else {
+      expect answer == "fails"
+        or (not was_tried(made, after) and facts.any(fact => fact is :joint_need(_, _, _)))
+    }
+  }
 }

@@ -189,6 +189,10 @@ fn expect_saving(names: Str, mib: Int) {
   expect not answer.contains("fail")
 }
 
+fn would_fail(removed: Str, failing: Str) -> Text {
+  "Removing {removed} has no figure, because the application would fail with {failing} and without {removed}.\n"
+}
+
 test "a set in use that works isn't said to fail" with scenarios {
   with_tool(() => {
     write_lettering(lettering_app())
@@ -255,6 +259,8 @@ test "two that each fail without the other get one figure" with scenarios {
     expect report_text().contains("\nlettering fails without fonts.\n")
     expect report_text().contains("\nfonts fails without lettering.\n")
     expect_saving("lettering fonts", 100)
+    expect savings_for("fonts") == would_fail("fonts", "lettering")
+    expect savings_for("lettering") == would_fail("lettering", "fonts")
   })
 }
 
@@ -266,5 +272,33 @@ test "a plug-in whose need was found has its shared costs looked for" with scena
     expect report_text().contains("\ntones, lettering                     50.0 ")
     expect_saving("lettering", 80)
     expect_saving("lettering tones", 160)
+  })
+}
+
+test "only a removal that takes away a found need is said to fail" with scenarios {
+  with_tool(() => {
+    hidden = [Hidden { ..needs("lettering", "fonts"), leaks: each(false, true) }]
+    write_lettering(App { ..lettering_app(), hidden })
+    expect savings_for("fonts") == would_fail("fonts", "lettering")
+    expect_saving("tones", 30)
+    expect_saving("lettering", 80)
+    expect_saving("lettering fonts", 100)
+  })
+}
+
+test "a record that never tried the set in use blames nothing, and is carried on" with scenarios {
+  with_tool(() => {
+    app = lettering_app()
+    parsed = study.parse(lettering_text)
+    earlier = app.all_trials(parsed)
+      .filter(trial => trial.loaded.size == 1 or not trial.loaded.has("lettering"))
+    write_files(lettering_text, earlier)
+    expect_saving("tones", 30)
+    expect savings_for("lettering").contains("too few trials have settled to tell")
+    expect report_text().contains("The study isn't finished")
+
+    write_files(lettering_text, app.planned_trials(parsed, earlier))
+    expect report_text().ends_with("\nlettering fails without fonts.\n")
+    expect_saving("lettering", 80)
   })
 }

@@ -37,6 +37,12 @@ pub fn savings(study: Study, record: Record, unwanted: Combination) -> Text {
     :expected(figures) => "{removed} is expected to save:\n{saving_table(figures)}"
     :unmeasured => "{removed} has no figure, because too few trials have settled to tell.\n"
     :ends_failure(culprit) => "{removed} has no figure, because the application fails with {listed(study, culprit)}, and this would end that. Mark a plug-in as unused to see what the others would save.\n"
+    :starts_failure(unmet) => {
+      reasons = unmet.map(
+        need => "with {listed(study, need.failing)} and without {listed(study, need.missing)}"
+      )
+      "{removed} has no figure, because the application would fail {reasons.join(", and also ")}.\n"
+    }
   }
 
   remaining = removal.remaining_culprits.map(
