@@ -23,8 +23,8 @@ pub fn Diagnosis.new(stated: Study, tallies: Tallies) -> Diagnosis {
 
   // A need that's found can uncover another failure, which its part was taken to explain.
   while diagnosis.closest_search(tallies) is some(search) {
-    diagnosis.next_trial =
-      diagnosis.smaller_part(search.part, tallies) else diagnosis.smaller_whole(search, tallies)
+    diagnosis.next_trial = diagnosis.smaller_part(search.part, tallies)
+      else diagnosis.smaller_whole(search, stated.rules, tallies)
     if diagnosis.next_trial is not none { return diagnosis }
 
     diagnosis.add(FoundNeed {
@@ -94,7 +94,7 @@ fn Diagnosis.smaller_part(self, part: Combination, tallies: Tallies) -> Combinat
 
 // The other plug-ins that fail are left out first, all of them or all but one. They would spoil
 // most other cuts, and those that need each other can only go together.
-fn Diagnosis.smaller_whole(self, search: Search, tallies: Tallies) -> Combination? {
+fn Diagnosis.smaller_whole(self, search: Search, stated: Rules, tallies: Tallies) -> Combination? {
   spare = search.whole.difference(search.part)
   others = @culprits.filter(culprit => culprit != search.part and search.whole.has_all(culprit))
   failing =
@@ -109,8 +109,9 @@ fn Diagnosis.smaller_whole(self, search: Search, tallies: Tallies) -> Combinatio
     }
   }
 
-  // One failure is enough to pass over a cut, but not to say that a plug-in can't be spared.
-  closest = spare.map(name => @study.rules.without(search.whole, only(name)))
+  // One failure is enough to pass over a cut, but not to say that a plug-in can't be spared. Nor is
+  // another's found need, which may be met here in some other way.
+  closest = spare.map(name => stated.without(search.whole, only(name)))
   cuts.first_where(cut => cut.has_all(search.part) and tallies.of(cut).tries() == 0)
     else closest.first_where(cut => cut.has_all(search.part) and tallies.of(cut).tries() < repeats)
 }

@@ -33,6 +33,11 @@ test "a need is found behind another one" {
     == ["a > d", "b > c"]
 }
 
+test "another's found need isn't named if it can be spared" {
+  hidden = [needs("p0", "p4"), Hidden { plugins: ["p4"], any_of: ["p1", "p0"] }]
+  expect needs_found_in(numbered(5), hidden).has("p0 > p4")
+}
+
 test "plug-ins that can only go together aren't taken for another's need" {
   hidden = [("p0", "p5"), ("p5", "p0"), ("p1", "p7"), ("p7", "p1"), ("p2", "p4")]
   expect needs_found_in(numbered(9), hidden.map(((a, b)) => needs(a, b)))
