@@ -103,6 +103,9 @@ fn Diagnosis.smaller_whole(self, search: Search, stated: Rules, tallies: Tallies
   var cuts = [@study.rules.without(search.whole, failing)]
     + others.map(kept => @study.rules.without(search.whole, failing.difference(kept)))
     + @study.cut_down(search.whole, spare)
+
+  // What's left can't go one at a time, but most of it may still go all at once.
+  cuts.append(spare.map(name => stated.with_needs(only(name).union(search.part))))
   for at, second in others {
     for first in others[..at] {
       cuts.push(@study.rules.without(search.whole, failing.difference(first.union(second))))

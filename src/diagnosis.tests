@@ -38,6 +38,12 @@ test "another's found need isn't named if it can be spared" {
   expect needs_found_in(numbered(5), hidden).has("p0 > p4")
 }
 
+test "one plug-in that's enough is found, though none of the others can go by itself" {
+  joint = Hidden { plugins: ["p0", "p1"], any_of: ["p3"] }
+  hidden = [needs("p3", "p0"), needs("p0", "p2"), needs("p3", "p1"), joint]
+  expect needs_found_in(numbered(5), hidden).has("p0 > p2")
+}
+
 test "plug-ins that can only go together aren't taken for another's need" {
   hidden = [("p0", "p5"), ("p5", "p0"), ("p1", "p7"), ("p7", "p1"), ("p2", "p4")]
   expect needs_found_in(numbered(9), hidden.map(((a, b)) => needs(a, b)))

@@ -207,8 +207,9 @@ test "if the set in use works, each removal gets its true saving or is said to f
 
     // The plan doesn't try every set, so it can miss a joint need, or a second way to meet a need.
     if works(app, after) {
-      expect answer == "{truth}"
-        or (answer == "fails" and facts.any(fact => fact is :either_need(_, _, _)))
+      breaks_found_need = not findings.diagnosis.study.rules.allows(after)
+      has_second_way = breaks_found_need and facts.any(fact => fact is :either_need(_, _, _))
+      expect answer == "{truth}" or (has_second_way and (answer == "fails" or answer == "?"))
     } else {
       expect answer == "fails"
         or (not was_tried(made, after) and facts.any(fact => fact is :joint_need(_, _, _)))
