@@ -24,7 +24,7 @@
 - If the set in use settles and a part of it always fails, the run finds what that part is missing, among the plug-ins in use and with none to spare. Later trials and the fit treat that as a need. Launches are still refused only by the stated rules.
 - A found need's line leaves out what the stated rules bring along. Two plug-ins that need something only when they're together are written `a + b fails without c.`
 - A removal that would end a failure gets no figure, since what the failure costs is unknown. Nor does one that might, while the set in use is untried.
-- A removal that leaves a plug-in without what it was found to need gets no figure, and says that the application would fail, unless that plug-in has settled with no more than what's left. It takes out only what the stated rules do. While a need is still being looked for, a removal that may break it gets no figure.
+- A removal that leaves a plug-in without what it was found to need gets no figure, and says that the application would fail, unless what's left has settled, or is untried and has a part in which that plug-in settled. It takes out only what the stated rules do. While a need is still being looked for, a removal that may break it gets no figure.
 - Savings start from the plug-ins that aren't marked `unused`, and are refused if those break a rule.
 - A plug-in that clearly costs less than nothing is pointed out as suspect.
 - A failure with no plug-ins is recorded, and ends the run once the set in use has had a trial. A trial that's interrupted, or whose program can't be started, isn't recorded.

@@ -50,16 +50,14 @@ pub fn Diagnosis.blames_part_of(self, loaded: Combination) -> Bool {
     or @culprits.any(culprit => culprit != loaded and loaded.has_all(culprit))
 }
 
-// The found needs that would make these plug-ins fail, each with just what's lacking. Something
-// else may do instead, and has if the failing plug-ins have settled with no more than these.
+// The found needs that would make this combination fail, each with just what's lacking. Something
+// else may do instead, if the failing plug-ins have settled in a part of it and it has never
+// failed.
 pub fn Diagnosis.unmet_by(self, loaded: Combination, tallies: Tallies) -> List<FoundNeed> {
+  has_failed = not tallies.of(loaded).failures.is_empty()
   @found
-    .filter(
-      need => loaded.has_all(need.failing)
-        and not loaded.has_all(need.missing)
-        and (tallies.of(loaded).always_fails()
-          or tallies.smallest_settled(need.failing, loaded) is none)
-    )
+    .filter(need => loaded.has_all(need.failing) and not loaded.has_all(need.missing))
+    .filter(need => has_failed or tallies.smallest_settled(need.failing, loaded) is none)
     .map(need => FoundNeed { ..need, missing: need.missing.difference(loaded) })
 }
 

@@ -75,6 +75,11 @@ test "a found need may be removed if something else has been seen to do instead"
   expect saved_memory(findings, ["b", "c"]) == "fails"
 }
 
+test "a removal whose own trial failed gets no figure, though a part of what's left has settled" {
+  (study, app) = studio_of([:joint_need(0, 1, 2), :either_need(4, 1, 0), :hidden_need(0, 4)])
+  expect saved_memory(Findings(study, app.planned_trials(study)), ["p2"]) == "fails"
+}
+
 test "plug-ins that only ever settled together get one figure" {
   study = study_of(["a needs b", "b"])
   made = App { costs: [own("a", 1), own("b", 2)] }.all_trials(study)

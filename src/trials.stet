@@ -34,7 +34,7 @@ pub fn Tally.tries(self) -> Int { @usages.size + @failures.size }
 
 pub fn Tally.has_settled(self) -> Bool { not @usages.is_empty() }
 
-pub fn Tally.always_fails(self) -> Bool { not @has_settled() and @failures.size >= repeats }
+fn Tally.always_fails(self) -> Bool { not @has_settled() and @failures.size >= repeats }
 
 pub type Tallies { by_names: Map<List<Text>, Tally> }
 
