@@ -210,11 +210,12 @@ test "if the set in use works, each removal gets its true saving or is said to f
     truth = (app.true_usage(study.in_use).memory_kib - app.true_usage(after).memory_kib) / 1024
     expect findings.removal(unwanted).removed == study.in_use.difference(after)
 
-    // The plan doesn't try every set, so it can miss a joint need, or a second way to meet a need.
+    // The plan doesn't try every set. It can miss a joint need, and where there's more than one
+    // answer with no plug-in to spare, removals are judged by the one that it found.
     if works(app, after) {
-      breaks_found_need = not findings.diagnosis.study.rules.allows(after)
-      has_second_way = breaks_found_need and facts.any(fact => fact is :either_need(_, _, _))
-      expect answer == "{truth}" or (has_second_way and (answer == "fails" or answer == "?"))
+      may_have_other_answer = not findings.diagnosis.study.rules.allows(after)
+        and facts.any(fact => fact is :either_need(_, _, _) | :joint_need(_, _, _))
+      expect answer == "{truth}" or (may_have_other_answer and (answer == "fails" or answer == "?"))
     } else {
       expect answer == "fails"
         or (not was_tried(made, after) and facts.any(fact => fact is :joint_need(_, _, _)))
