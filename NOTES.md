@@ -1,8 +1,7 @@
 # Notes
 
 ## Open questions
-- SPEC.md doesn't say how an application is told which plug-ins to load. Here it's by the command line. An application that reads a folder or a settings file needs a wrapper script.
-- SPEC.md doesn't say whether a helper process that dies is a crash. Here it is, where Linux shows it. If the application collects its own dead helper and carries on, nothing shows, and the trial counts.
+None.
 
 ## Rules that must always hold
 1. My application is never launched with a plug-in that lacks one it needs, or with two that exclude each other.
@@ -20,8 +19,7 @@
 - An application that exits, even with 0, has crashed, unless the study says `detaches`. So has a family in which a helper is killed by any signal but TERM, INT, HUP or PIPE, or an orphan exits with an error.
 - A steady load settles however high it is. A family with a stopped process doesn't.
 - A combination is blamed once it has failed twice and never settled. One that fails only sometimes is listed, and its settled trials count.
-- The set in use is launched whenever the stated rules allow it, whatever else has failed.
-- If the set in use settles and a part of it always fails, the run finds what that part is missing, among the plug-ins in use and with none to spare. Later trials and the fit treat that as a need. Launches are still refused only by the stated rules.
+- A need that a run found binds later trials and the fit, but `check` and `once` know only the stated rules.
 - A found need's line leaves out what the stated rules bring along. Two plug-ins that need something only when they're together are written `a + b fails without c.`
 - A removal that would end a failure gets no figure, since what the failure costs is unknown. Nor does one that might, while the set in use is untried.
 - A removal that leaves a plug-in without what it was found to need gets no figure, and says that the application would fail, unless what's left has settled, or is untried and has a part in which that plug-in settled. It takes out only what the stated rules do. While a need is still being looked for, a removal that may break it gets no figure.
