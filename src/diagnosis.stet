@@ -102,7 +102,8 @@ fn Diagnosis.smaller_whole(self, search: Search, stated: Rules, tallies: Tallies
     + others.map(kept => @study.rules.without(search.whole, failing.difference(kept)))
     + @study.cut_down(search.whole, spare)
 
-  // What's left can't go one at a time, but most of it may still go all at once.
+  // What's left by then can't go one at a time, but may go all at once. So keep just one plug-in,
+  // or just two of those that fail.
   cuts.append(spare.map(name => stated.with_needs(only(name).union(search.part))))
   for at, second in others {
     for first in others[..at] {
