@@ -1,6 +1,7 @@
 // These tests run the real main on a simulated machine.
 import server/scenarios { CommandResult, run_command, write_file }
 import ./pretend { App, Cost, Hidden, needs, own }
+import ./settling { Usage, max_cpu_percent }
 import ./trials { Trial }
 
 const study_text = """
@@ -160,6 +161,47 @@ test "an unfinished study says so" with scenarios {
     write_studio(each(0, 1, 5, 20))
     expect run_command("report study record").stdout.contains("The study isn't finished")
     expect run_command("savings study record sync").stdout.contains("The study isn't finished")
+  })
+}
+
+const pair_text = "launch app \{each}\nplugin a\nplugin b"
+
+// Two trials of each combination of a and b, which cost nothing.
+fn pair_trials() -> List<Trial> { App { costs: [] }.all_trials(study.parse(pair_text)) }
+
+test "a record with an impossible load is refused, and gives no figures" with scenarios {
+  with_tool(() => {
+    var made = pair_trials()
+    made[2].outcome = :settled(Usage { memory_kib: 1, threads: 1, cpu_percent: 1e308 })
+    write_files(pair_text, made)
+    command = each("report study record", "savings study record a")
+    expect run_command(command) == CommandResult {
+      exit_code: 2,
+      stderr: "plugcost: the record, line 3, isn't a trial: its cpu_percent is more than any machine could use\n",
+    }
+  })
+}
+
+test "the largest and smallest readings that a record takes give finite figures" (
+  extremes: [Bool?; 8],
+) with scenarios {
+  with_tool(() => {
+    var made = pair_trials()
+    for at, extreme in extremes {
+      is_largest = extreme else continue
+      made[at].outcome = :settled(
+        if is_largest {
+          Usage { memory_kib: 1 << 56, threads: 1 << 56, cpu_percent: max_cpu_percent }
+        } else {
+          Usage { memory_kib: 0, threads: 0, cpu_percent: 5e-324 }
+        }
+      )
+    }
+
+    write_files(pair_text, made)
+    text = report_text() + savings_for("a")
+    expect text.starts_with("8 trials: 8 settled") and text.contains("Removing a")
+    expect not text.contains("NaN") and not text.lower_ascii().contains("inf")
   })
 }
 

@@ -2,6 +2,7 @@
 import io
 import json { Json }
 import ./outcome { Outcome }
+import ./settling { max_cpu_percent }
 import ./study { Study }
 import ./trials { Trial }
 
@@ -19,10 +20,7 @@ pub fn parse(study: Study, contents: [u8]) -> Record {
   var record = Record {}
   for index, line in contents.split('\n').list() {
     if line.trim().is_empty() { continue }
-    entry = json.decode_saved<Entry>(line) catch e {
-      fail Damaged { line_number: index + 1, reason: "{e}" }
-    }
-
+    entry = read_entry(line, line_number: index + 1)
     if entry.fits(study) {
       record.trials.push(Trial { loaded: Set.of(entry.plugins), outcome: entry.outcome })
     } else {
@@ -31,6 +29,15 @@ pub fn parse(study: Study, contents: [u8]) -> Record {
   }
 
   record
+}
+
+fn read_entry(line: [u8], line_number: Int) -> Entry {
+  entry = json.decode_saved<Entry>(line) catch e { fail Damaged { line_number, reason: "{e}" } }
+  if entry.outcome is :settled(usage) and usage.cpu_percent > max_cpu_percent {
+    fail Damaged { line_number, reason: "its cpu_percent is more than any machine could use" }
+  }
+
+  entry
 }
 
 // Whether the study would make this trial in the same way today.

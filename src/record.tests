@@ -45,6 +45,14 @@ test "a line that isn't a trial is refused" {
   expect parse(parsed, line.replace("0.3", "-0.3")) fails Damaged { line_number: 1, .. }
 }
 
+test "a load that no machine could have is refused" {
+  parsed = study.parse(study_text)
+  line = line_for(parsed, example_trials()[0])
+  impossible = each("1e308", "10000001", `"Infinity"`, `"NaN"`)
+  expect parse(parsed, line.replace("0.3", impossible)) fails Damaged { line_number: 1, .. }
+  expect parse(parsed, line.replace("0.3", "819200")).trials.size == 1
+}
+
 test "trials that are added at the same time are all kept" {
   parsed = study.parse(study_text)
   _ = tasks.map(example_trials(), trial => add("record", parsed, trial))

@@ -13,6 +13,10 @@ pub type Percent = F64 where it >= 0.0
 
 pub data Usage { memory_kib: Size, threads: Size, cpu_percent: Percent }
 
+// This is 100,000 processors, and Linux runs on at most 8,192. A far larger load would overflow the
+// fit's sums of squares. It isn't part of Percent, because a saved type can't be narrowed.
+pub const max_cpu_percent = 1e7
+
 pub type Window = Duration where it >= 100ms
 
 // What counts as settled. A wobble is how far a figure may move within the window.
@@ -56,6 +60,7 @@ pub fn Criteria.settled_usage(self, samples: [Sample]) -> Usage? {
 
   // The first window to pass may begin with the very end of starting up, which isn't idle load.
   cpu_percent = load_between(window[intervals / 4], last)
+  if cpu_percent > max_cpu_percent { return none }  // The record would refuse it.
   Usage { memory_kib: last.memory_kib, threads: last.threads, cpu_percent }
 }
 

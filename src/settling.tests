@@ -32,6 +32,10 @@ test "a steady load settles, however high" {
     == (3s, Usage { memory_kib: 50_000, threads: 3, cpu_percent: 200.0 })
 }
 
+test "a load that the record would refuse isn't a reading" {
+  expect watch(at => Sample { ..quiet(at), cpu_time: at * 100_001 }) is none
+}
+
 test "a family that leaks, keeps starting threads or is stopped never settles" {
   expect watch(at => Sample { ..quiet(at), memory_kib: 50_000 + at.ms() }) is none
   expect watch(at => Sample { ..quiet(at), threads: 3 + at.seconds() }) is none
