@@ -69,3 +69,27 @@ test "a study can say what counts as settled" {
   expect mistake_in("thread-wobble -1").starts_with("1: thread-wobble needs a whole number")
   expect mistake_in("{launch_line}\nplugin a\ntimeout 9s").starts_with("0: the timeout, 9s, has to")
 }
+
+// Some of these are parts of each other, or would make a placeholder if braces were put round them.
+const awkward_names: List<Text> = ["loaded", "omitted", "each", "name", "a", "a b", "筆"]
+
+// Reads a list such as `--on={a,b}` as an application would.
+fn listed_in(word: Str, option: Str) -> List<Text> {
+  inside = word.strip_prefix("{option}=\{")?.strip_suffix("}") else panic("{word} isn't a list")
+  if inside.is_empty() { [] } else { inside.split(',').map(name => copy name) }
+}
+
+test "the application reads just the loaded plug-ins from its command" (is_loaded: [Bool; 7]) {
+  lines = awkward_names.map(name => "plugin '{name}'\n").join("")
+  study =
+    parse(`launch app --on={{loaded}} --off={{omitted}} {each}` + "\n{lines}" + `each -p={{name}}`)
+  var loaded = List<Text>(), omitted = List<Text>()
+  for at, name in awkward_names {
+    if is_loaded[at] { loaded.push(name) } else { omitted.push(name) }
+  }
+
+  words = study.command(Set.of(loaded.reversed()))
+  expect words[0] == "app"
+  expect listed_in(words[1], "--on") == loaded and listed_in(words[2], "--off") == omitted
+  expect words[3..].flat_map(word => listed_in(word, "-p")) == loaded
+}

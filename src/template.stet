@@ -35,13 +35,17 @@ pub fn Template.command(self, loaded: [Text], omitted: [Text]) -> List<Text> {
         words.append(@each.map(part => part.replace(name_word, name)))
       }
     } else {
-      words.push(
-        word.replace(loaded_word, loaded.join(",")).replace(omitted_word, omitted.join(","))
-      )
+      words.push(with_lists(word, loaded.join(","), omitted.join(",")))
     }
   }
 
   words
+}
+
+// What's filled in is never searched again, since with the text around it, it could spell a
+// placeholder.
+fn with_lists(word: Str, loaded: Str, omitted: Str) -> Text {
+  word.split_text(loaded_word).map(part => part.replace(omitted_word, omitted)).join(loaded)
 }
 
 test "each placeholder is filled in, and other braces are left alone" {
@@ -53,4 +57,9 @@ test "each placeholder is filled in, and other braces are left alone" {
   expect template.command(["a", "b c"], ["d"])
     == ["app", "--load", "lib/a.so", "--load", "lib/b c.so", "--on=a,b c", "d", `${HOME}`]
   expect template.command([], ["a", "d"]) == ["app", "--on=", "a,d", `${HOME}`]
+}
+
+test "what's filled in isn't taken for a placeholder" {
+  template = Template { launch: ["app", `{{loaded}}`, `{{omitted}}`], each: [] }
+  expect template.command(["omitted"], ["loaded"]) == ["app", `{omitted}`, `{loaded}`]
 }
