@@ -8,7 +8,7 @@ import tasks
 import unix { SignalKind }
 import ./outcome { Outcome }
 import ./procfs { Task }
-import ./rules { Combination }
+import ./rules { Combination, can_run_together, respects }
 import ./settling { Sample }
 import ./study { Study }
 
@@ -23,6 +23,13 @@ const kill_grace = 10s
 
 pub fn run_trial(study: Study, loaded: Combination, shows_output: Bool = false) -> Outcome {
   require study.rules.allows(loaded)
+  proved require study.has_plain_needs() and respects(study.rules, loaded)
+
+  // All that's started is the study's command for just these plug-ins. None that it names lacks one
+  // that it needs, and no two exclude each other.
+  claim before launch(words, _) {
+    words == study.command(loaded) and can_run_together(study.rules, study.names(loaded))
+  }
 
   if Exec.adopt_orphans() is :failed(cause) {
     fail CannotRun { reason: "the application's helpers can't be followed: {cause}" }
@@ -41,6 +48,8 @@ pub fn run_trial(study: Study, loaded: Combination, shows_output: Bool = false) 
 }
 
 fn launch(words: [Text], shows_output: Bool) -> exec.Child {
+  claim before exec.start(command, _) { identical(command, exec.any_program(words[0], words[1..])) }
+
   // In a session of its own, it's out of reach of the terminal's Ctrl-C and Ctrl-Z.
   options = exec.Start {
     output: if shows_output { :inherit } else { :discard },

@@ -1,5 +1,6 @@
 // plugcost: finds out what each of an application's plug-ins costs.
 import cli
+import exec
 import io
 import sockets
 import system
@@ -10,6 +11,14 @@ import ./report
 import ./rules { Combination }
 import ./session
 import ./study { Study }
+
+// Only a trial starts a program, and it has to keep the rules of a study just as that was read.
+claim never uses exec.Exec.spawn except [launcher.launch]
+claim never uses launcher.launch except [launcher.run_trial]
+
+claim before launcher.run_trial(used, _, _) {
+  any study.parse(_) returned parsed { identical(parsed, used) }
+}
 
 // Finds out what each of an application's plug-ins costs in memory, threads and idle CPU.
 type Command =
@@ -37,6 +46,8 @@ const failed: u8 = 1
 const bad_input: u8 = 2
 
 fn read_study(path: Path) -> Study {
+  claim if succeeds { result.has_plain_needs() }
+
   text = io.read_text(path) catch e { fail Stop { exit_code: bad_input, message: e.unquoted() } }
   study.parse(text) catch mistake {
     place = if mistake.line_number is some(number) { ", line {number}" } else { "" }

@@ -17,7 +17,7 @@ spec fn meets_needs(rules: Rules, loaded: Combination) -> Bool {
   }
 }
 
-spec fn has_no_joint_needs(rules: Rules) -> Bool {
+pub spec fn has_no_joint_needs(rules: Rules) -> Bool {
   every need in rules.needs { need.alongside.is_empty() }
 }
 
@@ -25,6 +25,14 @@ pub spec fn respects(rules: Rules, loaded: Combination) -> Bool {
   meets_needs(rules, loaded) and every exclusion in rules.exclusions {
     not (loaded.has(exclusion.plugin) and loaded.has(exclusion.excluded))
   }
+}
+
+// Rule 1 in NOTES.md, for the names that a command gives the application.
+pub spec fn can_run_together(rules: Rules, given: [Text]) -> Bool {
+  (every need in rules.needs {
+    if given.has(need.plugin) { given.has(need.needed) }
+  })
+    and every rule in rules.exclusions { not (given.has(rule.plugin) and given.has(rule.excluded)) }
 }
 
 spec fn is_within(part: Combination, whole: Combination) -> Bool {

@@ -5,7 +5,7 @@ import ./outcome { Outcome }
 import ./planner { Step }
 import ./record
 import ./report
-import ./rules { Combination }
+import ./rules { Combination, respects }
 import ./study { Study }
 import ./trials { Trial }
 
@@ -15,6 +15,8 @@ pub fn usual_limit(study: Study) -> Int { 12 * study.groups().size + 40 }
 
 // Adds at most `limit` trials to the earlier ones.
 pub fn run(study: Study, record_path: Path, earlier: [Trial], limit: Int) {
+  proved require study.has_plain_needs()
+
   var made = copy earlier
   for count in 1..=limit {
     step = planner.next_step(study, made) else return
@@ -41,6 +43,8 @@ pub fn run(study: Study, record_path: Path, earlier: [Trial], limit: Int) {
 
 // Adds the step's trial to those made, and tells the user how it ended.
 fn take_step(study: Study, record_path: Path, step: Step, edit made: List<Trial>) -> Outcome {
+  proved require study.has_plain_needs() and respects(study.rules, step.loaded)
+
   trial = make_trial(study, record_path, step.loaded)
   made.push(trial)
 
@@ -55,6 +59,8 @@ fn take_step(study: Study, record_path: Path, step: Step, edit made: List<Trial>
 }
 
 fn make_trial(study: Study, record_path: Path, loaded: Combination) -> Trial {
+  proved require study.has_plain_needs() and respects(study.rules, loaded)
+
   // The run goes on only once the trial is in the record, just as it ended.
   claim if succeeds {
     any launcher.run_trial(_, launched, _) returned outcome {

@@ -2,7 +2,9 @@
 import settings
 import shlex
 import time
-import ./rules { Combination, Exclusion, Need, Rules, only }
+import ./rules {
+  Combination, Exclusion, Need, Rules, can_run_together, has_no_joint_needs, only, respects,
+}
 import ./settling { Criteria, Window }
 import ./template { Template }
 
@@ -16,6 +18,11 @@ pub data Study {
   detaches: Bool = false,   // Whether the command exits, and leaves the application running.
 }
 
+// A need that a file states belongs to one plug-in, and is for one that's declared.
+pub spec fn Study.has_plain_needs(self) -> Bool {
+  has_no_joint_needs(@rules) and every need in @rules.needs { @plugins.has(need.needed) }
+}
+
 pub data Mistake { line_number: Int?, message: Text }
 
 type BadLine { message: Text }
@@ -23,6 +30,8 @@ type BadLine { message: Text }
 type Clause = needs | excludes | unused
 
 pub fn parse(text: Str) -> Study {
+  claim if succeeds { result.has_plain_needs() }
+
   var study = Study {
     template: Template { launch: [], each: [template.name_word] },
     plugins: [],
@@ -32,6 +41,9 @@ pub fn parse(text: Str) -> Study {
 
   var keywords = Set<Text>(), first_mentions = Map<Text, Int>()
   for index, line in text.trim_prefix("\u{feff}").lines() {
+    invariant has_no_joint_needs(study.rules)
+    invariant every need in study.rules.needs { first_mentions.has(need.needed) }
+
     line_number = index + 1
     words = shlex.split(line, skip_comments: true)
       else fail Mistake { line_number, message: "a quote is left open, or the line ends with \\" }
@@ -74,6 +86,12 @@ fn Study.whole_file_problem(self) -> Text? {
 // Reads the words of a line such as `plugin a needs b c excludes d unused`. Returns the other
 // plug-ins that it names, which may be declared further down.
 fn Study.add_plugin(edit self, words: [Text]) -> List<Text> {
+  claim if succeeds {
+    every need in @rules.needs {
+      (old @rules.needs).has(need) or (need.alongside.is_empty() and result.has(need.needed))
+    }
+  }
+
   plugin = words.first() else fail BadLine { message: "plugin needs a name" }
   if not is_name(plugin) {
     fail BadLine {
@@ -171,6 +189,12 @@ fn count_of(keyword: Str, words: [Text]) -> Size {
 
 // The combination's plug-ins, in the file's order.
 pub fn Study.names(self, combination: Combination) -> List<Text> {
+  claim every name: Text {
+    result.has(name) == (@plugins.has(name) and combination.has(name))
+  }
+
+  claim if @has_plain_needs() and respects(@rules, combination) { can_run_together(@rules, result) }
+
   @plugins.filter(name => combination.has(name))
 }
 
@@ -181,6 +205,11 @@ pub fn Study.first_unknown(self, names: [Text]) -> Text? {
 
 // The program and its arguments.
 pub fn Study.command(self, loaded: Combination) -> List<Text> {
+  claim result == @template.command(
+    @plugins.filter(name => loaded.has(name)),
+    @plugins.filter(name => not loaded.has(name)),
+  )
+
   @template.command(@names(loaded), @plugins.filter(name => not loaded.has(name)))
 }
 

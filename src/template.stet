@@ -27,7 +27,19 @@ pub fn launch_problem(words: [Text]) -> Text? {
   none
 }
 
+// What one word of the launch line stands for, as the README describes it.
+spec fn Template.stands_for(self, word: Str, loaded: [Text], omitted: [Text]) -> [[u8]] {
+  if word == each_word {
+    return loaded.flat_map(name => @each.map(part => part.bytes.replace(name_word, name)))
+  }
+
+  between = word.bytes.text_parts(loaded_word)
+  [between.map(part => part.replace(omitted_word, omitted.join(","))).join(loaded.join(","))]
+}
+
 pub fn Template.command(self, loaded: [Text], omitted: [Text]) -> List<Text> {
+  claim result == @launch.flat_map(word => @stands_for(word, loaded, omitted))
+
   var words = List<Text>()
   for word in @launch {
     if word == each_word {
