@@ -4,7 +4,7 @@ import ./diagnosis { Diagnosis, FoundNeed }
 import ./interactions
 import ./least_squares { Estimate }
 import ./metrics { Metric }
-import ./rules { Combination }
+import ./rules { Combination, meets_needs }
 import ./study { Study }
 import ./trials { Tallies, Trial }
 
@@ -14,11 +14,16 @@ pub type Findings {
   pub readonly diagnosis: Diagnosis,
   fits: List<Costs>,  // In the order of Metric.all.
 }
+  // These are the stated rules. Only the diagnosis has the needs that were found.
+  claim @study.has_plain_needs()
 
 // One estimate for each metric, in the order of Metric.all.
 pub type Figures = List<Estimate>
 
 pub fn Findings.new(study: Study, made: [Trial]) -> Findings {
+  proved require study.has_plain_needs()
+  claim identical(result.study, study)
+
   tallies = Tallies(made)
   diagnosis = Diagnosis(study, tallies)
   fits = Metric.all.map(metric => interactions.explain(diagnosis.study, made, metric))
@@ -105,6 +110,23 @@ pub data Removal {
 
 // Predicts the effect of taking plug-ins out of those in use.
 pub fn Findings.removal(self, unwanted: Combination) -> Removal {
+  // The unwanted plug-ins go, and so does each one that's stated to need one that goes.
+  claim every name in result.removed { @study.in_use.has(name) }
+  claim every name in unwanted { result.removed.has(name) == @study.in_use.has(name) }
+  claim every need in @study.rules.needs {
+    if @study.in_use.has(need.plugin) and result.removed.has(need.needed) {
+      result.removed.has(need.plugin)
+    }
+  }
+
+  // Nothing goes that could have stayed.
+  claim every other: Combination {
+    if meets_needs(@study.rules, other)
+        and (every name in other { @study.in_use.has(name) and not unwanted.has(name) }) {
+      every name in other { not result.removed.has(name) }
+    }
+  }
+
   // The set in use is said to fail only if it has been tried, and has never settled.
   claim if result.saving is :ends_failure(_) or not result.remaining_culprits.is_empty() {
     not @tallies.of(@study.in_use).failures.is_empty()

@@ -130,6 +130,8 @@ fn run_trials(study_path: Path, record_path: Path, options: RunOptions) {
 }
 
 fn print_savings(study: Study, record_path: Path, names: [Text]) {
+  proved require study.has_plain_needs()
+
   unwanted = named_plugins(study, names)
   if names.first_where(name => not study.in_use.has(name)) is some(name) {
     fail Stop { exit_code: bad_input, message: "{name} is already unused" }

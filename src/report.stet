@@ -10,6 +10,8 @@ import ./study { Study }
 import ./trials { Tally }
 
 pub fn costs(study: Study, record: Record) -> Text {
+  proved require study.has_plain_needs()
+
   findings = Findings(study, record.trials)
   paragraphs([
     count_trials(record),
@@ -25,6 +27,8 @@ pub fn costs(study: Study, record: Record) -> Text {
 }
 
 pub fn savings(study: Study, record: Record, unwanted: Combination) -> Text {
+  proved require study.has_plain_needs()
+
   findings = Findings(study, record.trials)
   removal = findings.removal(unwanted)
   var removed = "Removing {listed(study, unwanted)}"

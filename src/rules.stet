@@ -11,7 +11,7 @@ pub data Exclusion { plugin: Text, excluded: Text }
 
 pub data Rules { needs: List<Need> = [], exclusions: List<Exclusion> = [] }
 
-spec fn meets_needs(rules: Rules, loaded: Combination) -> Bool {
+pub spec fn meets_needs(rules: Rules, loaded: Combination) -> Bool {
   every need in rules.needs {
     if loaded.has(need.plugin) and is_within(need.alongside, loaded) { loaded.has(need.needed) }
   }
@@ -86,6 +86,7 @@ pub fn Rules.complete(self, wanted: Combination) -> Combination? {
 
 // Takes out the unwanted plug-ins, and those that can't be loaded without them.
 pub fn Rules.without(self, loaded: Combination, unwanted: Combination) -> Combination {
+  claim meets_needs(self, result)
   claim if respects(self, loaded) { respects(self, result) }
   claim every name in result { loaded.has(name) and not unwanted.has(name) }
 
