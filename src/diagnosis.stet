@@ -4,7 +4,7 @@
 // has. The smallest settled set around the part is cut down until it has no plug-in to spare.
 import ./rules { Combination, Need, Rules, only }
 import ./study { Study }
-import ./trials { Tallies, repeats }
+import ./trials { Tallies, is_hopeless, repeats }
 
 // A need that the study doesn't state: `failing` fails without all of `missing`. `part` is the
 // combination that showed it, which also has what `failing` was already known to need.
@@ -18,6 +18,8 @@ pub type Diagnosis {
 }
 
 pub fn Diagnosis.new(stated: Study, tallies: Tallies) -> Diagnosis {
+  claim every culprit in result.culprits { is_hopeless(tallies.trials, culprit) }
+
   var diagnosis = Diagnosis { study: stated, culprits: tallies.culprits() }
   if not tallies.of(stated.in_use).has_settled() { return diagnosis }
 

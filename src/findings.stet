@@ -6,7 +6,7 @@ import ./least_squares { Estimate }
 import ./metrics { Metric }
 import ./rules { Combination, meets_needs }
 import ./study { Study }
-import ./trials { Tallies, Trial }
+import ./trials { Tallies, Trial, is_hopeless, times_failed, times_settled }
 
 pub type Findings {
   pub readonly study: read Study,
@@ -16,13 +16,14 @@ pub type Findings {
 }
   // These are the stated rules. Only the diagnosis has the needs that were found.
   claim @study.has_plain_needs()
+  claim every culprit in @diagnosis.culprits { is_hopeless(@tallies.trials, culprit) }
 
 // One estimate for each metric, in the order of Metric.all.
 pub type Figures = List<Estimate>
 
 pub fn Findings.new(study: Study, made: [Trial]) -> Findings {
   proved require study.has_plain_needs()
-  claim identical(result.study, study)
+  claim identical(result.study, study) and identical(result.tallies.trials, made)
 
   tallies = Tallies(made)
   diagnosis = Diagnosis(study, tallies)
@@ -111,7 +112,7 @@ pub data Removal {
 // Predicts the effect of taking plug-ins out of those in use.
 pub fn Findings.removal(self, unwanted: Combination) -> Removal {
   // The unwanted plug-ins go, and so does each one that's stated to need one that goes.
-  claim every name in result.removed { @study.in_use.has(name) }
+  claim result.removed == @study.in_use.difference(@study.rules.without(@study.in_use, unwanted))
   claim every name in unwanted { result.removed.has(name) == @study.in_use.has(name) }
   claim every need in @study.rules.needs {
     if @study.in_use.has(need.plugin) and result.removed.has(need.needed) {
@@ -129,14 +130,18 @@ pub fn Findings.removal(self, unwanted: Combination) -> Removal {
 
   // The set in use is said to fail only if it has been tried, and has never settled.
   claim if result.saving is :ends_failure(_) or not result.remaining_culprits.is_empty() {
-    not @tallies.of(@study.in_use).failures.is_empty()
-      and @tallies.of(@study.in_use).usages.is_empty()
+    times_failed(@tallies.trials, @study.in_use) > 0
+      and times_settled(@tallies.trials, @study.in_use) == 0
   }
 
   // What's left is never said to fail if it has settled.
   claim if result.saving is :starts_failure(_) or not result.remaining_culprits.is_empty() {
-    @tallies.of(@study.rules.without(@study.in_use, unwanted)).usages.is_empty()
+    times_settled(@tallies.trials, @study.rules.without(@study.in_use, unwanted)) == 0
   }
+
+  // Nor has a set that the answer blames ever settled.
+  claim if result.saving is :ends_failure(culprit) { times_settled(@tallies.trials, culprit) == 0 }
+  claim every culprit in result.remaining_culprits { is_hopeless(@tallies.trials, culprit) }
 
   before = @study.in_use
   after = @study.rules.without(before, unwanted)

@@ -1,4 +1,6 @@
 // What the trials so far have shown.
+part proofs/trials
+
 import ./outcome { Outcome }
 import ./rules { Combination, Rules }
 import ./settling { Usage }
@@ -36,13 +38,48 @@ pub fn Tally.has_settled(self) -> Bool { not @usages.is_empty() }
 
 fn Tally.always_fails(self) -> Bool { not @has_settled() and @failures.size >= repeats }
 
-pub type Tallies { by_names: Map<List<Text>, Tally> }
+pub spec fn times_settled(trials: [Trial], loaded: Combination) -> Int {
+  opaque
+  trials.count(trial => trial.loaded == loaded and trial.outcome is :settled(_))
+}
+
+pub spec fn times_failed(trials: [Trial], loaded: Combination) -> Int {
+  opaque
+  trials.count(trial => trial.loaded == loaded and trial.outcome is not :settled(_))
+}
+
+// A combination may be blamed only once it has failed twice, and has never settled.
+pub spec fn is_hopeless(trials: [Trial], loaded: Combination) -> Bool {
+  times_failed(trials, loaded) >= 2 and times_settled(trials, loaded) == 0
+}
+
+// It has each of its combination's trials once, on the side that the trial ended on.
+pub spec fn Tally.counts(self, trials: [Trial]) -> Bool {
+  @usages.size == times_settled(trials, @loaded) and @failures.size == times_failed(trials, @loaded)
+}
+
+pub type Tallies { by_names: Map<List<Text>, Tally>, pub readonly trials: ProofOnly<List<Trial>> }
+  claim are_tallied(@by_names, @trials)
+
+// A Set can't be a key, so its names are sorted.
+fn key_of(loaded: Combination) -> List<Text> {
+  claim is_key_of(result, loaded)
+
+  loaded.keys().sorted()
+}
 
 pub fn Tallies.new(trials: [Trial]) -> Tallies {
+  claim identical(result.trials, trials)
+
   var by_names = Map<List<Text>, Tally>()
-  for trial in trials {
-    edit tally =
-      by_names.get_or_insert(trial.loaded.keys().sorted(), Tally { loaded: trial.loaded })
+  for at, trial in trials {
+    invariant are_tallied(by_names, trials[..at])
+
+    key = key_of(trial.loaded)
+    prove identical(trials[..at + 1], trials[..at] + [trial])
+    proof finds_its_tally(by_names, trials[..at], key, trial.loaded)
+    proof one_more(trials[..at], trial)
+    edit tally = by_names.get_or_insert(key, Tally { loaded: trial.loaded })
     if trial.outcome is :settled(usage) {
       tally.usages.push(usage)
     } else {
@@ -50,13 +87,26 @@ pub fn Tallies.new(trials: [Trial]) -> Tallies {
     }
   }
 
-  Tallies { by_names }
+  Tallies { by_names, trials: proof_only(trials) }
 }
 
-pub fn Tallies.all(self) -> List<Tally> { @by_names.values() }
+pub fn Tallies.all(self) -> List<Tally> {
+  claim every tally in result { tally.counts(@trials) }
+  claim every trial in @trials {
+    any tally in result { trial.loaded == tally.loaded }
+  }
+
+  @by_names.values()
+}
 
 pub fn Tallies.of(self, loaded: Combination) -> Tally {
-  @by_names.get(loaded.keys().sorted()) else Tally { loaded }
+  claim result.loaded == loaded
+  claim result.usages.size == times_settled(@trials, loaded)
+  claim result.failures.size == times_failed(@trials, loaded)
+
+  key = key_of(loaded)
+  proof finds_its_tally(@by_names, @trials, key, loaded)
+  @by_names.get(key) else Tally { loaded }
 }
 
 // Whether these plug-ins have been in one trial that settled, with or without others.
@@ -81,6 +131,8 @@ pub fn Tallies.smallest_settled(self, part: Combination, whole: Combination) -> 
 // The combinations that always fail though they keep the rules, and have no smaller one inside them
 // that does.
 pub fn Tallies.culprits(self, rules: Rules = Rules {}) -> List<Combination> {
+  claim every culprit in result { is_hopeless(@trials, culprit) }
+
   failing = @all()
     .filter(tally => tally.always_fails() and rules.allows(tally.loaded))
     .map(tally => tally.loaded)

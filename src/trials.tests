@@ -23,3 +23,41 @@ test "a culprit is a smallest combination that has failed twice and never settle
   expect tallies.have_settled_together(rules.only("flaky"))
   expect not tallies.have_settled_together(rules.only("a"))
 }
+
+type Name = a | b | c
+type Names = List<Name> where it.size <= 4
+
+fn set_of(names: Names) -> Combination { Set.of(names.map(name => copy name.name)) }
+
+test "tallies agree with the plain list of trials, whatever order the names came in" (
+  drawn: List<(Names, Bool)>,
+  asked: Names,
+  others: Names,
+) {
+  made = List.filled_by(drawn.size, at => Trial {
+    loaded: set_of(drawn[at].0),
+    outcome: if drawn[at].1 {
+      :settled(Usage { ..usage, memory_kib: at })
+    } else {
+      :crashed("{at}")
+    },
+  })
+
+  tallies = Tallies(made)
+  for trial in made {
+    tally = tallies.of(trial.loaded)
+    outcomes = made.filter(other => other.loaded == trial.loaded).map(other => other.outcome)
+    expect tally.usages.map(found => Outcome.settled(found))
+      == outcomes.filter(outcome => outcome is :settled(_))
+    expect tally.failures == outcomes.filter(outcome => outcome is :crashed(_))
+    expect tallies.all().count(listed => listed == tally) == 1
+  }
+
+  (part, whole) = (set_of(asked), set_of(asked).union(set_of(others)))
+  with_part = made.filter(trial => trial.outcome is :settled(_) and trial.loaded.has_all(part))
+  between = with_part.map(trial => trial.loaded).filter(loaded => whole.has_all(loaded))
+  expect tallies.have_settled_together(part) == not with_part.is_empty()
+  smallest = tallies.smallest_settled(part, whole)
+  expect smallest?.size == between.map(loaded => loaded.size).min()
+  if smallest is some(loaded) { expect between.has(loaded) }
+}
