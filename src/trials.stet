@@ -12,18 +12,24 @@ pub data Reading { loaded: Combination, usage: Usage }
 
 pub fn readings(trials: [Trial]) -> List<Reading> {
   claim result.size == trials.count(trial => trial.outcome is :settled(_))
-  claim every reading in result {
-    any trial in trials {
-      trial.outcome is :settled(usage)
-        and identical(reading.usage, usage)
-        and identical(reading.loaded, trial.loaded)
-    }
+
+  // Each trial that settled gives its own reading, in its own place.
+  claim every at, trial in trials.filter(trial => trial.outcome is :settled(_)) {
+    trial.outcome is :settled(usage)
+      and identical(result[at].usage, usage)
+      and identical(result[at].loaded, trial.loaded)
   }
 
   trials.filter_map(trial => {
     :settled(usage) = trial.outcome else return none
     Reading { loaded: trial.loaded, usage }
   })
+}
+
+// Wherever a failed trial comes, the fit gets the readings that it would have had without it.
+pub proof fn failure_changes_no_reading(earlier: [Trial], failed: Trial, later: [Trial]) {
+  require failed.outcome is not :settled(_), earlier.size + later.size < 1 << 48
+  claim identical(readings(earlier + [failed] + later), readings(earlier + later))
 }
 
 // How often a combination is tried before it's believed, whether it settles or fails.
