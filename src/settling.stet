@@ -37,6 +37,21 @@ pub const tick = 10ms
 // The time to leave between samples.
 pub fn Criteria.interval(self) -> Duration { @window / intervals + 1us }
 
+// The processor time that was used between two samples, as a percentage of the time that passed.
+spec fn true_load(from: Sample, to: Sample) -> F64 {
+  100.0 * F64((to.cpu_time - from.cpu_time).micros()) / F64((to.at - from.at).micros())
+}
+
+// No processor time goes missing, and the window's halves differ by no more than the wobble, two
+// ticks of rounding and a fifth of the load.
+spec fn Criteria.has_steady_load(self, window: [Sample]) -> Bool {
+  window.size == 21 and (every at in 1..21 { window[at - 1].cpu_time <= window[at].cpu_time }) and {
+    (early, late) = (true_load(window[0], window[10]), true_load(window[10], window[20]))
+    rounding = 100.0 * 20_000.0 / F64((@window / 2).micros())
+    (early - late).abs() <= F64(@cpu_wobble_percent) + rounding + max(early, late) / 5.0
+  }
+}
+
 // Returns the family's usage if it has settled by the last of the samples.
 pub fn Criteria.settled_usage(self, samples: [Sample]) -> Usage? {
   claim if result is some(usage) {
@@ -48,6 +63,38 @@ pub fn Criteria.settled_usage(self, samples: [Sample]) -> Usage? {
           and (sample.memory_kib - usage.memory_kib).abs() <= @memory_wobble_kib
           and (sample.threads - usage.threads).abs() <= @thread_wobble
       }
+  }
+
+  // The figures are the last sample's, and the load over the window's last three quarters.
+  claim if result is some(usage) {
+    usage.memory_kib == samples[samples.size - 1].memory_kib
+      and usage.threads == samples[samples.size - 1].threads
+      and usage.cpu_percent == true_load(samples[samples.size - 16], samples[samples.size - 1])
+      and usage.cpu_percent <= max_cpu_percent
+      and @has_steady_load(samples[samples.size - 21..])
+  }
+
+  // A family that has used the processor in that time is never given a load of 0.
+  claim if result is some(usage)
+      and samples[samples.size - 16].at < samples[samples.size - 1].at
+      and samples[samples.size - 16].cpu_time < samples[samples.size - 1].cpu_time {
+    usage.cpu_percent > 0.0
+  }
+
+  // A family that holds steady for a window does settle.
+  claim if samples.size >= 21 {
+    (window, last) = (samples[samples.size - 21..], samples[samples.size - 1])
+    if window[0].at >= @warmup
+        and last.at - window[0].at >= @window
+        and (every sample in window {
+          not sample.is_paused
+            and (sample.memory_kib - last.memory_kib).abs() <= @memory_wobble_kib
+            and (sample.threads - last.threads).abs() <= @thread_wobble
+        })
+        and @has_steady_load(window)
+        and true_load(window[5], last) <= max_cpu_percent {
+      result is not none
+    }
   }
 
   if samples.size <= intervals { return none }
@@ -91,5 +138,7 @@ fn load_between(from: Sample, to: Sample) -> F64 {
 }
 
 fn percent(part: Duration, whole: Duration) -> F64 {
+  claim if part > 0s and whole > 0s { result > 0.0 }
+
   100.0 * F64(part.micros()) / F64(whole.micros())
 }

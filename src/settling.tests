@@ -32,6 +32,13 @@ test "a steady load settles, however high" {
     == (3s, Usage { memory_kib: 50_000, threads: 3, cpu_percent: 200.0 })
 }
 
+test "a light load is measured, and a growing one only once it has stopped" {
+  expect watch(at => Sample { ..quiet(at), cpu_time: at / 100 })
+    == (3s, Usage { memory_kib: 50_000, threads: 3, cpu_percent: 1.0 })
+  expect watch(at => Sample { ..quiet(at), cpu_time: 100ms * (1 << min(at.seconds(), 8)) })
+    == (10s, Usage { memory_kib: 50_000, threads: 3, cpu_percent: 0.0 })
+}
+
 test "a load that the record would refuse isn't a reading" {
   expect watch(at => Sample { ..quiet(at), cpu_time: at * 100_001 }) is none
 }
