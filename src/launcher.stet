@@ -9,7 +9,7 @@ import unix { SignalKind }
 import ./outcome { Outcome }
 import ./procfs { Task }
 import ./rules { Combination, can_run_together, respects }
-import ./settling { Sample }
+import ./settling { Criteria, Sample }
 import ./study { Study }
 
 // Something kept the trial from being made, so it says nothing about the plug-ins.
@@ -30,6 +30,9 @@ pub fn run_trial(study: Study, loaded: Combination, shows_output: Bool = false) 
   claim before launch(words, _) {
     words == study.command(loaded) and can_run_together(study.rules, study.names(loaded))
   }
+
+  // The outcome is what was seen.
+  claim if succeeds { last watch returned outcome and identical(result, outcome) }
 
   if Exec.adopt_orphans() is :failed(cause) {
     fail CannotRun { reason: "the application's helpers can't be followed: {cause}" }
@@ -65,11 +68,51 @@ fn launch(words: [Text], shows_output: Bool) -> exec.Child {
 }
 
 fn watch(study: Study, child: exec.Child, strangers: [Task]) -> Outcome {
+  // A trial has crashed exactly when the last look for a crash found one.
+  claim if succeeds {
+    last Launched.crash_in(_, _) returned found and (result is :crashed(_)) == (found is not none)
+  }
+
+  // It has settled only if the last samples did, and with their figures.
+  claim if succeeds and result is :settled(usage) {
+    last Criteria.settled_usage(criteria, _) returned found
+      and identical(criteria, study.criteria)
+      and identical(found, some(usage))
+  }
+
+  // What's judged is each sample that was taken, up to the latest.
+  claim before Criteria.settled_usage(_, samples) {
+    procfs.sample.calls.size == samples.size
+      and last procfs.sample(_, _) returned sample
+      and identical(samples.last(), some(sample))
+  }
+
+  // No sample is judged until a later look at the family has found no crash.
+  claim before Criteria.settled_usage(_, _) {
+    after procfs.sample(_, _) returned _ { procfs.descendants called }
+  }
+
+  claim before Criteria.settled_usage(_, _) {
+    last procfs.descendants(_, _) returned family
+      and last Launched.crash_in(launched, seen) returned none
+      and identical(seen, family)
+      and launched.detaches == study.detaches
+  }
+
+  // It's given up on only once its time has run out.
+  claim if succeeds and result is :never_settled(timeout_ms) {
+    timeout_ms == study.timeout.ms()
+      and last procfs.sample(_, at) returned _
+      and at >= study.timeout
+  }
+
   started = Clock.monotonic()
   launched = Launched { pid: Exec.pid(child), parent: Process.pid(), detaches: study.detaches }
   var samples = List<Sample>()
   var family = procfs.descendants(launched.parent, strangers)
   loop {
+    invariant procfs.sample.calls.size == samples.size
+
     sample = procfs.sample(family, Clock.monotonic() - started)
     samples.push(sample)
 
@@ -87,8 +130,20 @@ fn watch(study: Study, child: exec.Child, strangers: [Task]) -> Outcome {
 
 type Launched { pid: Int, parent: Int, detaches: Bool }
 
+// The rule in NOTES.md, for a process that has died. See wait(2) for its status.
+spec fn Launched.died_badly(self, task: Task) -> Bool {
+  (signal, code) = (task.wait_status & 0x7f, (task.wait_status >> 8) & 0xff)
+  if task.pid == @pid { return not (@detaches and signal == 0 and code == 0) }
+  if signal == 0 { return code != 0 and task.parent == @parent }
+  SignalKind.of_number(signal) is not some(:term | :int | :hup | :pipe)
+}
+
 // Says how the family has crashed, if it has.
 fn Launched.crash_in(self, family: [Task]) -> Text? {
+  claim (result is none)
+    == ((any task in family { not task.is_dead() })
+      and every task in family { not (task.is_dead() and @died_badly(task)) })
+
   for task in family {
     if not task.is_dead() { continue }
     ending = ending_of(task.wait_status)
