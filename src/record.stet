@@ -1,4 +1,6 @@
 // The file that keeps every trial, as one line of JSON each. Lines are only ever added.
+part proofs/record
+
 import io
 import json { Json }
 import ./outcome { Outcome }
@@ -16,25 +18,63 @@ pub data Record { trials: List<Trial> = [], set_aside: Size = 0 }
 
 pub data Damaged { line_number: Int, reason: Text }
 
+type BadLine { reason: Text }
+
 pub fn parse(study: Study, contents: [u8]) -> Record {
-  var record = Record {}
-  for index, line in contents.split('\n').list() {
-    if line.trim().is_empty() { continue }
-    entry = read_entry(line, line_number: index + 1)
-    if entry.fits(study) {
-      record.trials.push(Trial { loaded: Set.of(entry.plugins), outcome: entry.outcome })
-    } else {
-      record.set_aside += 1
+  // It's read just if each line holds an entry. Each entry that fits gives its own trial, in order.
+  claim if succeeds {
+    any entries: List<Entry> { holds_entries(filled_lines(contents), entries) }
+  }
+
+  claim every entries: List<Entry> {
+    if holds_entries(filled_lines(contents), entries) {
+      succeeds and are_trials_of(result.trials, entries.filter(entry => entry.fits(study)))
     }
   }
 
-  record
+  entries = read_entries(contents)
+  trials = entries
+    .filter(entry => entry.fits(study))
+    .map(entry => Trial { loaded: Set.of(entry.plugins), outcome: entry.outcome })
+  Record { trials, set_aside: entries.size - trials.size }
 }
 
-fn read_entry(line: [u8], line_number: Int) -> Entry {
-  entry = json.decode_saved<Entry>(line) catch e { fail Damaged { line_number, reason: "{e}" } }
+fn read_entries(contents: [u8]) -> List<Entry> {
+  claim if succeeds { holds_entries(filled_lines(contents), result) }
+  claim every held: List<Entry> {
+    if holds_entries(filled_lines(contents), held) { succeeds and identical(result, held) }
+  }
+
+  var entries = List<Entry>()
+  lines = contents.split('\n').list()
+  for index, line in lines {
+    invariant holds_entries(lines[..index].filter(text => text.trim().size > 0), entries)
+    invariant every held: List<Entry> {
+      if holds_entries(filled_lines(contents), held) {
+        entries.size <= held.size and identical(entries, held[..entries.size])
+      }
+    }
+
+    if line.trim().is_empty() { continue }
+    prove entries.size < filled_lines(contents).size
+      and filled_lines(contents)[entries.size] == line
+    entries.push(read_entry(line) catch bad {
+      fail Damaged { line_number: index + 1, reason: bad.reason }
+    })
+  }
+
+  entries
+}
+
+fn read_entry(line: [u8]) -> Entry {
+  claim if succeeds { holds_entry(line, result) }
+  claim every held: Entry {
+    if holds_entry(line, held) { succeeds and identical(result, held) }
+  }
+
+  entry = json.decode_saved<Entry>(line) catch e { fail BadLine { reason: "{e}" } }
   if entry.outcome is :settled(usage) and usage.cpu_percent > max_cpu_percent {
-    fail Damaged { line_number, reason: "its cpu_percent is more than any machine could use" }
+    fail BadLine { reason: "its cpu_percent is more than any machine could use" }
   }
 
   entry
@@ -58,15 +98,37 @@ fn method(study: Study) -> Text {
   "{times}, wobbles {wobbles}{if study.detaches { ", detaches" } else { "" }}"
 }
 
-pub fn line_for(study: Study, trial: Trial) -> Text {
-  entry = Entry {
+fn entry_for(study: Study, trial: Trial) -> Entry {
+  Entry {
     plugins: study.names(trial.loaded),
     outcome: trial.outcome,
     command: study.command(trial.loaded),
     method: method(study),
   }
+}
 
-  "{json.encode(entry)}\n"
+pub fn line_for(study: Study, trial: Trial) -> Text {
+  claim result.size > 0 and result[result.size - 1] == '\n'
+  claim json.spells(result.bytes[..result.size - 1], entry_for(study, trial))
+
+  "{json.encode(entry_for(study, trial))}\n"
+}
+
+// The line has its line break. A blank one would be skipped when it's read.
+fn with_line(contents: [u8], line: [u8]) -> List<u8> {
+  require line.size > 0 and not line[..line.size - 1].trim().is_empty()
+  claim contents.is_prefix_of(result)
+  spec text = line[..line.size - 1]
+  claim if line == text + ['\n'] and not text.has('\n') {
+    filled_lines(result) == filled_lines(contents) + [text]
+  } by {
+    one_more_line(contents, text)
+  }
+
+  var lines = copy contents
+  if lines.last() is some(last) and last != '\n' { lines.push('\n') }
+  lines.extend(line)
+  lines
 }
 
 // Makes an empty record if there's none, so that a wrong path shows before any trial is made.
@@ -74,11 +136,13 @@ pub fn create_if_missing(path: Path) { io.update(path, contents => copy contents
 
 // Replaces the file in one step, so that a crash can't leave half a line.
 pub fn add(path: Path, study: Study, trial: Trial) {
+  claim if succeeds { io.update(path) returned _ }
+  claim before with_line(_, added) { added == line_for(study, trial) }
+
   line = line_for(study, trial)
   io.update(path, contents => {
-    var lines = copy contents else []
-    if lines.last() is some(last) and last != '\n' { lines.push('\n') }
-    lines.extend(line)
-    lines
+    claim last with_line(had, _) returned longer and had == (contents else []) and result == longer
+
+    with_line(contents else [], line)
   })
 }

@@ -35,7 +35,15 @@ test "a trial counts for as long as the study would make it in the same way" {
   expect kept_under(study_text.replace("plugin a", "plugin a needs b")) == [1, 2]
   expect kept_under(study_text.replace("plugin a", "plugin c")) == [1]
   expect kept_under(study_text.replace("app", "app -q")) == []
-  expect kept_under("{study_text}warmup 9s") == []
+  setting = each(
+    "warmup 9s",
+    "window 9s",
+    "memory-wobble 9M",
+    "thread-wobble 9",
+    "cpu-wobble 9",
+    "detaches",
+  )
+  expect kept_under("{study_text}{setting}") == []
 }
 
 test "a line that isn't a trial is refused" {
@@ -51,6 +59,31 @@ test "a load that no machine could have is refused" {
   impossible = each("1e308", "10000001", `"Infinity"`, `"NaN"`)
   expect parse(parsed, line.replace("0.3", impossible)) fails Damaged { line_number: 1, .. }
   expect parse(parsed, line.replace("0.3", "819200")).trials.size == 1
+}
+
+test "each trial is read back from the file as it ended" (drawn: List<(Bool, Outcome)>) {
+  parsed = study.parse(study_text)
+  made = drawn.first_items(8).map(((has_b, outcome)) => Trial {
+    loaded: if has_b { Set.of(["b", "a"]) } else { Set() },
+    outcome: match outcome {
+      :settled(usage) =>
+        :settled(Usage { ..usage, cpu_percent: min(usage.cpu_percent, max_cpu_percent) })
+      :crashed(_) => outcome
+      :never_settled(_) => :never_settled(parsed.timeout.ms())
+    },
+  })
+
+  create_if_missing("record")
+  for trial in made { add("record", parsed, trial) }
+  create_if_missing("record")
+  expect parse(parsed, io.read("record")) == Record { trials: made }
+}
+
+test "a record that has lost its last line break is added to" {
+  (parsed, made) = (study.parse(study_text), example_trials())
+  io.save("record", line_for(parsed, made[0]).trim())
+  add("record", parsed, made[1])
+  expect parse(parsed, io.read("record")).trials == made[..2]
 }
 
 test "trials that are added at the same time are all kept" {
