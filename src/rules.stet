@@ -39,6 +39,34 @@ spec fn is_within(part: Combination, whole: Combination) -> Bool {
   every name in part { whole.has(name) }
 }
 
+// No combination that meets the needs has the plug-in without the other.
+pub spec fn always_brings(rules: Rules, plugin: Text, other: Text) -> Bool {
+  opaque
+  every loaded: Combination {
+    if meets_needs(rules, loaded) and loaded.has(plugin) { loaded.has(other) }
+  }
+}
+
+pub spec fn go_together(rules: Rules, first: Text, second: Text) -> Bool {
+  always_brings(rules, first, second) and always_brings(rules, second, first)
+}
+
+pub spec fn can_be_loaded(rules: Rules, plugin: Text) -> Bool {
+  opaque
+  any loaded: Combination { respects(rules, loaded) and loaded.has(plugin) }
+}
+
+proof fn brings_in_turn(rules: Rules, first: Text, second: Text, third: Text) {
+  about always_brings(rules, first, second), always_brings(rules, second, third)
+  claim if always_brings(rules, first, second) and always_brings(rules, second, third) {
+    always_brings(rules, first, third)
+  }
+}
+
+pub proof fn brings_itself(rules: Rules, plugin: Text) {
+  claim always_brings(rules, plugin, plugin)
+}
+
 pub fn Rules.unmet_need(self, loaded: Combination) -> Need? {
   @needs.first_where(
     need => loaded.has(need.plugin)
@@ -115,8 +143,16 @@ pub fn Rules.without(self, loaded: Combination, unwanted: Combination) -> Combin
   }
 }
 
+pub fn Rules.can_load(self, plugin: Str) -> Bool {
+  claim result == can_be_loaded(self, plugin)
+
+  @complete(only(plugin)) is not none
+}
+
 // Whether every allowed combination has both plug-ins or neither, because each needs the other.
 pub fn Rules.are_inseparable(self, first: Str, second: Str) -> Bool {
+  claim result == go_together(self, first, second)
+
   @with_needs(only(first)).has(second) and @with_needs(only(second)).has(first)
 }
 

@@ -3,7 +3,8 @@ import settings
 import shlex
 import time
 import ./rules {
-  Combination, Exclusion, Need, Rules, can_run_together, has_no_joint_needs, only, respects,
+  Combination, Exclusion, Need, Rules, can_be_loaded, can_run_together, go_together,
+  has_no_joint_needs, only, respects,
 }
 import ./settling { Criteria, Window }
 import ./template { Template }
@@ -213,11 +214,60 @@ pub fn Study.command(self, loaded: Combination) -> List<Text> {
   @template.command(@names(loaded), @plugins.filter(name => not loaded.has(name)))
 }
 
+pub spec fn Study.is_testable(self, name: Text) -> Bool {
+  @plugins.has(name) and can_be_loaded(@rules, name)
+}
+
+spec fn are_grouped(rules: Rules, plugins: [Text], groups: [List<Text>]) -> Bool {
+  (every group in groups {
+    group.size > 0 and every name in group {
+      plugins.has(name) and can_be_loaded(rules, name) and go_together(rules, group[0], name)
+    }
+  })
+    and (every name in plugins {
+      if can_be_loaded(rules, name) {
+        any group in groups { group.has(name) }
+      }
+    })
+    and every second in 0..groups.size {
+      every first in 0..second { not go_together(rules, groups[first][0], groups[second][0]) }
+    }
+}
+
 // The plug-ins that can be loaded, with those that can never be tested apart in one group.
 pub fn Study.groups(self) -> List<List<Text>> {
+  claim every group in result {
+    group.size > 0 and every name in group { @is_testable(name) }
+  }
+
+  claim every name in @plugins {
+    if @is_testable(name) {
+      any group in result { group.has(name) }
+    }
+  }
+
+  // A plug-in's group has all that can never be tested apart from it, and nothing else.
+  claim every group in result {
+    every member in group {
+      every name in @plugins {
+        if @is_testable(name) { group.has(name) == go_together(@rules, member, name) }
+      }
+    }
+  }
+
+  // None is in two groups.
+  claim every second in 0..result.size {
+    every first in 0..second {
+      every name in result[first] { not result[second].has(name) }
+    }
+  }
+
   var groups = List<List<Text>>()
-  for name in @plugins {
-    if @rules.complete(only(name)) is none { continue }
+  for done, name in @plugins {
+    invariant are_grouped(@rules, @plugins[..done], groups)
+
+    if not @rules.can_load(name) { continue }
+    proof rules.brings_itself(@rules, name)
     if groups.find_where(group => @rules.are_inseparable(group[0], name)) is some(at) {
       groups[at].push(name)
     } else {
