@@ -4,9 +4,10 @@ import ./diagnosis { Diagnosis, FoundNeed }
 import ./interactions
 import ./least_squares { Estimate }
 import ./metrics { Metric }
-import ./rules { Combination, meets_needs }
+import ./rows { Rows, has_settled_with, is_whole_row }
+import ./rules { Combination, go_together, meets_needs }
 import ./study { Study }
-import ./trials { Tallies, Trial, is_hopeless, times_failed, times_settled }
+import ./trials { Tallies, Trial, is_hopeless, keep_rules, times_failed, times_settled }
 
 pub type Findings {
   pub readonly study: read Study,
@@ -15,14 +16,14 @@ pub type Findings {
   fits: List<Costs>,  // In the order of Metric.all.
 }
   // These are the stated rules. Only the diagnosis has the needs that were found.
-  claim @study.has_plain_needs()
+  claim @study.has_plain_needs() and keep_rules(@tallies.trials, @study.rules)
   claim every culprit in @diagnosis.culprits { is_hopeless(@tallies.trials, culprit) }
 
 // One estimate for each metric, in the order of Metric.all.
 pub type Figures = List<Estimate>
 
 pub fn Findings.new(study: Study, made: [Trial]) -> Findings {
-  proved require study.has_plain_needs()
+  proved require study.has_plain_needs() and keep_rules(made, study.rules)
   claim identical(result.study, study) and identical(result.tallies.trials, made)
 
   tallies = Tallies(made)
@@ -50,27 +51,48 @@ pub fn OwnCost.is_too_good(self) -> Bool {
     and figures.any(figure => figure.value < -interactions.convincing * figure.error)
 }
 
-// The study's groups, dearest first. Groups are merged if no settled trial had one without the
-// other, as when a plug-in crashes unless another is there.
+// Dearest first.
 pub fn Findings.own_costs(self) -> List<OwnCost> {
-  settled = @tallies.all().filter(tally => tally.has_settled())
-  var by_presence = Map<List<Bool>, List<Text>>(), unmeasured = List<OwnCost>()
-  for group in @study.groups() {
-    presence = settled.map(tally => tally.loaded.has(group[0]))
-    if presence.has(true) {
-      by_presence.get_or_insert(presence, []).append(group)
-    } else {
-      unmeasured.push(OwnCost { plugins: group, figures: none })
+  claim every name in @study.plugins {
+    if @study.is_testable(name) {
+      any cost in result { cost.plugins.has(name) }
     }
   }
 
-  measured = by_presence.values().map(plugins => {
-    causes = plugins.map(plugin => Cause.own(plugin))
-    OwnCost { plugins, figures: @figures(fitted => fitted.amount(causes)) }
-  })
+  // Plug-ins that can never be tested apart are in one row.
+  claim every cost in result {
+    every member in cost.plugins {
+      every name in @study.plugins {
+        if @study.is_testable(name) and go_together(@study.rules, member, name) {
+          cost.plugins.has(name)
+        }
+      }
+    }
+  }
 
+  // A plug-in that has settled shares one figure with just those that were in the same settled
+  // trials. One that never has gets no figure.
+  claim every cost in result {
+    every member in cost.plugins {
+      if has_settled_with(@tallies.trials, member) {
+        is_whole_row(@study, @tallies.trials, cost.plugins)
+          and identical(cost.figures, @combined_figures(cost.plugins))
+      } else {
+        cost.figures is none
+      }
+    }
+  }
+
+  rows = Rows(@study, @tallies)
+  measured = rows.measured.map(plugins => OwnCost { plugins, figures: @combined_figures(plugins) })
   measured.sorted_by(cost => cost.figures.map(figures => -figures[0].value) else F64.infinity())
-    + unmeasured
+    + rows.unmeasured.map(plugins => OwnCost { plugins, figures: none })
+}
+
+// The fit is asked only for the sum of these plug-ins' costs, and never for a part of it.
+fn Findings.combined_figures(self, plugins: [Text]) -> Figures? {
+  causes = plugins.map(plugin => Cause.own(plugin))
+  @figures(fitted => fitted.amount(causes))
 }
 
 // A shared cost or a clash. It has an amount for each metric in which it was found.

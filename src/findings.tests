@@ -222,3 +222,23 @@ test "if the set in use works, each removal gets its true saving or is said to f
     }
   }
 }
+
+test "whichever trials were made, each plug-in is in one row, and any figure is that row's true sum" (
+  facts: Facts,
+  was_made: [Bool; 32],
+) {
+  (study, app) = studio_of(facts)
+  var made = List<Trial>(), rng = random.new(1)
+  for at, loaded in pretend.subsets(study.plugins) {
+    if was_made[at] and study.rules.allows(loaded) { made.push(app.trial(loaded, edit rng)) }
+  }
+
+  own_costs = Findings(study, made).own_costs()
+  allowed = app.all_trials(study)
+  expect own_costs.flat_map(cost => cost.plugins).sorted()
+    == study.plugins.filter(name => allowed.any(trial => trial.loaded.has(name)))
+  for cost in own_costs {
+    truth = app.costs.filter(paid => cost.plugins.has(paid.plugins[0])).sum(paid => paid.mib)
+    if cost.figures is not none { expect mib(cost.figures) == "{truth}" }
+  }
+}

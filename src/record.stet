@@ -6,7 +6,7 @@ import json { Json }
 import ./outcome { Outcome }
 import ./settling { max_cpu_percent }
 import ./study { Study }
-import ./trials { Trial }
+import ./trials { Trial, keep_rules }
 
 // The command and the method are kept so that trials made in different ways are never mixed.
 data Entry { plugins: List<Text>, outcome: Outcome, command: List<Text>, method: Text }
@@ -21,6 +21,8 @@ pub data Damaged { line_number: Int, reason: Text }
 type BadLine { reason: Text }
 
 pub fn parse(study: Study, contents: [u8]) -> Record {
+  claim if succeeds { keep_rules(result.trials, study.rules) }
+
   // It's read just if each line holds an entry. Each entry that fits gives its own trial, in order.
   claim if succeeds {
     any entries: List<Entry> { holds_entries(filled_lines(contents), entries) }

@@ -7,10 +7,10 @@ import ./planner
 import ./record { Record }
 import ./rules { Combination, only }
 import ./study { Study }
-import ./trials { Tally }
+import ./trials { Tally, keep_rules }
 
 pub fn costs(study: Study, record: Record) -> Text {
-  proved require study.has_plain_needs()
+  proved require study.has_plain_needs() and keep_rules(record.trials, study.rules)
 
   findings = Findings(study, record.trials)
   paragraphs([
@@ -27,7 +27,7 @@ pub fn costs(study: Study, record: Record) -> Text {
 }
 
 pub fn savings(study: Study, record: Record, unwanted: Combination) -> Text {
-  proved require study.has_plain_needs()
+  proved require study.has_plain_needs() and keep_rules(record.trials, study.rules)
 
   findings = Findings(study, record.trials)
   removal = findings.removal(unwanted)

@@ -2,10 +2,14 @@
 part proofs/trials
 
 import ./outcome { Outcome }
-import ./rules { Combination, Rules }
+import ./rules { Combination, Rules, respects }
 import ./settling { Usage }
 
 pub data Trial { loaded: Combination, outcome: Outcome }
+
+pub spec fn keep_rules(trials: [Trial], rules: Rules) -> Bool {
+  every trial in trials { respects(rules, trial.loaded) }
+}
 
 // A trial that settled. Costs are fitted to these alone.
 pub data Reading { loaded: Combination, usage: Usage }
@@ -113,6 +117,20 @@ pub fn Tallies.of(self, loaded: Combination) -> Tally {
   key = key_of(loaded)
   proof finds_its_tally(@by_names, @trials, key, loaded)
   @by_names.get(key) else Tally { loaded }
+}
+
+pub fn Tallies.settled_combinations(self) -> List<Combination> {
+  claim every loaded in result {
+    any trial in @trials { trial.outcome is :settled(_) and trial.loaded == loaded }
+  }
+
+  claim every trial in @trials {
+    if trial.outcome is :settled(_) {
+      any loaded in result { trial.loaded == loaded }
+    }
+  }
+
+  @all().filter(tally => tally.has_settled()).map(tally => tally.loaded)
 }
 
 // Whether these plug-ins have been in one trial that settled, with or without others.
