@@ -34,6 +34,11 @@ pub fn run_trial(study: Study, loaded: Combination, shows_output: Bool = false) 
   // The outcome is what was seen.
   claim if succeeds { last watch returned outcome and identical(result, outcome) }
 
+  // The next trial can't begin until a look has found all of this one's family dead.
+  claim if succeeds {
+    after launch(_, _) returned _ { signal_until_dead returned true }
+  }
+
   if Exec.adopt_orphans() is :failed(cause) {
     fail CannotRun { reason: "the application's helpers can't be followed: {cause}" }
   }
@@ -199,6 +204,17 @@ fn stop_family(child: exec.Child, strangers: [Task]) {
 // Signals each process once, including those that appear meanwhile. Returns false if any is still
 // alive after the grace period.
 fn signal_until_dead(signal: SignalKind, grace: Duration, strangers: [Task]) -> Bool {
+  // A signal goes only to a process that the last look found in the family.
+  claim before ProcessControl.signal_exact(pid, start_time, _) {
+    last procfs.descendants(_, spared) returned family
+      and spared == strangers
+      and any task in family { task.pid == pid and task.start_time == start_time }
+  }
+
+  claim if succeeds and result {
+    last procfs.descendants(_, _) returned family and every task in family { task.is_dead() }
+  }
+
   deadline = Clock.monotonic() + grace
   var signaled = List<Task>(), last_look: List<Task>? = none
   loop {

@@ -70,24 +70,72 @@ fn all_processes() -> List<Task> {
 
 // Every process below `ancestor`, apart from the strangers and those below them.
 pub fn descendants(ancestor: Int, strangers: [Task]) -> List<Task> {
+  claim if succeeds {
+    every task in result {
+      every other in strangers {
+        not (task.pid == other.pid and task.start_time == other.start_time)
+      }
+    }
+  }
+
   below(
     ancestor,
     all_processes().filter(task => not strangers.any(other => task.is_same_as(other))),
   )
 }
 
+spec fn is_in_line(pid: Int, ancestor: Int, found: [Task]) -> Bool {
+  pid == ancestor or any task in found { task.pid == pid }
+}
+
 fn below(ancestor: Int, processes: [Task]) -> List<Task> {
+  // No child of the ancestor or of one that's found is left out.
+  claim every task in processes {
+    if task.pid != ancestor and is_in_line(task.parent, ancestor, result) { result.has(task) }
+  }
+
+  // Each one that's found comes after its parent, so its line leads back to the ancestor.
+  claim every at, task in result {
+    processes.has(task) and task.pid != ancestor and is_in_line(task.parent, ancestor, result[..at])
+  }
+
   var found = List<Task>(), parents: List<Int> = [ancestor]
-  while parents.pop() is some(parent) {
-    for task in processes {
+  loop {
+    invariant every pid in parents { is_in_line(pid, ancestor, found) }
+    invariant every at, task in found {
+      processes.has(task)
+        and task.pid != ancestor
+        and is_in_line(task.parent, ancestor, found[..at])
+    }
+
+    invariant every task in processes {
+      if task.pid != ancestor and is_in_line(task.parent, ancestor, found) {
+        found.has(task) or parents.has(task.parent)
+      }
+    }
+
+    parent = parents.pop() else return found
+    for done, task in processes {
+      invariant is_in_line(parent, ancestor, found)
+        and every pid in parents { is_in_line(pid, ancestor, found) }
+      invariant every at, other in found {
+        processes.has(other)
+          and other.pid != ancestor
+          and is_in_line(other.parent, ancestor, found[..at])
+      }
+
+      invariant every at, other in processes {
+        if other.pid != ancestor and is_in_line(other.parent, ancestor, found) {
+          found.has(other) or parents.has(other.parent) or (other.parent == parent and at >= done)
+        }
+      }
+
       if task.parent == parent and task.pid != ancestor {
         found.push(task)
         parents.push(task.pid)
       }
     }
   }
-
-  found
 }
 
 // Reads a line such as "Pss:   785 kB". Returns none if there's no such line.
