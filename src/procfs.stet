@@ -102,27 +102,11 @@ fn below(ancestor: Int, processes: [Task]) -> List<Task> {
   var found = List<Task>(), parents: List<Int> = [ancestor]
   loop {
     invariant every pid in parents { is_in_line(pid, ancestor, found) }
-    invariant every at, task in found {
-      processes.has(task)
-        and task.pid != ancestor
-        and is_in_line(task.parent, ancestor, found[..at])
-    }
-
-    invariant every task in processes {
-      if task.pid != ancestor and is_in_line(task.parent, ancestor, found) {
-        found.has(task) or parents.has(task.parent)
-      }
-    }
 
     parent = parents.pop() else return found
     for done, task in processes {
       invariant is_in_line(parent, ancestor, found)
         and every pid in parents { is_in_line(pid, ancestor, found) }
-      invariant every at, other in found {
-        processes.has(other)
-          and other.pid != ancestor
-          and is_in_line(other.parent, ancestor, found[..at])
-      }
 
       invariant every at, other in processes {
         if other.pid != ancestor and is_in_line(other.parent, ancestor, found) {

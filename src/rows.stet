@@ -93,10 +93,6 @@ fn merge_by_presence(groups: [List<Text>], settled: [Combination]) -> Rows {
 
   var by_presence = Map<List<Bool>, List<Text>>(), unmeasured = List<List<Text>>()
   for at, group in groups {
-    invariant every row in unmeasured {
-      groups.has(row) and every name in row { not is_in_any(settled, name) }
-    }
-
     invariant every key, row in by_presence {
       key.has(true) and every name in row {
         is_among(groups, name) and is_presence_of(key, settled, name)

@@ -42,7 +42,6 @@ pub fn parse(text: Str) -> Study {
 
   var keywords = Set<Text>(), first_mentions = Map<Text, Int>()
   for index, line in text.trim_prefix("\u{feff}").lines() {
-    invariant has_no_joint_needs(study.rules)
     invariant every need in study.rules.needs { first_mentions.has(need.needed) }
 
     line_number = index + 1

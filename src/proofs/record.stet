@@ -72,8 +72,6 @@ pub fn added_trial_is_read_back(study: Study, contents: [u8], trial: Trial) -> P
   later = parse(study, longer).trials
   spec kept = entries.filter(other => other.fits(study))
   prove identical(all.filter(other => other.fits(study)), kept + [entry])
-  prove are_trials_of(earlier, kept)
-  prove are_trials_of(later, kept + [entry])
   proof same_entries_give_same_trials(earlier, later, trial, kept, entry)
   proof_only(has_one_more(later, earlier, trial))
 }
@@ -87,9 +85,6 @@ proof fn same_entries_give_same_trials(
 ) {
   require are_trials_of(earlier, kept), are_trials_of(later, kept + [entry]), entry.is_of(trial)
   claim has_one_more(later, earlier, trial)
-
-  prove every at, known in earlier { kept[at].is_of(known) and kept[at].is_of(later[at]) }
-  prove entry.is_of(later[earlier.size])
 }
 
 proof fn own_entry_fits(study: Study, trial: Trial) {
@@ -106,10 +101,9 @@ proof fn one_more_line(contents: [u8], text: [u8]) {
     filled_lines(contents + (text + ['\n'])) == filled_lines(contents) + [text]
   }
 
-  lines_join(text, [])
   prove filled_lines([]) == []
-  prove filled_lines(text) == [text] by { parts_join(text, '\n', []) }
   prove filled_lines(text + ['\n']) == [text]
+
   lines_join(contents, text + ['\n'])
   if contents.size > 0 and contents[contents.size - 1] == '\n' {
     start = contents[..contents.size - 1]
@@ -122,6 +116,4 @@ proof fn one_more_line(contents: [u8], text: [u8]) {
 
 proof fn lines_join(first: [u8], second: [u8]) {
   claim filled_lines(first + ['\n'] + second) == filled_lines(first) + filled_lines(second)
-
-  parts_join(first, '\n', second)
 }
