@@ -116,6 +116,7 @@ pub fn Tallies.of(self, loaded: Combination) -> Tally {
 
   key = key_of(loaded)
   proof finds_its_tally(@by_names, @trials, key, loaded)
+  proof equal_sets_count_alike(@trials, loaded, @by_names.get(key)?.loaded else loaded)
   @by_names.get(key) else Tally { loaded }
 }
 
