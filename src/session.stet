@@ -64,8 +64,11 @@ fn make_trial(study: Study, record_path: Path, loaded: Combination) -> Trial {
   // The run goes on only once the trial is in the record, just as it ended.
   claim if succeeds {
     any launcher.run_trial(_, launched, _) returned outcome {
-      any record.add(_, _, saved) returned _ {
+      any record.add(path, saved_for, saved) returned _ {
         identical(saved, Trial { loaded: launched, outcome })
+          and identical(result, saved)
+          and path == record_path
+          and identical(saved_for, study)
       }
     }
   }

@@ -37,6 +37,9 @@ pub const tick = 10ms
 // The time to leave between samples.
 pub fn Criteria.interval(self) -> Duration { @window / intervals + 1us }
 
+// The claims spell out their numbers, so that a slip in a constant can't change them too. A window
+// is 21 samples, and its last three quarters are 16.
+
 // The processor time that was used between two samples, as a percentage of the time that passed.
 spec fn true_load(from: Sample, to: Sample) -> F64 {
   100.0 * F64((to.cpu_time - from.cpu_time).micros()) / F64((to.at - from.at).micros())
