@@ -1,6 +1,6 @@
 import random
 import ./findings { Findings }
-import ./pretend { App, Cost, Hidden, needs, own, study_of }
+import ./pretend { App, Cost, Flaky, Hidden, needs, own, study_of }
 import ./session
 import ./trials { Trial }
 
@@ -95,6 +95,12 @@ test "one crash by chance adds nothing to a need" {
   at = each(0..clean.size)
   earlier = clean[..at] + [Trial { loaded: clean[at].loaded, outcome: :crashed("boom") }]
   expect needs_found(study, app.planned_trials(study, earlier)) == ["p1 > p4"]
+}
+
+test "a plug-in that crashes now and then isn't said to need another" {
+  study = study_of(numbered(12))
+  app = App { costs: [], flaky: [Flaky { plugin: "p0", chance: 0.3 }] }
+  expect needs_found(study, app.planned_trials(study, seed: 2)) == []
 }
 
 test "three needs among forty plug-ins are found within the usual limit" {

@@ -19,12 +19,16 @@ pub data Cost {
 // A need that the study doesn't state. With all of `plugins` and none of `any_of`, it fails.
 pub data Hidden { plugins: List<Text>, any_of: List<Text>, leaks: Bool = false }
 
+// A plug-in that crashes this share of its launches, whatever else is loaded.
+pub data Flaky { plugin: Text, chance: F64 }
+
 pub data App {
   base_mib: Int = 200,
   costs: List<Cost>,
   hidden: List<Hidden> = [],
   crashes: List<List<Text>> = [],  // It crashes if all of one of these are loaded.
   leaks: List<List<Text>> = [],
+  flaky: List<Flaky> = [],
   noise: F64 = 0.0,  // The standard deviation of memory in MiB, and five times that of the CPU.
 }
 
@@ -51,7 +55,8 @@ pub fn App.trial(self, loaded: Combination, edit rng: random.Rng) -> Trial {
       and not need.any_of.any(plugin => loaded.has(plugin))
   )
   if unmet.any(need => not need.leaks)
-      or @crashes.any(plugins => plugins.all(plugin => loaded.has(plugin))) {
+      or @crashes.any(plugins => plugins.all(plugin => loaded.has(plugin)))
+      or @flaky.any(flaky => loaded.has(flaky.plugin) and rng.chance(flaky.chance)) {
     return Trial { loaded, outcome: :crashed("the application was killed by SIGSEGV") }
   }
 
