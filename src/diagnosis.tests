@@ -103,6 +103,23 @@ test "a plug-in that crashes now and then isn't said to need another" {
   expect needs_found(study, app.planned_trials(study, seed: 2)) == []
 }
 
+test "crashes by chance add no need and no culprit, and hide no real one" {
+  set_time_limit(120s)
+  study = study_of(numbered(each(12, 24)) + ["old unused"])
+  (has_need, seed) = (each(false, true), each(0..4))
+  app = App {
+    costs: [],
+    hidden: if has_need { [needs("p3", "p7")] } else { [] },
+    crashes: [["old"]],
+    flaky: [Flaky { plugin: "p{seed}", chance: each(0.1, 0.25, 0.4) }],
+  }
+
+  made = app.planned_trials(study, seed: seed)
+  expect needs_found(study, made) == if has_need { ["p3 > p7"] } else { [] }
+  expect Diagnosis(study, Tallies(made)).culprits == [only("old")]
+  expect made.size <= session.usual_limit(study)
+}
+
 test "three needs among forty plug-ins are found within the usual limit" {
   set_time_limit(120s)
   study = study_of(numbered(40))
