@@ -18,7 +18,7 @@ None.
 - Plug-ins also get one combined figure if no trial that settled had one without the other.
 - An application that exits, even with 0, has crashed, unless the study says `detaches`. So has a family in which a helper is killed by any signal but TERM, INT, HUP or PIPE, or an orphan exits with an error.
 - A steady load settles however high it is. A family with a stopped process doesn't.
-- A combination is blamed once it has failed twice and never settled. One that fails only sometimes is listed, and its settled trials count.
+- A combination is blamed once it has failed twice and never settled. One that fails only sometimes is listed, and its settled trials count. Each such failure by chance adds one to the failures that it takes to blame any combination, up to ten.
 - A need that a run found binds later trials and the fit, but `check` and `once` know only the stated rules.
 - A found need's line leaves out what the stated rules bring along. Two plug-ins that need something only when they're together are written `a + b fails without c.`
 - A removal that would end a failure gets no figure, since what the failure costs is unknown. Nor does one that might, while the set in use is untried.

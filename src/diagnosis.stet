@@ -4,7 +4,7 @@
 // has. The smallest settled set around the part is cut down until it has no plug-in to spare.
 import ./rules { Combination, Need, Rules, only }
 import ./study { Study }
-import ./trials { Tallies, is_hopeless, repeats }
+import ./trials { Tallies, is_hopeless }
 
 // A need that the study doesn't state: `failing` fails without all of `missing`. `part` is the
 // combination that showed it, which also has what `failing` was already known to need.
@@ -117,5 +117,5 @@ fn Diagnosis.smaller_whole(self, search: Search, stated: Rules, tallies: Tallies
   // another's found need, which may be met here in some other way.
   closest = spare.map(name => stated.without(search.whole, only(name)))
   cuts.first_where(cut => cut.has_all(search.part) and tallies.of(cut).tries() == 0)
-    else closest.first_where(cut => cut.has_all(search.part) and tallies.of(cut).tries() < repeats)
+    else closest.first_where(cut => cut.has_all(search.part) and tallies.is_in_doubt(cut))
 }

@@ -115,9 +115,17 @@ test "crashes by chance add no need and no culprit, and hide no real one" {
   }
 
   made = app.planned_trials(study, seed: seed)
-  expect needs_found(study, made) == if has_need { ["p3 > p7"] } else { [] }
-  expect Diagnosis(study, Tallies(made)).culprits == [only("old")]
   expect made.size <= session.usual_limit(study)
+  blamed = Diagnosis(study, Tallies(made)).culprits.map(culprit => study.names(culprit).join("+"))
+  if Tallies(made).have_settled_together(only("p{seed}")) {
+    expect needs_found(study, made) == if has_need { ["p3 > p7"] } else { [] }
+    expect blamed == ["old"]
+  } else {
+    // It happened to crash at every launch, so it can't be told from one that always does.
+    expect needs_found(study, made) == []
+    expect Set.of(blamed)
+      == Set<Text>.of(["old", "p{seed}"] + app.hidden.flat_map(need => need.plugins))
+  }
 }
 
 test "three needs among forty plug-ins are found within the usual limit" {

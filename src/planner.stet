@@ -76,17 +76,18 @@ fn Planner.shuffled_singles(self, seed: Int) -> List<Combination> {
 
 // The set in use is tried even if a part of it fails, since that part may only lack the rest.
 fn Planner.wants_in_use(self) -> Bool {
-  @study.rules.allows(@study.in_use) and @tallies.of(@study.in_use).tries() < repeats
+  @study.rules.allows(@study.in_use)
+    and (@tallies.of(@study.in_use).tries() < repeats or @tallies.is_in_doubt(@study.in_use))
 }
 
 fn Planner.has_culprit(self, loaded: Combination) -> Bool {
   @diagnosis.culprits.any(culprit => loaded.has_all(culprit))
 }
 
-// Repeats a failure that nothing explains yet. If it fails again, looks for a smaller part of it
-// that fails too, so that later trials can avoid just that, and then for what that part is missing.
+// Repeats the smallest failure that nothing explains yet. If it keeps failing, looks for a smaller
+// part that fails too, so that later trials can avoid just that, and then for what that is missing.
 fn Planner.next_to_trace(self) -> Combination? {
-  for tally in @tallies.all() {
+  for tally in @tallies.all().sorted_by(tally => tally.loaded.size) {
     if not tally.has_settled()
         and @study.rules.allows(tally.loaded)
         and not @has_culprit(tally.loaded) {

@@ -36,8 +36,11 @@ pub proof fn failure_changes_no_reading(earlier: [Trial], failed: Trial, later: 
   claim identical(readings(earlier + [failed] + later), readings(earlier + later))
 }
 
-// How often a combination is tried before it's believed, whether it settles or fails.
+// How often a combination is tried before it's believed, unless others have failed by chance.
 pub const repeats = 2
+
+// One that settles every other time fails this often in a row about once in a thousand.
+const most_failures_to_blame = 10
 
 // All the trials of one combination.
 pub data Tally { loaded: Combination, usages: List<Usage> = [], failures: List<Outcome> = [] }
@@ -45,8 +48,6 @@ pub data Tally { loaded: Combination, usages: List<Usage> = [], failures: List<O
 pub fn Tally.tries(self) -> Int { @usages.size + @failures.size }
 
 pub fn Tally.has_settled(self) -> Bool { not @usages.is_empty() }
-
-fn Tally.always_fails(self) -> Bool { not @has_settled() and @failures.size >= repeats }
 
 pub spec fn times_settled(trials: [Trial], loaded: Combination) -> Int {
   opaque
@@ -153,13 +154,30 @@ pub fn Tallies.smallest_settled(self, part: Combination, whole: Combination) -> 
   between.min_by(loaded => loaded.size)
 }
 
+// How often a combination has to fail before it's taken to fail always. Among a study's many
+// combinations some fail twice by chance, so each failure of one that has also settled adds a try.
+pub fn Tallies.failures_to_blame(self) -> Int {
+  claim result >= repeats
+
+  by_chance = @all().flat_map(tally => if tally.has_settled() { tally.failures } else { [] })
+  min(repeats + by_chance.size, most_failures_to_blame)
+}
+
+// Whether it has neither settled, nor failed often enough to be blamed.
+pub fn Tallies.is_in_doubt(self, loaded: Combination) -> Bool {
+  tally = @of(loaded)
+  not tally.has_settled() and tally.failures.size < @failures_to_blame()
+}
+
 // The combinations that always fail though they keep the rules, and have no smaller one inside them
 // that does.
 pub fn Tallies.culprits(self, rules: Rules = Rules {}) -> List<Combination> {
   claim every culprit in result { is_hopeless(@trials, culprit) }
 
+  enough = @failures_to_blame()
   failing = @all()
-    .filter(tally => tally.always_fails() and rules.allows(tally.loaded))
+    .filter(tally => not tally.has_settled() and tally.failures.size >= enough)
+    .filter(tally => rules.allows(tally.loaded))
     .map(tally => tally.loaded)
   failing.filter(whole => not failing.any(part => part.size < whole.size and whole.has_all(part)))
 }

@@ -13,15 +13,21 @@ test "a culprit is a smallest combination that has failed twice and never settle
     crashed(["a", "b"]),
     Trial { loaded: Set.of(["b", "a"]), outcome: :never_settled(5) },
     crashed(["once"]),
-    crashed(["flaky"]),
-    crashed(["flaky"]),
-    settled(["flaky"]),
   ])
 
   expect tallies.culprits() == [Set<Text>.of(["a", "b"])]
-  expect tallies.of(rules.only("flaky")).tries() == 3 and tallies.of(Set()).tries() == 0
-  expect tallies.have_settled_together(rules.only("flaky"))
   expect not tallies.have_settled_together(rules.only("a"))
+}
+
+test "each failure by chance makes it take one more to be blamed, up to ten" {
+  (by_chance, enough) = each((0, 2), (2, 4), (8, 10), (30, 10))
+  made = List.filled(by_chance, crashed(["flaky"])) + [settled(["flaky"])]
+  expect Tallies(made + List.filled(enough - 1, crashed(["a"]))).culprits() == []
+
+  tallies = Tallies(made + List.filled(enough, crashed(["a"])))
+  expect tallies.culprits() == [rules.only("a")]
+  expect tallies.of(rules.only("flaky")).tries() == by_chance + 1 and tallies.of(Set()).tries() == 0
+  expect tallies.have_settled_together(rules.only("flaky"))
 }
 
 type Name = a | b | c
