@@ -30,6 +30,20 @@ test "a removal takes dependents with it, and frees a shared cost only with its 
   expect findings.unexplained() == []
 }
 
+test "a clash between two that a plug-in needs isn't promised as that plug-in's saving" {
+  study = study_of(["p0", "p1 needs p3 p0", "p2 unused", "p3", "p4 excludes p0 p2 unused"])
+  app = App { costs: [own("p1", 7), Cost { plugins: ["p0", "p3"], at_least: 2, mib: 31 }] }
+  findings = Findings(study, app.planned_trials(study))
+  expect saved_memory(findings, ["p1"]) == "7" and own_memory(findings).has("p1 7")
+}
+
+test "a clash isn't hidden by a runtime that the same two share with a third" {
+  study = study_of(["a", "b", "c"])
+  clash = Cost { plugins: ["a", "b"], at_least: 2, mib: 117 }
+  app = App { costs: [own("b", 58), Cost { plugins: ["a", "b", "c"], mib: 102 }, clash] }
+  expect saved_memory(Findings(study, app.planned_trials(study)), ["b"]) == "175"
+}
+
 test "a plug-in that fails gets no figure, and nor does ending a failure" {
   study = study_of(["a", "b", "c", "d"])
   app = App {
