@@ -237,6 +237,62 @@ test "if the set in use works, each removal gets its true saving or is said to f
   }
 }
 
+// A few rules, and three costs that two or three plug-ins share, or pay only if all are loaded.
+fn tangled_studio(seed: Int) -> (Study, App) {
+  var rng = random.new(seed)
+  facts = List.filled_by(rng.below(5), _ => match rng.below(6) {
+    0 => Fact.unused(rng.below(5))
+    1 => Fact.stated_exclusion(rng.below(5), rng.below(5))
+    2 => Fact.hidden_need(rng.below(5), rng.below(5))
+    else => Fact.stated_need(rng.below(5), rng.below(5))
+  })
+
+  (study, plain) = studio_of(facts)
+  costs = List.filled_by(3, at => {
+    plugins = rng.sample(study.plugins, rng.between(2, 3))
+    Cost { plugins, at_least: if rng.chance(0.5) { 1 } else { plugins.size }, mib: 20 + 15 * at }
+  })
+
+  (study, App { ..plain, base_mib: 10, costs })
+}
+
+test "whatever plug-ins cost together, each one's figures are true or are called rough" {
+  set_time_limit(120s)
+  (study, app) = tangled_studio(each(0..500))
+  if not study.rules.allows(study.in_use) or not works(app, study.in_use) { return }
+  findings = Findings(study, app.planned_trials(study))
+  if not findings.unexplained().is_empty() { return }
+
+  for name in study.in_use {
+    if findings.removal(rules.only(name)).saving is :expected(figures) {
+      expect_difference(
+        figures,
+        app,
+        study.in_use,
+        study.rules.without(study.in_use, rules.only(name)),
+      )
+    }
+  }
+
+  in_joint_costs = Set.of(findings.joint_costs().flat_map(cost => cost.cause.plugins()))
+  for cost in findings.own_costs() {
+    row = Set.of(cost.plugins)
+    alone = findings.diagnosis.study.rules.with_needs(row)
+    if cost.figures is some(figures)
+        and works(app, alone)
+        and works(app, alone.difference(row))
+        and not in_joint_costs.has_any(row) {
+      expect_difference(figures, app, alone, alone.difference(row))
+    }
+  }
+}
+
+// The fit may be five deviations, or 2 MiB here, from each of the two without being called rough.
+fn expect_difference(figures: Figures, app: App, before: Combination, after: Combination) {
+  truth = F64(app.true_usage(before).memory_kib - app.true_usage(after).memory_kib) / 1024.0
+  expect (figures[0].value - truth).abs() < 4.0
+}
+
 test "whichever trials were made, each plug-in is in one row, and any figure is that row's true sum" (
   facts: Facts,
   was_made: [Bool; 32],
