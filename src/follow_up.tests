@@ -107,6 +107,6 @@ test "a runtime that many plug-ins share is found without trying every pair of t
   runtime = Cost { plugins: study.plugins.last_items(each(20, 35, 40)), mib: 100 }
   app = App { ..plain, costs: plain.costs + [runtime] }
   made = app.planned_trials(study)
-  expect made.size < 300
+  expect made.size < 340
   expect_savings_within([8.0, 0.01, 1.5], study, app, made)
 }

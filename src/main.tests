@@ -96,19 +96,19 @@ test "report shows own costs, shared costs, clashes and failures" with scenarios
   with_tool(() => {
     write_studio()
     expected = """
-      30 trials: 24 settled, 2 crashed, 4 never settled.
+      31 trials: 25 settled, 2 crashed, 4 never settled.
 
       Own cost           Memory MiB   Threads  Idle CPU %
       (the application)  200.0 ±0.5  4.0 ±0.0    1.0 ±0.2
       網点                30.0 ±0.6  0.0 ±0.1    0.0 ±0.2
-      ink + pen           12.0 ±0.7  0.0 ±0.1    0.0 ±0.2
-      script               2.0 ±0.8  1.0 ±0.1    0.0 ±0.2
+      ink + pen           12.0 ±0.7  0.0 ±0.0    0.0 ±0.2
+      script               2.0 ±0.7  1.0 ±0.1    0.0 ±0.2
       sync                 1.0 ±0.7  0.0 ±0.1    6.0 ±0.3
       leaky                0.0 ±0.6  0.0 ±0.1    0.0 ±0.2
       old                         ?         ?           ?
 
       Shared: paid once if any is loaded  Memory MiB   Threads  Idle CPU %
-      ink + pen, script, sync              80.0 ±0.9  2.0 ±0.1           -
+      ink + pen, script, sync              80.0 ±0.8  2.0 ±0.1           -
 
       Clash: paid only if both are loaded  Memory MiB  Threads  Idle CPU %
       網点, sync                                    -        -   20.0 ±0.6
@@ -130,7 +130,7 @@ test "savings says what else goes, and what's saved" with scenarios {
       Removing 網点 also removes script. That is expected to save:
         Memory MiB  32.0 ±0.7
         Threads      1.0 ±0.1
-        Idle CPU %  20.0 ±0.6
+        Idle CPU %  20.0 ±0.5
 
       """
     expect run_command("savings study record 網点") == CommandResult { stdout: expected }
@@ -276,9 +276,9 @@ test "report says what a failing plug-in is missing, and gives it its figures" w
     expected = """
       Own cost           Memory MiB   Threads  Idle CPU %
       (the application)   40.0 ±0.3  4.0 ±0.1    1.0 ±0.2
-      lettering           80.0 ±0.6  0.0 ±0.1    0.0 ±0.3
-      tones               30.0 ±0.5  0.0 ±0.1    0.0 ±0.2
-      fonts               20.0 ±0.5  0.0 ±0.1    0.0 ±0.3
+      lettering           80.0 ±0.5  0.0 ±0.1    0.0 ±0.3
+      tones               30.0 ±0.4  0.0 ±0.1    0.0 ±0.2
+      fonts               20.0 ±0.4  0.0 ±0.1    0.0 ±0.3
 
       Failed trials, which count towards no figure:
         lettering: {ending} (2 of 2)

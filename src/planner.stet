@@ -12,6 +12,7 @@ pub table Purpose | text: Str {
   single          | "alone"
   failure         | "tracing a failure"
   mixture         | "mixture"
+  removal         | "leaving one out"
   surprise        | "following up"
 }
 
@@ -48,6 +49,7 @@ fn Planner.wish(self, made: [Trial]) -> (Combination, Purpose)? {
   if @wants_in_use() { return (@study.in_use, :mixture) }
   if @next_to_trace() is some(loaded) { return (loaded, :failure) }
   if @next_mixture() is some(loaded) { return (loaded, :mixture) }
+  if @next_removal() is some(loaded) { return (loaded, :removal) }
   (try follow_up.next(@study, made, @untried_pairs()), :surprise)
 }
 
@@ -123,6 +125,23 @@ fn Planner.next_mixture(self) -> Combination? {
   for index, pair in @study.pairs() {
     if not @has_culprit(pair.loaded) and not @tallies.have_settled_together(pair.loaded) {
       return @grown(pair.loaded, group_count, seed: -index)
+    }
+  }
+
+  none
+}
+
+// Wrong costs can fit every mixture. So each group is left out of the set in use, and out of its
+// own smallest combination. Then what it saves and what it costs are each the difference of two
+// readings, and a fit that gets one wrong shows as a surprise.
+fn Planner.next_removal(self) -> Combination? {
+  for group in @study.groups() {
+    members = Set.of(group)
+    for whole in [@study.rules.with_needs(members), copy @study.in_use] {
+      rest = @study.rules.without(whole, members)
+      if @study.rules.allows(whole) and @tallies.of(rest).tries() == 0 and not @has_culprit(rest) {
+        return rest
+      }
     }
   }
 
