@@ -7,6 +7,7 @@ holds if either plug-in is loaded, `a&b` if both are, `a&!b` if a is and b isn't
 """
 import mmap
 import os
+import resource
 import signal
 import sys
 import threading
@@ -58,6 +59,16 @@ def crash():
     os.kill(os.getpid(), signal.SIGKILL)
 
 
+def dump():
+    """Crashes, with so much unused address space that Linux takes many seconds to dump its core."""
+    _, most = resource.getrlimit(resource.RLIMIT_CORE)
+    resource.setrlimit(resource.RLIMIT_CORE, (most, most))
+    no_reserve = 0x4000
+    kept.append(mmap.mmap(-1, 2**41, mmap.MAP_PRIVATE | no_reserve))
+    kept[-1][0] = 1
+    os.abort()
+
+
 def helper(action, *arguments):
     """Does the action in a child process."""
     if os.fork() == 0:
@@ -95,7 +106,7 @@ def freeze():
 
 ACTIONS = {
     action.__name__: action
-    for action in (memory, threads, cpu, leak, crash, helper, detach, daemon, churn, freeze)
+    for action in (memory, threads, cpu, leak, crash, dump, helper, detach, daemon, churn, freeze)
 }
 
 

@@ -21,10 +21,12 @@ forking detach
 crashing daemon memory 5
 crashing crash
 bad-helper helper crash
+dumping dump
+dumping-helper helper dump
 leaking leak
 frozen helper freeze
 """
-NAMES = ["family", "busy", "churning", "forking", "crashing", "bad-helper", "leaking", "frozen"]
+NAMES = sorted({line.split()[0] for line in COSTS.strip().splitlines()} - {"*"})
 STUDY = "warmup 1s\nwindow 1s\ntimeout 5s\n" + "".join(f"plugin {name}\n" for name in NAMES)
 
 
@@ -52,6 +54,8 @@ expect_near(usage("busy")[2], 20, 5)
 
 expect_failure("crashing", "crashed: the application was killed by SIGKILL")
 expect_failure("bad-helper", "crashed: a helper was killed by SIGKILL")
+expect_failure("dumping", "crashed: the application was killed by SIGABRT")
+expect_failure("dumping-helper", "crashed: a helper was killed by SIGABRT")
 expect_failure("forking", "crashed: the application exited with 0")
 expect_failure("leaking", "never settled in 5s")
 expect_failure("frozen", "never settled in 5s")
