@@ -135,7 +135,7 @@ fn watch(study: Study, child: exec.Child, strangers: [Task]) -> Outcome {
 
 type Launched { pid: Int, parent: Int, detaches: Bool }
 
-// The rule in NOTES.md, for a process that has died. See wait(2) for its status.
+// The rule in NOTES.md, for a process that has ended. See wait(2) for its status.
 spec fn Launched.died_badly(self, task: Task) -> Bool {
   (signal, code) = (task.wait_status & 0x7f, (task.wait_status >> 8) & 0xff)
   if task.pid == @pid { return not (@detaches and signal == 0 and code == 0) }
@@ -146,8 +146,8 @@ spec fn Launched.died_badly(self, task: Task) -> Bool {
 // Says how the family has crashed, if it has.
 fn Launched.crash_in(self, family: [Task]) -> Text? {
   claim (result is none)
-    == ((any task in family { not task.is_dead() })
-      and every task in family { not (task.is_dead() and @died_badly(task)) })
+    == ((any task in family { not task.has_ended() })
+      and every task in family { not (task.has_ended() and @died_badly(task)) })
 
   for task in family {
     if not task.is_dead() { continue }

@@ -8,13 +8,17 @@ pub data Task {
   parent: Int,
   state: u8,
   threads: Size,
-  cpu_ticks: Size,   // Its own, and those of the children that it has waited for.
-  start_time: Int,   // With the pid, this names one process, even after the pid is reused.
-  wait_status: Int,  // How it ended, once it's dead.
+  cpu_ticks: Size,          // Its own, and those of the children that it has waited for.
+  start_time: Int,          // With the pid, this names one process, even after the pid is reused.
+  wait_status: Int,         // How it ended, once it has.
+  is_ending: Bool = false,  // It will never run again, though it may take long to die.
 }
 
 // A process whose first thread has exited shows as a zombie too, while its others run on.
 pub fn Task.is_dead(self) -> Bool { @state is 'Z' | 'X' and @threads <= 1 }
+
+// One that's dumping its core, or is slow to free what it held, looks alive and steady meanwhile.
+pub fn Task.has_ended(self) -> Bool { @is_dead() or @is_ending }
 
 pub fn Task.is_same_as(self, other: Task) -> Bool {
   @pid == other.pid and @start_time == other.start_time
@@ -22,6 +26,10 @@ pub fn Task.is_same_as(self, other: Task) -> Bool {
 
 // A count of KiB, ticks or threads. No real process comes near this, and a family's sum fits.
 type Amount = Int where 0 <= it <= 1 << 40
+
+// A thread has one of these once it has begun to exit, or has taken a fatal signal. They're Linux's
+// PF_EXITING and PF_SIGNALED.
+const ending_flags = 0x4 | 0x400
 
 // The second field is the program's name in parentheses, which may hold any bytes, even ") ".
 fn parse_stat(pid: Int, line: [u8]) -> Task? {
@@ -37,6 +45,7 @@ fn parse_stat(pid: Int, line: [u8]) -> Task? {
     cpu_ticks,
     start_time: try field(fields, 22),
     wait_status: try field(fields, 52),
+    is_ending: (try field(fields, 9)) & ending_flags != 0,
   }
 }
 
@@ -61,11 +70,39 @@ fn all_processes() -> List<Task> {
   var processes = List<Task>()
   for name in io.list_names("/proc") {
     pid = name.to_int() else continue
-    line = read_if_visible("/proc/{pid}/stat") else continue
-    processes.push(parse_stat(pid, line) else fail io.error("/proc/{pid}/stat", :invalid))
+    process = read_stat(pid, "/proc/{pid}") else continue
+
+    // A process's flags are only those of its first thread.
+    is_ending = process.is_ending and (process.threads <= 1 or is_each_thread_ending(pid))
+    processes.push(Task { ..process, is_ending })
   }
 
   processes
+}
+
+fn read_stat(pid: Int, folder: Path) -> Task? {
+  line = try read_if_visible("{folder}/stat")
+  parse_stat(pid, line) else fail io.error("{folder}/stat", :invalid)
+}
+
+fn threads_of(pid: Int) -> List<Int> {
+  names = io.list_names("/proc/{pid}/task") catch e {
+    if not is_out_of_sight(e) { fail e }
+    []
+  }
+
+  names.filter_map(name => name.to_int())
+}
+
+// If threads come or go while they're read, it's left for the next look to tell.
+fn is_each_thread_ending(pid: Int) -> Bool {
+  threads = threads_of(pid)
+  for thread in threads {
+    stat = read_stat(pid, "/proc/{pid}/task/{thread}") else return false
+    if not stat.is_ending or stat.threads != threads.size { return false }
+  }
+
+  not threads.is_empty()
 }
 
 // Every process below `ancestor`, apart from the strangers and those below them.
@@ -154,13 +191,7 @@ fn memory_kib(task: Task) -> Int {
   if memory_kib_in("/proc/{task.pid}") is some(kib) { return kib }
 
   // Once its first thread has exited, only the others show a process's memory.
-  threads = io.list_names("/proc/{task.pid}/task") catch e {
-    if not is_out_of_sight(e) { fail e }
-    []
-  }
-
-  for name in threads {
-    thread = name.to_int() else continue
+  for thread in threads_of(task.pid) {
     if memory_kib_in("/proc/{task.pid}/task/{thread}") is some(kib) { return kib }
   }
 

@@ -1,8 +1,8 @@
 import system { FakeDisk }
 
 // Each process has used 1 + 2 ticks itself, and 3 + 4 in its children.
-fn stat_line(pid: Int, parent: Int, state: Str, threads: Int) -> Text {
-  "{pid} (a) S 1 (\nb) {state} {parent} 0 0 0 -1 0 0 0 0 0 1 2 3 4 20 0 {threads} 0 777{" 0".repeat(29)} 139\n"
+fn stat_line(pid: Int, parent: Int, state: Str, threads: Int, flags: Int = 0) -> Text {
+  "{pid} (a) S 1 (\nb) {state} {parent} 0 0 0 -1 {flags} 0 0 0 0 1 2 3 4 20 0 {threads} 0 777{" 0".repeat(29)} 139\n"
 }
 
 fn machine() -> FakeDisk {
@@ -60,6 +60,18 @@ test "strangers and their children are left out" {
 }
 
 test "a stopped process is noticed" { expect sample(descendants(1, []), 1s).is_paused }
+
+test "a process has ended once each of its threads is exiting or has taken a fatal signal" {
+  (running, exiting, signaled) = (0x400040, 0x400044, 0x400640)
+  flags = List.filled_by(each(1..=3), _ => each(running, exiting, signaled))
+  Fs.files["/proc/31/stat"] = copy stat_line(31, 30, "S", flags.size, flags[0]).bytes
+  for at, own in flags {
+    Fs.files["/proc/31/task/{31 + at}/stat"] =
+      copy stat_line(31 + at, 30, "S", flags.size, own).bytes
+  }
+
+  expect descendants(30, []).map(task => task.has_ended()) == [not flags.has(running)]
+}
 
 test "an impossible figure is refused" {
   expect parse_stat(5, stat_line(5, 4, "S", 1).replace(" 3 4 ", " 9223372036854775807 4 ")) is none
