@@ -150,7 +150,7 @@ fn Launched.crash_in(self, family: [Task]) -> Text? {
       and every task in family { not (task.has_ended() and @died_badly(task)) })
 
   for task in family {
-    if not task.is_dead() { continue }
+    if not task.has_ended() { continue }
     ending = ending_of(task.wait_status)
     if task.pid == @pid {
       if not (@detaches and ending == :exited(0)) { return "the application {ending.describe()}" }
@@ -159,7 +159,7 @@ fn Launched.crash_in(self, family: [Task]) -> Text? {
     }
   }
 
-  if family.all(task => task.is_dead()) { return "the application quit" }
+  if family.all(task => task.has_ended()) { return "the application quit" }
   none
 }
 
