@@ -1,0 +1,18 @@
+#!/usr/bin/env python3
+"""Real trials of a sound application, while something else gets in the way."""
+import signal
+import subprocess
+import time
+
+from harness import PROGRAM, running_apps, write_study
+
+# Ctrl-Z holds the tool up until after the timeout, while the application sits quietly.
+write_study("warmup 1s\nwindow 500ms\ntimeout 3s\nplugin a\n", "* memory 40")
+tool = subprocess.Popen([PROGRAM, "once", "study"], stdout=subprocess.PIPE, text=True)
+while not running_apps() and tool.poll() is None:
+    time.sleep(0.02)
+time.sleep(0.2)
+tool.send_signal(signal.SIGSTOP)
+time.sleep(3.5)
+tool.send_signal(signal.SIGCONT)
+assert tool.communicate()[0].startswith("settled at ")
