@@ -111,6 +111,14 @@ fn watch(study: Study, child: exec.Child, strangers: [Task]) -> Outcome {
       and at >= study.timeout
   }
 
+  // However late the samples come, a family that's steady for the last window before its timeout,
+  // and stays so, is never given up on. The window that failed began no earlier than that one.
+  claim if succeeds and result is :never_settled(_) {
+    last Criteria.settled_usage(_, samples) returned none
+      and samples.size >= 21
+      and samples[samples.size - 21].at >= study.timeout - study.criteria.window
+  }
+
   started = Clock.monotonic()
   launched = Launched { pid: Exec.pid(child), parent: Process.pid(), detaches: study.detaches }
   var samples = List<Sample>()
