@@ -135,7 +135,10 @@ fn watch(study: Study, child: exec.Child, strangers: [Task]) -> Outcome {
     }
 
     if study.criteria.settled_usage(samples) is some(usage) { return :settled(usage) }
-    if sample.at >= study.timeout { return :never_settled(study.timeout.ms()) }
+    if study.criteria.has_run_out(samples, study.timeout) {
+      return :never_settled(study.timeout.ms())
+    }
+
     if tasks.sleep(study.criteria.interval()) is not :woke { fail Interrupted {} }
     family = procfs.descendants(launched.parent, strangers)
   }

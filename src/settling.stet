@@ -114,6 +114,14 @@ pub fn Criteria.settled_usage(self, samples: [Sample]) -> Usage? {
   Usage { memory_kib: last.memory_kib, threads: last.threads, cpu_percent }
 }
 
+// The clock alone can't tell, since this program may have been held up, as by Ctrl-Z. The samples
+// also have to reach a window that begins as late as the last one before the timeout would have.
+pub fn Criteria.has_run_out(self, samples: [Sample], timeout: Duration) -> Bool {
+  samples.size > intervals
+    and samples[samples.size - 1].at >= timeout
+    and samples[samples.size - 1 - intervals].at >= timeout - @window
+}
+
 fn Criteria.is_level(self, sample: Sample, last: Sample) -> Bool {
   not sample.is_paused
     and (sample.memory_kib - last.memory_kib).abs() <= @memory_wobble_kib

@@ -56,3 +56,11 @@ test "processor time that goes missing isn't taken for rest" {
 test "two looks that are far apart aren't enough" {
   expect criteria.settled_usage([quiet(1s), quiet(1m)]) is none
 }
+
+test "time runs out at the timeout, or a whole window after a pause that went past it" {
+  (pause, expected) = each((0s, 5s), (1m, 63s))
+  samples = List.filled_by(99, step => quiet(100ms * step + if step < 10 { 0s } else { pause }))
+  first = samples.find_where(sample => sample.at == expected) else panic("it's among them")
+  expect criteria.has_run_out(samples[..first + 1], 5s)
+  expect not criteria.has_run_out(samples[..each(0..=first)], 5s)
+}
