@@ -1,5 +1,6 @@
 #!/usr/bin/env python3
 """Real trials of a sound application, while something else gets in the way."""
+import os
 import signal
 import subprocess
 import time
@@ -16,3 +17,11 @@ tool.send_signal(signal.SIGSTOP)
 time.sleep(3.5)
 tool.send_signal(signal.SIGCONT)
 assert tool.communicate()[0].startswith("settled at ")
+
+# A job that the shell left us makes orphans during the trial. One fails, and one stays.
+job = "sleep 0.5; (sleep 20 & echo $! > orphan); ( (sleep 0.1; exit 1) & )"
+line = subprocess.check_output(["sh", "-c", f'({job}) > /dev/null & exec "$PROGRAM" once study'], text=True)
+assert "1 thread," in line, line
+orphan = int(open("orphan").read())
+assert "State:\tS" in open(f"/proc/{orphan}/status").read()
+os.kill(orphan, signal.SIGKILL)
