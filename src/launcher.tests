@@ -3,7 +3,16 @@ const launched = Launched { pid: 11, parent: 10, detaches: false }
 const detaching = Launched { pid: 11, parent: 10, detaches: true }
 
 fn alive(pid: Int, parent: Int) -> Task {
-  Task { pid, parent, state: 'S', threads: 1, cpu_ticks: 0, start_time: 0, wait_status: 0 }
+  Task {
+    pid,
+    parent,
+    session: 11,
+    state: 'S',
+    threads: 1,
+    cpu_ticks: 0,
+    start_time: 0,
+    wait_status: 0,
+  }
 }
 
 fn dead(pid: Int, parent: Int, wait_status: Int) -> Task {

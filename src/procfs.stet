@@ -6,6 +6,7 @@ import ./settling { Sample }
 pub data Task {
   pid: Int,
   parent: Int,
+  session: Int,
   state: u8,
   threads: Size,
   cpu_ticks: Size,          // Its own, and those of the children that it has waited for.
@@ -40,6 +41,7 @@ fn parse_stat(pid: Int, line: [u8]) -> Task? {
   Task {
     pid,
     parent: try field(fields, 4),
+    session: try field(fields, 6),
     state: try (try fields.first()).first(),
     threads: try Amount.of(try field(fields, 20)),
     cpu_ticks,
@@ -111,6 +113,7 @@ pub fn descendants(ancestor: Int, strangers: [Task]) -> List<Task> {
     every task in result {
       every other in strangers {
         not (task.pid == other.pid and task.start_time == other.start_time)
+          and task.session != other.session
       }
     }
   }

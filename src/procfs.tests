@@ -1,8 +1,8 @@
 import system { FakeDisk }
 
-// Each process has used 1 + 2 ticks itself, and 3 + 4 in its children.
+// Each process leads a session, and has used 1 + 2 ticks itself, and 3 + 4 in its children.
 fn stat_line(pid: Int, parent: Int, state: Str, threads: Int, flags: Int = 0) -> Text {
-  "{pid} (a) S 1 (\nb) {state} {parent} 0 0 0 -1 {flags} 0 0 0 0 1 2 3 4 20 0 {threads} 0 777{" 0".repeat(29)} 139\n"
+  "{pid} (a) S 1 (\nb) {state} {parent} 0 {pid} 0 -1 {flags} 0 0 0 0 1 2 3 4 20 0 {threads} 0 777{" 0".repeat(29)} 139\n"
 }
 
 fn machine() -> FakeDisk {
@@ -39,6 +39,7 @@ test "a stat line is read whatever the program is named" {
   expect parse_stat(5, stat_line(5, 4, "Z", 1)) == Task {
     pid: 5,
     parent: 4,
+    session: 5,
     state: 'Z',
     threads: 1,
     cpu_ticks: 10,
