@@ -30,5 +30,6 @@ None.
 - A run makes at most 12 trials for each figure and 40 more, unless `--trials` says otherwise. The report says if the plan isn't finished.
 - A recorded trial goes unused once the study would launch or judge it differently, and one that never settled is made again if the timeout is raised. An update of the application or a plug-in isn't noticed, so start a new record then.
 - A record is refused if it has a load above 10,000,000%, which no machine could have.
+- Jobs that a shell left to plugcost aren't in the family, and nor are their orphans, unless one starts a session of its own during a trial.
 - The family gets SIGTERM after each trial, and SIGKILL 2 s later. If plugcost itself gets SIGKILL, only the process that it launched is killed.
 - A study can't be run twice at once, unless its file is read-only and so can't be locked.

@@ -107,7 +107,8 @@ fn is_each_thread_ending(pid: Int) -> Bool {
   not threads.is_empty()
 }
 
-// Every process below `ancestor`, apart from the strangers and those below them.
+// Every process below `ancestor`, apart from the strangers and those below them. An orphan of
+// theirs is no longer below them, but is known by its session.
 pub fn descendants(ancestor: Int, strangers: [Task]) -> List<Task> {
   claim if succeeds {
     every task in result {
@@ -120,7 +121,9 @@ pub fn descendants(ancestor: Int, strangers: [Task]) -> List<Task> {
 
   below(
     ancestor,
-    all_processes().filter(task => not strangers.any(other => task.is_same_as(other))),
+    all_processes().filter(
+      task => not strangers.any(other => task.is_same_as(other) or task.session == other.session)
+    ),
   )
 }
 
