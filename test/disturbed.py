@@ -5,7 +5,7 @@ import signal
 import subprocess
 import time
 
-from harness import PROGRAM, running_apps, write_study
+from harness import PROGRAM, plugcost, running_apps, write_study
 
 # Ctrl-Z holds the tool up until after the timeout, while the application sits quietly.
 write_study("warmup 1s\nwindow 500ms\ntimeout 3s\nplugin a\n", "* memory 40")
@@ -25,3 +25,12 @@ assert "1 thread," in line, line
 orphan = int(open("orphan").read())
 assert "State:\tS" in open(f"/proc/{orphan}/status").read()
 os.kill(orphan, signal.SIGKILL)
+
+# The second launch fails by chance. The run stops without blaming the application, and carries on.
+app = "echo >> launches; test $(wc -l < launches) != 2 && exec sleep 60"
+open("study", "w").write(f"launch sh -c '{app}' sh {{each}}\nwarmup 500ms\nwindow 200ms\nplugin a\n")
+error = plugcost("run", "study", "record", exit_code=1).stderr
+assert "fails with no plug-ins" not in error and "an earlier one settled" in error, error
+report = plugcost("run", "study", "record").stdout
+assert "no plug-ins: crashed: the application exited with 1 (1 of 3)" in report, report
+assert "isn't finished" not in report
