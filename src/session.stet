@@ -7,7 +7,7 @@ import ./record
 import ./report
 import ./rules { Combination, respects }
 import ./study { Study }
-import ./trials { Trial }
+import ./trials { Trial, times_settled }
 
 // A plan usually needs about half of this. An application that fails in many different
 // combinations could otherwise keep a run going for days.
@@ -34,6 +34,7 @@ pub fn run(study: Study, record_path: Path, earlier: [Trial], limit: Int) {
         )
       }
 
+      prove times_settled(made, step.loaded) == 0  // Rule 8 in NOTES.md.
       fail CannotRun {
         reason: "the application fails with no plug-ins. To see its output, use the command once",
       }
