@@ -26,7 +26,7 @@ None.
 - A removal that leaves a plug-in without what it was found to need gets no figure, and says that the application would fail, unless what's left has settled, or is untried and has a part in which that plug-in settled. It takes out only what the stated rules do. While a need is still being looked for, a removal that may break it gets no figure.
 - Savings start from the plug-ins that aren't marked `unused`, and are refused if those break a rule.
 - A plug-in that clearly costs less than nothing is pointed out as suspect.
-- A failure with no plug-ins is recorded, and ends the run once the set in use has had a trial. A trial that's interrupted, or whose program can't be started, isn't recorded.
+- A failure with no plug-ins is recorded, and ends the run once the set in use has had a trial. If an earlier one settled, the message says to run again. A trial that's interrupted, or whose program can't be started, isn't recorded.
 - A run makes at most 12 trials for each figure and 40 more, unless `--trials` says otherwise. The report says if the plan isn't finished.
 - A recorded trial goes unused once the study would launch or judge it differently, and one that never settled is made again if the timeout is raised. An update of the application or a plug-in isn't noticed, so start a new record then.
 - A record is refused if it has a load above 10,000,000%, which no machine could have.

@@ -7,7 +7,7 @@ import ./record
 import ./report
 import ./rules { Combination, respects }
 import ./study { Study }
-import ./trials { Trial, times_settled }
+import ./trials { Tallies, Trial, times_settled }
 
 // A plan usually needs about half of this. An application that fails in many different
 // combinations could otherwise keep a run going for days.
@@ -32,6 +32,12 @@ pub fn run(study: Study, record_path: Path, earlier: [Trial], limit: Int) {
           Step { loaded: study.in_use, purpose: :mixture },
           edit made,
         )
+      }
+
+      if Tallies(made).of(step.loaded).has_settled() {
+        fail CannotRun {
+          reason: "a trial with no plug-ins failed, though an earlier one settled. Run again to carry on",
+        }
       }
 
       prove times_settled(made, step.loaded) == 0  // Rule 8 in NOTES.md.
