@@ -1,7 +1,13 @@
 # Notes
 
 ## Open questions
-None.
+1. Should a load that comes in rare bursts be looked for? A trial ends at its first steady window, so a plug-in that works for 2 s in every 10 reads 0.0%, with no caution. Today you have to raise `window`. A longer default would make every study slower.
+2. Should `savings` launch what a removal of several plug-ins would leave? Today it only predicts. Where large shared costs overlap, a removal of most plug-ins can be off by a whole shared cost, with no caution.
+3. Should a run try no plug-ins again before it blames any? Today, if the application stops starting partway, as when the display goes, the plug-ins tried from then on are blamed until you start a new record.
+4. Should it always take more than two failures to blame a plug-in or name a need? That would slow every study that has a real failure. Today a plug-in that crashes three launches in ten is given a false need in about one study in ten if there are three plug-ins, and seldom if there are a dozen.
+5. With `detaches`, should the study name the application's process? Today, if it exits with 0 and leaves a helper, the helper alone is measured.
+6. Should an application that needs at least one plug-in be studied from some other baseline? Today its run ends at once.
+7. May plugcost write a lock file outside the files that it's given? Today it locks the study itself, so saving the study during a run can let a second run start.
 
 ## Rules that must always hold
 1. My application is never launched with a plug-in that lacks one it needs, or with two that exclude each other.
@@ -31,5 +37,5 @@ None.
 - A recorded trial goes unused once the study would launch or judge it differently, and one that never settled is made again if the timeout is raised. An update of the application or a plug-in isn't noticed, so start a new record then.
 - A record is refused if it has a load above 10,000,000%, which no machine could have.
 - Jobs that a shell left to plugcost aren't in the family, and nor are their orphans, unless one starts a session of its own during a trial.
-- The family gets SIGTERM after each trial, and SIGKILL 2 s later. If plugcost itself gets SIGKILL, only the process that it launched is killed.
-- A study can't be run twice at once, unless its file is read-only and so can't be locked.
+- The family gets SIGTERM after each trial, and SIGKILL 2 s later. If plugcost itself gets SIGKILL, or a second Ctrl-C in that time, only the process that it launched is killed.
+- A study can't be run twice at once, unless its file is read-only and so can't be locked, or an editor has replaced it since the first run began.
