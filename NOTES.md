@@ -23,7 +23,7 @@
 - Plug-ins are passed in the order of the study file. An exclusion works both ways.
 - Plug-ins also get one combined figure if no trial that settled had one without the other.
 - An application that exits, even with 0, has crashed, unless the study says `detaches`. So has a family in which a helper is killed by any signal but TERM, INT, HUP or PIPE, or an orphan exits with an error. That holds as soon as a process begins to die, so a slow core dump is cut short.
-- A family that's steady for the last window before its timeout settles, even if plugcost was held up, as by Ctrl-Z. The trial then takes longer than the timeout.
+- A family that stays steady from one window before its timeout settles, even if plugcost was held up, as by Ctrl-Z. The trial then takes longer than the timeout.
 - A steady load settles however high it is. A family with a stopped process doesn't.
 - A combination is blamed once it has failed twice and never settled. One that fails only sometimes is listed, and its settled trials count. Each such failure by chance adds one to the failures that it takes to blame any combination, up to ten.
 - A need that a run found binds later trials and the fit, but `check` and `once` know only the stated rules.
