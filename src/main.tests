@@ -1,6 +1,6 @@
 // These tests run the real main on a simulated machine.
 import server/scenarios { CommandResult, run_command, write_file }
-import ./pretend { App, Cost, Hidden, needs, own }
+import ./pretend { App, Cost, Hidden, Spell, needs, own }
 import ./settling { Usage, max_cpu_percent }
 import ./trials { Trial }
 
@@ -342,5 +342,83 @@ test "a record that never tried the set in use blames nothing, and is carried on
     write_files(lettering_text, app.planned_trials(parsed, earlier))
     expect report_text().ends_with("\nlettering fails without fonts.\n")
     expect_saving("lettering", 80)
+  })
+}
+
+const six_costs: List<(Text, Int)> = [
+  ("tones", 30),
+  ("fonts", 20),
+  ("brushes", 10),
+  ("sync", 15),
+  ("panels", 25),
+  ("lines", 5),
+]
+
+fn six_text() -> Text {
+  "launch app \{each}\n{six_costs.map(((name, _)) => "plugin {name}\n").join("")}"
+}
+
+fn six_app() -> App {
+  App { base_mib: 40, costs: six_costs.map(((name, mib)) => own(name, mib)) }
+}
+
+fn expect_six_costs() {
+  report = report_text()
+  expect not report.contains("isn't finished")
+  for (name, mib) in six_costs {
+    expect report.lines()
+      .any(line => line.starts_with("{name}  ") and line.words().get(1) == "{mib}.0")
+  }
+}
+
+// The application breaks at its 13th launch, and is mended after three runs.
+fn write_broken_and_mended(text: Str, app: App) {
+  parsed = study.parse(text)
+  broken = App { ..app, spells: [Spell { first: 13, length: 1000 }] }
+  var made = List<Trial>()
+  for _ in 0..3 {
+    working = max(made.size, 12)
+    expect not broken.run(parsed, edit made)
+    expect made.size <= working + 5
+    write_files(text, made)
+    expect not savings_for("tones").contains("fail")
+  }
+
+  expect app.run(parsed, edit made)
+  write_files(text, made)
+}
+
+test "a run ends soon after the application breaks, and a later one finishes" with scenarios {
+  with_tool(() => {
+    write_broken_and_mended(six_text(), six_app())
+    expect_six_costs()
+    expect_saving("tones", 30)
+  })
+}
+
+test "a short spell of failures blames nothing" with scenarios {
+  with_tool(() => {
+    spell = Spell { first: each(4, 13, 17), length: each(1, 2, 3, 4, 6), leaks: each(false, true) }
+    app = App { ..six_app(), spells: [spell] }
+    var made = List<Trial>()
+    while not app.run(study.parse(six_text()), edit made) {}
+    write_files(six_text(), made)
+    expect report_text().contains("{spell.length} {if spell.leaks { "never" } else { "crashed" }}")
+    expect_six_costs()
+    expect not report_text().contains("fails without")
+    for (name, mib) in six_costs { expect_saving(name, mib) }
+  })
+}
+
+test "a spell of failures hides no real culprit or need" with scenarios {
+  with_tool(() => {
+    app = App { ..six_app(), crashes: [["old"]], hidden: [needs("panels", "fonts")] }
+    write_broken_and_mended("{six_text()}plugin old unused", app)
+    expect_six_costs()
+    lines = report_text().lines().map(line => copy line)
+    expect lines.any(line => line.words().list() == ["old", "?", "?", "?"])
+    expect lines.filter(line => line.contains("fails without")) == ["panels fails without fonts."]
+    expect savings_for("fonts") == would_fail("fonts", "panels")
+    expect_saving("tones", 30)
   })
 }

@@ -22,6 +22,9 @@ pub data Hidden { plugins: List<Text>, any_of: List<Text>, leaks: Bool = false }
 // A plug-in that crashes this share of its launches, whatever else is loaded.
 pub data Flaky { plugin: Text, chance: F64 }
 
+// For `length` launches from the `first` on, counting from 1, it fails whatever is loaded.
+pub data Spell { first: Int, length: Int, leaks: Bool = false }
+
 pub data App {
   base_mib: Int = 200,
   costs: List<Cost>,
@@ -29,6 +32,7 @@ pub data App {
   crashes: List<List<Text>> = [],  // It crashes if all of one of these are loaded.
   leaks: List<List<Text>> = [],
   flaky: List<Flaky> = [],
+  spells: List<Spell> = [],
   noise: F64 = 0.0,  // The standard deviation of memory in MiB, and five times that of the CPU.
 }
 
@@ -74,6 +78,15 @@ pub fn App.trial(self, loaded: Combination, edit rng: random.Rng) -> Trial {
   Trial { loaded, outcome: :settled(usage) }
 }
 
+fn App.launch(self, loaded: Combination, edit made: List<Trial>, edit rng: random.Rng) {
+  number = made.size + 1
+  made.push(match @spells.first_where(spell => spell.first <= number < spell.first + spell.length) {
+    none => @trial(loaded, edit rng)
+    some(spell) if spell.leaks => Trial { loaded, outcome: :never_settled(60_000) }
+    some(_) => Trial { loaded, outcome: :crashed("the application exited with 1") }
+  })
+}
+
 // Every combination that the study's plug-ins can make, allowed or not.
 pub fn subsets(plugins: [Text]) -> List<Combination> {
   var found: List<Combination> = [Set()]
@@ -98,6 +111,23 @@ pub fn App.all_trials(self, study: Study) -> List<Trial> {
 // Follows the plan to its end.
 pub fn App.planned_trials(self, study: Study, earlier: [Trial] = [], seed: Int = 1) -> List<Trial> {
   var made = copy earlier, rng = random.new(seed)
-  while planner.next_step(study, made) is some(step) { made.push(@trial(step.loaded, edit rng)) }
+  while planner.next_step(study, made) is some(step) { @launch(step.loaded, edit made, edit rng) }
   made
+}
+
+// Adds the trials of one run. Returns false if it ends early, since one with no plug-ins failed.
+pub fn App.run(self, study: Study, edit made: List<Trial>) -> Bool {
+  var rng = random.new(made.size)
+  while planner.next_step(study, made) is some(step) {
+    @launch(step.loaded, edit made, edit rng)
+    if step.loaded.is_empty() and made[made.size - 1].outcome is not :settled(_) {
+      if study.rules.allows(study.in_use) and not made.any(trial => trial.loaded == study.in_use) {
+        @launch(study.in_use, edit made, edit rng)
+      }
+
+      return false
+    }
+  }
+
+  true
 }
