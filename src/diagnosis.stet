@@ -19,6 +19,7 @@ pub type Diagnosis {
 
 pub fn Diagnosis.new(stated: Study, tallies: Tallies) -> Diagnosis {
   claim every culprit in result.culprits { is_hopeless(tallies.trials, culprit) }
+  claim every need in result.found { is_hopeless(tallies.trials, need.part) }
 
   var diagnosis = Diagnosis { study: stated, culprits: tallies.culprits() }
   if not tallies.of(stated.in_use).has_settled() { return diagnosis }

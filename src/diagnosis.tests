@@ -1,6 +1,6 @@
 import random
 import ./findings { Findings }
-import ./pretend { App, Cost, Flaky, Hidden, needs, own, study_of }
+import ./pretend { App, Cost, Flaky, Hidden, Spell, needs, own, study_of }
 import ./session
 import ./trials { Trial }
 
@@ -95,6 +95,16 @@ test "one crash by chance adds nothing to a need" {
   at = each(0..clean.size)
   earlier = clean[..at] + [Trial { loaded: clean[at].loaded, outcome: :crashed("boom") }]
   expect needs_found(study, app.planned_trials(study, earlier)) == ["p1 > p4"]
+}
+
+test "a spell adds nothing to a need, even among plug-ins that can only go together" {
+  set_time_limit(120s)
+  study = study_of(numbered(6))
+  pairs = [("p0", "p5"), ("p5", "p0"), ("p2", "p4"), ("p2", "p1")]
+  app = App { costs: [], hidden: pairs.map(((a, b)) => needs(a, b)) }
+  spell = Spell { first: each(1..=app.planned_trials(study).size), length: each(1, 2, 3, 6) }
+  expect needs_found(study, App { ..app, spells: [spell] }.planned_trials(study))
+    == ["p0 > p5", "p2 > p1 p4", "p5 > p0"]
 }
 
 test "a plug-in that crashes now and then isn't said to need another" {

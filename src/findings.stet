@@ -7,7 +7,7 @@ import ./metrics { Metric }
 import ./rows { Rows, has_settled_with, is_whole_row }
 import ./rules { Combination, go_together, meets_needs }
 import ./study { Study }
-import ./trials { Tallies, Trial, is_hopeless, keep_rules, times_failed, times_settled }
+import ./trials { Tallies, Trial, is_hopeless, keep_rules, times_settled }
 
 pub type Findings {
   pub readonly study: read Study,
@@ -150,10 +150,9 @@ pub fn Findings.removal(self, unwanted: Combination) -> Removal {
     }
   }
 
-  // The set in use is said to fail only if it has been tried, and has never settled.
+  // The set in use is said to fail only if it has failed beyond one spell, and has never settled.
   claim if result.saving is :ends_failure(_) or not result.remaining_culprits.is_empty() {
-    times_failed(@tallies.trials, @study.in_use) > 0
-      and times_settled(@tallies.trials, @study.in_use) == 0
+    is_hopeless(@tallies.trials, @study.in_use)
   }
 
   // What's left is never said to fail if it has settled.
@@ -161,8 +160,8 @@ pub fn Findings.removal(self, unwanted: Combination) -> Removal {
     times_settled(@tallies.trials, @study.rules.without(@study.in_use, unwanted)) == 0
   }
 
-  // Nor has a set that the answer blames ever settled.
-  claim if result.saving is :ends_failure(culprit) { times_settled(@tallies.trials, culprit) == 0 }
+  // Nor has a set that the answer blames ever settled, or failed in just one spell.
+  claim if result.saving is :ends_failure(culprit) { is_hopeless(@tallies.trials, culprit) }
   claim every culprit in result.remaining_culprits { is_hopeless(@tallies.trials, culprit) }
 
   before = @study.in_use

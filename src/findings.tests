@@ -1,5 +1,5 @@
 import random
-import ./pretend { App, Cost, Hidden, own, study_of }
+import ./pretend { App, Cost, Hidden, Spell, own, study_of }
 import ./rules
 import ./session
 
@@ -208,8 +208,14 @@ test "if the set in use works, each removal gets its true saving or is said to f
   (study, app) = studio_of(facts)
   if not study.rules.allows(study.in_use) or not works(app, study.in_use) { return }
   made = app.planned_trials(study)
-  findings = Findings(study, made)
   expect made.size <= session.usual_limit(study)
+  expect_true_answers(facts, made)
+}
+
+// The set in use works, and the study is finished.
+fn expect_true_answers(facts: Facts, made: [Trial]) {
+  (study, app) = studio_of(facts)
+  findings = Findings(study, made)
   expect findings.own_costs()
     .all(cost => cost.plugins.all(name => not study.in_use.has(name)) or cost.figures is not none)
   for need in findings.diagnosis.found {
@@ -235,6 +241,51 @@ test "if the set in use works, each removal gets its true saving or is said to f
         or (not was_tried(made, after) and facts.any(fact => fact is :joint_need(_, _, _)))
     }
   }
+}
+
+// Whatever is said to fail really does. A found need may also be met in some other way.
+fn expect_true_blame(study: Study, app: App, made: [Trial]) {
+  findings = Findings(study, made)
+  expect findings.diagnosis.culprits.all(culprit => not works(app, culprit))
+  expect findings.diagnosis.found.all(need => not works(app, need.part))
+  for unwanted in pretend.subsets(study.names(study.in_use)) {
+    removal = findings.removal(unwanted)
+    if removal.saving is :ends_failure(_) or not removal.remaining_culprits.is_empty() {
+      expect not works(app, study.in_use)
+    }
+
+    after = study.rules.without(study.in_use, unwanted)
+    if removal.saving is :starts_failure(unmet) and works(app, after) {
+      expect unmet.all(need => findings.tallies.smallest_settled(need.failing, after) is none)
+    }
+  }
+}
+
+type Launches = Int where 1 <= it <= 12
+
+test "wherever a spell comes, the run ends soon, and only real failures are blamed" (
+  facts: Facts,
+  place: u8,
+  length: Launches,
+  leaks: Bool,
+) {
+  set_time_limit(120s)
+  (study, sound) = studio_of(facts)
+  if not study.rules.allows(study.in_use) { return }
+  first = 1 + Int(place) % sound.planned_trials(study).size
+  app = App { ..sound, spells: [Spell { first, length, leaks }] }
+
+  var made = List<Trial>()
+  loop {
+    spell_from = max(made.size + 1, first)
+    is_finished = app.run(study, edit made)
+    expect min(made.size + 1, first + length) - spell_from <= 5
+    if is_finished { break }
+  }
+
+  expect made.size >= first + length
+  for count in first..=made.size { expect_true_blame(study, sound, made[..count]) }
+  if works(sound, study.in_use) { expect_true_answers(facts, made) }
 }
 
 // A few rules, and three costs that two or three plug-ins share, or pay only if all are loaded.

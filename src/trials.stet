@@ -59,9 +59,26 @@ pub spec fn times_failed(trials: [Trial], loaded: Combination) -> Int {
   trials.count(trial => trial.loaded == loaded and trial.outcome is not :settled(_))
 }
 
-// A combination may be blamed only once it has failed twice, and has never settled.
+spec fn Trial.is_failure_of(self, loaded: Combination) -> Bool {
+  @loaded == loaded and @outcome is not :settled(_)
+}
+
+// The application worked between two of its failures, so no one spell explains both.
+spec fn has_failed_apart(trials: [Trial], loaded: Combination) -> Bool {
+  opaque
+  any last in 0..trials.size, between in 0..last, first in 0..between {
+    trials[first].is_failure_of(loaded)
+      and trials[between].outcome is :settled(_)
+      and trials[last].is_failure_of(loaded)
+  }
+}
+
+// A combination may be blamed only once it has failed twice, with a trial that settled in between,
+// and has never settled itself.
 pub spec fn is_hopeless(trials: [Trial], loaded: Combination) -> Bool {
-  times_failed(trials, loaded) >= 2 and times_settled(trials, loaded) == 0
+  times_failed(trials, loaded) >= 2
+    and has_failed_apart(trials, loaded)
+    and times_settled(trials, loaded) == 0
 }
 
 // It has each of its combination's trials once, on the side that the trial ended on.
