@@ -3,7 +3,6 @@
 ## Open questions
 1. Should a load that comes in rare bursts be looked for? A trial ends at its first steady window, so a plug-in that works for 2 s in every 10 reads 0.0%, with no caution. Today you have to raise `window`. A longer default would make every study slower.
 2. Should `savings` launch what a removal of several plug-ins would leave? Today it only predicts. Where large shared costs overlap, a removal of most plug-ins can be off by a whole shared cost, with no caution.
-3. Should a run try no plug-ins again before it blames any? Today, if the application stops starting partway, as when the display goes, the plug-ins tried from then on are blamed until you start a new record.
 4. Should it always take more than two failures to blame a plug-in or name a need? That would slow every study that has a real failure. Today a plug-in that crashes three launches in ten is given a false need in about one study in ten if there are three plug-ins, and seldom if there are a dozen.
 5. With `detaches`, should the study name the application's process? Today, if it exits with 0 and leaves a helper, the helper alone is measured.
 6. Should an application that needs at least one plug-in be studied from some other baseline? Today its run ends at once.
@@ -18,6 +17,7 @@
 6. Nothing from one trial is left running for the next, and no other process is counted or stopped.
 7. Stopping a run loses no finished trial.
 8. I'm never told that the application would fail with a set that has settled, or that it fails with the set in use before that has been tried.
+9. One spell in which the application fails whatever is loaded never gets a working plug-in blamed.
 
 ## Other rules
 - Plug-ins are passed in the order of the study file. An exclusion works both ways.
@@ -25,11 +25,13 @@
 - An application that exits, even with 0, has crashed, unless the study says `detaches`. So has a family in which a helper is killed by any signal but TERM, INT, HUP or PIPE, or an orphan exits with an error. That holds as soon as a process begins to die, so a slow core dump is cut short.
 - A family that stays steady from one window before its timeout settles, even if plugcost was held up, as by Ctrl-Z. The trial then takes longer than the timeout.
 - A steady load settles however high it is. A family with a stopped process doesn't.
-- A combination is blamed once it has failed twice and never settled. One that fails only sometimes is listed, and its settled trials count. Each such failure by chance adds one to the failures that it takes to blame any combination, up to ten.
+- A combination is blamed once it has two strikes and has never settled. The set in use is said to fail only then too. One that fails only sometimes is listed, and its settled trials count. Each such strike by chance adds one to the strikes that it takes to blame any combination, up to ten.
+- A failure is a strike, but a combination gets only one until some trial settles. Failures in a row are no strike against any plug-in if one of them had no plug-ins, or if there are more than three.
+- A run tries no plug-ins after three failures in a row, before it repeats one of those in a row, and before it would finish on a failure. So a finished record ends with a trial that settled.
 - A need that a run found binds later trials and the fit, but `check` and `once` know only the stated rules.
 - A found need's line leaves out what the stated rules bring along. Two plug-ins that need something only when they're together are written `a + b fails without c.`
-- A removal that would end a failure gets no figure, since what the failure costs is unknown. Nor does one that might, while the set in use is untried.
-- A removal that leaves a plug-in without what it was found to need gets no figure, and says that the application would fail, unless what's left has settled, or is untried and has a part in which that plug-in settled. It takes out only what the stated rules do. While a need is still being looked for, a removal that may break it gets no figure.
+- A removal that would end a failure gets no figure, since what the failure costs is unknown. Nor does one that might, while the set in use has neither settled nor been blamed.
+- A removal that leaves a plug-in without what it was found to need gets no figure, and says that the application would fail, unless what's left has settled, or hasn't been blamed and has a part in which that plug-in settled. If it has failed, though, it still gets no figure. It takes out only what the stated rules do. While a need is still being looked for, a removal that may break it gets no figure.
 - Savings start from the plug-ins that aren't marked `unused`, and are refused if those break a rule.
 - A plug-in that clearly costs less than nothing is pointed out as suspect.
 - A failure with no plug-ins is recorded, and ends the run once the set in use has had a trial. If an earlier one settled, the message says to run again. A trial that's interrupted, or whose program can't be started, isn't recorded.

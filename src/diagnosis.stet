@@ -54,13 +54,14 @@ pub fn Diagnosis.blames_part_of(self, loaded: Combination) -> Bool {
 }
 
 // The found needs that would make this combination fail, each with just what's lacking. Something
-// else may do instead, if the failing plug-ins have settled in a part of it and it has never
-// failed.
+// else may do instead, if the failing plug-ins have settled in a part of it, unless it's known to
+// fail itself.
 pub fn Diagnosis.unmet_by(self, loaded: Combination, tallies: Tallies) -> List<FoundNeed> {
-  has_failed = not tallies.of(loaded).failures.is_empty()
   @found
     .filter(need => loaded.has_all(need.failing) and not loaded.has_all(need.missing))
-    .filter(need => has_failed or tallies.smallest_settled(need.failing, loaded) is none)
+    .filter(
+      need => tallies.smallest_settled(need.failing, loaded) is none or tallies.always_fails(loaded)
+    )
     .map(need => FoundNeed { ..need, missing: need.missing.difference(loaded) })
 }
 
@@ -114,9 +115,9 @@ fn Diagnosis.smaller_whole(self, search: Search, stated: Rules, tallies: Tallies
     }
   }
 
-  // One failure is enough to pass over a cut, but not to say that a plug-in can't be spared. Nor is
+  // One failure is enough to pass over a cut, but not to say that plug-ins can't be spared. Nor is
   // another's found need, which may be met here in some other way.
   closest = spare.map(name => stated.without(search.whole, only(name)))
   cuts.first_where(cut => cut.has_all(search.part) and tallies.of(cut).tries() == 0)
-    else closest.first_where(cut => cut.has_all(search.part) and tallies.is_in_doubt(cut))
+    else (closest + cuts).first_where(cut => cut.has_all(search.part) and tallies.is_in_doubt(cut))
 }

@@ -100,11 +100,12 @@ test "one crash by chance adds nothing to a need" {
 test "a spell adds nothing to a need, even among plug-ins that can only go together" {
   set_time_limit(120s)
   study = study_of(numbered(6))
-  pairs = [("p0", "p5"), ("p5", "p0"), ("p2", "p4"), ("p2", "p1")]
+  (partner, needed) = each(("p5", "p4"), ("p4", "p3"))
+  pairs = [("p0", partner), (partner, "p0"), ("p2", needed), ("p2", "p1")]
   app = App { costs: [], hidden: pairs.map(((a, b)) => needs(a, b)) }
   spell = Spell { first: each(1..=app.planned_trials(study).size), length: each(1, 2, 3, 6) }
   expect needs_found(study, App { ..app, spells: [spell] }.planned_trials(study))
-    == ["p0 > p5", "p2 > p1 p4", "p5 > p0"]
+    == ["p0 > {partner}", "p2 > p1 {needed}", "{partner} > p0"]
 }
 
 test "a plug-in that crashes now and then isn't said to need another" {

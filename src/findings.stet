@@ -173,8 +173,8 @@ pub fn Findings.removal(self, unwanted: Combination) -> Removal {
   }
 
   ended = culprits.first_where(culprit => not after.has_all(culprit))
-  if culprits.is_empty() or @tallies.of(before).failures.is_empty() {
-    // A part may fail just for want of the rest, so only a trial of the whole can tell.
+  if culprits.is_empty() or not @tallies.always_fails(before) {
+    // A part may fail just for want of the rest, so only trials of the whole can tell.
     return Removal { removed, saving: if ended is none { @predicted(after) } else { :unmeasured } }
   }
 
@@ -194,6 +194,10 @@ fn Findings.saving_from_working(self, after: Combination, culprits: [Combination
   if @tallies.of(after).has_settled() { return @predicted(after) }
   unmet = @diagnosis.unmet_by(after, @tallies)
   if not unmet.is_empty() { return :starts_failure(unmet) }
+  if not @diagnosis.study.rules.allows(after) and not @tallies.of(after).failures.is_empty() {
+    return :unmeasured  // It may have failed for want of a found need, or only in a spell.
+  }
+
   may_fail =
     culprits.any(part => after.has_all(part) and @tallies.smallest_settled(part, after) is none)
   if may_fail { :unmeasured } else { @predicted(after) }

@@ -89,6 +89,23 @@ test "a found need may be removed if something else has been seen to do instead"
   expect saved_memory(findings, ["b", "c"]) == "fails"
 }
 
+test "a spell doesn't make a removal fail if something else has been seen to do instead" {
+  study = study_of(["a", "b", "c", "d"])
+  app = App {
+    costs: [own("b", 2), own("c", 2)],
+    hidden: [Hidden { plugins: ["a"], any_of: ["b", "c"] }],
+  }
+
+  removed = each("b", "c")
+  after = study.rules.without(study.in_use, rules.only(removed))
+  earlier = app.all_trials(study).filter(trial => trial.loaded.size != 3)
+    + [Trial { loaded: after, outcome: :crashed("no display") }]
+  findings = Findings(study, earlier)
+  is_needed = findings.diagnosis.found[0].missing.has(removed)
+  expect saved_memory(findings, [removed]) == if is_needed { "?" } else { "2" }
+  expect saved_memory(Findings(study, app.planned_trials(study, earlier)), [removed]) == "2"
+}
+
 test "a removal whose own trial failed gets no figure, though a part of what's left has settled" {
   (study, app) = studio_of([:joint_need(0, 1, 2), :either_need(4, 1, 0), :hidden_need(0, 4)])
   expect saved_memory(Findings(study, app.planned_trials(study)), ["p2"]) == "fails"

@@ -96,11 +96,11 @@ test "report shows own costs, shared costs, clashes and failures" with scenarios
   with_tool(() => {
     write_studio()
     expected = """
-      31 trials: 25 settled, 2 crashed, 4 never settled.
+      33 trials: 27 settled, 2 crashed, 4 never settled.
 
       Own cost           Memory MiB   Threads  Idle CPU %
-      (the application)  200.0 ±0.5  4.0 ±0.0    1.0 ±0.2
-      網点                30.0 ±0.6  0.0 ±0.1    0.0 ±0.2
+      (the application)  200.0 ±0.4  4.0 ±0.0    1.0 ±0.1
+      網点                30.0 ±0.6  0.0 ±0.0    0.0 ±0.2
       ink + pen           12.0 ±0.7  0.0 ±0.0    0.0 ±0.2
       script               2.0 ±0.7  1.0 ±0.1    0.0 ±0.2
       sync                 1.0 ±0.7  0.0 ±0.1    6.0 ±0.3
@@ -111,7 +111,7 @@ test "report shows own costs, shared costs, clashes and failures" with scenarios
       ink + pen, script, sync              80.0 ±0.8  2.0 ±0.1           -
 
       Clash: paid only if both are loaded  Memory MiB  Threads  Idle CPU %
-      網点, sync                                    -        -   20.0 ±0.6
+      網点, sync                                    -        -   20.0 ±0.5
 
       Failed trials, which count towards no figure:
         old: crashed: the application was killed by SIGSEGV (2 of 2)

@@ -5,7 +5,7 @@ import ./diagnosis { Diagnosis }
 import ./follow_up
 import ./rules { Combination, respects }
 import ./study { Pair, Study }
-import ./trials { Tallies, Trial, repeats }
+import ./trials { Tallies, Trial, last_streak, longest_streak, repeats }
 
 pub table Purpose | text: Str {
   baseline        | "baseline"
@@ -14,6 +14,7 @@ pub table Purpose | text: Str {
   mixture         | "mixture"
   removal         | "leaving one out"
   surprise        | "following up"
+  check           | "making sure that it still starts"
 }
 
 pub data Step { loaded: Combination, purpose: Purpose }
@@ -38,9 +39,18 @@ pub fn next_step(study: Study, made: [Trial]) -> Step? {
     tallies,
   }
 
-  (wanted, purpose) = try planner.wish(made)
+  (wanted, purpose) = try checked(planner.wish(made), last_streak(made))
   loaded = study.rules.complete(wanted) else panic("the planner only wants what can be loaded")
   Step { loaded, purpose }
+}
+
+// A streak of failures may have nothing to do with the plug-ins. So a trial with none comes before
+// the streak grows long, before one of its failures is repeated, and before the plan ends on it.
+fn checked(take wish: (Combination, Purpose)?, streak: [Trial]) -> (Combination, Purpose)? {
+  if streak.is_empty() { return wish }
+  (wanted, _) = wish else return (Set(), :check)
+  is_due = streak.size >= longest_streak or streak.any(trial => trial.loaded == wanted)
+  if is_due and not wanted.is_empty() { (Set(), :check) } else { wish }
 }
 
 fn Planner.wish(self, made: [Trial]) -> (Combination, Purpose)? {
@@ -91,8 +101,8 @@ fn Planner.has_culprit(self, loaded: Combination) -> Bool {
 fn Planner.next_to_trace(self) -> Combination? {
   for tally in @tallies.all().sorted_by(tally => tally.loaded.size) {
     if not tally.has_settled()
-        and @study.rules.allows(tally.loaded)
-        and not @has_culprit(tally.loaded) {
+        and not @has_culprit(tally.loaded)
+        and @diagnosis.unmet_by(tally.loaded, @tallies).is_empty() {
       return tally.loaded
     }
   }

@@ -1,4 +1,5 @@
 import ./pretend { App, own, study_of }
+import ./session
 
 fn numbered(count: Size) -> List<Text> { List.filled_by(count, index => "p{index}") }
 
@@ -27,6 +28,20 @@ test "a crash that doesn't happen again costs one more trial, and blames nobody"
   fluke = Trial { loaded: study.in_use, outcome: :crashed("boom") }
   made = app.planned_trials(study, earlier: [fluke])
   expect culprit_names(study, made) == [] and made.size <= clean.size + 1
+}
+
+test "a record in which a long spell went unchecked blames nothing, and is carried on" {
+  study = study_of(numbered(6))
+  app = App { costs: [] }
+  failed = pretend.subsets(study.plugins)
+    .filter(loaded => loaded.size > 1)
+    .flat_map(loaded => List.filled(2, Trial { loaded, outcome: :crashed("no display") }))
+  earlier = app.planned_trials(study)[..12] + failed
+  expect culprit_names(study, earlier) == []
+
+  made = app.planned_trials(study, earlier)
+  expect made.size - earlier.size <= session.usual_limit(study)
+  expect Tallies(made).all().all(tally => tally.has_settled())
 }
 
 type Plugin = Int where 0 <= it < 6

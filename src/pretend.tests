@@ -97,12 +97,15 @@ pub fn subsets(plugins: [Text]) -> List<Combination> {
   found
 }
 
-// Two trials of every allowed combination.
+// Two trials of every allowed combination, and one with no plug-ins after each that fails.
 pub fn App.all_trials(self, study: Study) -> List<Trial> {
   var made = List<Trial>(), rng = random.new(1)
   for loaded in subsets(study.plugins) {
     if not study.rules.allows(loaded) { continue }
-    for _ in 0..2 { made.push(@trial(loaded, edit rng)) }
+    for _ in 0..2 {
+      made.push(@trial(loaded, edit rng))
+      if made[made.size - 1].outcome is not :settled(_) { made.push(@trial(Set(), edit rng)) }
+    }
   }
 
   made

@@ -40,10 +40,43 @@ pub proof fn failure_changes_no_reading(earlier: [Trial], failed: Trial, later: 
 pub const repeats = 2
 
 // One that settles every other time fails this often in a row about once in a thousand.
-const most_failures_to_blame = 10
+const most_strikes_to_blame = 10
+
+// After this many failures in a row, the plan makes sure that the application still works.
+pub const longest_streak = 3
+
+// The failures in a row that the trials end with.
+pub fn last_streak(trials: [Trial]) -> [Trial] {
+  settled_at = trials.find_last_where(trial => trial.outcome is :settled(_)) else return trials
+  trials[settled_at + 1..]
+}
+
+// Whether the failure at `at` counts against its combination. The application may have been failing
+// whatever was loaded, so only the combination's first failure in a streak does. No plug-in is to
+// blame for a streak in which the application failed with none, or that went on unchecked.
+fn is_strike(trials: [Trial], at: Size) -> Bool {
+  require at < trials.size
+  claim if result
+      and trials[at].outcome is not :settled(_)
+      and times_failed(trials[..at], trials[at].loaded) > 0 {
+    has_failed_apart(trials[..at + 1], trials[at].loaded)
+  }
+
+  (loaded, later) = (trials[at].loaded, trials[at..])
+  before = last_streak(trials[..at])
+  rest = later[..later.find_where(trial => trial.outcome is :settled(_)) else later.size]
+  is_spell = before.size + rest.size > longest_streak
+    or trials[at - before.size..at + rest.size].any(trial => trial.loaded.is_empty())
+  (loaded.is_empty() or not is_spell) and not before.any(trial => trial.loaded == loaded)
+}
 
 // All the trials of one combination.
-pub data Tally { loaded: Combination, usages: List<Usage> = [], failures: List<Outcome> = [] }
+pub data Tally {
+  loaded: Combination,
+  usages: List<Usage> = [],
+  failures: List<Outcome> = [],
+  strikes: Size = 0,  // How many of the failures count against it.
+}
 
 pub fn Tally.tries(self) -> Int { @usages.size + @failures.size }
 
@@ -83,7 +116,10 @@ pub spec fn is_hopeless(trials: [Trial], loaded: Combination) -> Bool {
 
 // It has each of its combination's trials once, on the side that the trial ended on.
 pub spec fn Tally.counts(self, trials: [Trial]) -> Bool {
-  @usages.size == times_settled(trials, @loaded) and @failures.size == times_failed(trials, @loaded)
+  @usages.size == times_settled(trials, @loaded)
+    and @failures.size == times_failed(trials, @loaded)
+    and @strikes <= @failures.size
+    and if @strikes >= 2 { has_failed_apart(trials, @loaded) }
 }
 
 pub type Tallies { by_names: Map<List<Text>, Tally>, pub readonly trials: ProofOnly<List<Trial>> }
@@ -111,6 +147,13 @@ pub fn Tallies.new(trials: [Trial]) -> Tallies {
     if trial.outcome is :settled(usage) {
       tally.usages.push(usage)
     } else {
+      if is_strike(trials, at) {
+        proof equal_sets_count_alike(trials[..at], trial.loaded, tally.loaded)
+        proof equal_sets_count_alike(trials[..at + 1], trial.loaded, tally.loaded)
+        prove if tally.strikes > 0 { has_failed_apart(trials[..at + 1], tally.loaded) }
+        tally.strikes += 1
+      }
+
       tally.failures.push(trial.outcome)
     }
   }
@@ -131,6 +174,7 @@ pub fn Tallies.of(self, loaded: Combination) -> Tally {
   claim result.loaded == loaded
   claim result.usages.size == times_settled(@trials, loaded)
   claim result.failures.size == times_failed(@trials, loaded)
+  claim if result.strikes >= 2 and not result.has_settled() { is_hopeless(@trials, loaded) }
 
   key = key_of(loaded)
   proof finds_its_tally(@by_names, @trials, key, loaded)
@@ -171,19 +215,25 @@ pub fn Tallies.smallest_settled(self, part: Combination, whole: Combination) -> 
   between.min_by(loaded => loaded.size)
 }
 
-// How often a combination has to fail before it's taken to fail always. Among a study's many
-// combinations some fail twice by chance, so each failure of one that has also settled adds a try.
-pub fn Tallies.failures_to_blame(self) -> Int {
+// How many strikes show that a combination always fails. Among a study's many combinations some
+// fail twice by chance, so each strike against one that has also settled adds a try.
+fn Tallies.strikes_to_blame(self) -> Int {
   claim result >= repeats
 
-  by_chance = @all().flat_map(tally => if tally.has_settled() { tally.failures } else { [] })
-  min(repeats + by_chance.size, most_failures_to_blame)
+  by_chance = @all().sum(tally => if tally.has_settled() { tally.strikes } else { 0 })
+  min(repeats + by_chance, most_strikes_to_blame)
 }
 
-// Whether it has neither settled, nor failed often enough to be blamed.
-pub fn Tallies.is_in_doubt(self, loaded: Combination) -> Bool {
+// Whether it has never settled, and has failed often enough to be blamed.
+pub fn Tallies.always_fails(self, loaded: Combination) -> Bool {
+  claim if result { is_hopeless(@trials, loaded) }
+
   tally = @of(loaded)
-  not tally.has_settled() and tally.failures.size < @failures_to_blame()
+  not tally.has_settled() and tally.strikes >= @strikes_to_blame()
+}
+
+pub fn Tallies.is_in_doubt(self, loaded: Combination) -> Bool {
+  not @of(loaded).has_settled() and not @always_fails(loaded)
 }
 
 // The combinations that always fail though they keep the rules, and have no smaller one inside them
@@ -191,9 +241,9 @@ pub fn Tallies.is_in_doubt(self, loaded: Combination) -> Bool {
 pub fn Tallies.culprits(self, rules: Rules = Rules {}) -> List<Combination> {
   claim every culprit in result { is_hopeless(@trials, culprit) }
 
-  enough = @failures_to_blame()
+  enough = @strikes_to_blame()
   failing = @all()
-    .filter(tally => not tally.has_settled() and tally.failures.size >= enough)
+    .filter(tally => not tally.has_settled() and tally.strikes >= enough)
     .filter(tally => rules.allows(tally.loaded))
     .map(tally => tally.loaded)
   failing.filter(whole => not failing.any(part => part.size < whole.size and whole.has_all(part)))

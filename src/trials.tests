@@ -6,11 +6,17 @@ fn settled(names: [Text]) -> Trial { Trial { loaded: Set.of(names), outcome: :se
 
 fn crashed(names: [Text]) -> Trial { Trial { loaded: Set.of(names), outcome: :crashed("boom") } }
 
+// The application works after each of these failures.
+fn crashed_apart(times: Size, names: [Text]) -> List<Trial> {
+  List.filled(times, crashed(names)).flat_map(trial => [trial, settled([])])
+}
+
 test "a culprit is a smallest combination that has failed twice and never settled" {
   tallies = Tallies([
     crashed(["a", "b", "c"]),
-    crashed(["a", "b", "c"]),
     crashed(["a", "b"]),
+    settled([]),
+    crashed(["a", "b", "c"]),
     Trial { loaded: Set.of(["b", "a"]), outcome: :never_settled(5) },
     crashed(["once"]),
   ])
@@ -21,13 +27,22 @@ test "a culprit is a smallest combination that has failed twice and never settle
 
 test "each failure by chance makes it take one more to be blamed, up to ten" {
   (by_chance, enough) = each((0, 2), (2, 4), (8, 10), (30, 10))
-  made = List.filled(by_chance, crashed(["flaky"])) + [settled(["flaky"])]
-  expect Tallies(made + List.filled(enough - 1, crashed(["a"]))).culprits() == []
+  made = crashed_apart(by_chance, ["flaky"]) + [settled(["flaky"])]
+  expect Tallies(made + crashed_apart(enough - 1, ["a"])).culprits() == []
 
-  tallies = Tallies(made + List.filled(enough, crashed(["a"])))
+  tallies = Tallies(made + crashed_apart(enough, ["a"]))
   expect tallies.culprits() == [rules.only("a")]
-  expect tallies.of(rules.only("flaky")).tries() == by_chance + 1 and tallies.of(Set()).tries() == 0
+  expect tallies.of(rules.only("flaky")).tries() == by_chance + 1
+  expect tallies.of(rules.only("b")).tries() == 0
   expect tallies.have_settled_together(rules.only("flaky"))
+}
+
+test "failures in a row count once, and not at all if they may have been a spell" {
+  (a, b, bare) = (crashed(["a"]), crashed(["b"]), crashed([]))
+  (streak, strikes): (List<Trial>, Int) =
+    each(([a, a], 1), ([b, a, b], 1), ([a, bare], 0), ([bare, a], 0), ([b, b, b, a], 0))
+  tally = Tallies([settled([])] + streak + [settled([])]).of(rules.only("a"))
+  expect tally.strikes == strikes and tally.failures.size == streak.count(trial => trial == a)
 }
 
 type Name = a | b | c

@@ -50,12 +50,17 @@ proof fn one_more(earlier: [Trial], trial: Trial) {
       == times_failed(earlier, loaded)
         + (if trial.loaded == loaded and trial.outcome is not :settled(_) { 1 } else { 0 })
   }
+
+  claim every loaded: Combination {
+    if has_failed_apart(earlier, loaded) { has_failed_apart(earlier + [trial], loaded) }
+  }
 }
 
 proof fn equal_sets_count_alike(trials: [Trial], loaded: Combination, other: Combination) {
   require loaded == other
   claim times_settled(trials, loaded) == times_settled(trials, other)
   claim times_failed(trials, loaded) == times_failed(trials, other)
+  claim has_failed_apart(trials, loaded) == has_failed_apart(trials, other)
 
   // Equal sets may hold their names in different orders, so one can't just stand for the other.
   prove every trial in trials { (trial.loaded == loaded) == (trial.loaded == other) }
