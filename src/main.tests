@@ -422,3 +422,48 @@ test "a spell of failures hides no real culprit or need" with scenarios {
     expect_saving("tones", 30)
   })
 }
+
+const guess_line = "That wasn't measured directly, so it may be off by more than its margin."
+
+// The answer's first line is followed by three figures.
+fn is_called_a_guess(answer: Str) -> Bool { answer.lines().get(4) == guess_line }
+
+test "a saving is called a guess once the set in use has no settled trial" with scenarios {
+  with_tool(() => {
+    (names, mib) = each(("tones", 30), ("tones fonts brushes sync panels lines", 105))
+    parsed = study.parse(six_text())
+    made = six_app().planned_trials(parsed)
+    write_files(six_text(), made)
+    expect_saving(names, mib)
+    expect not savings_for(names).contains(guess_line)
+
+    write_files(six_text(), made.filter(trial => trial.loaded != parsed.in_use))
+    expect_saving(names, mib)
+    expect is_called_a_guess(savings_for(names))
+  })
+}
+
+test "a saving that overlapping shared costs get wrong is called a guess, or rough" with scenarios {
+  with_tool(() => {
+    text =
+      "launch app \{each}\n{"a b c d e f g h i".words().map(name => "plugin {name}\n").join("")}"
+    circles = [("a b c d e f h", 20), ("a b c d f i", 10), ("b c f g", 10), ("a b c d e f i", 30)]
+    app = App {
+      base_mib: 10,
+      costs: circles.map(((names, mib)) => Cost {
+        plugins: names.words().map(name => copy name),
+        mib,
+      }),
+    }
+
+    rest = Set<Text>.of(["g", "h", "i"])
+    made = app.planned_trials(study.parse(text)).filter(trial => trial.loaded != rest)
+    write_files(text, made)
+    expect is_called_a_guess(savings_for("a b c d e f"))
+
+    write_files(text, made + [Trial { loaded: rest, outcome: :settled(app.true_usage(rest)) }])
+    answer = savings_for("a b c d e f")
+    expect not answer.contains(guess_line)
+    expect answer.contains("Memory MiB  0.0 ") or answer.contains("these figures are rough")
+  })
+}
