@@ -467,3 +467,32 @@ test "a saving that overlapping shared costs get wrong is called a guess, or rou
     expect answer.contains("Memory MiB  0.0 ") or answer.contains("these figures are rough")
   })
 }
+
+type Tried = never_tried | crashed | settled | both
+
+test "whichever trials were made, a figure is called a guess unless both its sets have settled" (
+  tried: [Tried; 8],
+) with scenarios {
+  with_tool(() => {
+    text = "launch app \{each}\nplugin a\nplugin b needs a\nplugin c\nplugin d unused"
+    parsed = study.parse(text)
+    app = App { costs: [own("a", 5), own("b", 7)] }
+    var made = List<Trial>(), settled = List<Combination>()
+    for at, loaded in pretend.subsets(["a", "b", "c"]) {
+      if not parsed.rules.allows(loaded) { continue }
+      if tried[at] is :crashed | :both { made.push(Trial { loaded, outcome: :crashed("boom") }) }
+      if tried[at] is :settled | :both {
+        made.push(Trial { loaded, outcome: :settled(app.true_usage(loaded)) })
+        settled.push(loaded)
+      }
+    }
+
+    write_files(text, made)
+    for (names, left) in [("a", "c"), ("b", "a c"), ("c", "a b"), ("b c", "a"), ("a c", "")] {
+      answer = savings_for(names)
+      rest = Set.of(left.words().map(name => copy name))
+      is_guess = answer.contains("±") and not (settled.has(parsed.in_use) and settled.has(rest))
+      expect is_called_a_guess(answer) == is_guess and answer.contains(guess_line) == is_guess
+    }
+  })
+}
