@@ -2,7 +2,6 @@
 
 ## Open questions
 1. Should a load that comes in rare bursts be looked for? A trial ends at its first steady window, so a plug-in that works for 2 s in every 10 reads 0.0%, with no caution. Today you have to raise `window`. A longer default would make every study slower.
-2. Should `savings` launch what a removal of several plug-ins would leave? Today it only predicts. Where large shared costs overlap, a removal of most plug-ins can be off by a whole shared cost, with no caution.
 4. Should it always take more than two failures to blame a plug-in or name a need? That would slow every study that has a real failure. Today a plug-in that crashes three launches in ten is given a false need in about one study in ten if there are three plug-ins, and seldom if there are a dozen.
 5. With `detaches`, should the study name the application's process? Today, if it exits with 0 and leaves a helper, the helper alone is measured.
 6. Should an application that needs at least one plug-in be studied from some other baseline? Today its run ends at once.
@@ -18,6 +17,7 @@
 7. Stopping a run loses no finished trial.
 8. I'm never told that the application would fail with a set that has settled, or that it fails with the set in use before that has been tried.
 9. One spell in which the application fails whatever is loaded never gets a working plug-in blamed.
+10. I can always tell a saving that was measured from one that was only predicted.
 
 ## Other rules
 - Plug-ins are passed in the order of the study file. An exclusion works both ways.

@@ -118,7 +118,7 @@ pub fn Findings.unexplained(self) -> List<Metric> {
 }
 
 pub type Saving =
-  | expected(Figures)
+  | expected(figures: Figures, is_measured: Bool)
   | ends_failure(culprit: Combination)  // What a failure costs isn't known, and it isn't nothing.
   | starts_failure(unmet: List<FoundNeed>)
   | unmeasured
@@ -148,6 +148,13 @@ pub fn Findings.removal(self, unwanted: Combination) -> Removal {
         and (every name in other { @study.in_use.has(name) and not unwanted.has(name) }) {
       every name in other { not result.removed.has(name) }
     }
+  }
+
+  // A figure counts as measured exactly when the set in use and what's left have both settled.
+  claim if result.saving is :expected(_, is_measured) {
+    is_measured
+      == (times_settled(@tallies.trials, @study.in_use) > 0
+        and times_settled(@tallies.trials, @study.rules.without(@study.in_use, unwanted)) > 0)
   }
 
   // The set in use is said to fail only if it has failed beyond one spell, and has never settled.
@@ -205,5 +212,5 @@ fn Findings.saving_from_working(self, after: Combination, culprits: [Combination
 
 fn Findings.predicted(self, after: Combination) -> Saving {
   figures = @figures(fitted => fitted.saving(@study.in_use, after)) else return :unmeasured
-  :expected(figures)
+  :expected(figures, @tallies.of(@study.in_use).has_settled() and @tallies.of(after).has_settled())
 }

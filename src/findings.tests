@@ -11,7 +11,7 @@ fn own_memory(findings: Findings) -> List<Text> {
 
 fn saved_memory(findings: Findings, unwanted: [Text]) -> Text {
   match findings.removal(Set.of(unwanted)).saving {
-    :expected(figures) => mib(figures)
+    :expected(figures, _) => mib(figures)
     :ends_failure(culprit) => "ends {findings.study.names(culprit).join("+")}"
     :starts_failure(_) => "fails"
     :unmeasured => "?"
@@ -332,7 +332,7 @@ test "whatever plug-ins cost together, each one's figures are true or are called
   if not findings.unexplained().is_empty() { return }
 
   for name in study.in_use {
-    if findings.removal(rules.only(name)).saving is :expected(figures) {
+    if findings.removal(rules.only(name)).saving is :expected(figures, _) {
       expect_difference(
         figures,
         app,

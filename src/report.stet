@@ -26,6 +26,8 @@ pub fn costs(study: Study, record: Record) -> Text {
   ])
 }
 
+const guess = "That wasn't measured directly, so it may be off by more than its margin.\n"
+
 pub fn savings(study: Study, record: Record, unwanted: Combination) -> Text {
   proved require study.has_plain_needs() and keep_rules(record.trials, study.rules)
 
@@ -38,7 +40,7 @@ pub fn savings(study: Study, record: Record, unwanted: Combination) -> Text {
   }
 
   answer = match removal.saving {
-    :expected(figures) => "{removed} is expected to save:\n{saving_table(figures)}"
+    :expected(figures, is_measured) => "{removed} is expected to save:\n{saving_table(figures)}{if is_measured { "" } else { guess }}"
     :unmeasured => "{removed} has no figure, because too few trials have settled to tell.\n"
     :ends_failure(culprit) => "{removed} has no figure, because the application fails with {listed(study, culprit)}, and this would end that. Mark a plug-in as unused to see what the others would save.\n"
     :starts_failure(unmet) => {
