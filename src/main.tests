@@ -496,3 +496,15 @@ test "whichever trials were made, a figure is called a guess unless both its set
     }
   })
 }
+
+fn window_line(window: Str) -> Text {
+  "Each trial was measured over {window}, so later work or rarer bursts may be missed or overstated."
+}
+
+test "a finished report ends by saying how long each trial was measured" with scenarios {
+  with_tool(() => {
+    text = "{six_text()}window 2s"
+    write_files(text, six_app().planned_trials(study.parse(text)))
+    expect report_text().lines().last() == window_line("2s")
+  })
+}
