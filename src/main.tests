@@ -470,23 +470,29 @@ test "a saving that overlapping shared costs get wrong is called a guess, or rou
 
 type Tried = never_tried | crashed | settled | both
 
+// `tried` says what became of each subset of the plug-ins.
+fn drawn_trials(parsed: Study, plugins: [Text], tried: [Tried]) -> List<Trial> {
+  app = App { costs: [own("a", 5), own("b", 7)] }
+  var made = List<Trial>()
+  for at, loaded in pretend.subsets(plugins) {
+    if not parsed.rules.allows(loaded) { continue }
+    if tried[at] is :crashed | :both { made.push(Trial { loaded, outcome: :crashed("boom") }) }
+    if tried[at] is :settled | :both {
+      made.push(Trial { loaded, outcome: :settled(app.true_usage(loaded)) })
+    }
+  }
+
+  made
+}
+
 test "whichever trials were made, a figure is called a guess unless both its sets have settled" (
   tried: [Tried; 8],
 ) with scenarios {
   with_tool(() => {
     text = "launch app \{each}\nplugin a\nplugin b needs a\nplugin c\nplugin d unused"
     parsed = study.parse(text)
-    app = App { costs: [own("a", 5), own("b", 7)] }
-    var made = List<Trial>(), settled = List<Combination>()
-    for at, loaded in pretend.subsets(["a", "b", "c"]) {
-      if not parsed.rules.allows(loaded) { continue }
-      if tried[at] is :crashed | :both { made.push(Trial { loaded, outcome: :crashed("boom") }) }
-      if tried[at] is :settled | :both {
-        made.push(Trial { loaded, outcome: :settled(app.true_usage(loaded)) })
-        settled.push(loaded)
-      }
-    }
-
+    made = drawn_trials(parsed, ["a", "b", "c"], tried)
+    settled = made.filter(trial => trial.outcome is :settled(_)).map(trial => trial.loaded)
     write_files(text, made)
     for (names, left) in [("a", "c"), ("b", "a c"), ("c", "a b"), ("b c", "a"), ("a c", "")] {
       answer = savings_for(names)
@@ -506,5 +512,21 @@ test "a finished report ends by saying how long each trial was measured" with sc
     text = "{six_text()}window 2s"
     write_files(text, six_app().planned_trials(study.parse(text)))
     expect report_text().lines().last() == window_line("2s")
+  })
+}
+
+test "whichever trials were made, a report ends with its window just if it has a figure" (
+  tried: [Tried; 4],
+  is_study_changed: Bool,
+) with scenarios {
+  with_tool(() => {
+    (line, window) = each(("", "6s"), ("window 1500ms", "1.5s"), ("window 2m\ntimeout 9m", "120s"))
+    text = "{pair_text}\n{line}"
+    write_files(text, drawn_trials(study.parse(text), ["a", "b"], tried))
+    if is_study_changed { write_file("study", text.replace("plugin b", "")) }
+
+    report = report_text()
+    expect report.count("Each trial") == if report.contains("±") { 1 } else { 0 }
+    if report.contains("±") { expect report.lines().last() == window_line(window) }
   })
 }
