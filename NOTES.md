@@ -1,7 +1,6 @@
 # Notes
 
 ## Open questions
-1. Should a load that comes in rare bursts be looked for? A trial ends at its first steady window, so a plug-in that works for 2 s in every 10 reads 0.0%, with no caution. Today you have to raise `window`. A longer default would make every study slower.
 4. Should it always take more than two failures to blame a plug-in or name a need? That would slow every study that has a real failure. Today a plug-in that crashes three launches in ten is given a false need in about one study in ten if there are three plug-ins, and seldom if there are a dozen.
 5. With `detaches`, should the study name the application's process? Today, if it exits with 0 and leaves a helper, the helper alone is measured.
 6. Should an application that needs at least one plug-in be studied from some other baseline? Today its run ends at once.

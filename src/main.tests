@@ -118,6 +118,8 @@ test "report shows own costs, shared costs, clashes and failures" with scenarios
         sync, leaky: never settled in 60s (2 of 2)
         and 2 more that included one of those
 
+      Each trial was measured over 6s, so later work or rarer bursts may be missed or overstated.
+
       """
     expect run_command("report study record") == CommandResult { stdout: expected }
   })
@@ -285,6 +287,8 @@ test "report says what a failing plug-in is missing, and gives it its figures" w
 
       lettering fails without fonts.
 
+      Each trial was measured over 6s, so later work or rarer bursts may be missed or overstated.
+
       """
     expect report_text().cut_text("\n\n").1 == expected
   })
@@ -340,7 +344,7 @@ test "a record that never tried the set in use blames nothing, and is carried on
     expect report_text().contains("The study isn't finished")
 
     write_files(lettering_text, app.planned_trials(parsed, earlier))
-    expect report_text().ends_with("\nlettering fails without fonts.\n")
+    expect report_text().ends_with("\nlettering fails without fonts.\n\n{window_line("6s")}\n")
     expect_saving("lettering", 80)
   })
 }

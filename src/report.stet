@@ -23,6 +23,7 @@ pub fn costs(study: Study, record: Record) -> Text {
     found_needs(findings),
     left_out(study),
     cautions(findings, record),
+    short_window(findings),
   ])
 }
 
@@ -185,4 +186,12 @@ fn cautions(findings: Findings, record: Record) -> Text {
   }
 
   text
+}
+
+fn short_window(findings: Findings) -> Text {
+  if findings.baseline() is none and findings.own_costs().all(cost => cost.figures is none) {
+    return ""
+  }
+
+  "Each trial was measured over {findings.study.criteria.window}, so later work or rarer bursts may be missed or overstated.\n"
 }
