@@ -1,0 +1,50 @@
+#!/usr/bin/env python3
+"""Ctrl-C, pressed more than once, with a helper that has its own session and ignores SIGTERM."""
+import os
+import pathlib
+import signal
+import subprocess
+import time
+
+from harness import PROGRAM, running_apps, write_study
+
+write_study("warmup 700ms\nwindow 300ms\nplugin a\n", "* daemon memory 1")
+RECORD = pathlib.Path("record")
+
+
+def wait_for_apps(tool, count):
+    while len(running_apps()) != count:
+        assert tool.poll() is None
+        time.sleep(0.01)
+
+
+def start(*arguments):
+    RECORD.unlink(missing_ok=True)
+    tool = subprocess.Popen([PROGRAM, *arguments], stderr=subprocess.PIPE, text=True)
+    wait_for_apps(tool, 2)
+    return tool
+
+
+def interrupt(tool, signals, pause):
+    for number in signals:
+        tool.send_signal(number)
+        time.sleep(pause)
+    tool.wait()
+    left = running_apps()
+    for pid in left:
+        os.kill(int(pid), signal.SIGKILL)
+    assert left == [], f"{signals}, {pause} s apart, left a helper running"
+    assert -tool.returncode in signals, tool.returncode
+
+
+for presses in [2, 3]:
+    tool = start("once", "study")
+    time.sleep(0.3)
+    interrupt(tool, [signal.SIGINT] * presses, 0.5)
+
+    tool = start("run", "study", "record")
+    assert tool.stderr.readline().startswith("trial 1 ")
+    wait_for_apps(tool, 2)
+    time.sleep(0.3)
+    interrupt(tool, [signal.SIGINT] * presses, 0.5)
+    assert len(RECORD.read_text().splitlines()) == 1
