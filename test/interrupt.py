@@ -2,6 +2,7 @@
 """Ctrl-C, pressed more than once, with a helper that has its own session and ignores SIGTERM."""
 import os
 import pathlib
+import random
 import signal
 import subprocess
 import time
@@ -48,3 +49,16 @@ for presses in [2, 3]:
     time.sleep(0.3)
     interrupt(tool, [signal.SIGINT] * presses, 0.5)
     assert len(RECORD.read_text().splitlines()) == 1
+
+# Whatever comes with the presses, and however fast, in each part of a trial. Once the application
+# has gone and only its helper is left, the trial has finished, and has to be in the record.
+rng = random.Random(1)
+for first in [signal.SIGINT, signal.SIGTERM, signal.SIGHUP, signal.SIGQUIT]:
+    for has_finished in [False, True]:
+        tool = start("run", "study", "record")
+        time.sleep(rng.uniform(0.2, 0.4))
+        if has_finished:
+            wait_for_apps(tool, 1)
+        pause = rng.choice([0.03, 0.25, 0.6])
+        interrupt(tool, [first] + [signal.SIGINT] * int(1.8 / pause), pause)
+        assert len(RECORD.read_text().splitlines()) == has_finished
