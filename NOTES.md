@@ -17,6 +17,7 @@
 8. I'm never told that the application would fail with a set that has settled, or that it fails with the set in use before that has been tried.
 9. One spell in which the application fails whatever is loaded never gets a working plug-in blamed.
 10. I can always tell a saving that was measured from one that was only predicted.
+11. Ctrl-C never leaves any of the application running.
 
 ## Other rules
 - Plug-ins are passed in the order of the study file. An exclusion works both ways.
@@ -38,5 +39,5 @@
 - A recorded trial goes unused once the study would launch or judge it differently, and one that never settled is made again if the timeout is raised. An update of the application or a plug-in isn't noticed, so start a new record then.
 - A record is refused if it has a load above 10,000,000%, which no machine could have.
 - Jobs that a shell left to plugcost aren't in the family, and nor are their orphans, unless one starts a session of its own during a trial.
-- The family gets SIGTERM after each trial, and SIGKILL 2 s later. If plugcost itself gets SIGKILL, or a second Ctrl-C in that time, only the process that it launched is killed.
+- The family gets SIGTERM after each trial, and SIGKILL 2 s later. Pressing Ctrl-C again doesn't shorten that. If plugcost itself gets SIGKILL, only the process that it launched is killed.
 - A study can't be run twice at once, unless its file is read-only and so can't be locked, or an editor has replaced it since the first run began.

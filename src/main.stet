@@ -4,8 +4,11 @@ import exec
 import io
 import sockets
 import system
+import tasks
+import unix { SignalKind }
 import ./launcher { CannotRun, Interrupted }
 import ./overview
+import ./procfs
 import ./record { Record }
 import ./report
 import ./rules { Combination }
@@ -73,7 +76,7 @@ fn named_plugins(study: Study, names: [Text]) -> Combination {
 
 // Lets a signal cancel the work, which then stops the application before this program ends.
 fn with_launches(work: fn() fails Stop | CannotRun | Interrupted | io.Error) {
-  (stop, received) = sockets.until_signal([:int, :term, :hup, :quit], 20s, () => {
+  (stop, received) = until_signal(() => {
     work() catch e {
       return some(match e {
         Stop(stop) => stop
@@ -88,6 +91,26 @@ fn with_launches(work: fn() fails Stop | CannotRun | Interrupted | io.Error) {
 
   if received is some(signal) { Signals.exit_with_signal(signal) }
   if stop is some(reason) { fail reason }
+}
+
+// std's until_signal would let a second Ctrl-C end this program at once, and so leave some of the
+// family running. Ctrl-C comes by a queue instead, where further presses do nothing.
+fn until_signal(work: fn() -> Stop?) -> (Stop?, SignalKind?) {
+  // A queue would also catch one that's meant to be ignored, as after a script's `&`.
+  is_ignored = procfs.is_ctrl_c_ignored() catch e {
+    fail Stop { exit_code: failed, message: e.unquoted() }
+  }
+
+  queued: List<SignalKind> = if is_ignored { [] } else { [:int] }
+  ((stop, pressed), received) = sockets.until_signal([:term, :hup, :quit], 20s, () => {
+    sockets.receive_signals(queued, presses => {
+      var pressed: SignalKind? = none
+      stop = tasks.cancel_when_with(edit pressed, work, first => { first = presses.next() })
+      (stop, pressed else presses.next(wait: 0s))
+    })
+  })
+
+  (stop, pressed else received)
 }
 
 fn launch_once(study_path: Path, names: [Text]) {

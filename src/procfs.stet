@@ -165,6 +165,14 @@ fn below(ancestor: Int, processes: [Task]) -> List<Task> {
   }
 }
 
+// Whether this program ignores SIGINT, which is the second lowest bit of a mask in hexadecimal.
+pub fn is_ctrl_c_ignored() -> Bool {
+  status = io.read("/proc/self/status")
+  digit = status.split('\n').first_where(line => line.starts_with("SigIgn:"))?.last()?.to_digit(16)
+    else fail io.error("/proc/self/status", :invalid)
+  digit & 2 != 0
+}
+
 // Reads a line such as "Pss:   785 kB". Returns none if there's no such line.
 fn kib_in(text: [u8], label: Str) -> Amount? {
   for line in text.split('\n') {

@@ -9,8 +9,11 @@ import time
 
 from harness import PROGRAM, running_apps, write_study
 
-write_study("warmup 700ms\nwindow 300ms\nplugin a\n", "* daemon memory 1")
+write_study("warmup 1200ms\nwindow 300ms\nplugin a\n", "* daemon memory 1")
 RECORD = pathlib.Path("record")
+STOPS = [signal.SIGINT, signal.SIGTERM, signal.SIGHUP, signal.SIGQUIT]
+for number in STOPS:
+    signal.signal(number, signal.SIG_DFL)  # Or plugcost would ignore any that this script does.
 
 
 def wait_for_apps(tool, count):
@@ -53,7 +56,7 @@ for presses in [2, 3]:
 # Whatever comes with the presses, and however fast, in each part of a trial. Once the application
 # has gone and only its helper is left, the trial has finished, and has to be in the record.
 rng = random.Random(1)
-for first in [signal.SIGINT, signal.SIGTERM, signal.SIGHUP, signal.SIGQUIT]:
+for first in STOPS:
     for has_finished in [False, True]:
         tool = start("run", "study", "record")
         time.sleep(rng.uniform(0.2, 0.4))
@@ -62,3 +65,9 @@ for first in [signal.SIGINT, signal.SIGTERM, signal.SIGHUP, signal.SIGQUIT]:
         pause = rng.choice([0.03, 0.25, 0.6])
         interrupt(tool, [first] + [signal.SIGINT] * int(1.8 / pause), pause)
         assert len(RECORD.read_text().splitlines()) == has_finished
+
+# A script's background job goes on ignoring Ctrl-C.
+signal.signal(signal.SIGINT, signal.SIG_IGN)
+tool = start("once", "study")
+tool.send_signal(signal.SIGINT)
+assert tool.wait() == 0 and running_apps() == []
