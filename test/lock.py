@@ -1,0 +1,49 @@
+#!/usr/bin/env python3
+"""A second run of a study is refused, even once an editor has saved the study."""
+import contextlib
+import os
+import pathlib
+import subprocess
+import time
+
+from harness import PROGRAM, plugcost
+
+LAUNCHES = pathlib.Path("launches").resolve()
+LAUNCH = f"launch sh -c 'echo >> \"{LAUNCHES}\"; exec sleep 30' sh {{each}}\nplugin a\n"
+SLOW, QUICK = LAUNCH + "warmup 20s\n", LAUNCH + "warmup 300ms\nwindow 100ms\n"
+
+
+@contextlib.contextmanager
+def running(study):
+    """Starts a run, and ends it by SIGKILL, so that it can't tidy up."""
+    LAUNCHES.write_text("")
+    tool = subprocess.Popen([PROGRAM, "run", study, "record"])
+    try:
+        while not LAUNCHES.read_text():
+            assert tool.poll() is None
+            time.sleep(0.01)
+        yield
+    finally:
+        tool.kill()
+        tool.wait()
+
+
+def expect_refused(study):
+    for command in [("once", study), ("run", study, "record"), ("run", study, "other-record")]:
+        assert plugcost(*command, exit_code=1).stderr == "plugcost: this study is already being run\n"
+    assert LAUNCHES.read_text() == "\n"
+
+
+def rename_over(path, text):
+    pathlib.Path("new").write_text(text)
+    os.replace("new", path)
+
+
+pathlib.Path("study").write_text(SLOW)
+pathlib.Path("neighbor").write_text(QUICK)
+with running("study"):
+    rename_over("study", SLOW + "# One more comment.\n")
+    expect_refused("study")
+    plugcost("run", "neighbor", "neighbor-record", "--trials", "1")
+with running("study"):
+    pass
