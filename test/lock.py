@@ -47,3 +47,43 @@ with running("study"):
     plugcost("run", "neighbor", "neighbor-record", "--trials", "1")
 with running("study"):
     pass
+
+
+def keep_backup(path, text):
+    os.rename(path, f"{path}~")
+    pathlib.Path(path).write_text(text)
+
+
+def remove_and_write(path, text):
+    os.remove(path)
+    pathlib.Path(path).write_text(text)
+
+
+def write_in_place(path, text):
+    pathlib.Path(path).write_text(text)
+
+
+# However it's saved, and whichever of its names each run is given.
+os.mkdir("folder")
+os.symlink("folder", "linked-folder")
+os.symlink("folder/study", "link")
+NAMES = ["folder/study", os.path.abspath("folder/study"), "folder/../folder/study", "linked-folder/study", "link"]
+for save in [rename_over, keep_backup, remove_and_write, write_in_place]:
+    for first in NAMES:
+        write_in_place("folder/study", SLOW)
+        with running(first):
+            save("folder/study", QUICK)
+            for second in NAMES:
+                expect_refused(second)
+
+    # Some editors replace a link, and not the file that it leads to.
+    write_in_place("folder/study", SLOW)
+    os.symlink("folder/study", save.__name__)
+    with running(save.__name__):
+        save(save.__name__, QUICK)
+        expect_refused(save.__name__)
+
+# Studies that only have a name in common are different ones.
+write_in_place("folder/study", QUICK)
+with running("study"):
+    subprocess.run([PROGRAM, "once", "study"], cwd="folder", check=True)
