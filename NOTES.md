@@ -4,7 +4,6 @@
 4. Should it always take more than two failures to blame a plug-in or name a need? That would slow every study that has a real failure. Today a plug-in that crashes three launches in ten is given a false need in about one study in ten if there are three plug-ins, and seldom if there are a dozen.
 5. With `detaches`, should the study name the application's process? Today, if it exits with 0 and leaves a helper, the helper alone is measured.
 6. Should an application that needs at least one plug-in be studied from some other baseline? Today its run ends at once.
-7. May plugcost write a lock file outside the files that it's given? Today it locks the study itself, so saving the study during a run can let a second run start.
 
 ## Rules that must always hold
 1. My application is never launched with a plug-in that lacks one it needs, or with two that exclude each other.
@@ -40,4 +39,4 @@
 - A record is refused if it has a load above 10,000,000%, which no machine could have.
 - Jobs that a shell left to plugcost aren't in the family, and nor are their orphans, unless one starts a session of its own during a trial.
 - The family gets SIGTERM after each trial, and SIGKILL 2 s later. Pressing Ctrl-C again doesn't shorten that. If plugcost itself gets SIGKILL, only the process that it launched is killed.
-- A study can't be run twice at once, unless its file is read-only and so can't be locked, or an editor has replaced it since the first run began.
+- While a study is being run, whatever is saved at its name counts as the same study. Moving it or its folder gives it a new name.

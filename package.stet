@@ -2,7 +2,7 @@ stet 55 sha384:26ddffcae810c9e652173bd82c143449b901fbec22662ef3d37be99e9c436ea6b
 
 // All that this program may access. If its code needs more, stet check says what to add.
 limits src/main.stet
-  may read args, /proc
-  may edit args
+  may read args, /proc, .  // Only for the working folder's name.
+  may edit args, /tmp/plugcost-*.lock  // Users share these, so another may have made one.
   may run anything  // The study file names the application.
   only src/launcher may use programs, exec.any_program

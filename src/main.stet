@@ -14,6 +14,7 @@ import ./report
 import ./rules { Combination }
 import ./session
 import ./study { Study }
+import ./study_lock
 
 // Only a trial starts a program, and it has to keep the rules of a study just as that was read.
 claim never uses exec.Exec.spawn except [launcher.launch]
@@ -121,29 +122,23 @@ fn launch_once(study_path: Path, names: [Text]) {
   }
 
   with_launches(() => {
-    _lock = lock_study(study_path)
+    _locks = lock_study(study_path)
     outcome = launcher.run_trial(study, loaded, shows_output: true)
     if outcome is not :settled(_) { fail Stop { exit_code: failed, message: outcome.describe() } }
     print(outcome.describe())
   })
 }
 
-// Two copies of an application share memory and compete for processors, which would spoil the
-// figures of both. A study that this user can't write can't be locked, and is run without.
-fn lock_study(path: Path) -> io.Lock? {
-  io.lock(path, wait: 0s) catch e {
-    match e.reason {
-      :busy => fail Stop { exit_code: failed, message: "this study is already being run" }
-      :denied | :read_only | :not_file => none
-      else => fail e
-    }
+fn lock_study(path: Path) -> List<io.Lock> {
+  study_lock.hold(path) catch io.Error { reason: :busy, .. } {
+    fail Stop { exit_code: failed, message: "this study is already being run" }
   }
 }
 
 fn run_trials(study_path: Path, record_path: Path, options: RunOptions) {
   study = read_study(study_path)
   with_launches(() => {
-    _lock = lock_study(study_path)
+    _locks = lock_study(study_path)
     record.create_if_missing(record_path)
     earlier = read_record(study, record_path).trials
     session.run(study, record_path, earlier, options.trials else session.usual_limit(study))

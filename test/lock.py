@@ -3,6 +3,7 @@
 import contextlib
 import os
 import pathlib
+import signal
 import subprocess
 import time
 
@@ -22,7 +23,7 @@ def running(study):
         while not LAUNCHES.read_text():
             assert tool.poll() is None
             time.sleep(0.01)
-        yield
+        yield tool
     finally:
         tool.kill()
         tool.wait()
@@ -87,3 +88,20 @@ for save in [rename_over, keep_backup, remove_and_write, write_in_place]:
 write_in_place("folder/study", QUICK)
 with running("study"):
     subprocess.run([PROGRAM, "once", "study"], cwd="folder", check=True)
+
+# A helper that outlives a killed run doesn't hold its locks.
+write_in_place("orphans", SLOW.replace("echo", "setsid sleep 20 > /dev/null & echo $! >> helpers; echo"))
+with running("orphans") as tool:
+    opened = [os.path.realpath(link) for link in pathlib.Path(f"/proc/{tool.pid}/fd").iterdir()]
+with running("orphans"):
+    pass
+
+# If something else is where the lock would be, only the study's own file is locked.
+[lock] = [pathlib.Path(path) for path in opened if path.endswith(".lock")]
+lock.rmdir()
+lock.touch()
+with running("orphans"):
+    expect_refused("orphans")
+lock.unlink()
+for helper in open("helpers"):
+    os.kill(int(helper), signal.SIGKILL)
