@@ -1,9 +1,7 @@
 # Notes
 
 ## Open questions
-4. Should it always take more than two failures to blame a plug-in or name a need? That would slow every study that has a real failure. Today a plug-in that crashes three launches in ten is given a false need in about one study in ten if there are three plug-ins, and seldom if there are a dozen.
-5. With `detaches`, should the study name the application's process? Today, if it exits with 0 and leaves a helper, the helper alone is measured.
-6. Should an application that needs at least one plug-in be studied from some other baseline? Today its run ends at once.
+None.
 
 ## Rules that must always hold
 1. My application is never launched with a plug-in that lacks one it needs, or with two that exclude each other.
