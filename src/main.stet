@@ -121,12 +121,10 @@ fn launch_once(study_path: Path, names: [Text]) {
     fail Stop { exit_code: bad_input, message: "those can't be loaded together, since {objection}" }
   }
 
-  with_launches(() => {
-    _locks = lock_study(study_path)
-    outcome = launcher.run_trial(study, loaded, shows_output: true)
-    if outcome is not :settled(_) { fail Stop { exit_code: failed, message: outcome.describe() } }
-    print(outcome.describe())
-  })
+  _locks = lock_study(study_path)
+  outcome = launcher.run_trial(study, loaded, shows_output: true)
+  if outcome is not :settled(_) { fail Stop { exit_code: failed, message: outcome.describe() } }
+  print(outcome.describe())
 }
 
 fn lock_study(path: Path) -> List<io.Lock> {
@@ -137,13 +135,10 @@ fn lock_study(path: Path) -> List<io.Lock> {
 
 fn run_trials(study_path: Path, record_path: Path, options: RunOptions) {
   study = read_study(study_path)
-  with_launches(() => {
-    _locks = lock_study(study_path)
-    record.create_if_missing(record_path)
-    earlier = read_record(study, record_path).trials
-    session.run(study, record_path, earlier, options.trials else session.usual_limit(study))
-  })
-
+  _locks = lock_study(study_path)
+  record.create_if_missing(record_path)
+  earlier = read_record(study, record_path).trials
+  session.run(study, record_path, earlier, options.trials else session.usual_limit(study))
   print(report.costs(study, read_record(study, record_path)))
 }
 
@@ -164,9 +159,9 @@ fn print(text: Str) { Console.print(text.trim_suffix("\n")) }
 fn perform(command: Command) {
   match command {
     :check(study_file) => print(overview.describe(read_study(study_file.path())))
-    :once(study_file, names) => launch_once(study_file.path(), names)
+    :once(study_file, names) => with_launches(() => launch_once(study_file.path(), names))
     :run(study_file, record_file, options) =>
-      run_trials(study_file.path(), record_file.path(), options)
+      with_launches(() => run_trials(study_file.path(), record_file.path(), options))
     :report(study_file, record_file) => {
       study = read_study(study_file.path())
       print(report.costs(study, read_record(study, record_file.path())))

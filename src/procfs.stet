@@ -167,7 +167,7 @@ fn below(ancestor: Int, processes: [Task]) -> List<Task> {
 
 // Whether this program ignores SIGINT, which is the second lowest bit of a mask in hexadecimal.
 pub fn is_ctrl_c_ignored() -> Bool {
-  status = io.read("/proc/self/status")
+  status = read_if_visible("/proc/self/status") else return false  // A trial will report that.
   digit = status.split('\n').first_where(line => line.starts_with("SigIgn:"))?.last()?.to_digit(16)
     else fail io.error("/proc/self/status", :invalid)
   digit & 2 != 0
