@@ -28,7 +28,7 @@ None.
 - A need that a run found binds later trials and the fit, but `check` and `once` know only the stated rules.
 - A found need's line leaves out what the stated rules bring along. Two plug-ins that need something only when they're together are written `a + b fails without c.`
 - A removal that would end a failure gets no figure, since what the failure costs is unknown. Nor does one that might, while the set in use has neither settled nor been blamed.
-- A removal that leaves a plug-in without what it was found to need gets no figure, and says that the application would fail, unless what's left has settled, or hasn't been blamed and has a part in which that plug-in settled. If it has failed, though, it still gets no figure. It takes out only what the stated rules do. While a need is still being looked for, a removal that may break it gets no figure.
+- A removal that leaves a plug-in without what it was found to need gets no figure, and says that the application would fail. But it gets a figure if what's left has settled, or is untried and has a part in which that plug-in settled. If what's left has such a part, and has failed too seldom to be blamed, the answer is that too few trials have settled to tell. A removal takes out only what the stated rules do. While a need is still being looked for, a removal that may break it gets no figure.
 - Savings start from the plug-ins that aren't marked `unused`, and are refused if those break a rule.
 - A plug-in that clearly costs less than nothing is pointed out as suspect.
 - A failure with no plug-ins is recorded, and ends the run once the set in use has had a trial. If an earlier one settled, the message says to run again. A trial that's interrupted, or whose program can't be started, isn't recorded.
