@@ -1,7 +1,7 @@
 # Notes
 
 ## Open questions
-None.
+- Should forty plug-ins with three causes take fifty watches at most even if many of them share a cost? Rule 12 needs watches of each one that's named, so it can't. Rule 12 wins, and fifty holds for causes of one or two plug-ins.
 
 ## Rules that must always hold
 1. My application is never launched with a plug-in that lacks one it needs, or with two that exclude each other.
@@ -15,6 +15,10 @@ None.
 9. One spell in which the application fails whatever is loaded never gets a working plug-in blamed.
 10. I can always tell a saving that was measured from one that was only predicted.
 11. Ctrl-C never leaves any of the application running.
+12. A plug-in is named for a slow cost only if watches with and without just it, or its combined group, have shown that cost twice.
+13. A watch that fails or is cut short never makes anything look cheap.
+
+Every rule for trials holds for watches too, and watches change no trial's figure, blame or need.
 
 ## Other rules
 - Plug-ins are passed in the order of the study file. An exclusion works both ways.
@@ -38,3 +42,13 @@ None.
 - Jobs that a shell left to plugcost aren't in the family, and nor are their orphans, unless one starts a session of its own during a trial.
 - The family gets SIGTERM after each trial, and SIGKILL 2 s later. Pressing Ctrl-C again doesn't shorten that. If plugcost itself gets SIGKILL, only the process that it launched is killed.
 - While a study is being run, whatever is saved at its name counts as the same study. Moving it or its folder gives it a new name.
+- `watch` treats a missing record as an unfinished run. It prints the report even if the application didn't last, and counts failures in a row from the start of the command.
+- A watch in which any process is seen to be stopped has crashed. If plugcost is held up, a watch goes on until it has seen a last window.
+- Memory that's read while a helper starts or ends isn't taken for a watch's lowest, unless all of its last window was like that.
+- Watches that no longer fit the study go unused without a word, and aren't counted among the unused trials.
+- If two watches of a combination disagree, a third is made, and the odd one out is ignored. Until then the lower counts.
+- A cause below the thresholds is looked for while the rest adds up to one, but not below 1.5 MiB, one thread or one point of CPU. A cost that takes three plug-ins at once, or is less than nothing, stays in `(not traced)`.
+- A combination is no longer watched once it has two more strikes than finished watches. After two failed watches in a row, and before one is repeated, a watch has no plug-ins.
+- A plug-in that can't last a watch by itself is named for all that it adds to a combination that can.
+- What a removal avoids is the difference between the watches of the set in use and of what's left, if both have finished one. Otherwise it's the sum of the rows that would go.
+- `Some slow costs weren't traced.` is also added if the named rows come to a threshold more than the set in use has.
