@@ -15,8 +15,9 @@ pub data Study {
   rules: Rules,
   in_use: Combination,  // What the studio loads today.
   criteria: Criteria = Criteria {},
-  timeout: Duration = 60s,  // How long a trial has to settle.
-  detaches: Bool = false,   // Whether the command exits, and leaves the application running.
+  timeout: Duration = 60s,    // How long a trial has to settle.
+  watch_time: Duration = 2m,  // How long a watch stays once it has settled.
+  detaches: Bool = false,     // Whether the command exits, and leaves the application running.
 }
 
 // A need that a file states belongs to one plug-in, and is for one that's declared.
@@ -32,6 +33,7 @@ type Clause = needs | excludes | unused
 
 pub fn parse(text: Str) -> Study {
   claim if succeeds { result.has_plain_needs() }
+  claim if succeeds { result.watch_time >= result.criteria.window }
 
   var study = Study {
     template: Template { launch: [], each: [template.name_word] },
@@ -40,7 +42,7 @@ pub fn parse(text: Str) -> Study {
     in_use: Set(),
   }
 
-  var keywords = Set<Text>(), first_mentions = Map<Text, Int>()
+  var keyword_lines = Map<Text, Int>(), first_mentions = Map<Text, Int>()
   for index, line in text.trim_prefix("\u{feff}").lines() {
     invariant every need in study.rules.needs { first_mentions.has(need.needed) }
 
@@ -53,7 +55,8 @@ pub fn parse(text: Str) -> Study {
         for name in study.add_plugin(words[1..]) {
           _ = first_mentions.get_or_insert(name, line_number)
         }
-      } else if keywords.add(keyword) {
+      } else if not keyword_lines.has(keyword) {
+        keyword_lines[keyword] = line_number
         study.set(keyword, words[1..])
       } else {
         fail BadLine { message: "{keyword} is given twice" }
@@ -67,6 +70,17 @@ pub fn parse(text: Str) -> Study {
     if not study.plugins.has(name) {
       fail Mistake { line_number, message: "no plug-in is named {name}" }
     }
+  }
+
+  if study.watch_time < study.criteria.window {
+    if keyword_lines.get("watch") is some(line_number) {
+      fail Mistake {
+        line_number,
+        message: "watch can't be shorter than the window, {study.criteria.window}",
+      }
+    }
+
+    study.watch_time = study.criteria.window
   }
 
   if study.whole_file_problem() is some(message) { fail Mistake { line_number: none, message } }
@@ -156,6 +170,7 @@ fn Study.set(edit self, keyword: Str, words: [Text]) {
     "window" => @criteria.window = Window.of(duration_of(keyword, words))
       else fail BadLine { message: "window has to be at least 100ms" }
     "timeout" => @timeout = duration_of(keyword, words)
+    "watch" => @watch_time = duration_of(keyword, words)
     "memory-wobble" => @criteria.memory_wobble_kib = kib_of(keyword, words)
     "thread-wobble" => @criteria.thread_wobble = count_of(keyword, words)
     "cpu-wobble" => @criteria.cpu_wobble_percent = count_of(keyword, words)

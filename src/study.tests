@@ -70,6 +70,24 @@ test "a study can say what counts as settled" {
   expect mistake_in("{launch_line}\nplugin a\ntimeout 9s").starts_with("0: the timeout, 9s, has to")
 }
 
+fn watch_time_with(lines: Str) -> Duration { parse("{launch_line}\nplugin a\n{lines}").watch_time }
+
+test watch_time_with {
+  ""                       => 2m
+  "window 3m\ntimeout 9m"  => 3m
+  "watch 6s"               => 6s
+  "watch 1s\nwindow 500ms" => 1s
+}
+
+test "a watch that's stated to be shorter than the window is a mistake on its own line" {
+  expect mistake_in("watch 400ms\nwindow 500ms")
+    == "1: watch can't be shorter than the window, 500ms"
+  expect mistake_in("window 3m\nwatch 2m") == "2: watch can't be shorter than the window, 180s"
+  expect mistake_in("watch 5s") == "1: watch can't be shorter than the window, 6s"
+  expect mistake_in("watch long").starts_with("1: watch needs a length of time")
+  expect mistake_in("watch 1m\nwatch 2m") == "2: watch is given twice"
+}
+
 // Some of these are parts of each other, or would make a placeholder if braces were put round them.
 const awkward_names: List<Text> = ["loaded", "omitted", "each", "name", "a", "a b", "筆"]
 
