@@ -1,20 +1,29 @@
-// The file that keeps every trial, as one line of JSON each. Lines are only ever added.
+// The file that keeps every trial and watch, as one line of JSON each. Lines are only ever added.
 part proofs/record
 
 import io
 import json { Json }
 import ./outcome { Outcome }
-import ./settling { max_cpu_percent }
+import ./settling { Usage, max_cpu_percent }
 import ./study { Study }
 import ./trials { Trial, keep_rules }
+import ./watches { Watch }
 
 // The command and the method are kept so that trials made in different ways are never mixed.
-data Entry { plugins: List<Text>, outcome: Outcome, command: List<Text>, method: Text }
+data Entry {
+  plugins: List<Text>,
+  outcome: Outcome,
+  command: List<Text>,
+  method: Text,
+  watch: Stay? = none,  // A trial has none.
+}
+
+data Stay { length_ms: Int, late: Usage? }
 
 Entry is Json { is_saved = true }
 
 // `set_aside` counts the trials that were made before the study was changed, and no longer fit it.
-pub data Record { trials: List<Trial> = [], set_aside: Size = 0 }
+pub data Record { trials: List<Trial> = [], watches: List<Watch> = [], set_aside: Size = 0 }
 
 pub data Damaged { line_number: Int, reason: Text }
 
@@ -30,15 +39,28 @@ pub fn parse(study: Study, contents: [u8]) -> Record {
 
   claim every entries: List<Entry> {
     if holds_entries(filled_lines(contents), entries) {
-      succeeds and are_trials_of(result.trials, entries.filter(entry => entry.fits(study)))
+      succeeds and are_trials_of(result.trials, entries.filter(entry => entry.fits_as_trial(study)))
+    }
+  }
+
+  claim every entries: List<Entry> {
+    if holds_entries(filled_lines(contents), entries) {
+      succeeds
+        and are_watches_of(result.watches, entries.filter(entry => entry.fits_as_watch(study)))
     }
   }
 
   entries = read_entries(contents)
   trials = entries
-    .filter(entry => entry.fits(study))
+    .filter(entry => entry.fits_as_trial(study))
     .map(entry => Trial { loaded: Set.of(entry.plugins), outcome: entry.outcome })
-  Record { trials, set_aside: entries.size - trials.size }
+  watches = entries.filter(entry => entry.fits_as_watch(study)).map(entry => Watch {
+    loaded: Set.of(entry.plugins),
+    outcome: entry.outcome,
+    late: entry.watch?.late,
+  })
+
+  Record { trials, watches, set_aside: entries.count(entry => entry.watch is none) - trials.size }
 }
 
 fn read_entries(contents: [u8]) -> List<Entry> {
@@ -75,11 +97,27 @@ fn read_entry(line: [u8]) -> Entry {
   }
 
   entry = json.decode_saved<Entry>(line) catch e { fail BadLine { reason: "{e}" } }
-  if entry.outcome is :settled(usage) and usage.cpu_percent > max_cpu_percent {
-    fail BadLine { reason: "its cpu_percent is more than any machine could use" }
+  if entry.outcome is :settled(usage) { check_load(usage) }
+  if entry.watch is some(stay) {
+    if stay.late is some(usage) { check_load(usage) }
+    if (stay.late is none) != (entry.outcome is not :settled(_)) {
+      fail BadLine { reason: "a watch has late figures if it lasted, and only then" }
+    }
   }
 
   entry
+}
+
+fn check_load(usage: Usage) {
+  if usage.cpu_percent > max_cpu_percent {
+    fail BadLine { reason: "its cpu_percent is more than any machine could use" }
+  }
+}
+
+fn Entry.fits_as_trial(self, study: Study) -> Bool { @watch is none and @fits(study) }
+
+fn Entry.fits_as_watch(self, study: Study) -> Bool {
+  @watch is some(stay) and stay.length_ms == study.watch_time.ms() and @fits(study)
 }
 
 // Whether the study would make this trial in the same way today.
@@ -116,6 +154,20 @@ pub fn line_for(study: Study, trial: Trial) -> Text {
   "{json.encode(entry_for(study, trial))}\n"
 }
 
+fn entry_for_watch(study: Study, watch: Watch) -> Entry {
+  Entry {
+    ..entry_for(study, Trial { loaded: watch.loaded, outcome: watch.outcome }),
+    watch: Stay { length_ms: study.watch_time.ms(), late: watch.late },
+  }
+}
+
+pub fn line_for_watch(study: Study, watch: Watch) -> Text {
+  claim result.size > 0 and result[result.size - 1] == '\n'
+  claim json.spells(result.bytes[..result.size - 1], entry_for_watch(study, watch))
+
+  "{json.encode(entry_for_watch(study, watch))}\n"
+}
+
 // The line has its line break. A blank one would be skipped when it's read.
 fn with_line(contents: [u8], line: [u8]) -> List<u8> {
   require line.size > 0 and not line[..line.size - 1].trim().is_empty()
@@ -136,12 +188,22 @@ fn with_line(contents: [u8], line: [u8]) -> List<u8> {
 // Makes an empty record if there's none, so that a wrong path shows before any trial is made.
 pub fn create_if_missing(path: Path) { io.update(path, contents => copy contents else []) }
 
-// Replaces the file in one step, so that a crash can't leave half a line.
 pub fn add(path: Path, study: Study, trial: Trial) {
   claim if succeeds { io.update(path) returned _ }
   claim before with_line(_, added) { added == line_for(study, trial) }
 
-  line = line_for(study, trial)
+  add_line(path, line_for(study, trial))
+}
+
+pub fn add_watch(path: Path, study: Study, watch: Watch) {
+  claim if succeeds { io.update(path) returned _ }
+  claim before with_line(_, added) { added == line_for_watch(study, watch) }
+
+  add_line(path, line_for_watch(study, watch))
+}
+
+// Replaces the file in one step, so that a crash can't leave half a line.
+fn add_line(path: Path, line: Str) {
   io.update(path, contents => {
     claim last with_line(had, _) returned longer and had == (contents else []) and result == longer
 

@@ -109,3 +109,69 @@ test "whatever fails, the record can be read, and has every trial that was added
   kept = parse(parsed, Fs.files.get("record") else []).trials
   expect added.all(trial => kept.has(trial))
 }
+
+const late = Usage { memory_kib: 9, threads: 1, cpu_percent: 0.7 }
+
+fn example_watches() -> List<Watch> {
+  example_trials().map(trial => Watch {
+    loaded: trial.loaded,
+    outcome: trial.outcome,
+    late: if trial.outcome is :settled(_) { late } else { none },
+  })
+}
+
+fn mixed_record() -> List<u8> {
+  parsed = study.parse(study_text)
+  for at, watch in example_watches() {
+    add("record", parsed, example_trials()[at])
+    add_watch("record", parsed, watch)
+  }
+
+  io.read("record")
+}
+
+test "watches are read back apart from trials" {
+  expect parse(study.parse(study_text), mixed_record())
+    == Record { trials: example_trials(), watches: example_watches() }
+}
+
+test "whatever sets a trial aside sets its watch aside, and only trials are counted" {
+  changed = each(
+    "{study_text}plugin c",
+    "{study_text}timeout 2m",
+    "{study_text}warmup 9s",
+    "{study_text}detaches",
+    study_text.replace("plugin a", "plugin a needs b"),
+    study_text.replace("plugin a", "plugin c"),
+    study_text.replace("app", "app -q"),
+  )
+  record = parse(study.parse(changed), mixed_record())
+  expect record.watches == kept_under(changed).map(at => example_watches()[at])
+  expect record.trials.size + record.set_aside == 3
+}
+
+test "another watch time sets aside only watches" {
+  contents = mixed_record()
+  expect parse(study.parse("{study_text}watch 8s"), contents) == Record { trials: example_trials() }
+  expect parse(study.parse("{study_text}watch 120s"), contents).watches.size == 3
+}
+
+test "a watch with impossible figures is refused" {
+  parsed = study.parse(study_text)
+  line = line_for_watch(parsed, example_watches()[0])
+  damaged = each(
+    line.replace("0.7", "1e308"),
+    line.replace(`,"late":{"memory_kib":9,"threads":1,"cpu_percent":0.7}`, ""),
+    line.replace(
+      `{"settled":{"memory_kib":5,"threads":2,"cpu_percent":0.3}}`,
+      `{"crashed":"boom"}`,
+    ),
+  )
+  expect parse(parsed, damaged) fails Damaged { line_number: 1, .. }
+}
+
+test "a trial's line is as it was before there were watches" {
+  line = `{"plugins":["b"],"outcome":{"crashed":"boom"},"command":["app","b"],"method":"warmup 3000ms, window 6000ms, wobbles 1024K 0 2%"}`
+  expect parse(study.parse(study_text), line) == Record { trials: [example_trials()[1]] }
+  expect line_for(study.parse(study_text), example_trials()[1]) == "{line}\n"
+}

@@ -15,6 +15,10 @@ spec fn holds_entry(line: [u8], entry: Entry) -> Bool {
   is_utf8(json.unmarked(line))
     and json.means_as_saved(json.unmarked(line), entry)
     and is_possible(entry.outcome)
+    and if entry.watch is some(stay) {
+      (stay.late is none) == (entry.outcome is not :settled(_))
+        and if stay.late is some(usage) { usage.cpu_percent <= max_cpu_percent }
+    }
 }
 
 spec fn holds_entries(lines: [[u8]], entries: [Entry]) -> Bool {
@@ -28,6 +32,14 @@ spec fn Entry.is_of(self, trial: Trial) -> Bool {
 
 spec fn are_trials_of(trials: [Trial], entries: [Entry]) -> Bool {
   trials.size == entries.size and every at, entry in entries { entry.is_of(trials[at]) }
+}
+
+spec fn are_watches_of(watches: [Watch], entries: [Entry]) -> Bool {
+  watches.size == entries.size and every at, entry in entries {
+    identical(entry.outcome, watches[at].outcome)
+      and (entry.watch is some(stay) and identical(stay.late, watches[at].late))
+      and every name: Text { watches[at].loaded.has(name) == entry.plugins.has(name) }
+  }
 }
 
 // The study could make this trial today, and it could end so.
@@ -60,7 +72,7 @@ pub fn added_trial_is_read_back(study: Study, contents: [u8], trial: Trial) -> P
 
   entries = read_entries(contents)
   entry = entry_for(study, trial)
-  fits = entry.fits(study)
+  fits = entry.fits_as_trial(study)
   proof own_entry_fits(study, trial)
   prove fits and entry.is_of(trial)
   spec text = line.bytes[..line.size - 1]
@@ -70,8 +82,8 @@ pub fn added_trial_is_read_back(study: Study, contents: [u8], trial: Trial) -> P
   prove holds_entries(filled_lines(longer), all)
 
   later = parse(study, longer).trials
-  spec kept = entries.filter(other => other.fits(study))
-  prove identical(all.filter(other => other.fits(study)), kept + [entry])
+  spec kept = entries.filter(other => other.fits_as_trial(study))
+  prove identical(all.filter(other => other.fits_as_trial(study)), kept + [entry])
   proof same_entries_give_same_trials(earlier, later, trial, kept, entry)
   proof_only(has_one_more(later, earlier, trial))
 }
@@ -90,7 +102,7 @@ proof fn same_entries_give_same_trials(
 proof fn own_entry_fits(study: Study, trial: Trial) {
   require could_make(study, trial)
   claim if entry_for(study, trial) returns entry {
-    entry.is_of(trial) and (if entry.fits(study) returns fits { fits })
+    entry.is_of(trial) and (if entry.fits_as_trial(study) returns fits { fits })
   }
 }
 
