@@ -10,6 +10,7 @@ pub data Task {
   state: u8,
   threads: Size,
   cpu_ticks: Size,          // Its own, and those of the children that it has waited for.
+  waited_ticks: Size = 0,   // Just those children's.
   start_time: Int,          // With the pid, this names one process, even after the pid is reused.
   wait_status: Int,         // How it ended, once it has.
   is_ending: Bool = false,  // It will never run again, though it may take long to die.
@@ -36,8 +37,13 @@ const ending_flags = 0x4 | 0x400
 fn parse_stat(pid: Int, line: [u8]) -> Task? {
   (_, after_name) = line.cut_last(')')
   fields = (try after_name).words().list()
-  var cpu_ticks = 0
-  for number in 14..=17 { cpu_ticks += try Amount.of(try field(fields, number)) }
+  var cpu_ticks = 0, waited_ticks = 0
+  for number in 14..=17 {
+    ticks = try Amount.of(try field(fields, number))
+    cpu_ticks += ticks
+    if number >= 16 { waited_ticks += ticks }
+  }
+
   Task {
     pid,
     parent: try field(fields, 4),
@@ -45,6 +51,7 @@ fn parse_stat(pid: Int, line: [u8]) -> Task? {
     state: try (try fields.first()).first(),
     threads: try Amount.of(try field(fields, 20)),
     cpu_ticks,
+    waited_ticks,
     start_time: try field(fields, 22),
     wait_status: try field(fields, 52),
     is_ending: (try field(fields, 9)) & ending_flags != 0,

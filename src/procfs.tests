@@ -43,6 +43,7 @@ test "a stat line is read whatever the program is named" {
     state: 'Z',
     threads: 1,
     cpu_ticks: 10,
+    waited_ticks: 7,
     start_time: 777,
     wait_status: 139,
   }
