@@ -1,16 +1,20 @@
-// Runs one trial: launches the application, watches its family, and stops all of it.
+// Runs one trial or watch: launches the application, follows its family, and stops all of it.
 //
 // This program adopts orphans, so the family is just its own descendants, even those that have
 // detached themselves. It reaps none until the trial is over, so /proc goes on showing how each
 // one ended, and what processor time it used.
 import exec
+import io
 import tasks
 import unix { SignalKind }
+import ./cpu_meter { Meter }
+import ./last_window { Glance }
 import ./outcome { Outcome }
 import ./procfs { Task }
 import ./rules { Combination, can_run_together, respects }
-import ./settling { Criteria, Sample }
+import ./settling { Criteria, Sample, Usage }
 import ./study { Study }
+import ./watches { Watch }
 
 // Something kept the trial from being made, so it says nothing about the plug-ins.
 pub data CannotRun { reason: Text }
@@ -32,21 +36,68 @@ pub fn run_trial(study: Study, loaded: Combination, shows_output: Bool = false) 
   }
 
   // The outcome is what was seen.
-  claim if succeeds { last watch returned outcome and identical(result, outcome) }
+  claim if succeeds { last settle returned outcome and identical(result, outcome) }
 
   // The next trial can't begin until a look has found all of this one's family dead.
   claim if succeeds {
     after launch(_, _) returned _ { signal_until_dead returned true }
   }
 
+  with_family(
+    study.command(loaded),
+    shows_output,
+    (child, strangers) => settle(study, child, strangers),
+  )
+}
+
+pub fn run_watch(study: Study, loaded: Combination) -> Watch {
+  require study.rules.allows(loaded)
+  proved require study.has_plain_needs() and respects(study.rules, loaded)
+
+  // These two are as for a trial.
+  claim before launch(words, _) {
+    words == study.command(loaded) and can_run_together(study.rules, study.names(loaded))
+  }
+
+  claim if succeeds {
+    after launch(_, _) returned _ { signal_until_dead returned true }
+  }
+
+  // It has figures only if it settled, and then lasted.
+  claim if succeeds { identical(result.loaded, loaded) }
+  claim if succeeds and result.late is some(late) {
+    last settle returned outcome
+      and identical(result.outcome, outcome)
+      and last stay(stayed_for, _, _) returned ending
+      and identical(stayed_for, study)
+      and ending is :lasted(usage)
+      and identical(usage, late)
+  }
+
+  with_family(study.command(loaded), false, (child, strangers) => {
+    outcome = settle(study, child, strangers)
+    if outcome is not :settled(_) { return Watch { loaded, outcome } }
+    match stay(study, child, strangers) {
+      :lasted(late) => Watch { loaded, outcome, late }
+      :crashed(how) => Watch { loaded, outcome: :crashed(how) }
+    }
+  })
+}
+
+// Launches the command, and stops its whole family once `follow` has ended in any way.
+fn with_family<T: Owned>(
+  command: [Text],
+  shows_output: Bool,
+  follow: fn(exec.Child, [Task]) -> T fails Interrupted | io.Error,
+) -> T {
   if Exec.adopt_orphans() is :failed(cause) {
     fail CannotRun { reason: "the application's helpers can't be followed: {cause}" }
   }
 
   // A shell can leave us children of its own, as with `plugcost > >(tee log)`.
   strangers = procfs.descendants(Process.pid(), [])
-  child = launch(study.command(loaded), shows_output)
-  outcome = watch(study, child, strangers) catch e {
+  child = launch(command, shows_output)
+  outcome = follow(child, strangers) catch e {
     stop_family(child, strangers)
     fail e
   }
@@ -72,7 +123,7 @@ fn launch(words: [Text], shows_output: Bool) -> exec.Child {
   }
 }
 
-fn watch(study: Study, child: exec.Child, strangers: [Task]) -> Outcome {
+fn settle(study: Study, child: exec.Child, strangers: [Task]) -> Outcome {
   // A trial has crashed exactly when the last look for a crash found one.
   claim if succeeds {
     last Launched.crash_in(_, _) returned found and (result is :crashed(_)) == (found is not none)
@@ -142,6 +193,72 @@ fn watch(study: Study, child: exec.Child, strangers: [Task]) -> Outcome {
     if tasks.sleep(study.criteria.interval()) is not :woke { fail Interrupted {} }
     family = procfs.descendants(launched.parent, strangers)
   }
+}
+
+type Stay = lasted(late: Usage) | crashed(how: Text)
+
+// Follows a family that has just settled, for the study's watch time.
+fn stay(study: Study, child: exec.Child, strangers: [Task]) -> Stay {
+  // It has lasted only if it was sampled after all of that time, and a later look found no crash.
+  claim if succeeds and result is :lasted(_) {
+    last procfs.sample(_, at) returned _ and at >= study.watch_time
+  }
+
+  claim if succeeds and result is :lasted(_) {
+    after procfs.sample(_, _) returned _ { procfs.descendants called }
+  }
+
+  claim if succeeds and result is :lasted(_) {
+    last procfs.descendants(_, _) returned family
+      and last Launched.crash_in(launched, seen) returned none
+      and identical(seen, family)
+      and launched.detaches == study.detaches
+  }
+
+  launched = Launched { pid: Exec.pid(child), parent: Process.pid(), detaches: study.detaches }
+  var earlier = procfs.descendants(launched.parent, strangers)
+  var meter = Meter(earlier), window = List<Glance>()
+  started = Clock.monotonic()
+  loop {
+    invariant every glance in window {
+      glance.sample.at >= study.watch_time - study.criteria.window
+    }
+
+    if tasks.sleep(study.criteria.interval()) is not :woke { fail Interrupted {} }
+    family = procfs.descendants(launched.parent, strangers)
+    meter.add(family)
+    at = Clock.monotonic() - started
+    sample = procfs.sample(family, at)
+    later = procfs.descendants(launched.parent, strangers)
+    if launched.crash_in(later) is some(how) { return :crashed(how) }
+
+    // A stopped process does no work and gains nothing, so it would look cheap.
+    if sample.is_paused { return :crashed("a process was stopped by a signal") }
+
+    if at >= study.watch_time - study.criteria.window {
+      window.push(Glance {
+        sample: Sample { ..sample, at, cpu_time: meter.used() },
+        is_blurred: has_changed(earlier, family) or has_changed(family, later),
+      })
+
+      // If this program was held up, the last window begins late, and so ends late too.
+      if at - window[0].sample.at >= study.criteria.window {
+        return :lasted(last_window.late_usage(window))
+      }
+    }
+
+    earlier = later
+  }
+}
+
+// Whether a process has started or ended between two looks, or is still ending.
+fn has_changed(earlier: [Task], later: [Task]) -> Bool {
+  living_pids(earlier) != living_pids(later)
+    or later.any(task => task.is_ending and not task.is_dead())
+}
+
+fn living_pids(family: [Task]) -> Set<Int> {
+  Set.of(family.filter(task => not task.is_dead()).map(task => task.pid))
 }
 
 type Launched { pid: Int, parent: Int, detaches: Bool }

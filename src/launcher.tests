@@ -38,3 +38,13 @@ test "a helper may finish or be sent away, but not die" {
   expect launched.crash_in([alive(11, 10), dead(12, 11, 9)]) == "a helper was killed by SIGKILL"
   expect launched.crash_in([alive(11, 10), dead(12, 10, 1 << 8)]) == "a helper exited with 1"
 }
+
+test "a family changes when a helper starts, begins to end or ends" {
+  (app, helper) = (alive(11, 10), alive(12, 11))
+  ending = Task { ..helper, is_ending: true }
+  expect not has_changed([app, helper], [app, helper])
+  expect not has_changed([app, dead(12, 11, 0)], [app])
+  expect has_changed([app], [app, helper])
+  expect has_changed([app, ending], [app, ending])
+  expect has_changed([app, helper], [app, dead(12, 11, 0)])
+}

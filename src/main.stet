@@ -16,9 +16,10 @@ import ./session
 import ./study { Study }
 import ./study_lock
 
-// Only a trial starts a program, and it has to keep the rules of a study just as that was read.
+// Only a trial or a watch starts a program, and it has to keep the rules of a study just as that
+// was read.
 claim never uses exec.Exec.spawn except [launcher.launch]
-claim never uses launcher.launch except [launcher.run_trial]
+claim never uses launcher.launch except [launcher.run_trial, launcher.run_watch]
 
 claim before launcher.run_trial(used, _, _) {
   any study.parse(_) returned parsed { identical(parsed, used) }

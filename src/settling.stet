@@ -148,7 +148,7 @@ fn load_between(from: Sample, to: Sample) -> F64 {
   percent(to.cpu_time - from.cpu_time, to.at - from.at)
 }
 
-fn percent(part: Duration, whole: Duration) -> F64 {
+pub fn percent(part: Duration, whole: Duration) -> F64 {
   claim if part > 0s and whole > 0s { result > 0.0 }
 
   100.0 * F64(part.micros()) / F64(whole.micros())
