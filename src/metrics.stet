@@ -4,11 +4,17 @@ import ./trials { Tallies }
 
 // `blur` is the share of a total that's never trusted, even if repeats agree to the last digit,
 // since allocators and caches keep costs from adding up exactly.
-pub table Metric | title: Str   | blur: F64 {
-  memory         | "Memory MiB" | 0.002
-  threads        | "Threads"    | 0.0
-  cpu            | "Idle CPU %" | 0.02
+//
+// The other columns are for watches. An extra of `threshold` has to be traced, and one below
+// `faintest` is taken for noise. Two sound watches may also differ by a share of `jitter`.
+pub table Metric | title: Str   | blur: F64 | threshold: F64 | faintest: F64 | jitter: F64 {
+  memory         | "Memory MiB" | 0.002     | 5.0            | 1.5           | 0.03
+  threads        | "Threads"    | 0.0       | 2.0            | 0.5           | 0.0
+  cpu            | "Idle CPU %" | 0.02      | 2.0            | 1.0           | 0.2
 }
+
+// How far two watches with about this figure may differ by chance.
+pub fn Metric.tolerance(self, figure: F64) -> F64 { @faintest + @jitter * figure.abs() }
 
 pub fn Metric.of(self, usage: Usage) -> F64 {
   match self {
