@@ -6,6 +6,7 @@ import ./metrics { Metric }
 import ./planner
 import ./record { Record }
 import ./rules { Combination, only }
+import ./slow_report
 import ./study { Study }
 import ./trials { Tally, keep_rules }
 
@@ -13,7 +14,7 @@ pub fn costs(study: Study, record: Record) -> Text {
   proved require study.has_plain_needs() and keep_rules(record.trials, study.rules)
 
   findings = Findings(study, record.trials)
-  paragraphs([
+  of_trials = [
     count_trials(record),
     own_table(findings),
     joint_table(findings, "Shared: paid once if any is loaded", wants_shared: true),
@@ -23,8 +24,10 @@ pub fn costs(study: Study, record: Record) -> Text {
     found_needs(findings),
     left_out(study),
     cautions(findings, record),
-    short_window(findings),
-  ])
+  ]
+
+  of_watches = slow_report.costs(findings.diagnosis.study, record.watches)
+  paragraphs(of_trials + of_watches + [short_window(findings)])
 }
 
 const guess = "That wasn't measured directly, so it may be off by more than its margin.\n"
@@ -72,15 +75,19 @@ fn count_trials(record: Record) -> Text {
   "{total}: {settled} settled, {crashed} crashed, {unsettled} never settled.\n"
 }
 
+pub fn figure(value: F64) -> Text {
+  text = value.to_fixed(1)
+  if text == "-0.0" { "0.0" } else { text }
+}
+
 // The margin is two standard errors.
 fn cell(estimate: Estimate) -> Text {
-  value = estimate.value.to_fixed(1)
-  "{if value == "-0.0" { "0.0" } else { value }} ±{(2.0 * estimate.error).to_fixed(1)}"
+  "{figure(estimate.value)} ±{(2.0 * estimate.error).to_fixed(1)}"
 }
 
 fn row(label: Str, figures: Figures?) -> List<Text> {
   cells: List<Text> =
-    figures.map(known => known.map(figure => cell(figure))) else Metric.all.map(_ => "?")
+    figures.map(known => known.map(estimate => cell(estimate))) else Metric.all.map(_ => "?")
   [copy label] + cells
 }
 
@@ -140,7 +147,7 @@ fn failures(findings: Findings) -> Text {
   text
 }
 
-fn describe_failures(tally: Tally) -> Text {
+pub fn describe_failures(tally: Tally) -> Text {
   endings = Set.of(tally.failures.map(failure => failure.describe())).keys()
   "{endings.join("; ")} ({tally.failures.size} of {tally.tries()})"
 }

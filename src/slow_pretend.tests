@@ -1,0 +1,49 @@
+// An imaginary application with known slow costs. It shares no logic with the tracing.
+import random
+import ./pretend { App, Cost }
+import ./rules { Combination }
+import ./settling { Usage }
+import ./study { Study }
+import ./tracing
+import ./watches { Watch }
+
+// `late` is what it gains over a watch, and when it fails in one. In the watch numbered
+// `odd_watch`, counting from 1, it gains `odd_mib` more.
+pub data SlowApp { late: App, odd_watch: Int = 0, odd_mib: Int = 50 }
+
+pub fn gaining(costs: [Cost]) -> SlowApp { SlowApp { late: App { base_mib: 0, costs } } }
+
+// Memory is given room to fall, and 4 is how many threads an App has by itself.
+const settled = Usage { memory_kib: 1024 * 1024, threads: 4, cpu_percent: 0.0 }
+
+pub fn SlowApp.watch(self, loaded: Combination, edit made: List<Watch>, edit rng: random.Rng) {
+  number = made.size + 1
+  base_mib = 1024 + @late.base_mib + if number == @odd_watch { @odd_mib } else { 0 }
+  outcome = if @late.spells.any(spell => spell.first <= number < spell.first + spell.length) {
+    :crashed("the application exited with 1")
+  } else {
+    App { ..@late, base_mib }.trial(loaded, edit rng).outcome
+  }
+
+  made.push(match outcome {
+    :settled(late) => Watch { loaded, outcome: :settled(settled), late }
+    else => Watch { loaded, outcome }
+  })
+}
+
+// Follows the plan to its end, or for `limit` more watches.
+pub fn SlowApp.planned_watches(
+  self,
+  study: Study,
+  earlier: [Watch] = [],
+  limit: Int = 200,
+  seed: Int = 1,
+) -> List<Watch> {
+  var made = copy earlier, rng = random.new(seed)
+  for _ in 0..limit {
+    loaded = tracing.trace(study, made).wanted else break
+    @watch(loaded, edit made, edit rng)
+  }
+
+  made
+}

@@ -1,0 +1,54 @@
+// Puts what the watches have shown into words and tables.
+import unicode
+import ./gain { Gain }
+import ./metrics { Metric }
+import ./report
+import ./slow_costs { SlowCosts }
+import ./study { Study }
+import ./trials { Tallies }
+import ./watches { Watch, as_trials }
+
+// The paragraphs that watches add to the report. The study has the needs that were found.
+pub fn costs(study: Study, made: [Watch]) -> List<Text> {
+  if made.is_empty() { return [] }
+  slow = SlowCosts(study, made)
+  [
+    cost_table(slow),
+    failures(study, made),
+    if slow.is_finished { "" } else { "Watching isn't finished. Run watch again to carry on.\n" },
+  ]
+}
+
+table title(metric: Metric) -> Str {
+  :memory  => "Memory gained MiB"
+  :threads => "Threads gained"
+  :cpu     => "Average CPU %"
+}
+
+// A Duration would print two minutes as 120s.
+fn length(time: Duration) -> Text {
+  if time.round_down(1h) == time { return "{time / 1h}h" }
+  if time.round_down(1m) == time { "{time / 1m}m" } else { "{time}" }
+}
+
+fn row(label: Str, gain: Gain?) -> List<Text> {
+  [copy label]
+    + Metric.all.map(metric => gain.map(known => report.figure(known.of(metric))) else "?")
+}
+
+fn cost_table(slow: SlowCosts) -> Text {
+  heading: List<Text> = ["Slow costs over {length(slow.study.watch_time)}"]
+    + Metric.all.map(metric => copy title(metric))
+  rows: List<List<Text>> = [heading, row("(the application)", slow.application())][..]
+    + [row("(not traced)", slow.not_traced()), row("(in use)", slow.in_use())]
+  unicode.format_table(rows, [:left, :right, :right, :right])
+}
+
+fn failures(study: Study, made: [Watch]) -> Text {
+  failed = Tallies(as_trials(made)).all().filter(tally => not tally.failures.is_empty())
+  if failed.is_empty() { return "" }
+  lines = failed
+    .sorted_by(tally => tally.loaded.size)
+    .map(tally => "  {report.listed(study, tally.loaded)}: {report.describe_failures(tally)}\n")
+  "Failed watches:\n{lines.join("")}"
+}
