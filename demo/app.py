@@ -5,15 +5,19 @@
 Each line of COSTS is a condition and an action, such as `tones memory 30`. The condition `a|b`
 holds if either plug-in is loaded, `a&b` if both are, `a&!b` if a is and b isn't, and `*` always.
 """
+import contextlib
 import mmap
 import os
 import resource
+import sched
 import signal
 import sys
 import threading
 import time
 
+STARTED = time.monotonic()
 kept = []
+timers = sched.scheduler()
 
 
 def in_thread(work):
@@ -104,9 +108,44 @@ def freeze():
     os.kill(os.getpid(), signal.SIGSTOP)
 
 
+def after(seconds, action, *arguments):
+    """Does the action that long after the launch, in the first thread, so that it adds none."""
+    timers.enterabs(STARTED + float(seconds), 0, ACTIONS[action], arguments)
+
+
+def every(first, period, action, *arguments):
+    """Does the action at `first` seconds after the launch, and then once in each period."""
+    def work():
+        every(float(first) + float(period), period, action, *arguments)
+        ACTIONS[action](*arguments)
+    timers.enterabs(STARTED + float(first), 0, work)
+
+
+def free():
+    """Frees the memory that was taken last."""
+    kept.pop().close()
+
+
+def errand(seconds):
+    """Starts a helper that works for that long and exits, and waits for it."""
+    pid = os.fork()
+    if pid == 0:
+        while time.process_time() < float(seconds):
+            pass
+        os._exit(0)
+    with contextlib.suppress(ChildProcessError):
+        os.waitpid(pid, 0)
+
+
+def careless():
+    """Has Linux throw away what its helpers used, as soon as they exit."""
+    signal.signal(signal.SIGCHLD, signal.SIG_IGN)
+
+
 ACTIONS = {
     action.__name__: action
-    for action in (memory, threads, cpu, leak, crash, dump, helper, detach, daemon, churn, freeze)
+    for action in (memory, threads, cpu, leak, crash, dump, helper, detach, daemon, churn, freeze,
+                   after, every, free, errand, careless)
 }
 
 
@@ -124,6 +163,7 @@ def main(costs, *plugins):
             words = line.split("#")[0].split()
             if words and holds(words[0], set(plugins)):
                 ACTIONS[words[1]](*words[2:])
+    timers.run()
     idle()
 
 

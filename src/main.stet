@@ -25,11 +25,16 @@ claim before launcher.run_trial(used, _, _) {
   any study.parse(_) returned parsed { identical(parsed, used) }
 }
 
+claim before launcher.run_watch(used, _) {
+  any study.parse(_) returned parsed { identical(parsed, used) }
+}
+
 // Finds out what each of an application's plug-ins costs in memory, threads and idle CPU.
 type Command =
   | check(study: cli.File)                                      // show how the study is read
   | once(study: cli.File, plugins: List<Text>)                  // launch one combination
   | run(study: cli.File, record: cli.File, RunOptions)          // make the trials, and report
+  | watch(study: cli.File, record: cli.File, WatchOptions)      // trace slow costs, and report
   | report(study: cli.File, record: cli.File)                   // show the costs
   | savings(study: cli.File, record: cli.File, plugins: Names)  // predict what removing these saves
 
@@ -38,6 +43,12 @@ data RunOptions {
 }
 
 RunOptions is cli.Cli { trials as "--trials N" }
+
+data WatchOptions {
+  trials: TrialCount = session.usual_watch_limit,  // stop after N more watches
+}
+
+WatchOptions is cli.Cli { trials as "--trials N" }
 
 type TrialCount = Int where it >= 1
 type Names = List<Text> where it.size > 0
@@ -143,6 +154,17 @@ fn run_trials(study_path: Path, record_path: Path, options: RunOptions) {
   print(report.costs(study, read_record(study, record_path)))
 }
 
+fn run_watches(study_path: Path, record_path: Path, options: WatchOptions) {
+  study = read_study(study_path)
+  _locks = lock_study(study_path)
+  earlier = if io.exists(record_path) { read_record(study, record_path) } else { Record {} }
+  has_lasted = session.watch(study, record_path, earlier, options.trials)
+  print(report.costs(study, read_record(study, record_path)))
+  if not has_lasted {
+    fail CannotRun { reason: "the application didn't last a watch. Run watch again to carry on" }
+  }
+}
+
 fn print_savings(study: Study, record_path: Path, names: [Text]) {
   proved require study.has_plain_needs()
 
@@ -163,6 +185,8 @@ fn perform(command: Command) {
     :once(study_file, names) => with_launches(() => launch_once(study_file.path(), names))
     :run(study_file, record_file, options) =>
       with_launches(() => run_trials(study_file.path(), record_file.path(), options))
+    :watch(study_file, record_file, options) =>
+      with_launches(() => run_watches(study_file.path(), record_file.path(), options))
     :report(study_file, record_file) => {
       study = read_study(study_file.path())
       print(report.costs(study, read_record(study, record_file.path())))

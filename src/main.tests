@@ -1,7 +1,8 @@
 // These tests run the real main on a simulated machine.
-import server/scenarios { CommandResult, run_command, write_file }
+import server/scenarios { CommandResult, read_file, run_command, write_file }
 import ./pretend { App, Cost, Hidden, Spell, needs, own }
 import ./settling { Usage, max_cpu_percent }
+import ./slow_pretend
 import ./trials { Trial }
 
 const study_text = """
@@ -532,5 +533,35 @@ test "whichever trials were made, a report ends with its window just if it has a
     report = report_text()
     expect report.count("Each trial") == if report.contains("±") { 1 } else { 0 }
     if report.contains("±") { expect report.lines().last() == window_line(window) }
+  })
+}
+
+// The simulated machine fails the test if any program is started.
+test "watch launches nothing without a finished run in which the set in use settled"
+    with scenarios {
+  with_tool(() => {
+    refusal = CommandResult {
+      exit_code: 1,
+      stderr: "plugcost: watching needs a finished run in which the set in use settled\n",
+    }
+
+    expect run_command("watch study record") == refusal and read_file("record") is none
+    write_studio(3)
+    expect run_command("watch study record") == refusal
+    write_studio(text: studio_text.replace("old unused", "old"))
+    expect run_command("watch study record") == refusal
+  })
+}
+
+test "watch launches nothing once it's finished, and prints the report" with scenarios {
+  with_tool(() => {
+    parsed = study.parse(six_text())
+    watches = slow_pretend.gaining([own("fonts", 60)]).planned_watches(parsed)
+    lines = six_app().planned_trials(parsed).map(trial => record.line_for(parsed, trial))
+      + watches.map(watch => record.line_for_watch(parsed, watch))
+    write_file("study", six_text())
+    write_file("record", lines.join(""))
+    expect report_text().contains("\nSlow costs over 2m  ")
+    expect run_command("watch study record") == CommandResult { stdout: report_text() }
   })
 }

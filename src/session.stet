@@ -1,13 +1,15 @@
-// Makes the planned trials one after another, and records each.
+// Makes the planned trials or watches one after another, and records each.
 import io
 import ./launcher { CannotRun }
 import ./outcome { Outcome }
 import ./planner { Step }
-import ./record
+import ./record { Record }
 import ./report
 import ./rules { Combination, respects }
 import ./study { Study }
 import ./trials { Tallies, Trial, times_settled }
+import ./watch_plan
+import ./watches { Watch }
 
 // A plan usually needs about half of this. An application that fails in many different
 // combinations could otherwise keep a run going for days.
@@ -55,14 +57,13 @@ fn take_step(study: Study, record_path: Path, step: Step, edit made: List<Trial>
   trial = make_trial(study, record_path, step.loaded)
   made.push(trial)
 
-  names = if trial.loaded.size > 4 {
-    "{trial.loaded.size} plug-ins"
-  } else {
-    report.listed(study, trial.loaded)
-  }
-
+  names = short_list(study, trial.loaded)
   io.print_error("trial {made.size} ({step.purpose.text}), {names}: {trial.outcome.describe()}")
   trial.outcome
+}
+
+fn short_list(study: Study, loaded: Combination) -> Text {
+  if loaded.size > 4 { "{loaded.size} plug-ins" } else { report.listed(study, loaded) }
 }
 
 fn make_trial(study: Study, record_path: Path, loaded: Combination) -> Trial {
@@ -83,4 +84,54 @@ fn make_trial(study: Study, record_path: Path, loaded: Combination) -> Trial {
   trial = Trial { loaded, outcome: launcher.run_trial(study, loaded) }
   as_cleanup(() => record.add(record_path, study, trial))  // Even if a signal has just come.
   trial
+}
+
+pub const usual_watch_limit = 100
+
+// Adds at most `limit` watches to the earlier ones. Returns false if the application didn't last.
+pub fn watch(study: Study, record_path: Path, earlier: Record, limit: Int) -> Bool {
+  proved require study.has_plain_needs()
+
+  // Nothing is watched until the set in use has settled.
+  claim before launcher.run_watch(_, _) { times_settled(earlier.trials, study.in_use) > 0 }
+
+  with_found_needs = watch_plan.study_to_watch(study, earlier.trials)
+    else fail CannotRun { reason: "watching needs a finished run in which the set in use settled" }
+  var made = copy earlier.watches
+  for _ in 0..limit {
+    loaded = watch_plan.next_watch(with_found_needs, made) else break
+    if not study.rules.allows(loaded) { panic("found needs only add to the stated rules") }
+
+    latest = make_watch(study, record_path, loaded)
+    made.push(latest)
+    io.print_error("watch {made.size}, {short_list(study, loaded)}: {latest.describe()}")
+    if watch_plan.has_to_stop(study.in_use, made[earlier.watches.size..]) { return false }
+  }
+
+  true
+}
+
+fn make_watch(study: Study, record_path: Path, loaded: Combination) -> Watch {
+  proved require study.has_plain_needs() and respects(study.rules, loaded)
+
+  // Watching goes on only once the watch is in the record, just as it ended.
+  claim if succeeds {
+    any launcher.run_watch(_, _) returned ended {
+      any record.add_watch(path, saved_for, saved) returned _ {
+        identical(saved, ended)
+          and identical(result, saved)
+          and path == record_path
+          and identical(saved_for, study)
+      }
+    }
+  }
+
+  // One that's cut short is never recorded.
+  claim before record.add_watch(_, _, saved) {
+    last launcher.run_watch(_, _) returned ended and identical(saved, ended)
+  }
+
+  ended = launcher.run_watch(study, loaded)
+  as_cleanup(() => record.add_watch(record_path, study, ended))  // Even if a signal has just come.
+  ended
 }

@@ -4,7 +4,7 @@ import ./pretend { App, Cost }
 import ./rules { Combination }
 import ./settling { Usage }
 import ./study { Study }
-import ./tracing
+import ./watch_plan
 import ./watches { Watch }
 
 // `late` is what it gains over a watch, and when it fails in one. In the watch numbered
@@ -41,9 +41,21 @@ pub fn SlowApp.planned_watches(
 ) -> List<Watch> {
   var made = copy earlier, rng = random.new(seed)
   for _ in 0..limit {
-    loaded = tracing.trace(study, made).wanted else break
+    loaded = watch_plan.next_watch(study, made) else break
     @watch(loaded, edit made, edit rng)
   }
 
   made
+}
+
+// Adds the watches of one command. Returns false if it ends since the application didn't last.
+pub fn SlowApp.run(self, study: Study, edit made: List<Watch>) -> Bool {
+  first = made.size
+  var rng = random.new(first)
+  while watch_plan.next_watch(study, made) is some(loaded) {
+    @watch(loaded, edit made, edit rng)
+    if watch_plan.has_to_stop(study.in_use, made[first..]) { return false }
+  }
+
+  true
 }

@@ -24,6 +24,11 @@ pub fn Watch.gain(self) -> Gain? {
   }
 }
 
+pub fn Watch.describe(self) -> Text {
+  gain = @gain() else return @outcome.describe()
+  "gained {gain.memory_mib.to_fixed(1)} MiB and {gain.threads} threads, at {gain.cpu_percent.to_fixed(1)}% CPU"
+}
+
 // For counting failures, which follow the same rules as those of trials.
 pub fn as_trials(made: [Watch]) -> List<Trial> {
   made.map(watch => Trial { loaded: watch.loaded, outcome: watch.outcome })

@@ -47,3 +47,15 @@ def row_of(report, label):
         if name == label:
             return [cell.split()[0] for cell in cells]
     raise AssertionError(f"no row for {label} in:\n{report}")
+
+
+def slow_rows(report):
+    """The labels and figures in the table of slow costs, in order. An unknown figure is None."""
+    table = report[report.index("Slow costs over"):].split("\n\n")[0]
+    rows = [re.split(r"  +", line) for line in table.splitlines()[1:]]
+    return {label: [None if cell == "?" else float(cell) for cell in cells] for label, *cells in rows}
+
+
+def expect_gain(actual, expected):
+    for figure, wanted, tolerance in zip(actual, expected, [2, 0.5, 3], strict=True):
+        expect_near(figure, wanted, tolerance)

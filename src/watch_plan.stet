@@ -1,0 +1,50 @@
+// Decides whether watching can begin, what to watch next, and when to give up.
+import ./diagnosis { Diagnosis }
+import ./planner
+import ./rules { Combination, respects }
+import ./study { Study }
+import ./tracing
+import ./trials { Tallies, Trial, last_streak, times_settled }
+import ./watches { Watch, as_trials }
+
+// Returns the study with the needs that were found, or none if it isn't ready to be watched.
+pub fn study_to_watch(study: Study, made: [Trial]) -> Study? {
+  claim if result is not none { times_settled(made, study.in_use) > 0 }
+
+  tallies = Tallies(made)
+  if not tallies.of(study.in_use).has_settled() or planner.next_step(study, made) is not none {
+    return none
+  }
+
+  Diagnosis(study, tallies).study
+}
+
+// A command gives up after this many failed watches in a row.
+const failures_to_stop = 3
+
+// Returns none when tracing is done. The study has the needs that were found.
+pub fn next_watch(study: Study, made: [Watch]) -> Combination? {
+  claim if result is some(loaded) { respects(study.rules, loaded) }
+
+  wanted = try tracing.trace(study, made).wanted
+  if not study.rules.allows(wanted) { panic("tracing only wants what can be loaded") }
+
+  // A watch of no plug-ins tells a spell from combinations that fail. It also ends the streak, so
+  // that those alone don't end the command, and so that the next failure is a strike.
+  as_made = as_trials(made)
+  streak = last_streak(as_made)
+  if streak.size >= failures_to_stop - 1 or streak.any(failed => failed.loaded == wanted) {
+    return Set()
+  }
+
+  wanted
+}
+
+// Takes just the watches that this command has made.
+pub fn has_to_stop(in_use: Combination, made_now: [Watch]) -> Bool {
+  as_made = as_trials(made_now)
+  tallies = Tallies(as_made)
+  last_streak(as_made).size >= failures_to_stop
+    or tallies.of(in_use).failures.size >= 2
+    or tallies.of(Set()).failures.size >= 2
+}
