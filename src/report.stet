@@ -1,5 +1,6 @@
 // Puts the findings into words and tables.
 import unicode
+import ./costs { Cause }
 import ./findings { Figures, Findings }
 import ./least_squares { Estimate }
 import ./metrics { Metric }
@@ -110,14 +111,17 @@ fn too_good(findings: Findings) -> Text {
 }
 
 fn joint_table(findings: Findings, title: Str, wants_shared: Bool) -> Text {
-  groups = findings.diagnosis.study.groups()
   joint = findings.joint_costs().filter(cost => (cost.cause is :shared(_)) == wants_shared)
   if joint.is_empty() { return "" }
   table_of(title, joint.map(cost => {
-    members = groups.filter(group => cost.cause.plugins().has(group[0]))
-    label = members.map(group => group.join(" + ")).join(", ")
+    label = group_names(findings.diagnosis.study, cost.cause)
     [label] + cost.amounts.map(amount => amount.map(known => cell(known)) else "-")
   }))
+}
+
+pub fn group_names(study: Study, cause: Cause) -> Text {
+  members = study.groups().filter(group => cause.plugins().has(group[0]))
+  members.map(group => group.join(" + ")).join(", ")
 }
 
 fn saving_table(figures: Figures) -> Text {

@@ -1,5 +1,6 @@
 // Puts what the watches have shown into words and tables.
 import unicode
+import ./costs { Cause }
 import ./gain { Gain }
 import ./metrics { Metric }
 import ./report
@@ -31,17 +32,37 @@ fn length(time: Duration) -> Text {
   if time.round_down(1m) == time { "{time / 1m}m" } else { "{time}" }
 }
 
-fn row(label: Str, gain: Gain?) -> List<Text> {
-  [copy label]
+fn row(name: Str, gain: Gain?) -> List<Text> {
+  [copy name]
     + Metric.all.map(metric => gain.map(known => report.figure(known.of(metric))) else "?")
 }
 
 fn cost_table(slow: SlowCosts) -> Text {
-  heading: List<Text> = ["Slow costs over {length(slow.study.watch_time)}"]
-    + Metric.all.map(metric => copy title(metric))
-  rows: List<List<Text>> = [heading, row("(the application)", slow.application())][..]
-    + [row("(not traced)", slow.not_traced()), row("(in use)", slow.in_use())]
+  study = slow.study
+  titles: List<Text> = Metric.all.map(metric => title(metric))
+  var rows: List<List<Text>> = [["Slow costs over {length(study.watch_time)}"] + titles]
+  rows.push(row("(the application)", slow.application()))
+  for cost in slow.named.sorted_by(cost => places(study, cost.cause)) {
+    rows.push(row(label(study, cost.cause), cost.gain))
+  }
+
+  rows.push(row("(not traced)", slow.not_traced()))
+  rows.push(row("(in use)", slow.in_use()))
   unicode.format_table(rows, [:left, :right, :right, :right])
+}
+
+// Where a cause's plug-ins come in the study.
+fn places(study: Study, cause: Cause) -> List<Int> {
+  cause.plugins().map(plugin => study.plugins.find(plugin) else panic("it's in the study")).sorted()
+}
+
+fn label(study: Study, cause: Cause) -> Text {
+  names = report.group_names(study, cause)
+  match cause {
+    :application | :own(_) => names
+    :shared(_) => "any of {names}"
+    :clash(_) => "both {names}"
+  }
 }
 
 fn failures(study: Study, made: [Watch]) -> Text {

@@ -3,32 +3,105 @@
 // The search is written as if it could watch any combination at will. When it asks for a watch that
 // hasn't been made, it stops, and that's the next one to make. It's then run again from the start,
 // so it depends only on the study and the watches so far.
+import ./costs { Cause }
+import ./evidence { Evidence, SlowCost, is_earned }
 import ./gain { Gain }
-import ./rules { Combination }
+import ./gaps { Gap }
+import ./metrics { Metric }
+import ./rules { Combination, only }
 import ./study { Study }
 import ./watches { Watch, are_conclusive, gains_of, typical_gain }
 
-// Tracing is done if nothing is wanted.
-pub data Trace { wanted: Combination? }
+// The costs that have been found so far. Tracing is done if nothing is wanted.
+pub data Trace { costs: List<SlowCost>, wanted: Combination? }
 
 // The study has the needs that were found.
 pub fn trace(study: Study, made: [Watch]) -> Trace {
-  tracer = Tracer { study, made }
-  tracer.run() catch wanted { return Trace { wanted: wanted.loaded } }
-  Trace { wanted: none }
+  claim every cost in result.costs { is_earned(study.rules, made, cost) }
+
+  var tracer = Tracer { study, made }, wanted: Combination? = none
+  tracer.run() catch Wanted(next) { wanted = next.loaded }
+  Trace { costs: Evidence { rules: study.rules, made, proposed: tracer.found }.earned(), wanted }
 }
 
-type Tracer { study: read Study, made: [Watch] }
+type Tracer { study: read Study, made: [Watch], found: List<SlowCost> = [] }
 
 type Wanted { loaded: Combination }
 
-fn Tracer.run(self) {
+fn Tracer.run(edit self) {
+  whole = Gap { low: Set(), high: @study.in_use }
+
   // With nothing to trace, four watches are enough, even if one of them is odd.
-  @want(Set(), 1)
-  @make_sure(@study.in_use)
-  if gains_of(@made, @study.in_use).size < 3 { @want(Set(), 2) }
-  if @extra().over_threshold().is_empty() { return }
-  @make_sure(Set())
+  @want(whole.low, 1)
+  @make_sure(whole.high)
+  if gains_of(@made, whole.high).size < 3 { @want(whole.low, 2) }
+  traced = @rise(whole).over_threshold()
+  if traced.is_empty() { return }
+  @make_sure(whole.low)
+
+  // Causes that are small by themselves are looked for only if too much is left without them.
+  for metric in traced {
+    @trace_gap(whole, metric, metric.threshold, metric.threshold)
+  }
+
+  for metric in traced { @trace_gap(whole, metric, metric.threshold, metric.faintest) }
+}
+
+// Looks for causes of at least `least`, until less than `goal` is left in the gap.
+fn Tracer.trace_gap(edit self, gap: Gap, metric: Metric, goal: F64, least: F64) {
+  var dead_ends = List<Gap>()
+  while @rise(gap).of(metric) >= goal and @first_step(gap, metric, least, dead_ends) is some(step) {
+    if @explain(step, metric) { continue }
+
+    // If either end was an odd watch, the search takes another way next time.
+    @make_sure(step.low)
+    @make_sure(step.high)
+    dead_ends.push(step)
+  }
+}
+
+// Halves the gap, down to the lowest step in it that rises by `least` and can't be halved.
+fn Tracer.first_step(self, gap: Gap, metric: Metric, least: F64, dead_ends: [Gap]) -> Gap? {
+  if @rise(gap).of(metric) < least or dead_ends.has(gap) { return none }
+  middle = gap.middle(@study) else return gap
+  @first_step(Gap { low: copy gap.low, high: middle }, metric, least, dead_ends)
+    else @first_step(Gap { low: middle, high: copy gap.high }, metric, least, dead_ends)
+}
+
+// Returns true if it has found a cause for some of the step's rise.
+fn Tracer.explain(edit self, step: Gap, metric: Metric) -> Bool {
+  plugin = step.only_plugin(@study) else return false
+  @try_own(plugin, @study.rules.with_needs(only(plugin)), metric)
+}
+
+// Measures the plug-in by leaving it out of `loaded`.
+fn Tracer.try_own(edit self, plugin: Text, loaded: Combination, metric: Metric) -> Bool {
+  gap = Gap { low: @study.rules.without(loaded, only(plugin)), high: loaded }
+  @accept(SlowCost { cause: :own(plugin), gain: @rise(gap) }, [gap.high, gap.low], metric)
+}
+
+// Adds a new cost if it's shown twice. The combinations that measured it are watched again, unless
+// the search has already shown it a second time.
+fn Tracer.accept(edit self, cost: SlowCost, measured: [Combination], metric: Metric) -> Bool {
+  if cost.gain.of(metric) < metric.faintest or @has_found(cost.cause) { return false }
+  shown = Evidence { rules: @study.rules, made: @made, proposed: @found }
+  if Metric.all.any(other => shown.is_lacking(cost, other)) {
+    for loaded in measured { @make_sure(loaded) }
+  }
+
+  if shown.is_lacking(cost, metric) { return false }
+  @found.push(cost)
+  true
+}
+
+fn Tracer.has_found(self, cause: Cause) -> Bool { @found.any(cost => cost.cause == cause) }
+
+// How much more the gap's high end gains than its low end, beyond the costs that have been found.
+fn Tracer.rise(self, gap: Gap) -> Gain { @unexplained(gap.high).minus(@unexplained(gap.low)) }
+
+fn Tracer.unexplained(self, loaded: Combination) -> Gain {
+  gain = typical_gain(@made, loaded) else fail Wanted { loaded }
+  gain.minus(evidence.total(@found, loaded))
 }
 
 fn Tracer.want(self, loaded: Combination, count: Int) {
@@ -38,9 +111,3 @@ fn Tracer.want(self, loaded: Combination, count: Int) {
 fn Tracer.make_sure(self, loaded: Combination) {
   if not are_conclusive(gains_of(@made, loaded)) { fail Wanted { loaded } }
 }
-
-fn Tracer.gain(self, loaded: Combination) -> Gain {
-  typical_gain(@made, loaded) else fail Wanted { loaded }
-}
-
-fn Tracer.extra(self) -> Gain { @gain(@study.in_use).minus(@gain(Set())) }

@@ -1,0 +1,54 @@
+import ./pretend { App, Cost, own, study_of }
+import ./slow_pretend { SlowApp, gaining }
+
+fn numbered(count: Int) -> Study { study_of(List.filled_by(count, index => "p{index}")) }
+
+// Such as "p1|p2 40 0 0" for a shared cost, and with & for a clash.
+fn described(cost: SlowCost) -> Text {
+  names = cost.cause.plugins().sorted().join(if cost.cause is :shared(_) { "|" } else { "&" })
+  "{names} {Metric.all.map(metric => "{cost.gain.of(metric).round() + 0.0}").join(" ")}"
+}
+
+// Follows the plan to its end, which has to come within `most` watches.
+fn found(study: Study, app: SlowApp, most: Int = 100, seed: Int = 1) -> List<Text> {
+  traced = trace(study, app.planned_watches(study, limit: most, seed: seed))
+  expect traced.wanted is none
+  traced.costs.map(cost => described(cost)).sorted()
+}
+
+test "three of forty plug-ins are found in well under fifty watches" {
+  app = gaining([own("p3", 60), own("p17", 8), Cost { plugins: ["p38"], threads: 4 }])
+  expect found(numbered(40), app, most: 30) == ["p17 8 0 0", "p3 60 0 0", "p38 0 4 0"]
+}
+
+test "a cost is charged to the plug-in that has it, and not to those that need it" {
+  study = study_of(["a needs b", "b needs c", "c", "d needs c"])
+  name = each("a", "b", "c", "d")
+  expect found(study, gaining([own(name, 30)])) == ["{name} 30 0 0"]
+}
+
+test "each threshold is enough to be traced, and a row has all three of its figures" {
+  expect found(numbered(6), gaining([own("p2", 5)])) == ["p2 5 0 0"]
+  expect found(numbered(6), gaining([Cost { plugins: ["p2"], threads: 2 }])) == ["p2 0 2 0"]
+  expect found(numbered(6), gaining([Cost { plugins: ["p2"], mib: 3, threads: 1, cpu: 2.0 }]))
+    == ["p2 3 1 2"]
+  expect found(
+    numbered(6),
+    gaining([Cost { plugins: ["p2"], mib: 4, threads: 1, cpu: 1.9 }]),
+    most: 4,
+  ) == []
+}
+
+test "small causes are named until less than a threshold is left" {
+  app = gaining([own("p0", 3), own("p2", 3), own("p3", 40), own("p5", 3)])
+  expect found(numbered(6), app) == ["p0 3 0 0", "p2 3 0 0", "p3 40 0 0"]
+}
+
+test "costs that are too small to tell from noise hide no large one" {
+  small = List.filled_by(40, index => own("p{index}", 1))
+  expect found(numbered(40), gaining(small + [own("p31", 20)])) == ["p31 21 0 0"]
+}
+
+test "with no plug-in in use, there's nothing to trace" {
+  expect found(study_of(["a unused"]), gaining([own("a", 60)]), most: 4) == []
+}
