@@ -1,5 +1,5 @@
 // Narrows down where a cost lies, between a combination and a larger one.
-import ./rules { Combination, only }
+import ./rules { Combination, Rules, only }
 import ./study { Study }
 
 // `high` has all of `low`, and the rules allow both.
@@ -23,4 +23,27 @@ pub fn Gap.only_plugin(self, study: Study) -> Text? {
   names = study.names(@high.difference(@low))
   first = try names.first()
   if names.all(name => study.rules.are_inseparable(first, name)) { first } else { none }
+}
+
+// The step that adds one plug-in, taken with another and without it. Nothing else is loaded but
+// what the two need.
+pub data Square { plugins: List<Text>, with_other: Gap, without_other: Gap }
+
+pub fn Square.new(rules: Rules, plugin: Text, other: Text) -> Square {
+  plugins: List<Text> = [plugin, other]
+  both = rules.with_needs(Set.of(plugins))
+  Square {
+    plugins: plugins.sorted(),
+    with_other: step_to(rules, both, plugin),
+    without_other: step_to(rules, rules.without(both, only(other)), plugin),
+  }
+}
+
+pub fn Square.corners(self) -> List<Combination> {
+  [@with_other.high, @with_other.low, @without_other.high, @without_other.low]
+}
+
+// The gap in which the plug-in is the last to be added.
+pub fn step_to(rules: Rules, loaded: Combination, plugin: Text) -> Gap {
+  Gap { low: rules.without(loaded, only(plugin)), high: loaded }
 }

@@ -6,7 +6,7 @@
 import ./costs { Cause }
 import ./evidence { Evidence, SlowCost, is_earned }
 import ./gain { Gain }
-import ./gaps { Gap }
+import ./gaps { Gap, Square, step_to }
 import ./metrics { Metric }
 import ./rules { Combination, only }
 import ./study { Study }
@@ -51,12 +51,7 @@ fn Tracer.run(edit self) {
 fn Tracer.trace_gap(edit self, gap: Gap, metric: Metric, goal: F64, least: F64) {
   var dead_ends = List<Gap>()
   while @rise(gap).of(metric) >= goal and @first_step(gap, metric, least, dead_ends) is some(step) {
-    if @explain(step, metric) { continue }
-
-    // If either end was an odd watch, the search takes another way next time.
-    @make_sure(step.low)
-    @make_sure(step.high)
-    dead_ends.push(step)
+    if not @explain(step, metric) { dead_ends.push(step) }
   }
 }
 
@@ -71,13 +66,51 @@ fn Tracer.first_step(self, gap: Gap, metric: Metric, least: F64, dead_ends: [Gap
 // Returns true if it has found a cause for some of the step's rise.
 fn Tracer.explain(edit self, step: Gap, metric: Metric) -> Bool {
   plugin = step.only_plugin(@study) else return false
-  @try_own(plugin, @study.rules.with_needs(only(plugin)), metric)
+  alone = @study.rules.with_needs(only(plugin))
+  if @try_own(plugin, alone, metric) { return true }
+
+  // It takes something else that was loaded, so the rest are halved while the plug-in stays.
+  with_rest = Gap { low: alone, high: step.high }
+  least = worth_following(@rise(step).of(metric), metric)
+  var dead_ends = List<Gap>(), doubted: List<Combination> = [step.low, step.high, alone]
+  while @first_step(with_rest, metric, least, dead_ends) is some(other_step) {
+    doubted.append([other_step.low, other_step.high])
+    if other_step.only_plugin(@study) is some(other) {
+      square = Square(@study.rules, plugin, other)
+      if @try_clash(square, metric) { return true }
+      doubted.append(square.corners())
+    }
+
+    dead_ends.push(other_step)
+  }
+
+  // If one of these was an odd watch, the search takes another way next time.
+  for loaded in doubted { @make_sure(loaded) }
+  false
+}
+
+// The least rise to follow, in a search for the other side of a cost of this size.
+fn worth_following(amount: F64, metric: Metric) -> F64 {
+  (amount / 2.0).clamp(metric.faintest, metric.threshold)
 }
 
 // Measures the plug-in by leaving it out of `loaded`.
 fn Tracer.try_own(edit self, plugin: Text, loaded: Combination, metric: Metric) -> Bool {
-  gap = Gap { low: @study.rules.without(loaded, only(plugin)), high: loaded }
+  gap = step_to(@study.rules, loaded, plugin)
   @accept(SlowCost { cause: :own(plugin), gain: @rise(gap) }, [gap.high, gap.low], metric)
+}
+
+fn Tracer.try_clash(edit self, square: Square, metric: Metric) -> Bool {
+  together = @interaction(square)
+
+  // The two may also share something.
+  gain = Gain.by(any_metric => max(together.of(any_metric), 0.0))
+  @accept(SlowCost { cause: :clash(square.plugins), gain }, square.corners(), metric)
+}
+
+// How much more two plug-ins gain together than apart.
+fn Tracer.interaction(self, square: Square) -> Gain {
+  @rise(square.with_other).minus(@rise(square.without_other))
 }
 
 // Adds a new cost if it's shown twice. The combinations that measured it are watched again, unless

@@ -52,3 +52,30 @@ test "costs that are too small to tell from noise hide no large one" {
 test "with no plug-in in use, there's nothing to trace" {
   expect found(study_of(["a unused"]), gaining([own("a", 60)]), most: 4) == []
 }
+
+fn clash(first: Str, second: Str, mib: Int) -> Cost {
+  Cost { plugins: [first, second], at_least: 2, mib }
+}
+
+test "a clash is told from its plug-ins' own costs" {
+  expect found(numbered(6), gaining([clash("p1", "p4", 25)])) == ["p1&p4 25 0 0"]
+  expect found(numbered(6), gaining([clash("p1", "p4", 25), own("p1", 60), own("p4", 25)]))
+    == ["p1 60 0 0", "p1&p4 25 0 0", "p4 25 0 0"]
+}
+
+test "a plug-in can be in several clashes, and with one that it doesn't need itself" {
+  study = study_of(["a needs b", "b", "c needs d", "d", "e"])
+  app = gaining([clash("a", "c", 25), clash("b", "c", 25), clash("c", "e", 10)])
+  expect found(study, app) == ["a&c 25 0 0", "b&c 25 0 0", "c&e 10 0 0"]
+  expect found(
+    numbered(4),
+    gaining([clash("p0", "p3", 9), clash("p1", "p3", 9), clash("p2", "p3", 9)]),
+  ) == ["p0&p3 9 0 0", "p1&p3 9 0 0", "p2&p3 9 0 0"]
+}
+
+test "a cost that takes three plug-ins names none of them, and hides no other" {
+  three = Cost { plugins: ["p0", "p2", "p3"], at_least: 3, mib: 30 }
+  expect found(numbered(6), gaining([three])) == []
+  expect found(numbered(6), gaining([three, own("p1", 9), clash("p4", "p5", 25)]))
+    == ["p1 9 0 0", "p4&p5 25 0 0"]
+}
