@@ -137,3 +137,16 @@ test "two plug-ins that were found to need each other get one row" {
   expect causes(study, record_of(study, gaining([own("lines", 30)]), early))
     == ["fonts + lines 30.0"]
 }
+
+fn joint_app() -> SlowApp {
+  gaining([
+    Cost { plugins: ["sync", "autosave"], mib: 40 },
+    Cost { plugins: ["tones", "lines"], at_least: 2, mib: 25 },
+  ])
+}
+
+test "shared costs and clashes are worded as such, with their plug-ins in the study's order" {
+  study = study_of(six)
+  expect causes(study, record_of(study, joint_app()))
+    == ["both tones, lines 25.0", "any of sync, autosave 40.0"]
+}

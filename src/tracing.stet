@@ -3,6 +3,8 @@
 // The search is written as if it could watch any combination at will. When it asks for a watch that
 // hasn't been made, it stops, and that's the next one to make. It's then run again from the start,
 // so it depends only on the study and the watches so far.
+part sharing
+
 import ./costs { Cause }
 import ./evidence { Evidence, SlowCost, is_earned }
 import ./gain { Gain }
@@ -24,7 +26,12 @@ pub fn trace(study: Study, made: [Watch]) -> Trace {
   Trace { costs: Evidence { rules: study.rules, made, proposed: tracer.found }.earned(), wanted }
 }
 
-type Tracer { study: read Study, made: [Watch], found: List<SlowCost> = [] }
+type Tracer {
+  study: read Study,
+  made: [Watch],
+  found: List<SlowCost> = [],
+  baffling: Combination = Set(),  // Each has added a cost for which no cause could be found.
+}
 
 type Wanted { loaded: Combination }
 
@@ -39,12 +46,25 @@ fn Tracer.run(edit self) {
   if traced.is_empty() { return }
   @make_sure(whole.low)
 
-  // Causes that are small by themselves are looked for only if too much is left without them.
-  for metric in traced {
-    @trace_gap(whole, metric, metric.threshold, metric.threshold)
-  }
+  // Each cost that's found can uncover others.
+  loop {
+    count = @found.size
 
-  for metric in traced { @trace_gap(whole, metric, metric.threshold, metric.faintest) }
+    // Causes that are small by themselves are looked for only if too much is left without them.
+    for metric in Metric.all {
+      @trace_gap(whole, metric, metric.threshold, metric.threshold)
+    }
+
+    for metric in Metric.all { @trace_gap(whole, metric, metric.threshold, metric.faintest) }
+    for metric in traced { @find_sharers(metric) }
+    if @found.size > count { continue }
+
+    for metric in traced {
+      while @find_overlap(metric) {}
+    }
+
+    if @found.size == count { break }
+  }
 }
 
 // Looks for causes of at least `least`, until less than `goal` is left in the gap.
@@ -86,12 +106,13 @@ fn Tracer.explain(edit self, step: Gap, metric: Metric) -> Bool {
 
   // If one of these was an odd watch, the search takes another way next time.
   for loaded in doubted { @make_sure(loaded) }
+  @baffling.add(plugin)
   false
 }
 
 // The least rise to follow, in a search for the other side of a cost of this size.
 fn worth_following(amount: F64, metric: Metric) -> F64 {
-  (amount / 2.0).clamp(metric.faintest, metric.threshold)
+  (0.75 * amount).clamp(metric.faintest, metric.threshold)
 }
 
 // Measures the plug-in by leaving it out of `loaded`.

@@ -40,8 +40,13 @@ test "each threshold is enough to be traced, and a row has all three of its figu
 }
 
 test "small causes are named until less than a threshold is left" {
-  app = gaining([own("p0", 3), own("p2", 3), own("p3", 40), own("p5", 3)])
-  expect found(numbered(6), app) == ["p0 3 0 0", "p2 3 0 0", "p3 40 0 0"]
+  costs: List<Cost> = [own("p0", 3), own("p2", 3), own("p3", 40)]
+  expect found(numbered(6), gaining(costs + [own("p5", 2)]))
+    == ["p0 3 0 0", "p2 3 0 0", "p3 40 0 0"]
+
+  // One more of the same size has to be looked at, since it might be the same cost.
+  expect found(numbered(6), gaining(costs + [own("p5", 3)]))
+    == ["p0 3 0 0", "p2 3 0 0", "p3 40 0 0", "p5 3 0 0"]
 }
 
 test "costs that are too small to tell from noise hide no large one" {
@@ -78,4 +83,40 @@ test "a cost that takes three plug-ins names none of them, and hides no other" {
   expect found(numbered(6), gaining([three])) == []
   expect found(numbered(6), gaining([three, own("p1", 9), clash("p4", "p5", 25)]))
     == ["p1 9 0 0", "p4&p5 25 0 0"]
+}
+
+fn sharing(names: Str, mib: Int) -> Cost {
+  Cost { plugins: names.words().map(name => copy name), mib }
+}
+
+test "a shared cost is counted once, with all who share it" {
+  expect found(numbered(6), gaining([sharing("p1 p4", 40)])) == ["p1|p4 40 0 0"]
+  expect found(numbered(6), gaining([sharing("p0 p2 p3 p5", 40)])) == ["p0|p2|p3|p5 40 0 0"]
+  expect found(numbered(40), gaining([sharing("p3 p9 p17 p30 p38", 40)]))
+    == ["p17|p3|p30|p38|p9 40 0 0"]
+}
+
+test "a shared cost is told from own costs, even of the same size" {
+  expect found(numbered(6), gaining([sharing("p1 p4", 40), own("p2", 40), own("p5", 40)]))
+    == ["p1|p4 40 0 0", "p2 40 0 0", "p5 40 0 0"]
+  expect found(numbered(6), gaining([sharing("p1 p4", 40), own("p1", 10), own("p4", 40)]))
+    == ["p1 10 0 0", "p1|p4 40 0 0", "p4 40 0 0"]
+}
+
+test "a plug-in can share several costs" {
+  expect found(numbered(6), gaining([sharing("p0 p1", 40), sharing("p0 p2", 40)]))
+    == ["p0|p1 40 0 0", "p0|p2 40 0 0"]
+  expect found(numbered(6), gaining([sharing("p0 p1 p2", 15), sharing("p0 p1", 25)]))
+    == ["p0|p1 25 0 0", "p0|p1|p2 15 0 0"]
+}
+
+test "two can share memory and clash in their load" {
+  app = gaining([sharing("p1 p4", 40), Cost { plugins: ["p1", "p4"], at_least: 2, cpu: 9.0 }])
+  expect found(numbered(6), app) == ["p1&p4 0 0 9", "p1|p4 40 0 0"]
+}
+
+test "a sharer is found though it needs a plug-in that has a cost" {
+  study = study_of(["sync", "host", "brushes needs host", "tones"])
+  expect found(study, gaining([own("host", 30), sharing("sync brushes", 40)]))
+    == ["brushes|sync 40 0 0", "host 30 0 0"]
 }

@@ -1,0 +1,142 @@
+// Finds the slow costs that several plug-ins share.
+//
+// A shared cost is first taken for the own cost of whichever plug-in the search meets first, which
+// hides the rest. They show once that one is left out, and each is then charged in full. The cost
+// has now been counted too often, and watches of pairs tell between whom.
+part of tracing
+
+// Looks for what's still gained without the plug-ins that have been charged.
+fn Tracer.find_sharers(edit self, metric: Metric) {
+  charges = @charges(metric)
+  least = @least_to_share(metric) else return
+  rest = @study.in_use.difference(@charged(metric))
+
+  // Leaving them all out at once takes the fewest watches. But it would also hide any sharer that
+  // needs one of them.
+  var left_out: List<Combination> = [@charged(metric).union(@baffling)]
+  if not @study.rules.allows(rest) {
+    left_out += charges.map(cost => Set.of(cost.cause.plugins()))
+  }
+
+  for plugins in left_out {
+    @trace_gap(
+      Gap { low: Set(), high: @study.rules.without(@study.in_use, plugins) },
+      metric,
+      least,
+      least,
+    )
+  }
+}
+
+// The own and shared costs that have been found in this metric.
+fn Tracer.charges(self, metric: Metric) -> List<SlowCost> {
+  @found.filter(cost => cost.cause is not :clash(_) and cost.gain.of(metric) >= metric.faintest)
+}
+
+// The plug-ins that have those costs, with the rest of their combined groups.
+fn Tracer.charged(self, metric: Metric) -> Combination {
+  named = @charges(metric).flat_map(cost => cost.cause.plugins())
+  @study.in_use.filter(name => named.any(plugin => @study.rules.are_inseparable(plugin, name)))
+}
+
+fn Tracer.least_to_share(self, metric: Metric) -> F64? {
+  worth_following(try @charges(metric).map(cost => cost.gain.of(metric)).min(), metric)
+}
+
+// Returns true if it has found a cost that was counted twice, and has made it a shared one.
+fn Tracer.find_overlap(edit self, metric: Metric) -> Bool {
+  suspects = @suspects(metric)
+  if suspects.is_empty() { return false }
+  least = @least_to_share(metric) else panic("the suspects have been charged")
+  all = Gap { low: Set(), high: @study.rules.with_needs(@charged(metric)) }
+  if @rise(all).of(metric) > -least { return false }
+
+  for suspect in suspects {
+    overlap = Gain {}.minus(@interaction(suspect.square))
+    if overlap.of(metric) >= least {
+      @share(suspect, overlap)
+      return true
+    }
+  }
+
+  false
+}
+
+// Two costs that may be partly the same one, and the watches that would tell.
+data Suspect { first: SlowCost, second: SlowCost, square: Square }
+
+fn Suspect.as_shared(self) -> Cause {
+  :shared((@first.cause.plugins() + @second.cause.plugins()).sorted())
+}
+
+// The likeliest come first: those that haven't been seen to add up, and are the nearest in size.
+fn Tracer.suspects(self, metric: Metric) -> List<Suspect> {
+  charges = @charges(metric)
+  var suspects = List<Suspect>()
+  for at, second in charges {
+    for first in charges[..at] {
+      (one, other) = (@plainest_of(first, metric), @plainest_of(second, metric))
+      suspect = Suspect { first, second, square: Square(@study.rules, one, other) }
+      if not first.cause.plugins().any(plugin => second.cause.plugins().has(plugin))
+          and not @study.rules.with_needs(only(one)).has(other)
+          and not @study.rules.with_needs(only(other)).has(one)
+          and not @has_found(suspect.as_shared()) {
+        suspects.push(suspect)
+      }
+    }
+  }
+
+  suspects.sorted_by(
+    suspect => (
+      @have_added_up(suspect.square.plugins, metric),
+      (suspect.first.gain.of(metric) - suspect.second.gain.of(metric)).abs(),
+    )
+  )
+}
+
+// The plug-in that can best stand for a cost, since it has the least besides.
+fn Tracer.plainest_of(self, cost: SlowCost, metric: Metric) -> Text {
+  plugins = cost.cause.plugins()
+  plugins.min_by(plugin => evidence.total(@found, only(plugin)).of(metric))
+    else panic("a cost that's found has plug-ins")
+}
+
+// Whether a watch with these plug-ins has gained as much as the costs that were found would have
+// it.
+fn Tracer.have_added_up(self, plugins: [Text], metric: Metric) -> Bool {
+  expected = typical_gain(@made, Set()) else panic("that's watched first")
+  @made.any(
+    watch => plugins.all(plugin => watch.loaded.has(plugin))
+      and watch.gain() is some(gain)
+      and gain.minus(expected).minus(evidence.total(@found, watch.loaded)).of(metric)
+        > -metric.threshold
+  )
+}
+
+// Moves as much of the overlap as both costs have into one that all their plug-ins share.
+fn Tracer.share(edit self, suspect: Suspect, overlap: Gain) {
+  (first, second) = (suspect.first, suspect.second)
+  moved = Gain.by(
+    metric => max(min(overlap.of(metric), min(first.gain.of(metric), second.gain.of(metric))), 0.0)
+  )
+
+  for edit cost in @found {
+    if cost.cause == first.cause or cost.cause == second.cause {
+      cost.gain = without_noise(cost.gain.minus(moved), moved)
+    }
+  }
+
+  @found.push(SlowCost { cause: suspect.as_shared(), gain: moved })
+}
+
+// What's left of a cost may be only the noise in what was taken from it.
+fn without_noise(left: Gain, taken: Gain) -> Gain {
+  Gain.by(metric => {
+    noise = min(metric.tolerance(taken.of(metric)), metric.threshold)
+    if left.of(metric).abs() < noise and taken.of(metric) >= metric.faintest {
+      0.0
+    } else {
+      left.of(metric)
+    }
+  })
+}
