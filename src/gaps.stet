@@ -1,17 +1,27 @@
 // Narrows down where a cost lies, between a combination and a larger one.
+import random
 import ./rules { Combination, Rules, only }
 import ./study { Study }
 
 // `high` has all of `low`, and the rules allow both.
 pub data Gap { low: Combination, high: Combination }
 
-// An allowed combination about halfway up, or none if there's none between the two.
-pub fn Gap.middle(self, study: Study) -> Combination? {
-  names = study.names(@high.difference(@low))
+// A middle may fail, so there are several ways to choose one. The first few add half of the
+// plug-ins: in the study's order, in reverse, and at random. The rest each add just one.
+pub const ways = 8
+const halving_ways = 4
+
+// An allowed combination between the two, or none if there's none.
+pub fn Gap.middle(self, study: Study, way: Size = 0) -> Combination? {
+  var names = study.names(@high.difference(@low)), rng = random.new(way)
+  if way == 1 { names.reverse() }
+  if 1 < way < halving_ways { rng.shuffle(edit names) }
+  (first, count) = if way < halving_ways { (0, names.size.ceil_div(2)) } else { (way, 1) }
+
   var middle = copy @low
-  for name in names {
-    if 2 * (middle.size - @low.size) >= names.size { break }
-    larger = study.rules.with_needs(only(name).union(middle))
+  for at in first..first + names.size {
+    if middle.size - @low.size >= count { break }
+    larger = study.rules.with_needs(only(names[at % names.size]).union(middle))
     if larger.size < @high.size { middle = larger }
   }
 

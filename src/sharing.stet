@@ -9,23 +9,22 @@ part of tracing
 fn Tracer.find_sharers(edit self, metric: Metric) {
   charges = @charges(metric)
   least = @least_to_share(metric) else return
-  rest = @study.in_use.difference(@charged(metric))
+  charged = @charged(metric)
 
-  // Leaving them all out at once takes the fewest watches. But it would also hide any sharer that
-  // needs one of them.
-  var left_out: List<Combination> = [@charged(metric).union(@baffling)]
-  if not @study.rules.allows(rest) {
-    left_out += charges.map(cost => Set.of(cost.cause.plugins()))
+  // Leaving them all out at once takes the fewest watches. But what's left may fail, or lack a
+  // sharer that needs one of them.
+  has_lasted = @trace_without(charged.union(@baffling), metric, least)
+  if has_lasted and @study.rules.allows(@study.in_use.difference(charged)) { return }
+  for cost in charges {
+    _ = @trace_without(Set.of(cost.cause.plugins()), metric, least)
   }
+}
 
-  for plugins in left_out {
-    @trace_gap(
-      Gap { low: Set(), high: @study.rules.without(@study.in_use, plugins) },
-      metric,
-      least,
-      least,
-    )
-  }
+// Returns false if what's left of the set in use keeps failing.
+fn Tracer.trace_without(edit self, left_out: Combination, metric: Metric, least: F64) -> Bool {
+  rest = Gap { low: Set(), high: @study.rules.without(@study.in_use, left_out) }
+  @trace_gap(rest, metric, least, least) catch Avoided(_) { return false }
+  true
 }
 
 // The own and shared costs that have been found in this metric.
@@ -49,10 +48,11 @@ fn Tracer.find_overlap(edit self, metric: Metric) -> Bool {
   if suspects.is_empty() { return false }
   least = @least_to_share(metric) else panic("the suspects have been charged")
   all = Gap { low: Set(), high: @study.rules.with_needs(@charged(metric)) }
-  if @rise(all).of(metric) > -least { return false }
+  unexplained = @rise(all) catch Avoided(_) { @rise(Gap { low: Set(), high: @study.in_use }) }
+  if unexplained.of(metric) > -least { return false }
 
   for suspect in suspects {
-    overlap = Gain {}.minus(@interaction(suspect.square))
+    overlap = Gain {}.minus(@interaction(suspect.square) catch Avoided(_) { continue })
     if overlap.of(metric) >= least {
       @share(suspect, overlap)
       return true

@@ -12,7 +12,8 @@ import ./gaps { Gap, Square, step_to }
 import ./metrics { Metric }
 import ./rules { Combination, only }
 import ./study { Study }
-import ./watches { Watch, are_conclusive, gains_of, typical_gain }
+import ./trials { Tallies, repeats }
+import ./watches { Watch, as_trials, are_conclusive, gains_of, typical_gain }
 
 // The costs that have been found so far. Tracing is done if nothing is wanted.
 pub data Trace { costs: List<SlowCost>, wanted: Combination? }
@@ -21,19 +22,28 @@ pub data Trace { costs: List<SlowCost>, wanted: Combination? }
 pub fn trace(study: Study, made: [Watch]) -> Trace {
   claim every cost in result.costs { is_earned(study.rules, made, cost) }
 
-  var tracer = Tracer { study, made }, wanted: Combination? = none
-  tracer.run() catch Wanted(next) { wanted = next.loaded }
+  var tracer = Tracer { study, made, tallies: Tallies(as_trials(made)) }
+  var wanted: Combination? = none
+  tracer.run() catch e {
+    Wanted(next) = e else panic("the set in use and no plug-ins are never avoided")
+    wanted = next.loaded
+  }
+
   Trace { costs: Evidence { rules: study.rules, made, proposed: tracer.found }.earned(), wanted }
 }
 
 type Tracer {
   study: read Study,
   made: [Watch],
+  tallies: Tallies,
   found: List<SlowCost> = [],
   baffling: Combination = Set(),  // Each has added a cost for which no cause could be found.
 }
 
 type Wanted { loaded: Combination }
+
+// The search has asked for a combination that keeps failing, and has to do without.
+type Avoided {}
 
 fn Tracer.run(edit self) {
   whole = Gap { low: Set(), high: @study.in_use }
@@ -78,16 +88,36 @@ fn Tracer.trace_gap(edit self, gap: Gap, metric: Metric, goal: F64, least: F64) 
 // Halves the gap, down to the lowest step in it that rises by `least` and can't be halved.
 fn Tracer.first_step(self, gap: Gap, metric: Metric, least: F64, dead_ends: [Gap]) -> Gap? {
   if @rise(gap).of(metric) < least or dead_ends.has(gap) { return none }
-  middle = gap.middle(@study) else return gap
+  if gap.middle(@study) is none { return gap }
+  middle = try @lasting_middle(gap)
   @first_step(Gap { low: copy gap.low, high: middle }, metric, least, dead_ends)
     else @first_step(Gap { low: middle, high: copy gap.high }, metric, least, dead_ends)
+}
+
+// Splits the gap in the first way that lasts a watch. Each way is tried before any is repeated.
+fn Tracer.lasting_middle(self, gap: Gap) -> Combination? {
+  var failed = List<Combination>()
+  for way in 0..gaps.ways {
+    middle = try gap.middle(@study, way)
+    tally = @tallies.of(middle)
+    if tally.has_settled() { return middle }
+    if tally.tries() == 0 { fail Wanted { loaded: middle } }
+    failed.push(middle)
+  }
+
+  for middle in failed { @want(middle, 1) }
+  none
 }
 
 // Returns true if it has found a cause for some of the step's rise.
 fn Tracer.explain(edit self, step: Gap, metric: Metric) -> Bool {
   plugin = step.only_plugin(@study) else return false
   alone = @study.rules.with_needs(only(plugin))
-  if @try_own(plugin, alone, metric) { return true }
+  is_own = @try_own(plugin, alone, metric) catch Avoided(_) {
+    return @try_own(plugin, step.high, metric) catch Avoided(_) { false }
+  }
+
+  if is_own { return true }
 
   // It takes something else that was loaded, so the rest are halved while the plug-in stays.
   with_rest = Gap { low: alone, high: step.high }
@@ -97,7 +127,7 @@ fn Tracer.explain(edit self, step: Gap, metric: Metric) -> Bool {
     doubted.append([other_step.low, other_step.high])
     if other_step.only_plugin(@study) is some(other) {
       square = Square(@study.rules, plugin, other)
-      if @try_clash(square, metric) { return true }
+      if (@try_clash(square, metric) catch Avoided(_) { false }) { return true }
       doubted.append(square.corners())
     }
 
@@ -154,14 +184,24 @@ fn Tracer.has_found(self, cause: Cause) -> Bool { @found.any(cost => cost.cause 
 fn Tracer.rise(self, gap: Gap) -> Gain { @unexplained(gap.high).minus(@unexplained(gap.low)) }
 
 fn Tracer.unexplained(self, loaded: Combination) -> Gain {
-  gain = typical_gain(@made, loaded) else fail Wanted { loaded }
+  @want(loaded, 1)
+  gain = typical_gain(@made, loaded) else fail Avoided {}
   gain.minus(evidence.total(@found, loaded))
 }
 
 fn Tracer.want(self, loaded: Combination, count: Int) {
-  if gains_of(@made, loaded).size < count { fail Wanted { loaded } }
+  if gains_of(@made, loaded).size < count { @ask_for(loaded) }
 }
 
 fn Tracer.make_sure(self, loaded: Combination) {
-  if not are_conclusive(gains_of(@made, loaded)) { fail Wanted { loaded } }
+  if not are_conclusive(gains_of(@made, loaded)) { @ask_for(loaded) }
+}
+
+// Returns only if the combination keeps failing. Nothing can be traced without the set in use and
+// no plug-ins, so those are asked for however often they fail.
+fn Tracer.ask_for(self, loaded: Combination) {
+  tally = @tallies.of(loaded)
+  if tally.strikes < repeats + tally.usages.size or loaded.is_empty() or loaded == @study.in_use {
+    fail Wanted { loaded }
+  }
 }

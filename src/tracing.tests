@@ -1,4 +1,4 @@
-import ./pretend { App, Cost, own, study_of }
+import ./pretend { App, Cost, Hidden, Spell, needs, own, study_of }
 import ./slow_pretend { SlowApp, gaining }
 
 fn numbered(count: Int) -> Study { study_of(List.filled_by(count, index => "p{index}")) }
@@ -119,4 +119,40 @@ test "a sharer is found though it needs a plug-in that has a cost" {
   study = study_of(["sync", "host", "brushes needs host", "tones"])
   expect found(study, gaining([own("host", 30), sharing("sync brushes", 40)]))
     == ["brushes|sync 40 0 0", "host 30 0 0"]
+}
+
+// Makes one command's watches, which mustn't be stopped by failures, nor repeat any too often.
+fn found_despite(hidden: List<Hidden>, costs: List<Cost>, count: Int = 6) -> List<Text> {
+  (study, app) = (numbered(count), SlowApp { late: App { base_mib: 0, costs, hidden } })
+  var made = List<Watch>()
+  expect app.run(study, edit made) and made.size <= 100
+  expect Tallies(as_trials(made)).all().all(tally => tally.failures.size <= 2)
+  trace(study, made).costs.map(cost => described(cost)).sorted()
+}
+
+test "a plug-in that crashes late without another hides no cost, and isn't named" {
+  (crashing, needed, dear) = (each(0..5), each(0..5), each(0..5))
+  expect found_despite([needs("p{crashing}", "p{needed}")], [own("p{dear}", 60)], count: 5)
+    == ["p{dear} 60 0 0"]
+}
+
+test "the search gets round late crashes among forty plug-ins" {
+  hidden = [needs("p1", "p39"), needs("p30", "p2")]
+  expect found_despite(hidden, [own("p7", 60), sharing("p20 p39", 40)], count: 40)
+    == ["p20|p39 40 0 0", "p7 60 0 0"]
+}
+
+test "two that last only together are never split, and tracing still ends" {
+  expect found_despite([needs("p1", "p4"), needs("p4", "p1")], [own("p1", 60), own("p2", 9)])
+    == ["p2 9 0 0"]
+}
+
+test "a spell of failed watches changes nothing that's found" {
+  spell = Spell { first: each(1..=22), length: each(1, 2, 3, 7) }
+  costs = [own("p1", 60), clash("p2", "p5", 25)]
+  app = SlowApp { late: App { base_mib: 0, costs, spells: [spell] } }
+  var made = List<Watch>()
+  while not app.run(numbered(6), edit made) {}
+  expect trace(numbered(6), made).costs.map(cost => described(cost))
+    == ["p1 60 0 0", "p2&p5 25 0 0"]
 }
