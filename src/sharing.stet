@@ -104,12 +104,10 @@ fn Tracer.plainest_of(self, cost: SlowCost, metric: Metric) -> Text {
 // Whether a watch with these plug-ins has gained as much as the costs that were found would have
 // it.
 fn Tracer.have_added_up(self, plugins: [Text], metric: Metric) -> Bool {
-  expected = typical_gain(@made, Set()) else panic("that's watched first")
   @made.any(
     watch => plugins.all(plugin => watch.loaded.has(plugin))
       and watch.gain() is some(gain)
-      and gain.minus(expected).minus(evidence.total(@found, watch.loaded)).of(metric)
-        > -metric.threshold
+      and gain.minus(@expected(watch.loaded)).of(metric) > -metric.threshold
   )
 }
 

@@ -75,6 +75,56 @@ fn Tracer.run(edit self) {
 
     if @found.size == count { break }
   }
+
+  @double_check(@rise(whole))
+}
+
+// Repeats the watches that a figure rests on, wherever one odd watch could have spoiled it.
+fn Tracer.double_check(self, untraced: Gain) {
+  shown = Evidence { rules: @study.rules, made: @made, proposed: @found }
+  for cost in @found {
+    is_own = cost.cause is :own(_) and not cost.gain.over_threshold().is_empty()
+    if is_own or Metric.all.any(metric => shown.is_lacking(cost, metric)) {
+      for loaded in @measures_of(cost.cause) { @make_sure(loaded) }
+    }
+  }
+
+  // A watch of named plug-ins alone can't look odd, since their costs were measured by it.
+  adds_up = Metric.all.all(metric => untraced.of(metric).abs() < metric.threshold)
+  named = @study.rules.with_needs(Set.of(@found.flat_map(cost => cost.cause.plugins())))
+  for watch in @made {
+    gain = watch.gain() else continue
+    if not @study.in_use.has_all(watch.loaded) or not @study.rules.allows(watch.loaded) { continue }
+
+    // Any part of the set in use may be what a removal leaves, and then gives its figures.
+    if @is_odd(watch.loaded, gain, untraced) or (not adds_up and named.has_all(watch.loaded)) {
+      @make_sure(watch.loaded)
+    }
+  }
+}
+
+// The smallest combinations with and without each of the cause's plug-ins.
+fn Tracer.measures_of(self, cause: Cause) -> List<Combination> {
+  cause.plugins().flat_map(plugin => {
+    wanted = if cause is :clash(plugins) { Set.of(plugins) } else { only(plugin) }
+    step = step_to(@study.rules, @study.rules.with_needs(wanted), plugin)
+    List<Combination>() + [step.high, step.low]
+  })
+}
+
+// Whether the gain is off by more than noise, and more than what's untraced could account for.
+fn Tracer.is_odd(self, loaded: Combination, gain: Gain, untraced: Gain) -> Bool {
+  off = gain.minus(@expected(loaded))
+  Metric.all.any(metric => {
+    (left, noise) = (untraced.of(metric), metric.tolerance(gain.of(metric)))
+    not (min(left, 0.0) - noise <= off.of(metric) <= max(left, 0.0) + noise)
+  })
+}
+
+// What the application and the costs that have been found come to.
+fn Tracer.expected(self, loaded: Combination) -> Gain {
+  application = typical_gain(@made, Set()) else panic("that's watched first")
+  application.plus(evidence.total(@found, loaded))
 }
 
 // Looks for causes of at least `least`, until less than `goal` is left in the gap.

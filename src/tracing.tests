@@ -156,3 +156,29 @@ test "a spell of failed watches changes nothing that's found" {
   expect trace(numbered(6), made).costs.map(cost => described(cost))
     == ["p1 60 0 0", "p2&p5 25 0 0"]
 }
+
+// Whichever watch is odd, the same is found, and every watched combination has its true gain.
+fn expect_despite_odd_watch(costs: List<Cost>, expected: List<Text>) {
+  study = numbered(6)
+  count = gaining(costs).planned_watches(study).size
+  app = SlowApp { ..gaining(costs), odd_watch: each(1..=count), odd_mib: each(50, 25, -20) }
+  made = app.planned_watches(study, limit: 60)
+  traced = trace(study, made)
+  expect traced.wanted is none and traced.costs.map(cost => described(cost)).sorted() == expected
+  for watch in made {
+    truth = F64(app.late.true_usage(watch.loaded).memory_kib / 1024)
+    expect typical_gain(made, watch.loaded)?.memory_mib == truth
+  }
+}
+
+test "one odd watch names nothing, and changes no plug-in's figure" {
+  (name, mib) = each(("p0", 60), ("p1", 60), ("p3", 50), ("p5", 300))
+  expect_despite_odd_watch([own(name, mib)], ["{name} {mib} 0 0"])
+}
+
+test "one odd watch changes no shared cost or clash" {
+  expect_despite_odd_watch(
+    [sharing("p1 p4", 50), clash("p0", "p3", 25)],
+    ["p0&p3 25 0 0", "p1|p4 50 0 0"],
+  )
+}
