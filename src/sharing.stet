@@ -53,7 +53,8 @@ fn Tracer.find_overlap(edit self, metric: Metric) -> Bool {
 
   for suspect in suspects {
     overlap = Gain {}.minus(@interaction(suspect.square) catch Avoided(_) { continue })
-    if overlap.of(metric) >= least {
+    if overlap.of(metric) >= least
+        and @is_clear(overlap.of(metric), suspect.square.corners(), metric) {
       @share(suspect, overlap)
       return true
     }
@@ -70,6 +71,7 @@ fn Suspect.as_shared(self) -> Cause {
 }
 
 // The likeliest come first: those that haven't been seen to add up, and are the nearest in size.
+// Adding to a shared cost comes before starting another.
 fn Tracer.suspects(self, metric: Metric) -> List<Suspect> {
   charges = @charges(metric)
   var suspects = List<Suspect>()
@@ -80,18 +82,20 @@ fn Tracer.suspects(self, metric: Metric) -> List<Suspect> {
       if not first.cause.plugins().any(plugin => second.cause.plugins().has(plugin))
           and not @study.rules.with_needs(only(one)).has(other)
           and not @study.rules.with_needs(only(other)).has(one)
-          and not @has_found(suspect.as_shared()) {
+          and not @found.any(cost => cost.cause == suspect.as_shared()) {
         suspects.push(suspect)
       }
     }
   }
 
-  suspects.sorted_by(
-    suspect => (
+  suspects.sorted_by(suspect => {
+    (one, other) = (suspect.first.gain.of(metric), suspect.second.gain.of(metric))
+    (
       @have_added_up(suspect.square.plugins, metric),
-      (suspect.first.gain.of(metric) - suspect.second.gain.of(metric)).abs(),
+      max((one - other).abs() - metric.tolerance(max(one, other)), 0.0),
+      -suspect.as_shared().plugins().size,
     )
-  )
+  })
 }
 
 // The plug-in that can best stand for a cost, since it has the least besides.
@@ -118,23 +122,21 @@ fn Tracer.share(edit self, suspect: Suspect, overlap: Gain) {
     metric => max(min(overlap.of(metric), min(first.gain.of(metric), second.gain.of(metric))), 0.0)
   )
 
-  for edit cost in @found {
-    if cost.cause == first.cause or cost.cause == second.cause {
-      cost.gain = without_noise(cost.gain.minus(moved), moved)
-    }
-  }
+  // What's left of a cost may be only the noise in what was taken from it.
+  left = [first, second].map(cost => SlowCost {
+    cause: cost.cause,
+    gain: @without_noise(cost.gain.minus(moved), moved, suspect.square),
+  })
 
-  @found.push(SlowCost { cause: suspect.as_shared(), gain: moved })
+  @found.retain(cost => cost.cause != first.cause and cost.cause != second.cause)
+  @found.append(left + [SlowCost { cause: suspect.as_shared(), gain: moved }])
 }
 
-// What's left of a cost may be only the noise in what was taken from it.
-fn without_noise(left: Gain, taken: Gain) -> Gain {
-  Gain.by(metric => {
-    noise = min(metric.tolerance(taken.of(metric)), metric.threshold)
-    if left.of(metric).abs() < noise and taken.of(metric) >= metric.faintest {
-      0.0
-    } else {
-      left.of(metric)
-    }
-  })
+fn Tracer.without_noise(self, left: Gain, taken: Gain, square: Square) -> Gain {
+  kept = Metric.all.filter(
+    metric => taken.of(metric) < metric.faintest
+      or (left.of(metric) >= metric.threshold
+        and @is_clear(left.of(metric), square.corners(), metric))
+  )
+  Gain.by(metric => if kept.has(metric) { left.of(metric) } else { 0.0 })
 }

@@ -8,8 +8,9 @@ import ./watch_plan
 import ./watches { Watch }
 
 // `late` is what it gains over a watch, and when it fails in one. In the watch numbered
-// `odd_watch`, counting from 1, it gains `odd_mib` more.
-pub data SlowApp { late: App, odd_watch: Int = 0, odd_mib: Int = 50 }
+// `odd_watch`, counting from 1, it gains `odd_mib` more. Its load varies by a share of
+// `cpu_jitter`.
+pub data SlowApp { late: App, odd_watch: Int = 0, odd_mib: Int = 50, cpu_jitter: F64 = 0.0 }
 
 pub fn gaining(costs: [Cost]) -> SlowApp { SlowApp { late: App { base_mib: 0, costs } } }
 
@@ -26,7 +27,10 @@ pub fn SlowApp.watch(self, loaded: Combination, edit made: List<Watch>, edit rng
   }
 
   made.push(match outcome {
-    :settled(late) => Watch { loaded, outcome: :settled(settled), late }
+    :settled(late) => {
+      cpu_percent = max(late.cpu_percent * (1.0 + @cpu_jitter * rng.normal()), 0.0)
+      Watch { loaded, outcome: :settled(settled), late: Usage { ..late, cpu_percent } }
+    }
     else => Watch { loaded, outcome }
   })
 }

@@ -13,7 +13,7 @@ import ./metrics { Metric }
 import ./rules { Combination, only }
 import ./study { Study }
 import ./trials { Tallies, repeats }
-import ./watches { Watch, as_trials, are_conclusive, gains_of, typical_gain }
+import ./watches { Watch, as_trials, are_conclusive, gains_of, spread, typical_gain }
 
 // The costs that have been found so far. Tracing is done if nothing is wanted.
 pub data Trace { costs: List<SlowCost>, wanted: Combination? }
@@ -130,7 +130,9 @@ fn Tracer.expected(self, loaded: Combination) -> Gain {
 // Looks for causes of at least `least`, until less than `goal` is left in the gap.
 fn Tracer.trace_gap(edit self, gap: Gap, metric: Metric, goal: F64, least: F64) {
   var dead_ends = List<Gap>()
-  while @rise(gap).of(metric) >= goal and @first_step(gap, metric, least, dead_ends) is some(step) {
+  while @rise(gap).of(metric) >= goal
+      and @rises_clearly(gap, metric)
+      and @first_step(gap, metric, least, dead_ends) is some(step) {
     if not @explain(step, metric) { dead_ends.push(step) }
   }
 }
@@ -168,6 +170,7 @@ fn Tracer.explain(edit self, step: Gap, metric: Metric) -> Bool {
   }
 
   if is_own { return true }
+  if not @rises_clearly(step, metric) { return false }
 
   // It takes something else that was loaded, so the rest are halved while the plug-in stays.
   with_rest = Gap { low: alone, high: step.high }
@@ -214,21 +217,43 @@ fn Tracer.interaction(self, square: Square) -> Gain {
   @rise(square.with_other).minus(@rise(square.without_other))
 }
 
-// Adds a new cost if it's shown twice. The combinations that measured it are watched again, unless
-// the search has already shown it a second time.
-fn Tracer.accept(edit self, cost: SlowCost, measured: [Combination], metric: Metric) -> Bool {
-  if cost.gain.of(metric) < metric.faintest or @has_found(cost.cause) { return false }
+// Adds a cost if it's shown twice. The combinations that measured it are watched again, unless the
+// search has already shown it a second time.
+fn Tracer.accept(edit self, more: SlowCost, measured: [Combination], metric: Metric) -> Bool {
+  had = @found.first_where(cost => cost.cause == more.cause)?.gain else Gain {}
+  if more.gain.of(metric) < metric.faintest or had.of(metric) != 0.0 { return false }
+
+  cost = SlowCost { cause: more.cause, gain: had.plus(more.gain) }
   shown = Evidence { rules: @study.rules, made: @made, proposed: @found }
   if Metric.all.any(other => shown.is_lacking(cost, other)) {
     for loaded in measured { @make_sure(loaded) }
   }
 
-  if shown.is_lacking(cost, metric) { return false }
+  if shown.is_lacking(cost, metric) or not @is_clear(cost.gain.of(metric), measured, metric) {
+    return false
+  }
+
+  @found.retain(other => other.cause != cost.cause)
   @found.push(cost)
   true
 }
 
-fn Tracer.has_found(self, cause: Cause) -> Bool { @found.any(cost => cost.cause == cause) }
+// A small difference between large, noisy figures can be shown twice by chance. So it takes three
+// watches of each combination that measured it, and has to stand clear of how they vary.
+fn Tracer.is_clear(self, amount: F64, measured: [Combination], metric: Metric) -> Bool {
+  gains = measured.map(loaded => gains_of(@made, loaded))
+  spreads = gains.map(of_one => spread(of_one, metric))
+  widest = max(spreads.max() else 0.0, spread(gains_of(@made, @study.in_use), metric))
+  is_large = gains.all(of_one => of_one.all(gain => amount >= metric.tolerance(gain.of(metric))))
+  if is_large or amount >= metric.faintest + 8.0 * widest { return true }
+
+  for loaded in measured { @want(loaded, 3) }
+  amount >= metric.faintest + spreads.sum() / 2.0
+}
+
+fn Tracer.rises_clearly(self, gap: Gap, metric: Metric) -> Bool {
+  @is_clear(@rise(gap).of(metric), [gap.low, gap.high], metric)
+}
 
 // How much more the gap's high end gains than its low end, beyond the costs that have been found.
 fn Tracer.rise(self, gap: Gap) -> Gain { @unexplained(gap.high).minus(@unexplained(gap.low)) }

@@ -108,6 +108,8 @@ test "a plug-in can share several costs" {
     == ["p0|p1 40 0 0", "p0|p2 40 0 0"]
   expect found(numbered(6), gaining([sharing("p0 p1 p2", 15), sharing("p0 p1", 25)]))
     == ["p0|p1 25 0 0", "p0|p1|p2 15 0 0"]
+  expect found(numbered(6), gaining([sharing("p0 p1 p2", 10), own("p0", 10)]))
+    == ["p0 10 0 0", "p0|p1|p2 10 0 0"]
 }
 
 test "two can share memory and clash in their load" {
@@ -181,4 +183,25 @@ test "one odd watch changes no shared cost or clash" {
     [sharing("p1 p4", 50), clash("p0", "p3", 25)],
     ["p0&p3 25 0 0", "p1|p4 50 0 0"],
   )
+}
+
+test "a noisy load gets no other plug-in named" {
+  costs = [
+    own("p1", 60),
+    Cost { plugins: ["p3"], cpu: 15.0 },
+    Cost { plugins: ["p0", "p4"], cpu: 9.0 },
+  ]
+  app = SlowApp { late: App { base_mib: 20, costs, noise: 0.3 }, cpu_jitter: 0.05 }
+  expect found(numbered(6), app, seed: each(1..=40)).map(cost => copy cost.cut(' ').0)
+    == ["p0|p4", "p1", "p3"]
+}
+
+test "a small cost is found on top of a high load that's steady" {
+  costs = [Cost { plugins: [], at_least: 0, cpu: 60.0 }, Cost { plugins: ["p4"], cpu: 3.0 }]
+  expect found(numbered(6), SlowApp { late: App { costs }, cpu_jitter: 0.003 }) == ["p4 0 0 3"]
+}
+
+test "small own costs beside a shared one are named if they add up" {
+  expect found(numbered(6), gaining([sharing("p1 p4", 40), own("p1", 4), own("p4", 4)]))
+    == ["p1 4 0 0", "p1|p4 40 0 0"]
 }

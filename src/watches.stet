@@ -58,12 +58,19 @@ pub proof fn failure_changes_no_gain(
 
 // The figures that are near the middle one, or near the lower of two. An application can do
 // something of its own in one watch, so an odd one out is left out.
-pub fn agreeing(gains: [Gain], metric: Metric) -> List<F64> {
+fn agreeing(gains: [Gain], metric: Metric) -> List<F64> {
   require gains.size > 0
 
   figures = gains.map(gain => gain.of(metric)).sorted_by(figure => figure)
   middle = figures[(figures.size - 1) / 2]
   figures.filter(figure => (figure - middle).abs() <= metric.tolerance(middle))
+}
+
+// How far the figures that agree are from each other.
+pub fn spread(gains: [Gain], metric: Metric) -> F64 {
+  if gains.is_empty() { return 0.0 }
+  figures = agreeing(gains, metric)
+  figures[figures.size - 1] - figures[0]
 }
 
 // Whether two watches agree, or a third has had the casting vote.
