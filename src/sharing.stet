@@ -6,24 +6,30 @@
 part of tracing
 
 // Looks for what's still gained without the plug-ins that have been charged.
-fn Tracer.find_sharers(edit self, metric: Metric) {
-  charges = @charges(metric)
-  least = @least_to_share(metric) else return
-  charged = @charged(metric)
+fn Tracer.find_sharers(edit self, metrics: [Metric]) {
+  charges = metrics.flat_map(metric => @charges(metric))
+  if charges.is_empty() { return }
 
-  // Leaving them all out at once takes the fewest watches. But what's left may fail, or lack a
-  // sharer that needs one of them.
-  has_lasted = @trace_without(charged.union(@baffling), metric, least)
-  if has_lasted and @study.rules.allows(@study.in_use.difference(charged)) { return }
+  // Leaving them all out at once takes the fewest watches. But what's left may need one of them, or
+  // may fail.
+  left_out = @plugins_of(charges).union(@baffling)
+  rest = @study.rules.with_needs(@study.in_use.difference(left_out))
+  has_lasted = @trace_rest(rest, metrics)
   for cost in charges {
-    _ = @trace_without(Set.of(cost.cause.plugins()), metric, least)
+    if not has_lasted or cost.cause.applies_to(rest) {
+      _ = @trace_rest(@study.rules.without(@study.in_use, Set.of(cost.cause.plugins())), metrics)
+    }
   }
 }
 
-// Returns false if what's left of the set in use keeps failing.
-fn Tracer.trace_without(edit self, left_out: Combination, metric: Metric, least: F64) -> Bool {
-  rest = Gap { low: Set(), high: @study.rules.without(@study.in_use, left_out) }
-  @trace_gap(rest, metric, least, least) catch Avoided(_) { return false }
+// Returns false if the combination keeps failing.
+fn Tracer.trace_rest(edit self, loaded: Combination, metrics: [Metric]) -> Bool {
+  rest = Gap { low: Set(), high: loaded }
+  for metric in metrics {
+    least = @least_to_share(metric) else continue
+    @trace_gap(rest, metric, least, least) catch Avoided(_) { return false }
+  }
+
   true
 }
 
@@ -32,9 +38,9 @@ fn Tracer.charges(self, metric: Metric) -> List<SlowCost> {
   @found.filter(cost => cost.cause is not :clash(_) and cost.gain.of(metric) >= metric.faintest)
 }
 
-// The plug-ins that have those costs, with the rest of their combined groups.
-fn Tracer.charged(self, metric: Metric) -> Combination {
-  named = @charges(metric).flat_map(cost => cost.cause.plugins())
+// The plug-ins that have these costs, with the rest of their combined groups.
+fn Tracer.plugins_of(self, costs: [SlowCost]) -> Combination {
+  named = costs.flat_map(cost => cost.cause.plugins())
   @study.in_use.filter(name => named.any(plugin => @study.rules.are_inseparable(plugin, name)))
 }
 
@@ -47,9 +53,7 @@ fn Tracer.find_overlap(edit self, metric: Metric) -> Bool {
   suspects = @suspects(metric)
   if suspects.is_empty() { return false }
   least = @least_to_share(metric) else panic("the suspects have been charged")
-  all = Gap { low: Set(), high: @study.rules.with_needs(@charged(metric)) }
-  unexplained = @rise(all) catch Avoided(_) { @rise(Gap { low: Set(), high: @study.in_use }) }
-  if unexplained.of(metric) > -least { return false }
+  if not @is_overcharged(metric, least) { return false }
 
   for suspect in suspects {
     overlap = Gain {}.minus(@interaction(suspect.square) catch Avoided(_) { continue })
@@ -61,6 +65,14 @@ fn Tracer.find_overlap(edit self, metric: Metric) -> Bool {
   }
 
   false
+}
+
+// In the set in use, a cost that's untraced can make up for one that's counted twice. So the
+// charged plug-ins are watched by themselves too.
+fn Tracer.is_overcharged(self, metric: Metric, least: F64) -> Bool {
+  if @rise(Gap { low: Set(), high: @study.in_use }).of(metric) <= -least { return true }
+  charged = Gap { low: Set(), high: @study.rules.with_needs(@plugins_of(@charges(metric))) }
+  (@rise(charged) catch Avoided(_) { return false }).of(metric) <= -least
 }
 
 // Two costs that may be partly the same one, and the watches that would tell.
@@ -91,7 +103,7 @@ fn Tracer.suspects(self, metric: Metric) -> List<Suspect> {
   suspects.sorted_by(suspect => {
     (one, other) = (suspect.first.gain.of(metric), suspect.second.gain.of(metric))
     (
-      @have_added_up(suspect.square.plugins, metric),
+      @have_added_up(suspect, metric),
       max((one - other).abs() - metric.tolerance(max(one, other)), 0.0),
       -suspect.as_shared().plugins().size,
     )
@@ -105,11 +117,11 @@ fn Tracer.plainest_of(self, cost: SlowCost, metric: Metric) -> Text {
     else panic("a cost that's found has plug-ins")
 }
 
-// Whether a watch with these plug-ins has gained as much as the costs that were found would have
-// it.
-fn Tracer.have_added_up(self, plugins: [Text], metric: Metric) -> Bool {
+// Whether a watch that paid both costs has gained as much as was expected.
+fn Tracer.have_added_up(self, suspect: Suspect, metric: Metric) -> Bool {
   @made.any(
-    watch => plugins.all(plugin => watch.loaded.has(plugin))
+    watch => suspect.first.cause.applies_to(watch.loaded)
+      and suspect.second.cause.applies_to(watch.loaded)
       and watch.gain() is some(gain)
       and gain.minus(@expected(watch.loaded)).of(metric) > -metric.threshold
   )

@@ -66,7 +66,7 @@ fn Tracer.run(edit self) {
     }
 
     for metric in Metric.all { @trace_gap(whole, metric, metric.threshold, metric.faintest) }
-    for metric in traced { @find_sharers(metric) }
+    @find_sharers(traced)
     if @found.size > count { continue }
 
     for metric in traced {
@@ -91,7 +91,7 @@ fn Tracer.double_check(self, untraced: Gain) {
 
   // A watch of named plug-ins alone can't look odd, since their costs were measured by it.
   adds_up = Metric.all.all(metric => untraced.of(metric).abs() < metric.threshold)
-  named = @study.rules.with_needs(Set.of(@found.flat_map(cost => cost.cause.plugins())))
+  named = @study.rules.with_needs(@plugins_of(@found))
   for watch in @made {
     gain = watch.gain() else continue
     if not @study.in_use.has_all(watch.loaded) or not @study.rules.allows(watch.loaded) { continue }

@@ -1,3 +1,4 @@
+import random
 import ./pretend { App, Cost, Hidden, Spell, needs, own, study_of }
 import ./slow_pretend { SlowApp, gaining }
 
@@ -204,4 +205,43 @@ test "a small cost is found on top of a high load that's steady" {
 test "small own costs beside a shared one are named if they add up" {
   expect found(numbered(6), gaining([sharing("p1 p4", 40), own("p1", 4), own("p4", 4)]))
     == ["p1 4 0 0", "p1|p4 40 0 0"]
+}
+
+type Kind = own | shared | clash
+
+data Drawn { kind: Kind, metric: Metric, is_larger: Bool }
+
+test "any three causes of one or two plug-ins among forty are found within fifty watches" (
+  causes: [Drawn; 3],
+  seed: Int,
+) {
+  set_time_limit(120s)
+  study = numbered(40)
+  var names = copy study.plugins, rng = random.new(seed)
+  rng.shuffle(edit names)
+
+  var costs = List<Cost>(), expected = List<Text>()
+  for at, cause in causes {
+    plugins = names[2 * at..][..if cause.kind is :own { 1 } else { 2 }].sorted()
+    amounts = Metric.all.map(metric => if metric != cause.metric {
+      0
+    } else if cause.is_larger {
+      30
+    } else {
+      6
+    })
+
+    costs.push(Cost {
+      plugins,
+      at_least: if cause.kind is :clash { 2 } else { 1 },
+      mib: amounts[0],
+      threads: amounts[1],
+      cpu: F64(amounts[2]),
+    })
+
+    figures = amounts.map(amount => "{amount}").join(" ")
+    expected.push("{plugins.join(if cause.kind is :shared { "|" } else { "&" })} {figures}")
+  }
+
+  expect found(study, gaining(costs), most: 50) == expected.sorted()
 }
