@@ -29,7 +29,7 @@ pub fn Cause.plugins(self) -> List<Text> {
 }
 
 // How many times a cost counts towards what's saved by going from one combination to another.
-fn Cause.times_saved(self, before: Combination, after: Combination) -> Int {
+pub fn Cause.times_saved(self, before: Combination, after: Combination) -> Int {
   claim -1 <= result <= 1
   claim if self is :shared(plugins) {
     (result == 1)

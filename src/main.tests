@@ -4,6 +4,7 @@ import ./pretend { App, Cost, Hidden, Spell, needs, own }
 import ./settling { Usage, max_cpu_percent }
 import ./slow_pretend
 import ./trials { Trial }
+import ./watches { Watch }
 
 const study_text = """
   launch app --on=\{loaded}
@@ -553,15 +554,43 @@ test "watch launches nothing without a finished run in which the set in use sett
   })
 }
 
+fn write_watched(made: [Watch]) {
+  parsed = study.parse(six_text())
+  lines = six_app().planned_trials(parsed).map(trial => record.line_for(parsed, trial))
+    + made.map(watch => record.line_for_watch(parsed, watch))
+  write_file("study", six_text())
+  write_file("record", lines.join(""))
+}
+
 test "watch launches nothing once it's finished, and prints the report" with scenarios {
   with_tool(() => {
-    parsed = study.parse(six_text())
-    watches = slow_pretend.gaining([own("fonts", 60)]).planned_watches(parsed)
-    lines = six_app().planned_trials(parsed).map(trial => record.line_for(parsed, trial))
-      + watches.map(watch => record.line_for_watch(parsed, watch))
-    write_file("study", six_text())
-    write_file("record", lines.join(""))
+    write_watched(slow_pretend.gaining([own("fonts", 60)]).planned_watches(study.parse(six_text())))
     expect report_text().contains("\nSlow costs over 2m  ")
     expect run_command("watch study record") == CommandResult { stdout: report_text() }
+  })
+}
+
+test "with another watch time, every answer is as it was without watches" with scenarios {
+  with_tool(() => {
+    write_watched([])
+    before = report_text() + savings_for("fonts")
+    write_watched(slow_pretend.gaining([own("fonts", 60)]).planned_watches(study.parse(six_text())))
+    expect savings_for("fonts").contains("\n  Memory gained MiB  60.0\n")
+    write_file("study", "{six_text()}watch 8s")
+    expect report_text() + savings_for("fonts") == before
+    expect run_command("run study record") == CommandResult { stdout: report_text() }
+  })
+}
+
+test "a report survives any change to a watched study" with scenarios {
+  with_tool(() => {
+    costs = [own("fonts", 60), Cost { plugins: ["sync", "lines"], mib: 40 }]
+    write_watched(slow_pretend.gaining(costs).planned_watches(study.parse(six_text())))
+    line =
+      each("fonts unused", "fonts needs lines", "fonts excludes sync", "other", "fonts\nplugin new")
+    write_file("study", six_text().replace("plugin fonts", "plugin {line}"))
+    expect report_text().contains("\nSlow costs over 2m  ")
+    expect run_command("savings study record tones").exit_code
+      == if line.contains("excludes") { 2 } else { 0 }
   })
 }

@@ -59,7 +59,14 @@ pub fn savings(study: Study, record: Record, unwanted: Combination) -> Text {
   remaining = removal.remaining_culprits.map(
     culprit => "The application would still fail with {listed(study, culprit)}.\n"
   )
-  paragraphs([answer, remaining.join(""), cautions(findings, record)])
+  left = study.in_use.difference(removal.removed)
+  avoided: Text = if removal.saving is :expected(_, _) {
+    slow_report.savings(findings.diagnosis.study, record.watches, left)
+  } else {
+    ""
+  }
+
+  paragraphs([answer, remaining.join(""), cautions(findings, record), avoided])
 }
 
 fn paragraphs(texts: [Text]) -> Text { texts.filter(text => not text.is_empty()).join("\n") }

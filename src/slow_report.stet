@@ -4,6 +4,7 @@ import ./costs { Cause }
 import ./gain { Gain }
 import ./metrics { Metric }
 import ./report
+import ./rules { Combination }
 import ./slow_costs { SlowCosts }
 import ./study { Study }
 import ./trials { Tallies }
@@ -18,6 +19,24 @@ pub fn costs(study: Study, made: [Watch]) -> List<Text> {
     failures(study, made),
     if slow.is_finished { "" } else { "Watching isn't finished. Run watch again to carry on.\n" },
   ]
+}
+
+// What watches add to the figures for a removal that leaves these plug-ins.
+pub fn savings(study: Study, made: [Watch], left: Combination) -> Text {
+  slow = SlowCosts(study, made)
+  if not slow.is_finished { return "" }
+
+  avoided = slow.avoided_with(left)
+  rows: List<List<Text>> =
+    Metric.all.map(metric => ["  {title(metric)}", report.figure(avoided.gain.of(metric))])
+  var text = "Over {length(study.watch_time)}, it's expected to avoid:\n"
+  text.add(unicode.format_table(rows, [:left, :right]))
+  if not avoided.is_watched {
+    text.add("That wasn't watched directly, so it's only a prediction.\n")
+  }
+
+  if slow.leaves_untraced() { text.add("Some slow costs weren't traced.\n") }
+  text
 }
 
 table title(metric: Metric) -> Str {

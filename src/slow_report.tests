@@ -150,3 +150,93 @@ test "shared costs and clashes are worded as such, with their plug-ins in the st
   expect causes(study, record_of(study, joint_app()))
     == ["both tones, lines 25.0", "any of sync, autosave 40.0"]
 }
+
+// What the watches add to the end of the answer.
+fn added_to_saving(study: Study, record: Record, names: Str) -> Text {
+  unwanted = Set.of(names.words().map(name => copy name))
+  before = report.savings(study, Record { trials: record.trials }, unwanted)
+  report.savings(study, record, unwanted).strip_prefix(before) else panic("the rest has changed")
+}
+
+fn avoided_mib(study: Study, record: Record, names: Str) -> F64? {
+  added_to_saving(study, record, names).lines().get(2)?.words().last()?.to_float()
+}
+
+const prediction = "That wasn't watched directly, so it's only a prediction.\n"
+
+test "a saving ends with what it avoids, and says if that's only a prediction" {
+  study = study_of(six)
+  record = record_of(study, studio_app())
+  of_fonts = """
+
+    Over 2m, it's expected to avoid:
+      Memory gained MiB  60.0
+      Threads gained      0.0
+      Average CPU %       0.0
+
+    """
+  of_all = """
+
+    Over 2m, it's expected to avoid:
+      Memory gained MiB  68.0
+      Threads gained      4.0
+      Average CPU %      15.0
+
+    """
+  expect added_to_saving(study, record, "fonts") == of_fonts + prediction
+  expect added_to_saving(study, record, six.join(" ")) == of_all
+}
+
+test "a shared cost is avoided when its last plug-in goes, and a clash when its first does" {
+  study = study_of(six)
+  record = record_of(study, joint_app())
+  for unwanted in pretend.subsets(six)[1..] {
+    shared = if unwanted.has("sync") and unwanted.has("autosave") { 40.0 } else { 0.0 }
+    clash = if unwanted.has("tones") or unwanted.has("lines") { 25.0 } else { 0.0 }
+    names = unwanted.keys().join(" ")
+    expect avoided_mib(study, record, names) == shared + clash
+
+    is_watched = record.watches.any(watch => watch.loaded == study.in_use.difference(unwanted))
+    expect added_to_saving(study, record, names).ends_with(prediction) == not is_watched
+  }
+}
+
+test "a removal avoids what goes with it, and has no slow figures if it would fail" {
+  (study, record) = (needy_study(), needy_record())
+  expect avoided_mib(study, record, "brushes") == 0.0 and avoided_mib(study, record, "host") == 30.0
+  expect avoided_mib(study, record, "lettering") == 60.0
+  expect added_to_saving(study, record, "tones") == ""
+}
+
+test "a saving stays as it was until watching is finished" {
+  study = study_of(six)
+  record = record_of(study, studio_app())
+  for count in 0..record.watches.size {
+    partial = Record { trials: record.trials, watches: record.watches[..count] }
+    expect added_to_saving(study, partial, "fonts") == ""
+  }
+}
+
+test "a failed watch of what's left avoids nothing more, and is no direct watch" {
+  study = study_of(six)
+  var record = record_of(study, studio_app())
+  before = added_to_saving(study, record, "fonts")
+  record.watches.push(Watch {
+    loaded: study.in_use.filter(name => name != "fonts"),
+    outcome: :crashed("boom"),
+  })
+
+  expect added_to_saving(study, record, "fonts") == before
+}
+
+test "a saving says when slow costs weren't traced, and counts them if it was watched" {
+  study = study_of(six)
+  untraced = "Some slow costs weren't traced.\n"
+  record = record_of(study, gaining([Cost { plugins: six[..3], at_least: 3, mib: 30 }]))
+  expect added_to_saving(study, record, "fonts").ends_with(prediction + untraced)
+  expect added_to_saving(study, record, six.join(" ")).ends_with(" 0.0\n" + untraced)
+  expect avoided_mib(study, record, six.join(" ")) == 30.0
+
+  offset = record_of(study, gaining([own("fonts", 60), own("lines", -20)]))
+  expect added_to_saving(study, offset, "fonts").ends_with(untraced)
+}
