@@ -33,9 +33,13 @@ fn Tracer.trace_rest(edit self, loaded: Combination, metrics: [Metric]) -> Bool 
   true
 }
 
-// The own and shared costs that have been found in this metric.
+// The own and shared costs that have been found in this metric. A small figure beside a large one,
+// such as the work of loading the memory, is too noisy to follow by itself.
 fn Tracer.charges(self, metric: Metric) -> List<SlowCost> {
-  @found.filter(cost => cost.cause is not :clash(_) and cost.gain.of(metric) >= metric.faintest)
+  @found.filter(cost => {
+    least = if cost.gain.over_threshold().is_empty() { metric.faintest } else { metric.threshold }
+    cost.cause is not :clash(_) and cost.gain.of(metric) >= least
+  })
 }
 
 // The plug-ins that have these costs, with the rest of their combined groups.

@@ -197,6 +197,16 @@ test "a noisy load gets no other plug-in named" {
     == ["p0|p4", "p1", "p3"]
 }
 
+test "the small load of taking memory isn't taken to be shared with a large one" {
+  costs = [
+    Cost { plugins: ["p1"], mib: 60, cpu: 1.4 },
+    Cost { plugins: ["p3"], cpu: 15.0 },
+    Cost { plugins: ["p1", "p3"], at_least: 2, cpu: -1.4 },
+  ]
+
+  expect found(numbered(6), gaining(costs)) == ["p1 60 0 1", "p3 0 0 15"]
+}
+
 test "a small cost is found on top of a high load that's steady" {
   costs = [Cost { plugins: [], at_least: 0, cpu: 60.0 }, Cost { plugins: ["p4"], cpu: 3.0 }]
   expect found(numbered(6), SlowApp { late: App { costs }, cpu_jitter: 0.003 }) == ["p4 0 0 3"]
