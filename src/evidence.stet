@@ -36,6 +36,21 @@ spec fn shows(
     and high.of(metric) - low.of(metric) >= 0.75 * amount
 }
 
+spec fn shows_at(
+  rules: Rules,
+  made: [Watch],
+  more: Int,
+  less: Int,
+  plugin: Text,
+  metric: Metric,
+  amount: F64,
+) -> Bool {
+  opaque
+  0 <= more < made.size
+    and 0 <= less < made.size
+    and shows(rules, made[more], made[less], plugin, metric, amount)
+}
+
 // No watch is used for both showings.
 spec fn shows_twice(
   rules: Rules,
@@ -44,11 +59,11 @@ spec fn shows_twice(
   metric: Metric,
   amount: F64,
 ) -> Bool {
-  any more in 0..made.size, less in 0..made.size, more_again in 0..made.size, less_again in 0..made.size {
+  any more: Int, less: Int, more_again: Int, less_again: Int {
     more != more_again
       and less != less_again
-      and shows(rules, made[more], made[less], plugin, metric, amount)
-      and shows(rules, made[more_again], made[less_again], plugin, metric, amount)
+      and shows_at(rules, made, more, less, plugin, metric, amount)
+      and shows_at(rules, made, more_again, less_again, plugin, metric, amount)
   }
 }
 
@@ -96,11 +111,21 @@ fn Evidence.is_shown_twice(self, cost: SlowCost, plugin: Text, metric: Metric) -
     shows_twice(@rules, @made, plugin, metric, cost.gain.of(metric))
   }
 
+  spec amount = cost.gain.of(metric)
   var showings = List<(Int, Int)>()
   for more, with_it in @made {
+    invariant every pair in showings {
+      shows_at(@rules, @made, pair.0, pair.1, plugin, metric, amount)
+    }
+
     if not with_it.loaded.has(plugin) { continue }
     for less, without_it in @made {
+      invariant every pair in showings {
+        shows_at(@rules, @made, pair.0, pair.1, plugin, metric, amount)
+      }
+
       if not @is_showing(with_it, without_it, cost, plugin, metric) { continue }
+      prove shows_at(@rules, @made, more, less, plugin, metric, amount)
       if showings.any(earlier => earlier.0 != more and earlier.1 != less) { return true }
       showings.push((more, less))
     }
