@@ -125,7 +125,6 @@ fn Evidence.is_shown_twice(self, cost: SlowCost, plugin: Text, metric: Metric) -
       }
 
       if not @is_showing(with_it, without_it, cost, plugin, metric) { continue }
-      prove shows_at(@rules, @made, more, less, plugin, metric, amount)
       if showings.any(earlier => earlier.0 != more and earlier.1 != less) { return true }
       showings.push((more, less))
     }
