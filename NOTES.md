@@ -1,7 +1,7 @@
 # Notes
 
 ## Open questions
-- Should forty plug-ins with three causes take fifty watches at most even if many of them share a cost? Rule 12 needs watches of each one that's named, so it can't. Rule 12 wins, and fifty holds for causes of one or two plug-ins.
+- Should forty plug-ins with three causes take fifty watches at most even if many of them share a cost? Rule 12 needs watches of each one that's named, so it can't, and rule 12 wins. Fifty is met for causes of one or two plug-ins. Needs among those who share a cost, failed watches and noise can each take it higher.
 
 ## Rules that must always hold
 1. My application is never launched with a plug-in that lacks one it needs, or with two that exclude each other.
@@ -48,7 +48,8 @@ Every rule for trials holds for watches too, and watches change no trial's figur
 - Watches that no longer fit the study go unused without a word, and aren't counted among the unused trials.
 - If two watches of a combination disagree, a third is made, and the odd one out is ignored. Until then the lower counts.
 - A cause below the thresholds is looked for while the rest adds up to one, but not below 1.5 MiB, one thread or one point of CPU. A cost that takes three plug-ins at once, or is less than nothing, stays in `(not traced)`.
-- A combination is no longer watched once it has two more strikes than finished watches. After two failed watches in a row, and before one is repeated, a watch has no plug-ins.
+- Rows of slow costs are in the order of their first plug-ins, whatever their kind. A figure that wasn't shown twice reads 0 in its row, and stays in `(not traced)`.
+- A combination is no longer watched once it has two more strikes than finished watches, unless it's the set in use or no plug-ins. After two failed watches in a row, and before one is repeated, a watch has no plug-ins.
 - A plug-in that can't last a watch by itself is named for all that it adds to a combination that can.
 - What a removal avoids is the difference between the watches of the set in use and of what's left, if both have finished one. Otherwise it's the sum of the rows that would go.
 - `Some slow costs weren't traced.` is also added if the named rows come to a threshold more than the set in use has.

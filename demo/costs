@@ -17,3 +17,7 @@ old-scanner                 crash
 # Three plug-ins start the same scripting runtime, and two keep waking each other.
 speed-lines|auto-panels|cloud-sync  memory 90
 cloud-sync&screentones              cpu 15
+
+# These come too late for a trial to see.
+fonts                       after 4 memory 60
+auto-panels                 after 4 threads 3

@@ -3,6 +3,7 @@ launch python3 demo/app.py demo/costs {each}
 # The stand-in starts at once. A real application needs longer, as the defaults allow.
 warmup 500ms
 window 1s
+watch 5s
 
 plugin brushes
 plugin screentones needs brushes
