@@ -28,8 +28,8 @@ def first_gain(costs):
     return slow_rows(report)["(the application)"]
 
 
-expect_gain(first_gain("* after 2 memory 60\n* after 2 threads 4"), [60, 4, 0])
-expect_gain(first_gain("* after 2 memory 50\n* after 2.5 free"), [0, 0, 0])
+expect_gain(first_gain("* after 2 memory 12\n* after 2 threads 4"), [12, 4, 0])
+expect_gain(first_gain("* after 2 memory 12\n* after 2.5 free"), [0, 0, 0])
 expect_gain(first_gain("* after 2 errand 0.45"), [0, 0, 15])
 expect_gain(first_gain("* careless\n* after 2 errand 0.45"), [0, 0, 15])
 
