@@ -1,7 +1,7 @@
 # Notes
 
 ## Open questions
-- Should forty plug-ins with three causes take fifty watches at most even if many of them share a cost? Rule 12 needs watches of each one that's named, so it can't, and rule 12 wins. Fifty is met for causes of one or two plug-ins. Needs among those who share a cost, failed watches and noise can each take it higher.
+None.
 
 ## Rules that must always hold
 1. My application is never launched with a plug-in that lacks one it needs, or with two that exclude each other.
