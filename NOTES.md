@@ -17,6 +17,8 @@ None.
 11. Ctrl-C never leaves any of the application running.
 12. A plug-in is named for a slow cost only if watches with and without just it, or its combined group, have shown that cost twice.
 13. A watch that fails or is cut short never makes anything look cheap.
+14. Every figure in `rank`'s table is the one that `savings` gives for the same removal.
+15. `rank` launches nothing and changes no file.
 
 Every rule for trials holds for watches too, and watches change no trial's figure, blame or need.
 
@@ -53,3 +55,7 @@ Every rule for trials holds for watches too, and watches change no trial's figur
 - A plug-in that can't last a watch by itself is named for all that it adds to a combination that can.
 - What a removal avoids is the difference between the watches of the set in use and of what's left, if both have finished one. Otherwise it's the sum of the rows that would go.
 - `Some slow costs weren't traced.` is also added if the named rows come to a threshold more than the set in use has.
+- `rank` joins plug-ins in a row only if they're stated to need each other. Two that were found to need each other have a row each, with `?`. A joined row's place in a tie is that of its first plug-in.
+- `(together)` is one removal of all the plug-ins shown, including those whose rows have `?`.
+- `rank`'s remarks name the rows that weren't measured or watched directly, as rule 10 asks. A remark that several rows have is made once, and none is made for a row that `--top` left out.
+- `rank` says that no plug-in is in use before it looks at the record.
