@@ -594,3 +594,49 @@ test "a report survives any change to a watched study" with scenarios {
       == if line.contains("excludes") { 2 } else { 0 }
   })
 }
+
+// The simulated machine fails the test if any program is started.
+test "rank prints its table, and leaves the files as they were" with scenarios {
+  with_tool(() => {
+    write_studio()
+    before = (read_file("study"), read_file("record"))
+    answer = run_command("rank study record")
+    expected = """
+      Removing    Memory MiB  Threads  Idle CPU %
+      網点              32.0      1.0        20.0
+      ink + pen         12.0      0.0         0.0
+      script             2.0      1.0         0.0
+      sync               1.0      0.0        26.0
+      (together)       125.0      3.0        26.0
+
+      """
+    expect answer == CommandResult { stdout: expected }
+    expect (read_file("study"), read_file("record")) == before
+  })
+}
+
+test "rank refuses a study or a record just as savings does" with scenarios {
+  with_tool(() => {
+    write_studio(3)
+    (text, files) = each(
+      (copy studio_text, "nothing record"),
+      (copy studio_text, "study nothing"),
+      (copy studio_text, "study study"),
+      (studio_text + "\nplugin", "study record"),
+      (studio_text.replace("plugin 網点", "plugin 網点 unused"), "study record"),
+      (studio_text.replace("old unused", "old excludes sync"), "study nothing"),
+    )
+    write_file("study", text)
+    refusal = run_command("savings {files} ink")
+    expect refusal.exit_code == 2 and run_command("rank {files}") == refusal
+    expect read_file("nothing") is none
+  })
+}
+
+test "rank refuses a study with nothing in use" with scenarios {
+  with_tool(() => {
+    write_files("launch app \{each}\nplugin a unused\nplugin b needs a unused", [])
+    expect run_command("rank study {each("record", "nothing")}")
+      == CommandResult { exit_code: 2, stderr: "plugcost: no plug-in is in use\n" }
+  })
+}

@@ -1,0 +1,112 @@
+import ./pretend { App, Cost, needs, own, study_of }
+import ./settling { Usage }
+
+fn finished(study: Study, app: App) -> Record { Record { trials: app.planned_trials(study) } }
+
+// The rows under the heading, with one space between cells.
+fn rows_of(answer: Str) -> List<Text> {
+  answer.cut_text("\n\n").0.lines()[1..].map(line => line.words().list().join(" "))
+}
+
+fn host_study() -> Study {
+  study_of(["lines", "brushes needs host", "host", "tones", "old unused"])
+}
+
+fn host_app() -> App {
+  host = Cost { plugins: ["host"], mib: 30, threads: 2 }
+  App { costs: [own("lines", 5), own("brushes", 15), host, own("tones", 70), own("old", 90)] }
+}
+
+test "each plug-in in use has a row, and the largest saving comes first" {
+  expected = """
+    Removing    Memory MiB  Threads  Idle CPU %
+    tones             70.0      0.0         0.0
+    host              45.0      2.0         0.0
+    brushes           15.0      0.0         0.0
+    lines              5.0      0.0         0.0
+    (together)       120.0      2.0         0.0
+
+    """
+  expect describe(host_study(), finished(host_study(), host_app())) == expected
+}
+
+test "together, a shared cost and a clash each count once" {
+  study = study_of(["sync", "backup", "tones", "lines"])
+  costs = [
+    own("sync", 10),
+    own("backup", 4),
+    Cost { plugins: ["sync", "backup"], mib: 40 },
+    own("tones", 20),
+    own("lines", 8),
+    Cost { plugins: ["tones", "lines"], at_least: 2, mib: 25 },
+  ]
+
+  expect rows_of(describe(study, finished(study, App { costs }))) == [
+    "tones 45.0 0.0 0.0",
+    "lines 33.0 0.0 0.0",
+    "sync 10.0 0.0 0.0",
+    "backup 4.0 0.0 0.0",
+    "(together) 107.0 0.0 0.0",
+  ]
+}
+
+fn panels_study() -> Study {
+  study_of(["tones", "lettering needs fonts", "fonts needs lettering", "panels"])
+}
+
+fn panels_app() -> App {
+  App {
+    costs: [own("tones", 20), own("lettering", 10), own("fonts", 20), own("panels", 12)],
+    hidden: [needs("panels", "tones")],
+  }
+}
+
+test "those that are stated to need each other share a row, and one with no figure comes last" {
+  expect rows_of(describe(panels_study(), finished(panels_study(), panels_app()))) == [
+    "lettering + fonts 30.0 0.0 0.0",
+    "panels 12.0 0.0 0.0",
+    "tones ? ? ?",
+    "(together) 62.0 0.0 0.0",
+  ]
+}
+
+test "two that were only found to need each other have a row each, with no figure" {
+  study = study_of(["a", "b"])
+  app = App { costs: [own("a", 5), own("b", 7)], hidden: [needs("a", "b"), needs("b", "a")] }
+  expect rows_of(describe(study, finished(study, app)))
+    == ["a ? ? ?", "b ? ? ?", "(together) 12.0 0.0 0.0"]
+}
+
+// Each combination's trials, with no noise, of plug-ins that take these many KiB.
+fn exact_record(study: Study, kib: [Int]) -> Record {
+  var trials = App { costs: [] }.all_trials(study)
+  for edit trial in trials {
+    var memory_kib = 40 * 1024
+    for at, name in study.plugins {
+      if trial.loaded.has(name) { memory_kib += kib[at] }
+    }
+
+    trial.outcome = :settled(Usage { memory_kib, threads: 1, cpu_percent: 0.0 })
+  }
+
+  Record { trials }
+}
+
+test "rows that read the same keep the study's order" {
+  study = study_of(["c", "a", "b"])
+  hidden_kib = each(0, 20)
+  record = exact_record(study, [10 * 1024 - hidden_kib, 10 * 1024 + hidden_kib, 12 * 1024])
+  expect rows_of(describe(study, record))
+    == ["b 12.0 0.0 0.0", "c 10.0 0.0 0.0", "a 10.0 0.0 0.0", "(together) 32.0 0.0 0.0"]
+}
+
+test "a saving of less than nothing comes after one of nothing, which has no sign" {
+  study = study_of(["less", "under", "over"])
+  expect rows_of(describe(study, exact_record(study, [-3 * 1024, -20, 20])))
+    == ["under 0.0 0.0 0.0", "over 0.0 0.0 0.0", "less -3.0 0.0 0.0", "(together) -3.0 0.0 0.0"]
+}
+
+test "an empty record gives no figures, in the study's order" {
+  expect rows_of(describe(host_study(), Record {}))
+    == ["lines ? ? ?", "brushes ? ? ?", "host ? ? ?", "tones ? ? ?", "(together) ? ? ?"]
+}

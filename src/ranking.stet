@@ -1,0 +1,31 @@
+// Orders the plug-ins in use by what removing each would save.
+import ./findings { Findings, Removal }
+import ./metrics { Metric }
+import ./report
+import ./rules { Combination }
+
+// What's asked of `savings`, and its answer.
+pub data Row { unwanted: Combination, removal: Removal }
+
+// `together` is one removal of all the rows' plug-ins. Their sum would miss a shared cost, and
+// count a clash or a plug-in that needs another twice.
+pub data Ranking { rows: List<Row>, together: Row }
+
+pub fn Ranking.new(findings: Findings) -> Ranking {
+  study = findings.study
+  rows = study.groups()
+    .filter(group => study.in_use.has(group[0]))
+    .map(group => Row(findings, Set.of(group)))
+    .sorted_by(row => row.printed_mib().map(mib => -mib) else F64.infinity())
+  Ranking { rows, together: Row(findings, Set.of(rows.flat_map(row => row.unwanted.keys()))) }
+}
+
+fn Row.new(findings: Findings, unwanted: Combination) -> Row {
+  Row { unwanted, removal: findings.removal(unwanted) }
+}
+
+// Rows that read the same are tied, whatever digits the fit has beyond those.
+fn Row.printed_mib(self) -> F64? {
+  :expected(figures, _) = @removal.saving else return none
+  report.figure(figures[Int(Metric.memory)].value).to_float() else panic("a figure is a number")
+}
