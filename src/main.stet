@@ -10,6 +10,7 @@ import ./launcher { CannotRun, Interrupted }
 import ./overview
 import ./procfs
 import ./rank_report
+import ./ranking { RowCount }
 import ./record { Record }
 import ./report
 import ./rules { Combination }
@@ -38,7 +39,7 @@ type Command =
   | watch(study: cli.File, record: cli.File, WatchOptions)      // trace slow costs, and report
   | report(study: cli.File, record: cli.File)                   // show the costs
   | savings(study: cli.File, record: cli.File, plugins: Names)  // predict what removing these saves
-  | rank(study: cli.File, record: cli.File)                     // list what removing each saves
+  | rank(study: cli.File, record: cli.File, RankOptions)        // list what removing each saves
 
 data RunOptions {
   trials: TrialCount?,  // stop after N more trials
@@ -51,6 +52,12 @@ data WatchOptions {
 }
 
 WatchOptions is cli.Cli { trials as "--trials N" }
+
+data RankOptions {
+  top: RowCount?,  // keep the first N rows
+}
+
+RankOptions is cli.Cli { top as "--top N" }
 
 type TrialCount = Int where it >= 1
 type Names = List<Text> where it.size > 0
@@ -179,14 +186,14 @@ fn print_savings(study: Study, record_path: Path, names: [Text]) {
   print(report.savings(study, read_record(study, record_path), unwanted))
 }
 
-fn print_ranking(study_path: Path, record_path: Path) {
+fn print_ranking(study_path: Path, record_path: Path, options: RankOptions) {
   study = read_study(study_path)
   if study.in_use.is_empty() {
     fail Stop { exit_code: bad_input, message: "no plug-in is in use" }
   }
 
   if study.in_use_problem() is some(message) { fail Stop { exit_code: bad_input, message } }
-  print(rank_report.describe(study, read_record(study, record_path)))
+  print(rank_report.describe(study, read_record(study, record_path), options.top))
 }
 
 fn print(text: Str) { Console.print(text.trim_suffix("\n")) }
@@ -205,7 +212,8 @@ fn perform(command: Command) {
     }
     :savings(study_file, record_file, names) =>
       print_savings(read_study(study_file.path()), record_file.path(), names)
-    :rank(study_file, record_file) => print_ranking(study_file.path(), record_file.path())
+    :rank(study_file, record_file, options) =>
+      print_ranking(study_file.path(), record_file.path(), options)
   }
 }
 

@@ -640,3 +640,12 @@ test "rank refuses a study with nothing in use" with scenarios {
       == CommandResult { exit_code: 2, stderr: "plugcost: no plug-in is in use\n" }
   })
 }
+
+test "rank keeps as many rows as it's told, and at least one" with scenarios {
+  with_tool(() => {
+    write_studio()
+    expect run_command("rank study record --top 1").stdout.lines()[2].starts_with("(together)  ")
+    refusal = run_command("rank study record --top {each("0", "-1", "1.5", "")}")
+    expect refusal.exit_code == 2 and refusal.stdout == "" and refusal.stderr.contains("--top")
+  })
+}

@@ -2,17 +2,17 @@
 import unicode
 import ./findings { Findings }
 import ./metrics { Metric }
-import ./ranking { Ranking, Row }
+import ./ranking { Ranking, Row, RowCount }
 import ./record { Record }
 import ./report
 import ./study { Study }
 import ./trials { keep_rules }
 
-pub fn describe(study: Study, record: Record) -> Text {
+pub fn describe(study: Study, record: Record, top: RowCount? = none) -> Text {
   proved require study.has_plain_needs() and keep_rules(record.trials, study.rules)
 
   findings = Findings(study, record.trials)
-  ranking = Ranking(findings)
+  ranking = Ranking(findings, top)
   lines = ranking.rows.map(row => Line { label: study.names(row.unwanted).join(" + "), row })
     + [Line { label: "(together)", row: ranking.together }]
   table_of(lines)

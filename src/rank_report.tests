@@ -30,6 +30,23 @@ test "each plug-in in use has a row, and the largest saving comes first" {
   expect describe(host_study(), finished(host_study(), host_app())) == expected
 }
 
+test "only the top rows are kept, and together is just for those" {
+  record = finished(host_study(), host_app())
+  expect rows_of(describe(host_study(), record, top: 3)) == [
+    "tones 70.0 0.0 0.0",
+    "host 45.0 2.0 0.0",
+    "brushes 15.0 0.0 0.0",
+    "(together) 115.0 2.0 0.0",
+  ]
+  expect rows_of(describe(host_study(), record, top: 2))
+    == ["tones 70.0 0.0 0.0", "host 45.0 2.0 0.0", "(together) 115.0 2.0 0.0"]
+  expect rows_of(describe(host_study(), record, top: 1))
+    == ["tones 70.0 0.0 0.0", "(together) 70.0 0.0 0.0"]
+  for top in [4, 9, Int.max_value()] {
+    expect describe(host_study(), record, top) == describe(host_study(), record)
+  }
+}
+
 test "together, a shared cost and a clash each count once" {
   study = study_of(["sync", "backup", "tones", "lines"])
   costs = [
@@ -98,6 +115,8 @@ test "rows that read the same keep the study's order" {
   record = exact_record(study, [10 * 1024 - hidden_kib, 10 * 1024 + hidden_kib, 12 * 1024])
   expect rows_of(describe(study, record))
     == ["b 12.0 0.0 0.0", "c 10.0 0.0 0.0", "a 10.0 0.0 0.0", "(together) 32.0 0.0 0.0"]
+  expect rows_of(describe(study, record, top: 2))
+    == ["b 12.0 0.0 0.0", "c 10.0 0.0 0.0", "(together) 22.0 0.0 0.0"]
 }
 
 test "a saving of less than nothing comes after one of nothing, which has no sign" {

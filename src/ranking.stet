@@ -11,12 +11,16 @@ pub data Row { unwanted: Combination, removal: Removal }
 // count a clash or a plug-in that needs another twice.
 pub data Ranking { rows: List<Row>, together: Row }
 
-pub fn Ranking.new(findings: Findings) -> Ranking {
+pub type RowCount = Int where it >= 1
+
+// Keeps only the first rows, if `top` says how many.
+pub fn Ranking.new(findings: Findings, top: RowCount?) -> Ranking {
   study = findings.study
-  rows = study.groups()
+  var rows = study.groups()
     .filter(group => study.in_use.has(group[0]))
     .map(group => Row(findings, Set.of(group)))
     .sorted_by(row => row.printed_mib().map(mib => -mib) else F64.infinity())
+  if top is some(count) { rows.truncate(count) }
   Ranking { rows, together: Row(findings, Set.of(rows.flat_map(row => row.unwanted.keys()))) }
 }
 
