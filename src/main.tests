@@ -609,6 +609,8 @@ test "rank prints its table, and leaves the files as they were" with scenarios {
       sync               1.0      0.0        26.0
       (together)       125.0      3.0        26.0
 
+      Removing 網点 also removes script.
+
       """
     expect answer == CommandResult { stdout: expected }
     expect (read_file("study"), read_file("record")) == before

@@ -1,4 +1,4 @@
-// Puts the ranking into a table.
+// Puts the ranking into a table, with remarks below it.
 import unicode
 import ./findings { Findings }
 import ./metrics { Metric }
@@ -13,12 +13,20 @@ pub fn describe(study: Study, record: Record, top: RowCount? = none) -> Text {
 
   findings = Findings(study, record.trials)
   ranking = Ranking(findings, top)
-  lines = ranking.rows.map(row => Line { label: study.names(row.unwanted).join(" + "), row })
+  lines = ranking.rows.map(row => Line { label: label(study, row), row })
     + [Line { label: "(together)", row: ranking.together }]
-  table_of(lines)
+  remarks = [
+    also_removed(study, ranking.rows),
+    merged_remarks(lines, row => remarks_on(study, row)),
+    report.cautions(findings, record),
+  ]
+
+  report.paragraphs([table_of(lines), remarks.join("")])
 }
 
 data Line { label: Text, row: Row }
+
+fn label(study: Study, row: Row) -> Text { study.names(row.unwanted).join(" + ") }
 
 fn table_of(lines: [Line]) -> Text {
   titles: List<Text> = Metric.all.map(metric => metric.title)
@@ -30,4 +38,55 @@ fn table_of(lines: [Line]) -> Text {
 fn saved_cells(row: Row) -> List<Text> {
   :expected(figures, _) = row.removal.saving else return Metric.all.map(_ => "?")
   figures.map(estimate => report.figure(estimate.value))
+}
+
+// `(together)` needs no remark of its own, since it takes out just what the rows do.
+fn also_removed(study: Study, rows: [Row]) -> Text {
+  var text = ""
+  for row in rows {
+    dependents = row.removal.removed.difference(row.unwanted)
+    if not dependents.is_empty() {
+      text.add("Removing {label(study, row)} also removes {report.listed(study, dependents)}.\n")
+    }
+  }
+
+  text
+}
+
+fn remarks_on(study: Study, row: Row) -> List<Text> {
+  var remarks = List<Text>()
+  if row.removal.saving is :expected(_, is_measured) {
+    if not is_measured {
+      remarks.push("the saving wasn't measured directly, so it's only a prediction")
+    }
+  } else {
+    remarks.push("no figure, because {report.why_no_figure(study, row.removal.saving)}")
+  }
+
+  for culprit in row.removal.remaining_culprits {
+    remarks.push("the application would still fail with {report.listed(study, culprit)}")
+  }
+
+  remarks
+}
+
+// Makes each remark once, and says which rows have it.
+fn merged_remarks(lines: [Line], remarks_of: fn(Row) -> List<Text>) -> Text {
+  var places = Map<Text, Set<Int>>()
+  for at, line in lines {
+    for remark in remarks_of(line.row) { places.get_or_insert(remark, Set()).add(at) }
+  }
+
+  places.map((remark, found) => "For {which_rows(lines, found)}: {remark}.\n").join("")
+}
+
+// Nearly all of forty rows are easier to tell by the few that are left.
+fn which_rows(lines: [Line], places: Set<Int>) -> Text {
+  var named = List<Text>(), others = List<Text>()
+  for at, line in lines {
+    if places.has(at) { named.push(line.label) } else { others.push(line.label) }
+  }
+
+  if others.is_empty() { return "every row" }
+  if named.size > 2 * others.size { "every row but {others.join(", ")}" } else { named.join(", ") }
 }

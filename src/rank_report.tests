@@ -26,6 +26,8 @@ test "each plug-in in use has a row, and the largest saving comes first" {
     lines              5.0      0.0         0.0
     (together)       120.0      2.0         0.0
 
+    Removing host also removes brushes.
+
     """
   expect describe(host_study(), finished(host_study(), host_app())) == expected
 }
@@ -128,4 +130,74 @@ test "a saving of less than nothing comes after one of nothing, which has no sig
 test "an empty record gives no figures, in the study's order" {
   expect rows_of(describe(host_study(), Record {}))
     == ["lines ? ? ?", "brushes ? ? ?", "host ? ? ?", "tones ? ? ?", "(together) ? ? ?"]
+}
+
+fn remarks_of(answer: Str) -> List<Text> {
+  below = answer.cut_text("\n\n").1 else return []
+  below.lines().map(line => copy line)
+}
+
+test "a row that's left out has no remark, and a table with none ends at its last row" {
+  record = finished(host_study(), host_app())
+  expect remarks_of(describe(host_study(), record, top: 2))
+    == ["Removing host also removes brushes."]
+  expected = """
+    Removing    Memory MiB  Threads  Idle CPU %
+    tones             70.0      0.0         0.0
+    (together)        70.0      0.0         0.0
+
+    """
+  expect describe(host_study(), record, top: 1) == expected
+}
+
+test "a remark says why a row has no figure" {
+  expect remarks_of(describe(panels_study(), finished(panels_study(), panels_app())))
+    == ["For tones: no figure, because the application would fail with panels and without tones."]
+}
+
+test "a remark that several rows have is made once" {
+  expect remarks_of(describe(host_study(), Record {})) == [
+    "Removing host also removes brushes.",
+    "For every row: no figure, because too few trials have settled to tell.",
+    "The study isn't finished, so a shared cost may still be counted as a plug-in's own.",
+  ]
+}
+
+test "remarks say which removals would end a failure, and which would leave it" {
+  study = study_of(["old", "a", "b"])
+  record = finished(study, App { costs: [own("a", 5), own("b", 7)], crashes: [["old"]] })
+  answer = describe(study, record)
+  expect rows_of(answer) == ["b 7.0 0.0 0.0", "a 5.0 0.0 0.0", "old ? ? ?", "(together) ? ? ?"]
+  expect remarks_of(answer) == [
+    "For b, a: the saving wasn't measured directly, so it's only a prediction.",
+    "For b, a: the application would still fail with old.",
+    "For old, (together): no figure, because the application fails with old, and this would end that.",
+  ]
+
+  expect remarks_of(describe(study, record, top: 2))
+    .has("For every row: the application would still fail with old.")
+}
+
+test "a remark names just the rows that were only predicted" {
+  study = study_of(["a", "b", "c"])
+  all = exact_record(study, [3072, 2048, 1024]).trials
+  (top, untried, rows) = each(
+    (3, ["a c"], "b"),
+    (2, ["c"], "(together)"),
+    (3, ["b c", "a c", "a b"], "every row but (together)"),
+    (3, ["a b c"], "every row"),
+  )
+  trials = all.filter(trial => not untried.has(study.names(trial.loaded).join(" ")))
+  expect not describe(study, Record { trials: all }, top).contains("prediction")
+  expect remarks_of(describe(study, Record { trials }, top))[0]
+    == "For {rows}: the saving wasn't measured directly, so it's only a prediction."
+}
+
+test "rough figures and unused trials are pointed out" {
+  study = study_of(["a", "b", "c"])
+  app = App { costs: [Cost { plugins: ["a", "b", "c"], at_least: 3, mib: 90 }] }
+  expect remarks_of(describe(study, Record { ..finished(study, app), set_aside: 2 })) == [
+    "Memory MiB: some readings aren't explained by single plug-ins and pairs, so these figures are rough.",
+    "2 trials from before the study was changed went unused.",
+  ]
 }

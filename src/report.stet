@@ -1,7 +1,7 @@
 // Puts the findings into words and tables.
 import unicode
 import ./costs { Cause }
-import ./findings { Figures, Findings }
+import ./findings { Figures, Findings, Saving }
 import ./least_squares { Estimate }
 import ./metrics { Metric }
 import ./planner
@@ -46,14 +46,9 @@ pub fn savings(study: Study, record: Record, unwanted: Combination) -> Text {
 
   answer = match removal.saving {
     :expected(figures, is_measured) => "{removed} is expected to save:\n{saving_table(figures)}{if is_measured { "" } else { guess }}"
-    :unmeasured => "{removed} has no figure, because too few trials have settled to tell.\n"
-    :ends_failure(culprit) => "{removed} has no figure, because the application fails with {listed(study, culprit)}, and this would end that. Mark a plug-in as unused to see what the others would save.\n"
-    :starts_failure(unmet) => {
-      reasons = unmet.map(
-        need => "with {listed(study, need.failing)} and without {listed(study, need.missing)}"
-      )
-      "{removed} has no figure, because the application would fail {reasons.join(", and also ")}.\n"
-    }
+    :ends_failure(_) => "{removed} has no figure, because {why_no_figure(study, removal.saving)}. Mark a plug-in as unused to see what the others would save.\n"
+    :unmeasured | :starts_failure(_) =>
+      "{removed} has no figure, because {why_no_figure(study, removal.saving)}.\n"
   }
 
   remaining = removal.remaining_culprits.map(
@@ -69,7 +64,22 @@ pub fn savings(study: Study, record: Record, unwanted: Combination) -> Text {
   paragraphs([answer, remaining.join(""), cautions(findings, record), avoided])
 }
 
-fn paragraphs(texts: [Text]) -> Text { texts.filter(text => not text.is_empty()).join("\n") }
+pub fn why_no_figure(study: Study, saving: Saving) -> Text {
+  match saving {
+    :expected(_, _) => panic("it has a figure")
+    :unmeasured => "too few trials have settled to tell"
+    :ends_failure(culprit) =>
+      "the application fails with {listed(study, culprit)}, and this would end that"
+    :starts_failure(unmet) => {
+      reasons = unmet.map(
+        need => "with {listed(study, need.failing)} and without {listed(study, need.missing)}"
+      )
+      "the application would fail {reasons.join(", and also ")}"
+    }
+  }
+}
+
+pub fn paragraphs(texts: [Text]) -> Text { texts.filter(text => not text.is_empty()).join("\n") }
 
 pub fn listed(study: Study, plugins: Combination) -> Text {
   if plugins.is_empty() { "no plug-ins" } else { study.names(plugins).join(", ") }
@@ -183,7 +193,7 @@ pub fn left_out(study: Study) -> Text {
   text
 }
 
-fn cautions(findings: Findings, record: Record) -> Text {
+pub fn cautions(findings: Findings, record: Record) -> Text {
   var text = ""
   if planner.next_step(findings.study, record.trials) is not none {
     text.add(
