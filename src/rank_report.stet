@@ -5,6 +5,8 @@ import ./metrics { Metric }
 import ./ranking { Ranking, Row, RowCount }
 import ./record { Record }
 import ./report
+import ./slow_costs { SlowCosts }
+import ./slow_report
 import ./study { Study }
 import ./trials { keep_rules }
 
@@ -12,27 +14,38 @@ pub fn describe(study: Study, record: Record, top: RowCount? = none) -> Text {
   proved require study.has_plain_needs() and keep_rules(record.trials, study.rules)
 
   findings = Findings(study, record.trials)
-  ranking = Ranking(findings, top)
+  slow = SlowCosts(findings.diagnosis.study, record.watches)
+  ranking = Ranking(findings, slow, top)
   lines = ranking.rows.map(row => Line { label: label(study, row), row })
     + [Line { label: "(together)", row: ranking.together }]
   remarks = [
     also_removed(study, ranking.rows),
     merged_remarks(lines, row => remarks_on(study, row)),
+    about_watches(slow),
     report.cautions(findings, record),
   ]
 
-  report.paragraphs([table_of(lines), remarks.join("")])
+  report.paragraphs([table_of(lines, slow.is_finished), remarks.join("")])
 }
 
 data Line { label: Text, row: Row }
 
 fn label(study: Study, row: Row) -> Text { study.names(row.unwanted).join(" + ") }
 
-fn table_of(lines: [Line]) -> Text {
-  titles: List<Text> = Metric.all.map(metric => metric.title)
-  var cells: List<List<Text>> = [["Removing"] + titles]
-  for line in lines { cells.push([line.label] + saved_cells(line.row)) }
-  unicode.format_table(cells, [:left, :right, :right, :right])
+fn table_of(lines: [Line], has_slow_columns: Bool) -> Text {
+  var heading: List<Text> = ["Removing"]
+  for metric in Metric.all { heading.push(metric.title) }
+  if has_slow_columns {
+    for metric in Metric.all { heading.push(slow_report.title(metric)) }
+  }
+
+  rows = lines.map(line => {
+    var cells = [line.label] + saved_cells(line.row)
+    if has_slow_columns { cells.append(slow_report.cells(line.row.avoided?.gain)) }
+    cells
+  })
+
+  unicode.format_table([heading] + rows, [:left, :right, :right, :right, :right, :right, :right])
 }
 
 fn saved_cells(row: Row) -> List<Text> {
@@ -63,6 +76,10 @@ fn remarks_on(study: Study, row: Row) -> List<Text> {
     remarks.push("no figure, because {report.why_no_figure(study, row.removal.saving)}")
   }
 
+  if row.avoided is some(avoided) and not avoided.is_watched {
+    remarks.push("what's avoided wasn't watched directly, so it's only a prediction")
+  }
+
   for culprit in row.removal.remaining_culprits {
     remarks.push("the application would still fail with {report.listed(study, culprit)}")
   }
@@ -89,4 +106,11 @@ fn which_rows(lines: [Line], places: Set<Int>) -> Text {
 
   if others.is_empty() { return "every row" }
   if named.size > 2 * others.size { "every row but {others.join(", ")}" } else { named.join(", ") }
+}
+
+fn about_watches(slow: SlowCosts) -> Text {
+  if not slow.is_finished { return "" }
+  time = slow_report.length(slow.study.watch_time)
+  "The last three columns are what a removal is expected to avoid over {time}.\n"
+    + slow_report.untraced(slow)
 }

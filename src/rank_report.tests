@@ -1,5 +1,8 @@
+import ./diagnosis { Diagnosis }
 import ./pretend { App, Cost, needs, own, study_of }
 import ./settling { Usage }
+import ./slow_pretend { gaining }
+import ./trials { Tallies }
 
 fn finished(study: Study, app: App) -> Record { Record { trials: app.planned_trials(study) } }
 
@@ -200,4 +203,61 @@ test "rough figures and unused trials are pointed out" {
     "Memory MiB: some readings aren't explained by single plug-ins and pairs, so these figures are rough.",
     "2 trials from before the study was changed went unused.",
   ]
+}
+
+// A finished run of the application, and then watches in which it gains the late costs.
+fn watched(study: Study, app: App, late: [Cost], limit: Int = 200) -> Record {
+  trials = app.planned_trials(study)
+  with_found_needs = Diagnosis(study, Tallies(trials)).study
+  Record { trials, watches: gaining(late).planned_watches(with_found_needs, limit: limit) }
+}
+
+test "what a removal avoids is shown only once watching is finished" {
+  study = Study { ..study_of(["fonts", "old unused"]), watch_time: 6s }
+  (app, late) = (App { costs: [own("fonts", 10)] }, [own("fonts", 60)])
+  unfinished = """
+    Removing    Memory MiB  Threads  Idle CPU %
+    fonts             10.0      0.0         0.0
+    (together)        10.0      0.0         0.0
+
+    """
+  expect describe(study, watched(study, app, late, limit: each(0, 2))) == unfinished
+  expected = """
+    Removing    Memory MiB  Threads  Idle CPU %  Memory gained MiB  Threads gained  Average CPU %
+    fonts             10.0      0.0         0.0               60.0             0.0            0.0
+    (together)        10.0      0.0         0.0               60.0             0.0            0.0
+
+    The last three columns are what a removal is expected to avoid over 6s.
+
+    """
+  expect describe(study, watched(study, app, late)) == expected
+}
+
+test "slow costs change no row's place, and a removal with no figure has none for them" {
+  late = [Cost { plugins: ["panels"], mib: 90, threads: 4, cpu: 15.0 }, own("tones", 40)]
+  expect rows_of(describe(panels_study(), watched(panels_study(), panels_app(), late))) == [
+    "lettering + fonts 30.0 0.0 0.0 0.0 0.0 0.0",
+    "panels 12.0 0.0 0.0 90.0 4.0 15.0",
+    "tones ? ? ? ? ? ?",
+    "(together) 62.0 0.0 0.0 130.0 4.0 15.0",
+  ]
+}
+
+test "a remark names just the rows that weren't watched directly" {
+  record = watched(host_study(), host_app(), [])
+  expect remarks_of(describe(host_study(), record, top: 2)) == [
+    "Removing host also removes brushes.",
+    "For every row: what's avoided wasn't watched directly, so it's only a prediction.",
+    "The last three columns are what a removal is expected to avoid over 2m.",
+  ]
+
+  expect remarks_of(describe(host_study(), record))[1]
+    .starts_with("For every row but (together): what's avoided wasn't watched directly")
+}
+
+test "untraced slow costs are pointed out once" {
+  study = study_of(["a", "b", "c"])
+  late = [Cost { plugins: ["a", "b", "c"], at_least: 3, mib: 90 }]
+  answer = describe(study, watched(study, App { costs: [] }, late))
+  expect answer.count("\nSome slow costs weren't traced.\n") == 1
 }

@@ -35,25 +35,29 @@ pub fn savings(study: Study, made: [Watch], left: Combination) -> Text {
     text.add("That wasn't watched directly, so it's only a prediction.\n")
   }
 
-  if slow.leaves_untraced() { text.add("Some slow costs weren't traced.\n") }
-  text
+  text + untraced(slow)
 }
 
-table title(metric: Metric) -> Str {
+pub fn untraced(slow: SlowCosts) -> Text {
+  if slow.leaves_untraced() { "Some slow costs weren't traced.\n" } else { "" }
+}
+
+pub table title(metric: Metric) -> Str {
   :memory  => "Memory gained MiB"
   :threads => "Threads gained"
   :cpu     => "Average CPU %"
 }
 
 // A Duration would print two minutes as 120s.
-fn length(time: Duration) -> Text {
+pub fn length(time: Duration) -> Text {
   if time.round_down(1h) == time { return "{time / 1h}h" }
   if time.round_down(1m) == time { "{time / 1m}m" } else { "{time}" }
 }
 
-fn row(name: Str, gain: Gain?) -> List<Text> {
-  [copy name]
-    + Metric.all.map(metric => gain.map(known => report.figure(known.of(metric))) else "?")
+fn row(name: Str, gain: Gain?) -> List<Text> { [copy name] + cells(gain) }
+
+pub fn cells(gain: Gain?) -> List<Text> {
+  Metric.all.map(metric => gain.map(known => report.figure(known.of(metric))) else "?")
 }
 
 fn cost_table(slow: SlowCosts) -> Text {
