@@ -1,9 +1,10 @@
 // These tests run the real main on a simulated machine.
 import server/scenarios { CommandResult, read_file, run_command, write_file }
+import ./diagnosis { Diagnosis }
 import ./pretend { App, Cost, Hidden, Spell, needs, own }
 import ./settling { Usage, max_cpu_percent }
-import ./slow_pretend
-import ./trials { Trial }
+import ./slow_pretend { SlowApp }
+import ./trials { Tallies, Trial }
 import ./watches { Watch }
 
 const study_text = """
@@ -592,6 +593,7 @@ test "a report survives any change to a watched study" with scenarios {
     expect report_text().contains("\nSlow costs over 2m  ")
     expect run_command("savings study record tones").exit_code
       == if line.contains("excludes") { 2 } else { 0 }
+    if not line.contains("excludes") { _ = expect_rank_as_savings(9) }
   })
 }
 
@@ -649,5 +651,84 @@ test "rank keeps as many rows as it's told, and at least one" with scenarios {
     expect run_command("rank study record --top 1").stdout.lines()[2].starts_with("(together)  ")
     refusal = run_command("rank study record --top {each("0", "-1", "1.5", "")}")
     expect refusal.exit_code == 2 and refusal.stdout == "" and refusal.stderr.contains("--top")
+  })
+}
+
+fn cells_of(line: Str) -> List<Text> {
+  line.split_text("  ").filter(cell => not cell.is_blank()).map(cell => copy cell.trim())
+}
+
+// The figure under this title in an answer of savings, without its margin.
+fn figure_in(answer: Str, title: Str) -> Text {
+  line = answer.lines().first_where(line => line.starts_with("  {title}  ")) else return "?"
+  cells_of(line)[1].cut(' ').0
+}
+
+// Whether a remark with these words is about the row.
+fn is_remarked(remarks: Str, label: Str, words: Str) -> Bool {
+  line = remarks.lines().first_where(line => line.contains(words)) else return false
+  rows = line.cut(':').0.trim_prefix("For ")
+  if rows == "every row" { return true }
+  others = rows.strip_prefix("every row but ") else return rows.split_text(", ").has(label)
+  not others.split_text(", ").has(label)
+}
+
+// Asks savings about each row, as a user would have had to. Returns how many columns there are.
+fn expect_rank_as_savings(top: Int) -> Int {
+  (table_text, below) = run_command("rank study record --top {top}").stdout.cut_text("\n\n")
+  remarks = below else ""
+  expect Set.of(remarks.lines().map(line => copy line)).size == remarks.lines().size
+
+  lines = table_text.lines().map(line => cells_of(line))
+  var shown = List<Text>(), last_mib = F64.infinity()
+  for cells in lines[1..] {
+    names = if cells[0] == "(together)" { shown.join(" ") } else { cells[0].replace(" + ", " ") }
+    answer = savings_for(names)
+    expect answer.starts_with("Removing ")
+    expect cells[1..] == lines[0][1..].map(title => figure_in(answer, title))
+    expect (lines[0].size == 7 and cells[1] != "?") == answer.contains("expected to avoid")
+    for words in ["measured directly", "watched directly", "too few trials", "would still fail"] {
+      expect is_remarked(remarks, cells[0], words) == answer.contains(words)
+    }
+
+    if cells[0] == "(together)" { return lines[0].size }
+    shown.push(names)
+    mib = cells[1].to_float() else -F64.infinity()
+    expect mib <= last_mib and shown.size <= top
+    last_mib = mib
+  }
+
+  panic("the table doesn't end with (together)")
+}
+
+test "whichever trials were made, rank says just what savings does" (tried: [Tried; 8])
+    with scenarios {
+  with_tool(() => {
+    text = "launch app \{each}\nplugin c\nplugin b needs a\nplugin a\nplugin d unused"
+    write_files(text, drawn_trials(study.parse(text), ["a", "b", "c"], tried))
+    for top in 1..=3 { expect expect_rank_as_savings(top) == 4 }
+  })
+}
+
+test "with noise, needs and watches, rank says just what savings does" with scenarios {
+  with_tool(() => {
+    text = "{six_text()}plugin ink needs pen\nplugin pen needs ink lines"
+    parsed = study.parse(text)
+    var app = App { ..six_app(), hidden: [needs("panels", "fonts")], noise: 1.0 }
+    app.costs.push(Cost { plugins: ["sync", "pen"], mib: 40, threads: 2, cpu: 5.0 })
+    late = [own("fonts", 60), own("ink", 9), Cost { plugins: ["sync", "tones"], cpu: 8.0 }]
+
+    (seed, limit, columns) = each((1, 5, 4), (2, 200, 7), (3, 200, 7))
+    made = app.planned_trials(parsed, seed: seed)
+    watches = SlowApp { ..slow_pretend.gaining(late), cpu_jitter: 0.03 }.planned_watches(
+      Diagnosis(parsed, Tallies(made)).study,
+      limit: limit,
+      seed: seed,
+    )
+    lines = made.map(trial => record.line_for(parsed, trial))
+      + watches.map(watch => record.line_for_watch(parsed, watch))
+    write_file("study", text)
+    write_file("record", lines.join(""))
+    for top in [2, 7] { expect expect_rank_as_savings(top) == columns }
   })
 }
