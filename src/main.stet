@@ -187,6 +187,10 @@ fn print_savings(study: Study, record_path: Path, names: [Text]) {
 }
 
 fn print_ranking(study_path: Path, record_path: Path, options: RankOptions) {
+  // Rule 15 in NOTES.md.
+  claim never uses programs
+  claim never uses files except [files.read]
+
   study = read_study(study_path)
   if study.in_use.is_empty() {
     fail Stop { exit_code: bad_input, message: "no plug-in is in use" }

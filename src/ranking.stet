@@ -2,8 +2,9 @@
 import ./findings { Findings, Removal }
 import ./metrics { Metric }
 import ./report
-import ./rules { Combination }
+import ./rules { Combination, go_together }
 import ./slow_costs { Avoidance, SlowCosts }
+import ./study { Study }
 
 // What's asked of `savings`, and its answer.
 pub data Row { unwanted: Combination, removal: Removal, avoided: Avoidance? }
@@ -16,17 +17,87 @@ pub type RowCount = Int where it >= 1
 
 // Keeps only the first rows, if `top` says how many.
 pub fn Ranking.new(findings: Findings, slow: SlowCosts, top: RowCount?) -> Ranking {
-  study = findings.study
-  var rows = study.groups()
-    .filter(group => study.in_use.has(group[0]))
-    .map(group => Row(findings, slow, Set.of(group)))
+  // Rule 14 in NOTES.md. Each row is worked out as `savings` would for its plug-ins.
+  claim every row in result.rows { identical(row, Row(findings, slow, row.unwanted)) }
+  claim identical(result.together, Row(findings, slow, result.together.unwanted))
+
+  // The total promises nothing for a plug-in that isn't shown, and leaves out none that is.
+  claim every name: Text {
+    result.together.unwanted.has(name) == any row in result.rows { row.unwanted.has(name) }
+  }
+
+  // A row has just the plug-ins that are stated to need each other.
+  claim every row in result.rows { is_group(findings.study, row.unwanted) }
+  claim if top is some(count) { result.rows.size <= count }
+
+  // Unless `top` was reached, no plug-in in use is missing.
+  claim if top != result.rows.size and findings.study.rules.allows(findings.study.in_use) {
+    every name in findings.study.plugins {
+      result.together.unwanted.has(name) == findings.study.in_use.has(name)
+    }
+  }
+
+  var rows = groups_in_use(findings.study)
+    .map(group => Row(findings, slow, group))
     .sorted_by(row => row.printed_mib().map(mib => -mib) else F64.infinity())
   if top is some(count) { rows.truncate(count) }
-  shown = Set.of(rows.flat_map(row => row.unwanted.keys()))
-  Ranking { rows, together: Row(findings, slow, shown) }
+  Ranking { rows, together: Row(findings, slow, plugins_of(rows)) }
+}
+
+spec fn is_group(study: Study, plugins: Combination) -> Bool {
+  every member in plugins {
+    every name in study.plugins {
+      if study.is_testable(name) { plugins.has(name) == go_together(study.rules, member, name) }
+    }
+  }
+}
+
+fn groups_in_use(study: Study) -> List<Combination> {
+  claim every group in result { is_group(study, group) }
+  claim if study.rules.allows(study.in_use) {
+    every name in study.plugins {
+      study.in_use.has(name) == any group in result { group.has(name) }
+    }
+  }
+
+  groups = study.groups()
+  prove every group in groups {
+    every name in group {
+      if study.rules.allows(study.in_use) { study.in_use.has(name) == study.in_use.has(group[0]) }
+    }
+  } by {
+    prove go_together(study.rules, group[0], name)
+    prove rules.meets_needs(study.rules, study.in_use)
+  }
+
+  prove if study.rules.allows(study.in_use) {
+    every name in study.plugins {
+      if study.in_use.has(name) { study.is_testable(name) }
+    }
+  }
+
+  groups.filter(group => study.in_use.has(group[0])).map(group => Set.of(group))
+}
+
+fn plugins_of(rows: [Row]) -> Combination {
+  claim every name: Text {
+    result.has(name) == any row in rows { row.unwanted.has(name) }
+  }
+
+  var plugins = Set<Text>()
+  for row in rows { plugins.add_all(row.unwanted) }
+  plugins
 }
 
 fn Row.new(findings: Findings, slow: SlowCosts, unwanted: Combination) -> Row {
+  claim identical(result.unwanted, unwanted)
+    and identical(result.removal, findings.removal(unwanted))
+  claim (result.avoided is not none)
+    == (slow.is_finished and result.removal.saving is :expected(_, _))
+  claim if result.avoided is some(avoided) {
+    identical(avoided, slow.avoided_with(findings.study.in_use.difference(result.removal.removed)))
+  }
+
   removal = findings.removal(unwanted)
   if not slow.is_finished or removal.saving is not :expected(_, _) {
     return Row { unwanted, removal, avoided: none }
