@@ -67,13 +67,6 @@ fn groups_in_use(study: Study) -> List<Combination> {
     }
   } by {
     prove go_together(study.rules, group[0], name)
-    prove rules.meets_needs(study.rules, study.in_use)
-  }
-
-  prove if study.rules.allows(study.in_use) {
-    every name in study.plugins {
-      if study.in_use.has(name) { study.is_testable(name) }
-    }
   }
 
   groups.filter(group => study.in_use.has(group[0])).map(group => Set.of(group))

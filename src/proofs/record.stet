@@ -119,9 +119,11 @@ proof fn one_more_line(contents: [u8], text: [u8]) {
   lines_join(contents, text + ['\n'])
   if contents.size > 0 and contents[contents.size - 1] == '\n' {
     start = contents[..contents.size - 1]
-    prove contents == start + ['\n'] + []
+    prove contents == start + ['\n'] + []  // The old contents end with an empty line.
     lines_join(start, [])
     lines_join(start, text + ['\n'])
+
+    // The new line takes that one's place.
     prove contents + (text + ['\n']) == start + ['\n'] + (text + ['\n'])
   }
 }
