@@ -59,3 +59,23 @@ def slow_rows(report):
 def expect_gain(actual, expected):
     for figure, wanted, tolerance in zip(actual, expected, [2, 0.5, 3], strict=True):
         expect_near(figure, wanted, tolerance)
+
+
+def ranking(answer):
+    """The titles, the cells of each row by its label, and the remarks in an answer of rank."""
+    table, _, remarks = answer.partition("\n\n")
+    (_, *titles), *rows = [re.split(r"  +", line) for line in table.splitlines()]
+    return titles, {label: cells for label, *cells in rows}, remarks
+
+
+def expect_rank_as_savings(record, *options):
+    """Checks each cell against savings, and returns the answer of rank."""
+    answer = plugcost("rank", "study", record, *options).stdout
+    titles, rows, _ = ranking(answer)
+    shown = []
+    for label, cells in rows.items():
+        names = shown if label == "(together)" else label.split(" + ")
+        saving = plugcost("savings", "study", record, *names).stdout
+        assert cells == ["?" if "has no figure" in saving else row_of(saving, title)[0] for title in titles], saving
+        shown = shown + names
+    return answer
