@@ -25,6 +25,9 @@ pub data Flaky { plugin: Text, chance: F64 }
 // For `length` launches from the `first` on, counting from 1, it fails whatever is loaded.
 pub data Spell { first: Int, length: Int, leaks: Bool = false }
 
+// The launch with this number, counting from 1, takes this much more than it should.
+pub data Odd { launch: Int, mib: Int = 0, threads: Int = 0, cpu: F64 = 0.0 }
+
 pub data App {
   base_mib: Int = 200,
   costs: List<Cost>,
@@ -33,6 +36,7 @@ pub data App {
   leaks: List<List<Text>> = [],
   flaky: List<Flaky> = [],
   spells: List<Spell> = [],
+  odd: List<Odd> = [],
   noise: F64 = 0.0,  // The standard deviation of memory in MiB, and five times that of the CPU.
 }
 
@@ -78,10 +82,17 @@ pub fn App.trial(self, loaded: Combination, edit rng: random.Rng) -> Trial {
   Trial { loaded, outcome: :settled(usage) }
 }
 
+fn App.in_launch(self, number: Int) -> App {
+  extra = @odd
+    .filter(odd => odd.launch == number)
+    .map(odd => Cost { plugins: [], at_least: 0, mib: odd.mib, threads: odd.threads, cpu: odd.cpu })
+  App { ..self, costs: @costs + extra }
+}
+
 fn App.launch(self, loaded: Combination, edit made: List<Trial>, edit rng: random.Rng) {
   number = made.size + 1
   made.push(match @spells.first_where(spell => spell.first <= number < spell.first + spell.length) {
-    none => @trial(loaded, edit rng)
+    none => @in_launch(number).trial(loaded, edit rng)
     some(spell) if spell.leaks => Trial { loaded, outcome: :never_settled(60_000) }
     some(_) => Trial { loaded, outcome: :crashed("the application exited with 1") }
   })

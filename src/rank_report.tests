@@ -1,5 +1,5 @@
 import ./diagnosis { Diagnosis }
-import ./pretend { App, Cost, needs, own, study_of }
+import ./pretend { App, Cost, Odd, needs, own, study_of }
 import ./settling { Usage }
 import ./slow_pretend { gaining }
 import ./trials { Tallies }
@@ -52,8 +52,9 @@ test "only the top rows are kept, and together is just for those" {
   }
 }
 
-test "together, a shared cost and a clash each count once" {
-  study = study_of(["sync", "backup", "tones", "lines"])
+fn sync_study() -> Study { study_of(["sync", "backup", "tones", "lines"]) }
+
+fn sync_app() -> App {
   costs = [
     own("sync", 10),
     own("backup", 4),
@@ -63,13 +64,63 @@ test "together, a shared cost and a clash each count once" {
     Cost { plugins: ["tones", "lines"], at_least: 2, mib: 25 },
   ]
 
-  expect rows_of(describe(study, finished(study, App { costs }))) == [
-    "tones 45.0 0.0 0.0",
-    "lines 33.0 0.0 0.0",
-    "sync 10.0 0.0 0.0",
-    "backup 4.0 0.0 0.0",
-    "(together) 107.0 0.0 0.0",
+  App { base_mib: 40, costs }
+}
+
+const sync_rows: List<Text> = [
+  "tones 45.0 0.0 0.0",
+  "lines 33.0 0.0 0.0",
+  "sync 10.0 0.0 0.0",
+  "backup 4.0 0.0 0.0",
+  "(together) 107.0 0.0 0.0",
+]
+
+test "together, a shared cost and a clash each count once" {
+  record = finished(sync_study(), sync_app())
+  expect rows_of(describe(sync_study(), record)) == sync_rows
+  expect not (describe(sync_study(), record) + report.costs(sync_study(), record)).contains("rough")
+}
+
+test "one odd launch moves no row, and the report is called rough" {
+  (study, names): (Study, List<Text>) = (sync_study(), each([], ["sync"]))
+  made = sync_app().planned_trials(study)
+  first = made.find_where(trial => trial.loaded == Set.of(names)) else panic("it's tried twice")
+  last = made.find_last_where(trial => trial.loaded == Set.of(names)) else panic("it's tried twice")
+  record =
+    finished(study, App { ..sync_app(), odd: [Odd { launch: 1 + each(first, last), mib: 50 }] })
+
+  expect rows_of(describe(study, record)) == sync_rows
+  expect describe(study, record).contains("rough") == names.is_empty()
+  expect report.costs(study, record).contains("these figures are rough")
+}
+
+test "a cost that takes three plug-ins is saved by removing any of them" {
+  study = study_of(["tones", "a", "b", "c", "d"])
+  costs = [own("tones", 30), Cost { plugins: ["a", "b", "c"], at_least: 3, mib: 100 }]
+  record = finished(study, App { base_mib: 40, costs })
+  expect rows_of(describe(study, record)) == [
+    "a 100.0 0.0 0.0",
+    "b 100.0 0.0 0.0",
+    "c 100.0 0.0 0.0",
+    "tones 30.0 0.0 0.0",
+    "d 0.0 0.0 0.0",
+    "(together) 130.0 0.0 0.0",
   ]
+  expect report.costs(study, record).contains("these figures are rough")
+}
+
+test "in a large application, a shared cost isn't promised to each plug-in" {
+  shared = Cost { plugins: ["sync", "backup"], mib: 20 }
+  costs = [own("sync", 10), own("backup", 4), shared, own("tones", 12), own("lines", 8)]
+  record = finished(sync_study(), App { base_mib: 3000, costs })
+  expect rows_of(describe(sync_study(), record)) == [
+    "tones 12.0 0.0 0.0",
+    "sync 10.0 0.0 0.0",
+    "lines 8.0 0.0 0.0",
+    "backup 4.0 0.0 0.0",
+    "(together) 54.0 0.0 0.0",
+  ]
+  expect report.costs(sync_study(), record).contains("these figures are rough")
 }
 
 fn panels_study() -> Study {
