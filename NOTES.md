@@ -19,6 +19,7 @@ None.
 13. A watch that fails or is cut short never makes anything look cheap.
 14. Every figure in `rank`'s table is the one that `savings` gives for the same removal.
 15. `rank` launches nothing and changes no file.
+16. A saving that's given as measured agrees with the readings of the two sets.
 
 Every rule for trials holds for watches too, and watches change no trial's figure, blame or need.
 
@@ -36,6 +37,8 @@ Every rule for trials holds for watches too, and watches change no trial's figur
 - A removal that would end a failure gets no figure, since what the failure costs is unknown. Nor does one that might, while the set in use has neither settled nor been blamed.
 - A removal that leaves a plug-in without what it was found to need gets no figure, and says that the application would fail. But it gets a figure if what's left has settled, or is untried and has a part in which that plug-in settled. If what's left has such a part, and has failed too seldom to be blamed, the answer is that too few trials have settled to tell. A removal takes out only what the stated rules do. While a need is still being looked for, a removal that may break it gets no figure.
 - Savings start from the plug-ins that aren't marked `unused`, and are refused if those break a rule.
+- Readings are far apart if they differ by about six times what's usual for the study's repeats. That's never less than 2 MiB, half a thread, 3 points of CPU or what the window's ticks can blur, and about 28 MiB is always enough. The report's costs bear out a measured saving if they come that near it.
+- A measured saving goes by the readings near each set's middle one. If there are two that are far apart, the lower counts.
 - A plug-in that clearly costs less than nothing is pointed out as suspect.
 - A failure with no plug-ins is recorded, and ends the run once the set in use has had a trial. If an earlier one settled, the message says to run again. A trial that's interrupted, or whose program can't be started, isn't recorded.
 - A run makes at most 12 trials for each figure and 40 more, unless `--trials` says otherwise. The report says if the plan isn't finished.

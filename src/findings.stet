@@ -6,6 +6,7 @@ import ./least_squares { Estimate }
 import ./metrics { Metric }
 import ./rows { Rows, has_settled_with, is_whole_row }
 import ./rules { Combination, go_together, meets_needs }
+import ./scatter { Measurement, Scatter }
 import ./study { Study }
 import ./trials { Tallies, Trial, is_hopeless, keep_rules, times_settled }
 
@@ -13,7 +14,8 @@ pub type Findings {
   pub readonly study: read Study,
   pub readonly tallies: Tallies,
   pub readonly diagnosis: Diagnosis,
-  fits: List<Costs>,  // In the order of Metric.all.
+  fits: List<Costs>,  // In the order of Metric.all, as the next is.
+  scatters: List<Scatter>,
 }
   // These are the stated rules. Only the diagnosis has the needs that were found.
   claim @study.has_plain_needs() and keep_rules(@tallies.trials, @study.rules)
@@ -29,7 +31,8 @@ pub fn Findings.new(study: Study, made: [Trial]) -> Findings {
   tallies = Tallies(made)
   diagnosis = Diagnosis(study, tallies)
   fits = Metric.all.map(metric => interactions.explain(diagnosis.study, made, metric))
-  Findings { study, tallies, diagnosis, fits }
+  scatters = Metric.all.map(metric => Scatter(metric, study.criteria, tallies))
+  Findings { study, tallies, diagnosis, fits, scatters }
 }
 
 fn Findings.figures(self, ask: fn(Costs) -> Estimate?) -> Figures? {
@@ -117,6 +120,33 @@ pub fn Findings.unexplained(self) -> List<Metric> {
   Metric.all.filter(metric => @fits[Int(metric)].leaves_unexplained())
 }
 
+// The other metrics in which the fit doesn't bear out some measured saving.
+pub fn Findings.contradicted(self) -> List<Metric> {
+  var metrics = Set<Metric>()
+  for left in @tallies.settled_combinations() {
+    if not @study.in_use.has_all(left) { continue }
+    for at, found in @measured(left) else [] {
+      fitted = @fits[at].saving(@study.in_use, left) else continue
+      if (fitted.value - found.estimate.value).abs() > found.leeway { metrics.add(Metric.all[at]) }
+    }
+  }
+
+  Metric.all.filter(metric => metrics.has(metric) and not @unexplained().has(metric))
+}
+
+// The metrics in which a measured saving rests on repeats that were far apart.
+pub fn Findings.far_apart(self, left: Combination) -> List<Metric> {
+  found = @measured(left) else return []
+  Metric.all.filter(metric => found[Int(metric)].is_rough)
+}
+
+// What's saved in each metric by going from the set in use to this one, if both have settled.
+fn Findings.measured(self, left: Combination) -> List<Measurement>? {
+  (before, after) = (@tallies.of(@study.in_use), @tallies.of(left))
+  if not before.has_settled() or not after.has_settled() { return none }
+  @scatters.map(scatter => scatter.difference(before.usages, after.usages))
+}
+
 pub type Saving =
   | expected(figures: Figures, is_measured: Bool)
   | ends_failure(culprit: Combination)  // What a failure costs isn't known, and it isn't nothing.
@@ -198,7 +228,7 @@ pub fn Findings.removal(self, unwanted: Combination) -> Removal {
 
 // The set in use has settled, so its culprits are parts whose needs are still being looked for.
 fn Findings.saving_from_working(self, after: Combination, culprits: [Combination]) -> Saving {
-  if @tallies.of(after).has_settled() { return @predicted(after) }
+  if @measured(after) is some(found) { return :expected(found.map(one => one.estimate), true) }
   unmet = @diagnosis.unmet_by(after, @tallies)
   if not unmet.is_empty() { return :starts_failure(unmet) }
   if not @diagnosis.study.rules.allows(after) and not @tallies.of(after).failures.is_empty() {
@@ -212,5 +242,5 @@ fn Findings.saving_from_working(self, after: Combination, culprits: [Combination
 
 fn Findings.predicted(self, after: Combination) -> Saving {
   figures = @figures(fitted => fitted.saving(@study.in_use, after)) else return :unmeasured
-  :expected(figures, @tallies.of(@study.in_use).has_settled() and @tallies.of(after).has_settled())
+  :expected(figures, false)
 }

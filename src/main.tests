@@ -1,7 +1,7 @@
 // These tests run the real main on a simulated machine.
 import server/scenarios { CommandResult, read_file, run_command, write_file }
 import ./diagnosis { Diagnosis }
-import ./pretend { App, Cost, Hidden, Spell, needs, own }
+import ./pretend { App, Cost, Hidden, Odd, Spell, needs, own }
 import ./settling { Usage, max_cpu_percent }
 import ./slow_pretend { SlowApp }
 import ./trials { Tallies, Trial }
@@ -133,9 +133,9 @@ test "savings says what else goes, and what's saved" with scenarios {
     write_studio()
     expected = """
       Removing 網点 also removes script. That is expected to save:
-        Memory MiB  32.0 ±0.7
+        Memory MiB  32.0 ±0.6
         Threads      1.0 ±0.1
-        Idle CPU %  20.0 ±0.5
+        Idle CPU %  20.0 ±0.4
 
       """
     expect run_command("savings study record 網点") == CommandResult { stdout: expected }
@@ -673,6 +673,15 @@ fn is_remarked(remarks: Str, label: Str, words: Str) -> Bool {
   not others.split_text(", ").has(label)
 }
 
+const remarked_words: List<Text> = [
+  "measured directly",
+  "watched directly",
+  "too few trials",
+  "would still fail",
+  "MiB is rough, because repeated",
+  "MiB is rough, because the report's",
+]
+
 // Asks savings about each row, as a user would have had to. Returns how many columns there are.
 fn expect_rank_as_savings(top: Int) -> Int {
   (table_text, below) = run_command("rank study record --top {top}").stdout.cut_text("\n\n")
@@ -687,7 +696,7 @@ fn expect_rank_as_savings(top: Int) -> Int {
     expect answer.starts_with("Removing ")
     expect cells[1..] == lines[0][1..].map(title => figure_in(answer, title))
     expect (lines[0].size == 7 and cells[1] != "?") == answer.contains("expected to avoid")
-    for words in ["measured directly", "watched directly", "too few trials", "would still fail"] {
+    for words in remarked_words {
       expect is_remarked(remarks, cells[0], words) == answer.contains(words)
     }
 
@@ -730,5 +739,15 @@ test "with noise, needs and watches, rank says just what savings does" with scen
     write_file("study", text)
     write_file("record", lines.join(""))
     for top in [2, 7] { expect expect_rank_as_savings(top) == columns }
+  })
+}
+
+test "after an odd launch, rank calls rough just what savings does" with scenarios {
+  with_tool(() => {
+    var app = App { ..six_app(), odd: [Odd { launch: each(1, 15), mib: 50 }] }
+    app.costs.push(Cost { plugins: ["sync", "lines"], mib: 20 })
+    write_files(six_text(), app.planned_trials(study.parse(six_text())))
+    expect run_command("rank study record").stdout.contains("MiB is rough, because repeated")
+    for top in [2, 6] { expect expect_rank_as_savings(top) == 4 }
   })
 }

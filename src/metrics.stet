@@ -3,14 +3,16 @@ import ./settling { Criteria, Usage }
 import ./trials { Tallies }
 
 // `blur` is the share of a total that's never trusted, even if repeats agree to the last digit,
-// since allocators and caches keep costs from adding up exactly.
+// since allocators and caches keep costs from adding up exactly. Figures that are within
+// `precision` of each other always count as agreeing.
 //
 // The other columns are for watches. An extra of `threshold` has to be traced, and one below
 // `faintest` is taken for noise. Two sound watches may also differ by a share of `jitter`.
-pub table Metric | title: Str   | blur: F64 | threshold: F64 | faintest: F64 | jitter: F64 {
-  memory         | "Memory MiB" | 0.002     | 5.0            | 1.5           | 0.03
-  threads        | "Threads"    | 0.0       | 2.0            | 0.5           | 0.0
-  cpu            | "Idle CPU %" | 0.02      | 2.0            | 1.0           | 0.2
+pub table Metric | title: Str | blur: F64 | precision: F64 | threshold: F64 | faintest: F64
+    | jitter: F64 {
+  memory  | "Memory MiB" | 0.002 | 2.0 | 5.0 | 1.5 | 0.03
+  threads | "Threads"    | 0.0   | 0.5 | 2.0 | 0.5 | 0.0
+  cpu     | "Idle CPU %" | 0.02  | 3.0 | 2.0 | 1.0 | 0.2
 }
 
 // How far two watches with about this figure may differ by chance.
@@ -25,7 +27,7 @@ pub fn Metric.of(self, usage: Usage) -> F64 {
 }
 
 // The standard deviation of the quietest possible reading.
-fn Metric.resolution(self, criteria: Criteria) -> F64 {
+pub fn Metric.resolution(self, criteria: Criteria) -> F64 {
   match self {
     :memory => 0.25
     :threads => 0.05

@@ -20,7 +20,7 @@ pub fn describe(study: Study, record: Record, top: RowCount? = none) -> Text {
     + [Line { label: "(together)", row: ranking.together }]
   remarks = [
     also_removed(study, ranking.rows),
-    merged_remarks(lines, row => remarks_on(study, row)),
+    merged_remarks(lines, row => remarks_on(findings, row)),
     about_watches(slow),
     report.cautions(findings, record),
   ]
@@ -66,7 +66,8 @@ fn also_removed(study: Study, rows: [Row]) -> Text {
   text
 }
 
-fn remarks_on(study: Study, row: Row) -> List<Text> {
+fn remarks_on(findings: Findings, row: Row) -> List<Text> {
+  study = findings.study
   var remarks = List<Text>()
   if row.removal.saving is :expected(_, is_measured) {
     if not is_measured {
@@ -76,6 +77,7 @@ fn remarks_on(study: Study, row: Row) -> List<Text> {
     remarks.push("no figure, because {report.why_no_figure(study, row.removal.saving)}")
   }
 
+  remarks.append(report.why_rough(findings, row.removal))
   if row.avoided is some(avoided) and not avoided.is_watched {
     remarks.push("what's avoided wasn't watched directly, so it's only a prediction")
   }

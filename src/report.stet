@@ -1,7 +1,7 @@
 // Puts the findings into words and tables.
 import unicode
 import ./costs { Cause }
-import ./findings { Figures, Findings, Saving }
+import ./findings { Figures, Findings, Removal, Saving }
 import ./least_squares { Estimate }
 import ./metrics { Metric }
 import ./planner
@@ -24,7 +24,7 @@ pub fn costs(study: Study, record: Record) -> Text {
     failures(findings),
     found_needs(findings),
     left_out(study),
-    cautions(findings, record),
+    cautions(findings, record) + contradictions(findings),
   ]
 
   of_watches = slow_report.costs(findings.diagnosis.study, record.watches)
@@ -51,6 +51,7 @@ pub fn savings(study: Study, record: Record, unwanted: Combination) -> Text {
       "{removed} has no figure, because {why_no_figure(study, removal.saving)}.\n"
   }
 
+  rough = why_rough(findings, removal).map(reason => "{reason}.\n")
   remaining = removal.remaining_culprits.map(
     culprit => "The application would still fail with {listed(study, culprit)}.\n"
   )
@@ -61,7 +62,7 @@ pub fn savings(study: Study, record: Record, unwanted: Combination) -> Text {
     ""
   }
 
-  paragraphs([answer, remaining.join(""), cautions(findings, record), avoided])
+  paragraphs([answer + rough.join(""), remaining.join(""), cautions(findings, record), avoided])
 }
 
 pub fn why_no_figure(study: Study, saving: Saving) -> Text {
@@ -77,6 +78,25 @@ pub fn why_no_figure(study: Study, saving: Saving) -> Text {
       "the application would fail {reasons.join(", and also ")}"
     }
   }
+}
+
+const not_borne_out = "the report's costs don't bear out a saving that was measured"
+
+// A reason for each of the removal's figures that's rough, beyond what the cautions say of all.
+pub fn why_rough(findings: Findings, removal: Removal) -> List<Text> {
+  :expected(_, is_measured) = removal.saving else return []
+  if is_measured {
+    findings.far_apart(findings.study.in_use.difference(removal.removed))
+      .map(metric => "{metric.title} is rough, because repeated launches were far apart")
+  } else {
+    findings.contradicted().map(metric => "{metric.title} is rough, because {not_borne_out}")
+  }
+}
+
+fn contradictions(findings: Findings) -> Text {
+  findings.contradicted()
+    .map(metric => "{metric.title}: {not_borne_out}, so these figures are rough.\n")
+    .join("")
 }
 
 pub fn paragraphs(texts: [Text]) -> Text { texts.filter(text => not text.is_empty()).join("\n") }
