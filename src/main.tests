@@ -751,3 +751,48 @@ test "after an odd launch, rank calls rough just what savings does" with scenari
     for top in [2, 6] { expect expect_rank_as_savings(top) == 4 }
   })
 }
+
+const eight_costs: List<(Text, Int)> = [
+  ("tones", 70),
+  ("lettering", 10),
+  ("fonts", 30),
+  ("lines", 5),
+  ("sync", 40),
+  ("brushes", 15),
+  ("panels", 12),
+  ("backup", 4),
+]
+
+// Writes the study with these plug-ins unused, and the record of a run from before they were. If
+// `runs_again`, it also has a run from after.
+fn write_marked(unused: [Text], runs_again: Bool) {
+  app = App {
+    base_mib: 40,
+    costs: eight_costs.map(((name, mib)) => own(name, mib)),
+    hidden: [needs("lettering", "fonts")],
+  }
+
+  var text = "launch app \{each}\n{eight_costs.map(((name, _)) => "plugin {name}\n").join("")}"
+  made = app.planned_trials(study.parse(text))
+  for name in unused { text = text.replace("plugin {name}", "plugin {name} unused") }
+  write_files(text, if runs_again { app.planned_trials(study.parse(text), made) } else { made })
+}
+
+test "taking the ranking's advice loses no need" with scenarios {
+  with_tool(() => {
+    write_marked(["tones", "sync"], runs_again: each(false, true))
+    expect report_text().contains("\nlettering fails without fonts.\n")
+    expect savings_for("fonts").starts_with(would_fail("fonts", "lettering"))
+
+    rows = run_command("rank study record").stdout.cut_text("\n\n").0.lines()[1..]
+    expect rows.map(row => cells_of(row)[..2].join(" ")) == [
+      "brushes 15.0",
+      "panels 12.0",
+      "lettering 10.0",
+      "lines 5.0",
+      "backup 4.0",
+      "fonts ?",
+      "(together) 76.0",
+    ]
+  })
+}
