@@ -201,6 +201,11 @@ pub fn Findings.removal(self, unwanted: Combination) -> Removal {
   claim if result.saving is :ends_failure(culprit) { is_hopeless(@tallies.trials, culprit) }
   claim every culprit in result.remaining_culprits { is_hopeless(@tallies.trials, culprit) }
 
+  // Rule 17 in NOTES.md. If what's left always fails, the answer says that something fails.
+  claim if @tallies.always_fails(@study.rules.without(@study.in_use, unwanted)) {
+    result.saving is :starts_failure(_) or not result.remaining_culprits.is_empty()
+  }
+
   before = @study.in_use
   after = @study.rules.without(before, unwanted)
   removed = before.difference(after)

@@ -260,6 +260,50 @@ fn expect_true_answers(facts: Facts, made: [Trial]) {
   }
 }
 
+// Whether the answer has a figure, and no word of a failure.
+fn is_offered(removal: Removal) -> Bool {
+  removal.saving is :expected(_, _) and removal.remaining_culprits.is_empty()
+}
+
+test "whichever plug-ins are then marked as unused, no need is lost, and no failure is offered" (
+  facts: Facts,
+  is_marked: [Bool; 5],
+) {
+  set_time_limit(120s)
+  (study, app) = studio_of(facts)
+  earlier = app.planned_trials(study)
+  shown = Findings(study, earlier).diagnosis.found
+  marked = Set.of(List.filled_by(5, at => at).filter(at => is_marked[at]).map(at => "p{at}"))
+  changed = Study { ..study, in_use: study.rules.without(study.in_use, marked) }
+  if not study.rules.allows(changed.in_use) { return }
+
+  made = app.planned_trials(changed, earlier)
+  expect was_tried(made, changed.in_use)
+  for count in earlier.size..=made.size {
+    findings = Findings(changed, made[..count])
+
+    // Another plug-in may be found to do instead of one that has gone.
+    kept = shown.filter(
+      need => findings.tallies.smallest_settled(need.part, changed.in_use) is none
+        or changed.in_use.has_all(need.missing)
+    )
+    expect kept.all(need => findings.diagnosis.found.has(need))
+
+    expect_no_false_alarm(changed, made[..count])
+    for unwanted in pretend.subsets(changed.names(changed.in_use))[1..] {
+      left = changed.rules.without(changed.in_use, unwanted)
+      lacks = kept.any(
+        need => left.has_all(need.part)
+          and not left.has_all(need.missing)
+          and findings.tallies.smallest_settled(need.failing, left) is none
+      )
+      if findings.tallies.always_fails(left) or lacks {
+        expect not is_offered(findings.removal(unwanted))
+      }
+    }
+  }
+}
+
 // Whatever is said to fail really does. A found need may also be met in some other way.
 fn expect_true_blame(study: Study, app: App, made: [Trial]) {
   findings = Findings(study, made)
