@@ -20,6 +20,7 @@ None.
 14. Every figure in `rank`'s table is the one that `savings` gives for the same removal.
 15. `rank` launches nothing and changes no file.
 16. A saving that's given as measured agrees with the readings of the two sets.
+17. I'm never offered a removal without a warning, when the trials or watches have shown that what's left fails.
 
 Every rule for trials holds for watches too, and watches change no trial's figure, blame or need.
 
@@ -32,10 +33,11 @@ Every rule for trials holds for watches too, and watches change no trial's figur
 - A combination is blamed once it has two strikes and has never settled. The set in use is said to fail only then too. One that fails only sometimes is listed, and its settled trials count. Each such strike by chance adds one to the strikes that it takes to blame any combination, up to ten.
 - A failure is a strike, but a combination gets only one until some trial settles. Failures in a row are no strike against any plug-in if one of them had no plug-ins, or if there are more than three.
 - A run tries no plug-ins after three failures in a row, before it repeats one of those in a row, and before it would finish on a failure. So a finished record ends with a trial that settled.
-- A need that a run found binds later trials and the fit, but `check` and `once` know only the stated rules.
+- A need that a run found binds later trials and the fit, but `check` and `once` know only the stated rules. It's kept whichever plug-ins are then marked `unused`, unless the failing one has settled with something in use instead. The set in use is launched even if it breaks that need. Until it has settled or been blamed, a removal that leaves the need broken gets no figure.
 - A found need's line leaves out what the stated rules bring along. Two plug-ins that need something only when they're together are written `a + b fails without c.`
 - A removal that would end a failure gets no figure, since what the failure costs is unknown. Nor does one that might, while the set in use has neither settled nor been blamed.
 - A removal that leaves a plug-in without what it was found to need gets no figure, and says that the application would fail. But it gets a figure if what's left has settled, or is untried and has a part in which that plug-in settled. If what's left has such a part, and has failed too seldom to be blamed, the answer is that too few trials have settled to tell. A removal takes out only what the stated rules do. While a need is still being looked for, a removal that may break it gets no figure.
+- A removal that leaves a combination with enough strikes to be blamed always says so, even before the set in use has been tried.
 - Savings start from the plug-ins that aren't marked `unused`, and are refused if those break a rule.
 - Readings are far apart if they differ by about six times what's usual for the study's repeats. That's never less than 2 MiB, half a thread, 3 points of CPU or what the window's ticks can blur, and about 28 MiB is always enough. The report's costs bear out a measured saving if they come that near it.
 - A measured saving goes by the readings near each set's middle one. If there are two that are far apart, the lower counts.

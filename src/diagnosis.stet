@@ -2,6 +2,7 @@
 //
 // If the set in use settles and a part of it always fails, that part lacks something that the rest
 // has. The smallest settled set around the part is cut down until it has no plug-in to spare.
+// Only such a search is given trials, but one that has ended stands whatever is in use later.
 import ./rules { Combination, Need, Rules, only }
 import ./study { Study }
 import ./trials { Tallies, is_hopeless }
@@ -22,14 +23,9 @@ pub fn Diagnosis.new(stated: Study, tallies: Tallies) -> Diagnosis {
   claim every need in result.found { is_hopeless(tallies.trials, need.part) }
 
   var diagnosis = Diagnosis { study: stated, culprits: tallies.culprits() }
-  if not tallies.of(stated.in_use).has_settled() { return diagnosis }
 
   // A need that's found can uncover another failure, which its part was taken to explain.
-  while diagnosis.closest_search(tallies) is some(search) {
-    diagnosis.next_trial = diagnosis.smaller_part(search.part, tallies)
-      else diagnosis.smaller_whole(search, stated.rules, tallies)
-    if diagnosis.next_trial is not none { return diagnosis }
-
+  while diagnosis.finished_search(stated.rules, tallies) is some(search) {
     diagnosis.add(FoundNeed {
       part: search.part,
       failing: diagnosis.study.rules.heads(search.part),
@@ -37,6 +33,13 @@ pub fn Diagnosis.new(stated: Study, tallies: Tallies) -> Diagnosis {
     })
 
     diagnosis.culprits = tallies.culprits(diagnosis.study.rules)
+  }
+
+  if not tallies.of(stated.in_use).has_settled() { return diagnosis }
+  if diagnosis.searches(tallies).first_where(search => stated.in_use.has_all(search.whole))
+      is some(search) {
+    diagnosis.next_trial = diagnosis.next_cut(search, stated.rules, tallies)
+    return diagnosis
   }
 
   // An unused plug-in may have been blamed only because it ran with a failing part of those in use.
@@ -51,6 +54,12 @@ pub fn Diagnosis.blames_part_of(self, loaded: Combination) -> Bool {
   if @found.any(need => need.part == loaded) { return false }
   not @study.rules.allows(loaded)
     or @culprits.any(culprit => culprit != loaded and loaded.has_all(culprit))
+}
+
+// The culprits in this combination, and the parts of it that lack a found need.
+pub fn Diagnosis.failing_parts(self, loaded: Combination) -> List<Combination> {
+  lacking = @found.filter(need => not loaded.has_all(need.missing)).map(need => need.part)
+  (@culprits + lacking).filter(part => loaded.has_all(part))
 }
 
 // The found needs that would make this combination fail, each with just what's lacking. Something
@@ -78,15 +87,28 @@ fn Diagnosis.add(edit self, take need: FoundNeed) {
   @found.push(need)
 }
 
-// A culprit among those in use, and the smallest set of those that has it and has settled.
+// A culprit, and the smallest set that has it and has settled. That's one of plug-ins in use, if
+// there's any.
 data Search { part: Combination, whole: Combination }
 
 // The search that's nearest to its end comes first, since its answer can shorten the others.
-fn Diagnosis.closest_search(self, tallies: Tallies) -> Search? {
-  searches = @culprits
-    .filter(part => not part.is_empty())
-    .filter_map(part => Search { part, whole: try tallies.smallest_settled(part, @study.in_use) })
-  searches.min_by(search => search.whole.size)
+fn Diagnosis.searches(self, tallies: Tallies) -> List<Search> {
+  every_plugin = Set.of(@study.plugins)
+  searches = @culprits.filter(part => not part.is_empty()).filter_map(part => {
+    whole = tallies.smallest_settled(part, @study.in_use)
+      else tallies.smallest_settled(part, every_plugin)
+    Search { part, whole: try whole }
+  })
+
+  searches.sorted_by(search => search.whole.size)
+}
+
+fn Diagnosis.finished_search(self, stated: Rules, tallies: Tallies) -> Search? {
+  @searches(tallies).first_where(search => @next_cut(search, stated, tallies) is none)
+}
+
+fn Diagnosis.next_cut(self, search: Search, stated: Rules, tallies: Tallies) -> Combination? {
+  @smaller_part(search.part, tallies) else @smaller_whole(search, stated, tallies)
 }
 
 // Every part of the set in use has settled with others, so here only its own trial can clear it.

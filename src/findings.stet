@@ -20,6 +20,7 @@ pub type Findings {
   // These are the stated rules. Only the diagnosis has the needs that were found.
   claim @study.has_plain_needs() and keep_rules(@tallies.trials, @study.rules)
   claim every culprit in @diagnosis.culprits { is_hopeless(@tallies.trials, culprit) }
+  claim every need in @diagnosis.found { is_hopeless(@tallies.trials, need.part) }
 
 // One estimate for each metric, in the order of Metric.all.
 pub type Figures = List<Estimate>
@@ -151,6 +152,7 @@ pub type Saving =
   | expected(figures: Figures, is_measured: Bool)
   | ends_failure(culprit: Combination)  // What a failure costs isn't known, and it isn't nothing.
   | starts_failure(unmet: List<FoundNeed>)
+  | leaves_failure(left: Combination)  // It always fails, and no need or culprit says why.
   | unmeasured
 
 // `removed` includes the plug-ins that need the unwanted ones. `remaining_culprits` would still
@@ -159,6 +161,10 @@ pub data Removal {
   removed: Combination,
   saving: Saving,
   remaining_culprits: List<Combination> = [],
+}
+
+fn Removal.warns_of_failure(self) -> Bool {
+  @saving is :starts_failure(_) | :leaves_failure(_) or not @remaining_culprits.is_empty()
 }
 
 // Predicts the effect of taking plug-ins out of those in use.
@@ -193,35 +199,55 @@ pub fn Findings.removal(self, unwanted: Combination) -> Removal {
   }
 
   // What's left is never said to fail if it has settled.
-  claim if result.saving is :starts_failure(_) or not result.remaining_culprits.is_empty() {
+  claim if result.warns_of_failure() {
     times_settled(@tallies.trials, @study.rules.without(@study.in_use, unwanted)) == 0
   }
 
   // Nor has a set that the answer blames ever settled, or failed in just one spell.
   claim if result.saving is :ends_failure(culprit) { is_hopeless(@tallies.trials, culprit) }
+  claim if result.saving is :leaves_failure(left) { is_hopeless(@tallies.trials, left) }
   claim every culprit in result.remaining_culprits { is_hopeless(@tallies.trials, culprit) }
 
   // Rule 17 in NOTES.md. If what's left always fails, the answer says that something fails.
   claim if @tallies.always_fails(@study.rules.without(@study.in_use, unwanted)) {
-    result.saving is :starts_failure(_) or not result.remaining_culprits.is_empty()
+    result.warns_of_failure()
   }
 
+  after = @study.rules.without(@study.in_use, unwanted)
+  removal = @diagnosed_removal(after)
+  if removal.warns_of_failure() or not @tallies.always_fails(after) { return removal }
+  Removal { removed: removal.removed, saving: :leaves_failure(after) }
+}
+
+// Goes by the needs and the culprits that have been found.
+fn Findings.diagnosed_removal(self, after: Combination) -> Removal {
   before = @study.in_use
-  after = @study.rules.without(before, unwanted)
   removed = before.difference(after)
-  culprits = @diagnosis.culprits.filter(culprit => before.has_all(culprit))
+  culprits = @diagnosis.failing_parts(before)
   if @tallies.of(before).has_settled() {
     return Removal { removed, saving: @saving_from_working(after, culprits) }
   }
 
+  is_blamed = not culprits.is_empty() and @tallies.always_fails(before)
   ended = culprits.first_where(culprit => not after.has_all(culprit))
-  if culprits.is_empty() or not @tallies.always_fails(before) {
-    // A part may fail just for want of the rest, so only trials of the whole can tell.
+  if @tallies.of(after).has_settled() {
+    if is_blamed {
+      return Removal { removed, saving: :ends_failure(ended else before) }
+    }
+
     return Removal { removed, saving: if ended is none { @predicted(after) } else { :unmeasured } }
   }
 
-  if @tallies.of(after).has_settled() {
-    return Removal { removed, saving: :ends_failure(ended else before) }
+  unmet = @diagnosis.unmet_by(after, @tallies)
+  taken_away = unmet.filter(need => before.has_all(need.missing))
+  if not taken_away.is_empty() {
+    return Removal { removed, saving: :starts_failure(taken_away) }
+  }
+
+  if not is_blamed {
+    // A part may fail just for want of the rest, so only trials of the whole can tell.
+    is_sound = ended is none and unmet.is_empty()
+    return Removal { removed, saving: if is_sound { @predicted(after) } else { :unmeasured } }
   }
 
   Removal {

@@ -13,7 +13,7 @@ fn saved_memory(findings: Findings, unwanted: [Text]) -> Text {
   match findings.removal(Set.of(unwanted)).saving {
     :expected(figures, _) => mib(figures)
     :ends_failure(culprit) => "ends {findings.study.names(culprit).join("+")}"
-    :starts_failure(_) => "fails"
+    :starts_failure(_) | :leaves_failure(_) => "fails"
     :unmeasured => "?"
   }
 }
@@ -277,16 +277,15 @@ test "whichever plug-ins are then marked as unused, no need is lost, and no fail
   changed = Study { ..study, in_use: study.rules.without(study.in_use, marked) }
   if not study.rules.allows(changed.in_use) { return }
 
+  // If one that was needed has gone, and another may do instead, the answers are looked for afresh.
+  may_change = facts.any(fact => fact is :either_need(_, _, _))
+    and shown.any(need => not changed.in_use.has_all(need.missing))
+  kept = shown.filter(_ => not may_change)
+
   made = app.planned_trials(changed, earlier)
   expect was_tried(made, changed.in_use)
   for count in earlier.size..=made.size {
     findings = Findings(changed, made[..count])
-
-    // Another plug-in may be found to do instead of one that has gone.
-    kept = shown.filter(
-      need => findings.tallies.smallest_settled(need.part, changed.in_use) is none
-        or changed.in_use.has_all(need.missing)
-    )
     expect kept.all(need => findings.diagnosis.found.has(need))
 
     expect_no_false_alarm(changed, made[..count])

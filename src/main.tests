@@ -796,3 +796,29 @@ test "taking the ranking's advice loses no need" with scenarios {
     ]
   })
 }
+
+test "a need is kept when one of its own plug-ins is marked as unused" with scenarios {
+  with_tool(() => {
+    (name, runs_again) = (each("lettering", "fonts"), each(false, true))
+    write_marked([name], runs_again)
+    expect report_text().contains("\nlettering fails without fonts.\n")
+    answer = savings_for("tones")
+    match (name, runs_again) {
+      ("lettering", _) => expect_saving("tones", 70)
+      (_, false) => expect answer.contains("too few trials") and not answer.contains("fail")
+      (_, true) => expect answer.ends_with("The application would still fail with lettering.\n")
+    }
+  })
+}
+
+test "a removal isn't offered if what's left always fails, whatever is known of the set in use"
+    with scenarios {
+  with_tool(() => {
+    parsed = study.parse(lettering_text)
+    made = App { costs: [], crashes: [["lettering", "fonts"]] }.all_trials(parsed)
+    write_files(lettering_text, made.filter(trial => trial.loaded != parsed.in_use))
+    expect savings_for("tones").starts_with(
+      "Removing tones has no figure, because the application fails with lettering, fonts, which is what would be left.\n"
+    )
+  })
+}

@@ -3,7 +3,7 @@
 import random
 import ./diagnosis { Diagnosis }
 import ./follow_up
-import ./rules { Combination, respects }
+import ./rules { Combination, Rules, respects }
 import ./study { Pair, Study }
 import ./trials { Tallies, Trial, last_streak, longest_streak, repeats }
 
@@ -21,6 +21,7 @@ pub data Step { loaded: Combination, purpose: Purpose }
 
 type Planner {
   study: read Study,  // With the needs that were found.
+  stated: read Rules,
   diagnosis: read Diagnosis,
   tallies: Tallies,
   singles: List<Combination>,
@@ -34,6 +35,7 @@ pub fn next_step(study: Study, made: [Trial]) -> Step? {
   diagnosis = Diagnosis(study, tallies)
   planner = Planner {
     study: diagnosis.study,
+    stated: study.rules,
     diagnosis,
     singles: diagnosis.study.singles(),
     tallies,
@@ -88,7 +90,7 @@ fn Planner.shuffled_singles(self, seed: Int) -> List<Combination> {
 
 // The set in use is tried even if a part of it fails, since that part may only lack the rest.
 fn Planner.wants_in_use(self) -> Bool {
-  @study.rules.allows(@study.in_use)
+  @stated.allows(@study.in_use)
     and (@tallies.of(@study.in_use).tries() < repeats or @tallies.is_in_doubt(@study.in_use))
 }
 

@@ -47,7 +47,7 @@ pub fn savings(study: Study, record: Record, unwanted: Combination) -> Text {
   answer = match removal.saving {
     :expected(figures, is_measured) => "{removed} is expected to save:\n{saving_table(figures)}{if is_measured { "" } else { guess }}"
     :ends_failure(_) => "{removed} has no figure, because {why_no_figure(study, removal.saving)}. Mark a plug-in as unused to see what the others would save.\n"
-    :unmeasured | :starts_failure(_) =>
+    :unmeasured | :starts_failure(_) | :leaves_failure(_) =>
       "{removed} has no figure, because {why_no_figure(study, removal.saving)}.\n"
   }
 
@@ -71,6 +71,8 @@ pub fn why_no_figure(study: Study, saving: Saving) -> Text {
     :unmeasured => "too few trials have settled to tell"
     :ends_failure(culprit) =>
       "the application fails with {listed(study, culprit)}, and this would end that"
+    :leaves_failure(left) =>
+      "the application fails with {listed(study, left)}, which is what would be left"
     :starts_failure(unmet) => {
       reasons = unmet.map(
         need => "with {listed(study, need.failing)} and without {listed(study, need.missing)}"
