@@ -1,7 +1,8 @@
 import ./diagnosis { Diagnosis }
 import ./pretend { App, Cost, Odd, needs, own, study_of }
+import ./rules
 import ./settling { Usage }
-import ./slow_pretend { gaining }
+import ./slow_pretend { SlowApp, gaining }
 import ./trials { Tallies }
 
 fn finished(study: Study, app: App) -> Record { Record { trials: app.planned_trials(study) } }
@@ -311,4 +312,50 @@ test "untraced slow costs are pointed out once" {
   late = [Cost { plugins: ["a", "b", "c"], at_least: 3, mib: 90 }]
   answer = describe(study, watched(study, App { costs: [] }, late))
   expect answer.count("\nSome slow costs weren't traced.\n") == 1
+}
+
+// A finished run and finished watching, in which the first plug-in crashes late without the second.
+fn with_late_crash(study: Study, early: [Cost], late: [Cost], plugin: Str, needed: Str) -> Record {
+  app = SlowApp { late: App { base_mib: 0, costs: copy late, hidden: [needs(plugin, needed)] } }
+  Record { ..finished(study, App { costs: copy early }), watches: app.planned_watches(study) }
+}
+
+fn answer_for(study: Study, record: Record, name: Str) -> Text {
+  report.savings(study, record, rules.only(name))
+}
+
+test "a removal that leaves what crashed in its watches avoids nothing that's known" {
+  study = study_of(["tones", "panels", "lines"])
+  early = [own("tones", 30), own("panels", 12), own("lines", 5)]
+  record = with_late_crash(
+    study,
+    early,
+    [Cost { plugins: ["tones", "panels"], mib: 60 }],
+    "panels",
+    "tones",
+  )
+  answer = answer_for(study, record, "tones")
+  expect answer.contains("Memory MiB  30.0 ")
+    and answer.contains("\npanels, lines failed in its watches")
+  expect not answer.contains("gained") and not answer.contains("would fail")
+
+  expect rows_of(describe(study, record)) == [
+    "tones 30.0 0.0 0.0 ? ? ?",
+    "panels 12.0 0.0 0.0 0.0 0.0 0.0",
+    "lines 5.0 0.0 0.0 0.0 0.0 0.0",
+    "(together) 47.0 0.0 0.0 60.0 0.0 0.0",
+  ]
+  expect describe(study, record).contains("\nFor tones: panels, lines failed in its watches")
+}
+
+test "a late crash is warned of even if what's left was never watched, unless it has been mended" {
+  study = study_of(["tones", "fonts", "sync", "autosave", "panels", "lines"])
+  record = with_late_crash(study, [], [own("fonts", 60), own("lines", 20)], "fonts", "lines")
+  expect not record.watches.any(watch => watch.loaded.size == 5 and not watch.loaded.has("lines"))
+  expect answer_for(study, record, "lines").contains("\nfonts failed in its watches")
+  expect not answer_for(study, record, "lines").contains("gained")
+  for (name, mib) in [("fonts", "60.0"), ("tones", "0.0")] {
+    answer = answer_for(study, record, name)
+    expect answer.contains("Memory gained MiB  {mib}\n") and not answer.contains("fail")
+  }
 }
