@@ -1,3 +1,4 @@
+import random
 import ./diagnosis { Diagnosis }
 import ./pretend { App, Cost, needs, own, study_of }
 import ./record { Record }
@@ -239,4 +240,47 @@ test "a saving says when slow costs weren't traced, and counts them if it was wa
 
   offset = record_of(study, gaining([own("fonts", 60), own("lines", -20)]))
   expect added_to_saving(study, offset, "fonts").ends_with(untraced)
+}
+
+type Watched = never_watched | failed_once | failed_twice | failed_twice_and_finished | finished
+
+test "whichever watches were made, a removal names just what has failed in them and would be left" (
+  watched: [Watched; 8],
+  is_carried_on: Bool,
+) {
+  study = study_of(six[..3])
+  sets = pretend.subsets(study.plugins)
+  var made = List<Watch>(), rng = random.new(1)
+  for at, loaded in sets {
+    failure = Watch { loaded, outcome: :crashed("boom") }
+    match watched[at] {
+      :failed_once => made.push(failure)
+      :failed_twice | :failed_twice_and_finished => made.append([failure, failure])
+      else => {}
+    }
+
+    if watched[at] is :failed_twice_and_finished | :finished {
+      gaining([]).watch(loaded, edit made, edit rng)
+    }
+  }
+
+  if is_carried_on { made = gaining([]).planned_watches(study, made) }
+  record = Record { trials: App { costs: [] }.all_trials(study), watches: made }
+  finished = made.filter(watch => watch.late is not none).map(watch => watch.loaded)
+  for unwanted in sets[1..] {
+    failing = sets.filter(
+      loaded => not loaded.has_any(unwanted)
+        and made.count(watch => watch.loaded == loaded and watch.late is none) >= 2
+        and not finished.has(loaded)
+        and not finished.any(other => other.has_all(loaded) and not other.has_any(unwanted))
+    )
+    answer = added_to_saving(study, record, unwanted.keys().join(" "))
+    named = answer.lines()
+      .filter(line => line.contains(" failed in its watches"))
+      .map(line => copy line.cut_text(" failed").0.trim_prefix("the application with "))
+    expect named.sorted() == failing.map(loaded => report.listed(study, loaded)).sorted()
+    if is_carried_on or not failing.is_empty() {
+      expect answer.contains("gained") == failing.is_empty()
+    }
+  }
 }
