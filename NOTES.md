@@ -59,6 +59,7 @@ Every rule for trials holds for watches too, and watches change no trial's figur
 - A combination is no longer watched once it has two more strikes than finished watches, unless it's the set in use or no plug-ins. After two failed watches in a row, and before one is repeated, a watch has no plug-ins.
 - A plug-in that can't last a watch by itself is named for all that it adds to a combination that can.
 - What a removal avoids is the difference between the watches of the set in use and of what's left, if both have finished one. Otherwise it's the sum of the rows that would go.
+- A removal that leaves a combination which failed its watches says so even if watching isn't finished, or the removal has no figure. Each such combination is named. If it's all that would be left, no finished watch of a larger one clears it, as rule 17 asks. That matters only once a plug-in that was watched is marked `unused`.
 - `Some slow costs weren't traced.` is also added if the named rows come to a threshold more than the set in use has.
 - `rank` joins plug-ins in a row only if they're stated to need each other. Two that were found to need each other have a row each, with `?`. A joined row's place in a tie is that of its first plug-in.
 - `(together)` is one removal of all the plug-ins shown, including those whose rows have `?`.

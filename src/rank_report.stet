@@ -82,6 +82,7 @@ fn remarks_on(findings: Findings, row: Row) -> List<Text> {
     remarks.push("what's avoided wasn't watched directly, so it's only a prediction")
   }
 
+  for failed in row.failed_in_watches { remarks.push(slow_report.warning(study, failed)) }
   for culprit in row.removal.remaining_culprits {
     remarks.push("the application would still fail with {report.listed(study, culprit)}")
   }

@@ -4,6 +4,7 @@ import ./rules
 import ./settling { Usage }
 import ./slow_pretend { SlowApp, gaining }
 import ./trials { Tallies }
+import ./watches { Watch }
 
 fn finished(study: Study, app: App) -> Record { Record { trials: app.planned_trials(study) } }
 
@@ -358,4 +359,18 @@ test "a late crash is warned of even if what's left was never watched, unless it
     answer = answer_for(study, record, name)
     expect answer.contains("Memory gained MiB  {mib}\n") and not answer.contains("fail")
   }
+}
+
+test "a watch with a plug-in that's now unused doesn't clear just what's left" {
+  study = study_of(["tones", "panels", "lines"])
+  var record = watched(study, App { costs: [] }, [])
+  usage = Usage { memory_kib: 1, threads: 1, cpu_percent: 0.0 }
+  crash = Watch { loaded: rules.only("panels"), outcome: :crashed("boom") }
+  lasted = Watch { loaded: Set.of(["tones", "panels"]), outcome: :settled(usage), late: usage }
+  record.watches.append([crash, lasted, crash])
+  expect not answer_for(study, record, "lines").contains("fail")
+
+  marked = study_of(["tones unused", "panels", "lines"])
+  expect answer_for(marked, record, "lines").contains("\npanels failed in its watches")
+  expect describe(marked, record).contains("\nFor lines: panels failed in its watches")
 }

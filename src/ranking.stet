@@ -7,7 +7,12 @@ import ./slow_costs { Avoidance, SlowCosts }
 import ./study { Study }
 
 // What's asked of `savings`, and its answer.
-pub data Row { unwanted: Combination, removal: Removal, avoided: Avoidance? }
+pub data Row {
+  unwanted: Combination,
+  removal: Removal,
+  avoided: Avoidance?,
+  failed_in_watches: List<Combination>,
+}
 
 // `together` is one removal of all the rows' plug-ins. Their sum would miss a shared cost, and
 // count a clash or a plug-in that needs another twice.
@@ -85,19 +90,18 @@ fn plugins_of(rows: [Row]) -> Combination {
 fn Row.new(findings: Findings, slow: SlowCosts, unwanted: Combination) -> Row {
   claim identical(result.unwanted, unwanted)
     and identical(result.removal, findings.removal(unwanted))
+  spec rest = findings.study.in_use.difference(findings.removal(unwanted).removed)
+  claim identical(result.failed_in_watches, slow.failing_in(rest))
   claim (result.avoided is not none)
-    == (slow.is_finished and result.removal.saving is :expected(_, _))
-  claim if result.avoided is some(avoided) {
-    identical(avoided, slow.avoided_with(findings.study.in_use.difference(result.removal.removed)))
-  }
+    == (slow.is_finished
+      and result.removal.saving is :expected(_, _)
+      and result.failed_in_watches.is_empty())
+  claim if result.avoided is not none { identical(result.avoided, slow.avoided_with(rest)) }
 
   removal = findings.removal(unwanted)
-  if not slow.is_finished or removal.saving is not :expected(_, _) {
-    return Row { unwanted, removal, avoided: none }
-  }
-
   left = findings.study.in_use.difference(removal.removed)
-  Row { unwanted, removal, avoided: slow.avoided_with(left) }
+  avoided = if removal.saving is :expected(_, _) { slow.avoided_with(left) } else { none }
+  Row { unwanted, removal, avoided, failed_in_watches: slow.failing_in(left) }
 }
 
 // Rows that read the same are tied, whatever digits the fit has beyond those.

@@ -7,6 +7,7 @@ import ./metrics { Metric }
 import ./planner
 import ./record { Record }
 import ./rules { Combination, only }
+import ./slow_costs { SlowCosts }
 import ./slow_report
 import ./study { Study }
 import ./trials { Tally, keep_rules }
@@ -56,13 +57,22 @@ pub fn savings(study: Study, record: Record, unwanted: Combination) -> Text {
     culprit => "The application would still fail with {listed(study, culprit)}.\n"
   )
   left = study.in_use.difference(removal.removed)
+  slow = SlowCosts(findings.diagnosis.study, record.watches)
   avoided: Text = if removal.saving is :expected(_, _) {
-    slow_report.savings(findings.diagnosis.study, record.watches, left)
+    slow_report.savings(slow, left)
   } else {
     ""
   }
 
-  paragraphs([answer + rough.join(""), remaining.join(""), cautions(findings, record), avoided])
+  warnings = slow.failing_in(left).map(failed => "{slow_report.warning(study, failed)}.\n")
+
+  paragraphs([
+    answer + rough.join(""),
+    remaining.join(""),
+    cautions(findings, record),
+    avoided,
+    warnings.join(""),
+  ])
 }
 
 pub fn why_no_figure(study: Study, saving: Saving) -> Text {

@@ -4,7 +4,8 @@ import ./gain { Gain }
 import ./rules { Combination }
 import ./study { Study }
 import ./tracing
-import ./watches { Watch, has_lasted, typical_gain }
+import ./trials { Tallies, repeats }
+import ./watches { Watch, as_trials, has_lasted, typical_gain }
 
 pub type SlowCosts {
   pub readonly study: read Study,  // With the needs that were found.
@@ -39,10 +40,29 @@ pub fn SlowCosts.leaves_untraced(self) -> Bool {
 
 pub data Avoidance { gain: Gain, is_watched: Bool }
 
-// What's avoided by loading just these, and not the whole set in use.
-pub fn SlowCosts.avoided_with(self, left: Combination) -> Avoidance {
-  claim result.is_watched == (has_lasted(@made, @study.in_use) and has_lasted(@made, left))
+// The combinations among these that have failed two watches and finished none, smallest first. One
+// that has lasted with others which aren't being removed is cleared, unless it's all that's left.
+pub fn SlowCosts.failing_in(self, left: Combination) -> List<Combination> {
+  removed = @study.in_use.difference(left)
+  lasted = @made.filter(watch => watch.late is not none and not watch.loaded.has_any(removed))
+  Tallies(as_trials(@made))
+    .all()
+    .filter(tally => tally.failures.size >= repeats and left.has_all(tally.loaded))
+    .filter(tally => not tally.has_settled())
+    .map(tally => tally.loaded)
+    .filter(failed => failed == left or not lasted.any(watch => watch.loaded.has_all(failed)))
+    .sorted_by(failed => failed.size)
+}
 
+// What's avoided by loading just these, and not the whole set in use. It's none until watching is
+// finished, and if some of these have failed in their watches.
+pub fn SlowCosts.avoided_with(self, left: Combination) -> Avoidance? {
+  claim (result is not none) == (@is_finished and @failing_in(left).is_empty())
+  claim if result is some(avoided) {
+    avoided.is_watched == (has_lasted(@made, @study.in_use) and has_lasted(@made, left))
+  }
+
+  if not @is_finished or not @failing_in(left).is_empty() { return none }
   if @in_use() is some(before) and typical_gain(@made, left) is some(after) {
     return Avoidance { gain: before.minus(after), is_watched: true }
   }

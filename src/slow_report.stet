@@ -22,20 +22,24 @@ pub fn costs(study: Study, made: [Watch]) -> List<Text> {
 }
 
 // What watches add to the figures for a removal that leaves these plug-ins.
-pub fn savings(study: Study, made: [Watch], left: Combination) -> Text {
-  slow = SlowCosts(study, made)
-  if not slow.is_finished { return "" }
-
-  avoided = slow.avoided_with(left)
+pub fn savings(slow: SlowCosts, left: Combination) -> Text {
+  avoided = slow.avoided_with(left) else return ""
   rows: List<List<Text>> =
     Metric.all.map(metric => ["  {title(metric)}", report.figure(avoided.gain.of(metric))])
-  var text = "Over {length(study.watch_time)}, it's expected to avoid:\n"
+  var text = "Over {length(slow.study.watch_time)}, it's expected to avoid:\n"
   text.add(unicode.format_table(rows, [:left, :right]))
   if not avoided.is_watched {
     text.add("That wasn't watched directly, so it's only a prediction.\n")
   }
 
   text + untraced(slow)
+}
+
+// Says only what the watches showed, since what's left may well have settled in a trial.
+pub fn warning(study: Study, failed: Combination) -> Text {
+  subject =
+    "{if failed.is_empty() { "the application with " } else { "" }}{report.listed(study, failed)}"
+  "{subject} failed in its watches and would be left, so what's avoided isn't known"
 }
 
 pub fn untraced(slow: SlowCosts) -> Text {
