@@ -18,6 +18,12 @@ def write_study(lines, costs):
     pathlib.Path("study").write_text(f"launch {launch} {{each}}\n{lines}")
 
 
+def build_poller():
+    """Returns the path of an application that polls through brief helpers."""
+    subprocess.run(["cc", "-pthread", "-o", "poller", pathlib.Path(__file__).with_name("poller.c")], check=True)
+    return os.path.abspath("poller")
+
+
 def plugcost(*arguments, exit_code=0):
     result = subprocess.run([PROGRAM, *arguments], capture_output=True, text=True)
     assert result.returncode == exit_code, result
