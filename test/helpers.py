@@ -1,7 +1,10 @@
 #!/usr/bin/env python3
 """The work of brief helpers, in trials and in watches. The cases run side by side."""
+import os
 import pathlib
 import shlex
+import signal
+import subprocess
 from concurrent.futures import ThreadPoolExecutor
 
 from harness import build_poller, expect_near, plugcost, row_of, slow_rows
@@ -28,8 +31,23 @@ def counts_once(steps, ms):
         expect_near(load, 100 * ms / 130, 2.5)
 
 
-CASES = [("w", 7), ("wf", 7)]
+# Waited for, detached, detached with a child or a thread that does the work, never waited for, and
+# waited for late. A tick is 10 ms, so /proc shows none of the first length, and part of the second.
+CASES = [(steps, ms) for steps in ["w", "wf", "wfw", "wfst", "f", "cf"] for ms in [7, 18]]
 
 with ThreadPoolExecutor(len(CASES)) as pool:
     for case in [pool.submit(counts_once, *case) for case in CASES]:
         case.result()
+
+# A brief orphan that dies is still a crash.
+assert "a helper was killed by SIGKILL" in plugcost("once", write_study("wfk", 0), "poll", exit_code=1).stderr
+
+# An orphan that leads a group may exit, and the rest of its group lives on. Each poll adds one.
+line = plugcost("once", write_study("wfsfi", 0), "poll").stdout
+assert int(line.split()[4]) > 20, line
+
+# The orphans of a job that the shell left us come to us too, but aren't in the family.
+script = f'{POLLER} wf 18 poll > /dev/null & echo $!; exec "$PROGRAM" once {write_study("w", 0)}'
+stranger, line = subprocess.check_output(["sh", "-c", script], text=True).splitlines()
+os.kill(int(stranger), signal.SIGKILL)
+assert line.endswith(" 1 thread, 0.0% CPU"), line
