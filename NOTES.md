@@ -21,6 +21,7 @@ None.
 15. `rank` launches nothing and changes no file.
 16. A saving that's given as measured agrees with the readings of the two sets.
 17. I'm never offered a removal without a warning, when the trials or watches have shown that what's left fails.
+18. The work of a helper in the family counts whether or not it detaches.
 
 Every rule for trials holds for watches too, and watches change no trial's figure, blame or need.
 

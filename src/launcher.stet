@@ -1,13 +1,15 @@
 // Runs one trial or watch: launches the application, follows its family, and stops all of it.
 //
 // This program adopts orphans, so the family is just its own descendants, even those that have
-// detached themselves. It reaps none until the trial is over, so /proc goes on showing how each
-// one ended, and what processor time it used.
+// detached themselves. It reaps only the orphans that ended well, and keeps count of their
+// processor time. The rest are left until the trial is over, so /proc goes on showing how each one
+// ended.
 import exec
 import io
 import tasks
 import unix { SignalKind }
 import ./cpu_meter { Meter }
+import ./dead_helpers { Dead, DeadHelpers }
 import ./last_window { Glance }
 import ./outcome { Outcome }
 import ./procfs { Task }
@@ -139,13 +141,13 @@ fn settle(study: Study, child: exec.Child, strangers: [Task]) -> Outcome {
   // What's judged is each sample that was taken, up to the latest.
   claim before Criteria.settled_usage(_, samples) {
     procfs.sample.calls.size == samples.size
-      and last procfs.sample(_, _) returned sample
+      and last procfs.sample(_, _, _) returned sample
       and identical(samples.last(), some(sample))
   }
 
   // No sample is judged until a later look at the family has found no crash.
   claim before Criteria.settled_usage(_, _) {
-    after procfs.sample(_, _) returned _ { procfs.descendants called }
+    after procfs.sample(_, _, _) returned _ { procfs.descendants called }
   }
 
   claim before Criteria.settled_usage(_, _) {
@@ -158,7 +160,7 @@ fn settle(study: Study, child: exec.Child, strangers: [Task]) -> Outcome {
   // It's given up on only once its time has run out.
   claim if succeeds and result is :never_settled(timeout_ms) {
     timeout_ms == study.timeout.ms()
-      and last procfs.sample(_, at) returned _
+      and last procfs.sample(_, at, _) returned _
       and at >= study.timeout
   }
 
@@ -172,12 +174,13 @@ fn settle(study: Study, child: exec.Child, strangers: [Task]) -> Outcome {
 
   started = Clock.monotonic()
   launched = Launched { pid: Exec.pid(child), parent: Process.pid(), detaches: study.detaches }
-  var samples = List<Sample>()
+  var samples = List<Sample>(), dead = DeadHelpers()
   var family = procfs.descendants(launched.parent, strangers)
   loop {
     invariant procfs.sample.calls.size == samples.size
 
-    sample = procfs.sample(family, Clock.monotonic() - started)
+    dead.add(family, launched.collect_dead(family))
+    sample = procfs.sample(family, Clock.monotonic() - started, dead.beyond_look())
     samples.push(sample)
 
     // This look comes after the sample, so a family that died while it was read isn't measured.
@@ -201,11 +204,11 @@ type Stay = lasted(late: Usage) | crashed(how: Text)
 fn stay(study: Study, child: exec.Child, strangers: [Task]) -> Stay {
   // It has lasted only if it was sampled after all of that time, and a later look found no crash.
   claim if succeeds and result is :lasted(_) {
-    last procfs.sample(_, at) returned _ and at >= study.watch_time
+    last procfs.sample(_, at, _) returned _ and at >= study.watch_time
   }
 
   claim if succeeds and result is :lasted(_) {
-    after procfs.sample(_, _) returned _ { procfs.descendants called }
+    after procfs.sample(_, _, _) returned _ { procfs.descendants called }
   }
 
   claim if succeeds and result is :lasted(_) {
@@ -217,8 +220,10 @@ fn stay(study: Study, child: exec.Child, strangers: [Task]) -> Stay {
 
   launched = Launched { pid: Exec.pid(child), parent: Process.pid(), detaches: study.detaches }
   var earlier = procfs.descendants(launched.parent, strangers)
-  var meter = Meter(earlier), window = List<Glance>()
+  var meter = Meter(earlier), dead = DeadHelpers(), window = List<Glance>()
   started = Clock.monotonic()
+  dead.add(earlier, launched.collect_dead(earlier))
+  unshown_before = dead.unshown
   loop {
     invariant every glance in window {
       glance.sample.at >= study.watch_time - study.criteria.window
@@ -228,6 +233,7 @@ fn stay(study: Study, child: exec.Child, strangers: [Task]) -> Stay {
     family = procfs.descendants(launched.parent, strangers)
     meter.add(family)
     at = Clock.monotonic() - started
+    dead.add(family, launched.collect_dead(family))
     sample = procfs.sample(family, at)
     later = procfs.descendants(launched.parent, strangers)
     if launched.crash_in(later) is some(how) { return :crashed(how) }
@@ -236,8 +242,11 @@ fn stay(study: Study, child: exec.Child, strangers: [Task]) -> Stay {
     if sample.is_paused { return :crashed("a process was stopped by a signal") }
 
     if at >= study.watch_time - study.criteria.window {
+      // The meter remembers the ticks of those that have gone. Rounding can leave an idle family
+      // just short of where it began.
+      cpu_time = max(meter.used() + dead.unshown - unshown_before, 0s)
       window.push(Glance {
-        sample: Sample { ..sample, at, cpu_time: meter.used() },
+        sample: Sample { ..sample, at, cpu_time },
         is_blurred: has_changed(earlier, family) or has_changed(family, later),
       })
 
@@ -289,6 +298,39 @@ fn Launched.crash_in(self, family: [Task]) -> Text? {
 
   if family.all(task => task.has_ended()) { return "the application quit" }
   none
+}
+
+// What the family's dead have used, as exactly as Linux will say.
+fn Launched.collect_dead(self, family: [Task]) -> List<Dead> {
+  // Only the family's own dead are reaped, and never one that a later look would take for a crash.
+  claim before reap(pid) {
+    any task in family { task.pid == pid and task.is_dead() and not @died_badly(task) }
+  }
+
+  var dead = List<Dead>()
+  for task in family {
+    if not task.is_dead() { continue }
+    is_orphan = task.parent == @parent and task.pid != @pid
+    if is_orphan
+        and not ending_of(task.wait_status).is_helper_crash(is_orphan)
+        and reap(task.pid) is some(used) {
+      dead.push(Dead { task, used, is_collected: true })
+    } else if procfs.run_time(task) is some(own) {
+      dead.push(Dead { task, used: own + settling.tick * task.waited_ticks, is_collected: false })
+    }
+  }
+
+  dead
+}
+
+// Returns the processor time of a dead orphan, with that of its threads and of the children that it
+// waited for. It's none if the orphan can't be had yet, which leaves it for the next look.
+fn reap(pid: Int) -> Duration? {
+  :ok(orphan) = Exec.take_adopted(pid) else return none
+  _ = Exec.wait_without_reaping(orphan)
+  :ok(user_micros, system_micros, _) = Exec.resource_usage(orphan) else fail Interrupted {}
+  _ = exec.wait_for_end(orphan)
+  1us * (user_micros + system_micros)
 }
 
 type Ending = exited(code: Int) | killed(signal: Int)

@@ -219,7 +219,17 @@ fn memory_kib(task: Task) -> Int {
   0  // It has just exited.
 }
 
-pub fn sample(family: [Task], at: Duration) -> Sample {
+// How long a process's first thread has run, unrounded. It's none if the process has gone, or if
+// this Linux doesn't keep count.
+pub fn run_time(task: Task) -> Duration? {
+  line = try read_if_visible("/proc/{task.pid}/schedstat")
+  nanoseconds =
+    line.words().first()?.to_int() else fail io.error("/proc/{task.pid}/schedstat", :invalid)
+  1us * (nanoseconds / 1000)
+}
+
+// `beyond_look` is the processor time that the family has used, and these don't show.
+pub fn sample(family: [Task], at: Duration, beyond_look: Duration = 0s) -> Sample {
   living = family.filter(task => not task.is_dead())
   var total_kib = 0
   for task in living { total_kib += memory_kib(task) }
@@ -227,7 +237,7 @@ pub fn sample(family: [Task], at: Duration) -> Sample {
     at,
     memory_kib: total_kib,
     threads: living.sum(task => task.threads),
-    cpu_time: settling.tick * family.sum(task => task.cpu_ticks),
+    cpu_time: settling.tick * family.sum(task => task.cpu_ticks) + beyond_look,
     is_paused: living.any(task => task.state is 'T' | 't'),
   }
 }
