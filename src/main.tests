@@ -1,10 +1,12 @@
 // These tests run the real main on a simulated machine.
+import random
 import server/scenarios { CommandResult, read_file, run_command, write_file }
 import ./diagnosis { Diagnosis }
 import ./pretend { App, Cost, Hidden, Odd, Spell, needs, own }
 import ./settling { Usage, max_cpu_percent }
 import ./slow_pretend { SlowApp }
 import ./trials { Tallies, Trial }
+import ./watch_plan
 import ./watches { Watch }
 
 const study_text = """
@@ -820,5 +822,57 @@ test "a removal isn't offered if what's left always fails, whatever is known of 
     expect savings_for("tones").starts_with(
       "Removing tones has no figure, because the application fails with lettering, fonts, which is what would be left.\n"
     )
+  })
+}
+
+const stale_text = "launch app \{each}\nplugin tones\nplugin lines\nplugin sync\nplugin old unused"
+
+// Each word is a trial of the plug-in of that name, with `-` for none and `*` for those in use.
+fn stale_trials(app: App, words: Str) -> List<Trial> {
+  var made = List<Trial>(), rng = random.new(1)
+  for word in words.words() {
+    loaded = match word {
+      "-" => Set<Text>()
+      "*" => study.parse(stale_text).in_use
+      else => rules.only(word)
+    }
+
+    app.launch(loaded, edit made, edit rng)
+  }
+
+  made
+}
+
+test "a study finishes though each crash spoils the next launch, and blames just what crashes"
+    with scenarios {
+  with_tool(() => {
+    costs = [own("tones", 70), own("lines", 5), own("sync", 10)]
+    app = App { base_mib: 40, costs, crashes: [["old"]], spoilers: ["old"] }
+    parsed = study.parse(stale_text)
+
+    // The second is what four runs of an earlier version left.
+    var made = stale_trials(
+      app,
+      each("", "- - lines tones old sync tones old lines sync * * old -{" - old -".repeat(3)}"),
+    )
+    var runs = 1
+    while not app.run(parsed, edit made) {
+      runs += 1
+      expect runs <= 5
+    }
+
+    write_files(stale_text, made)
+    expect Diagnosis(parsed, Tallies(made)).culprits == [rules.only("old")]
+    expect not report_text().contains("fails without")
+    expect watch_plan.study_to_watch(parsed, made) is not none
+    expected = """
+      Removing    Memory MiB  Threads  Idle CPU %
+      tones             70.0      0.0         0.0
+      sync              10.0      0.0         0.0
+      lines              5.0      0.0         0.0
+      (together)        85.0      0.0         0.0
+
+      """
+    expect run_command("rank study record").stdout == expected
   })
 }

@@ -37,6 +37,7 @@ pub data App {
   flaky: List<Flaky> = [],
   spells: List<Spell> = [],
   odd: List<Odd> = [],
+  spoilers: List<Text> = [],  // If it crashes with one of these, the next launch fails too.
   noise: F64 = 0.0,  // The standard deviation of memory in MiB, and five times that of the CPU.
 }
 
@@ -82,6 +83,15 @@ pub fn App.trial(self, loaded: Combination, edit rng: random.Rng) -> Trial {
   Trial { loaded, outcome: :settled(usage) }
 }
 
+pub const stale_lock = "the application found a stale lock"
+
+pub fn App.is_spoiled_by(self, made: [Trial]) -> Bool {
+  made.last() is some(last)
+    and last.outcome is :crashed(how)
+    and how != stale_lock
+    and @spoilers.any(plugin => last.loaded.has(plugin))
+}
+
 fn App.in_launch(self, number: Int) -> App {
   extra = @odd
     .filter(odd => odd.launch == number)
@@ -89,8 +99,13 @@ fn App.in_launch(self, number: Int) -> App {
   App { ..self, costs: @costs + extra }
 }
 
-fn App.launch(self, loaded: Combination, edit made: List<Trial>, edit rng: random.Rng) {
+pub fn App.launch(self, loaded: Combination, edit made: List<Trial>, edit rng: random.Rng) {
   number = made.size + 1
+  if @is_spoiled_by(made) {
+    made.push(Trial { loaded, outcome: :crashed(stale_lock) })
+    return
+  }
+
   made.push(match @spells.first_where(spell => spell.first <= number < spell.first + spell.length) {
     none => @in_launch(number).trial(loaded, edit rng)
     some(spell) if spell.leaks => Trial { loaded, outcome: :never_settled(60_000) }
