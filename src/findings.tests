@@ -348,6 +348,49 @@ test "wherever a spell comes, the run ends soon, and only real failures are blam
   if works(sound, study.in_use) { expect_true_answers(facts, made) }
 }
 
+// Runs the study until it's finished, which may take five runs.
+fn run_to_end(study: Study, app: App) -> List<Trial> {
+  var made = List<Trial>(), runs = 1
+  while not app.run(study, edit made) {
+    runs += 1
+    expect runs <= 5
+  }
+
+  made
+}
+
+test "whichever crashes spoil the next launch, the study finishes, and only real failures are blamed" (
+  facts: Facts,
+  spoils: [Bool; 5],
+  place: u8,
+) {
+  set_time_limit(120s)
+  (study, sound) = studio_of(facts)
+  if not study.rules.allows(study.in_use) { return }
+  spoilers = List.filled_by(5, at => at).filter(at => spoils[at]).map(at => "p{at}")
+  made = run_to_end(study, App { ..sound, spoilers })
+  for count in 0..=made.size { expect_true_blame(study, sound, made[..count]) }
+  if works(sound, study.in_use) { expect_true_answers(facts, made) }
+
+  // Wherever the application then breaks for good, the run still ends soon.
+  var broken = copy made[..Int(place) % made.size]
+  first = broken.size + 1
+  expect not App { ..sound, spells: [Spell { first, length: 1000 }] }.run(study, edit broken)
+  expect broken.size < first + 5
+  expect_true_blame(study, sound, broken)
+}
+
+test "wherever a plug-in that spoils the next launch is listed, it alone is blamed" {
+  set_time_limit(120s)
+  count = each(1..=10)
+  (at, clause) = (each(0..count), each("", " unused"))
+  study =
+    study_of(List.filled_by(count, index => if index == at { "old{clause}" } else { "p{index}" }))
+  made = run_to_end(study, App { costs: [], crashes: [["old"]], spoilers: ["old"] })
+  diagnosis = Findings(study, made).diagnosis
+  expect diagnosis.culprits == [rules.only("old")] and diagnosis.found == []
+}
+
 // A few rules, and three costs that two or three plug-ins share, or pay only if all are loaded.
 fn tangled_studio(seed: Int) -> (Study, App) {
   var rng = random.new(seed)

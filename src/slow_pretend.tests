@@ -5,7 +5,7 @@ import ./rules { Combination }
 import ./settling { Usage }
 import ./study { Study }
 import ./watch_plan
-import ./watches { Watch }
+import ./watches { Watch, as_trials }
 
 // `late` is what it gains over a watch, and when it fails in one. In the watch numbered
 // `odd_watch`, counting from 1, it gains `odd_mib` more. Its load varies by a share of
@@ -22,6 +22,8 @@ pub fn SlowApp.watch(self, loaded: Combination, edit made: List<Watch>, edit rng
   base_mib = 1024 + @late.base_mib + if number == @odd_watch { @odd_mib } else { 0 }
   outcome = if @late.spells.any(spell => spell.first <= number < spell.first + spell.length) {
     :crashed("the application exited with 1")
+  } else if @late.is_spoiled_by(as_trials(made)) {
+    :crashed(pretend.stale_lock)
   } else {
     App { ..@late, base_mib }.trial(loaded, edit rng).outcome
   }

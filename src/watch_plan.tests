@@ -54,3 +54,21 @@ test "a set in use that crashes late ends each command, until it's mended" {
 
   expect SlowApp { late: App { costs: [] } }.run(study, edit made)
 }
+
+test "watching finishes though a late crash spoils the next launch, and fails nothing else twice" {
+  study = study_of(["a", "b", "c", "d", "e"])
+  (plugin, needed) = (study.plugins[each(0..5)], study.plugins[each(0..5)])
+  costs = [pretend.own(plugin, 60), pretend.own(needed, 20)]
+  app = SlowApp { late: App { costs, hidden: [needs(plugin, needed)], spoilers: [plugin] } }
+  var made = List<Watch>(), commands = 1
+  while not app.run(study, edit made) {
+    commands += 1
+    expect commands <= 10
+  }
+
+  for tally in Tallies(as_trials(made)).all() {
+    if not tally.has_settled() and tally.failures.size >= 2 {
+      expect tally.loaded.has(plugin) and not tally.loaded.has(needed)
+    }
+  }
+}
