@@ -33,6 +33,8 @@ Every rule for trials holds for watches too, and watches change no trial's figur
 - A steady load settles however high it is. A family with a stopped process doesn't.
 - A combination is blamed once it has two strikes and has never settled. The set in use is said to fail only then too. One that fails only sometimes is listed, and its settled trials count. Each such strike by chance adds one to the strikes that it takes to blame any combination, up to ten.
 - A failure is a strike, but a combination gets only one until some trial settles. Failures in a row are no strike against any plug-in if one of them had no plug-ins, or if there are more than three.
+- Failures count as spoiling the next launch once two separate rows of them have begun with plug-ins and included a trial with none. From then on, and for all of the record, the first failure in each row is a strike, and no other is. A trial with no plug-ins then follows every failure.
+- A combination that failed straight after another failure is repeated only after a trial that settled, until it has failed twice that way. If it's blamed before then, a run that has other trials to make tries it again first, unless another's failure has been seen to spoil nothing.
 - A run tries no plug-ins after three failures in a row, before it repeats one of those in a row, and before it would finish on a failure. So a finished record ends with a trial that settled.
 - A need that a run found binds later trials and the fit, but `check` and `once` know only the stated rules. It's kept whichever plug-ins are then marked `unused`, unless the failing one has settled with something in use instead. The set in use is launched even if it breaks that need. Until it has settled or been blamed, a removal that leaves the need broken gets no figure.
 - A found need's line leaves out what the stated rules bring along. Two plug-ins that need something only when they're together are written `a + b fails without c.`
@@ -43,7 +45,7 @@ Every rule for trials holds for watches too, and watches change no trial's figur
 - Readings are far apart if they differ by about six times what's usual for the study's repeats. That's never less than 2 MiB, half a thread, 3 points of CPU or what the window's ticks can blur, and about 28 MiB is always enough. The report's costs bear out a measured saving if they come that near it.
 - A measured saving goes by the readings near each set's middle one. If there are two that are far apart, the lower counts.
 - A plug-in that clearly costs less than nothing is pointed out as suspect.
-- A failure with no plug-ins is recorded, and ends the run once the set in use has had a trial. If an earlier one settled, the message says to run again. A trial that's interrupted, or whose program can't be started, isn't recorded.
+- A failure with no plug-ins is recorded, and ends the run once the set in use has had a trial. If an earlier one settled, the message says to run again. The run carries on if that's just the second failure in a row, and failures count as spoiling the next launch. A trial that's interrupted, or whose program can't be started, isn't recorded.
 - A run makes at most 12 trials for each figure and 40 more, unless `--trials` says otherwise. The report says if the plan isn't finished.
 - A recorded trial goes unused once the study would launch or judge it differently, and one that never settled is made again if the timeout is raised. An update of the application or a plug-in isn't noticed, so start a new record then.
 - A record is refused if it has a load above 10,000,000%, which no machine could have.
@@ -57,7 +59,7 @@ Every rule for trials holds for watches too, and watches change no trial's figur
 - If two watches of a combination disagree, a third is made, and the odd one out is ignored. Until then the lower counts.
 - A cause below the thresholds is looked for while the rest adds up to one, but not below 1.5 MiB, one thread or one point of CPU. A cost that takes three plug-ins at once, or is less than nothing, stays in `(not traced)`.
 - Rows of slow costs are in the order of their first plug-ins, whatever their kind. A figure that wasn't shown twice reads 0 in its row, and stays in `(not traced)`.
-- A combination is no longer watched once it has two more strikes than finished watches, unless it's the set in use or no plug-ins. After two failed watches in a row, and before one is repeated, a watch has no plug-ins.
+- A combination is no longer watched once it has two more strikes than finished watches, unless it's the set in use or no plug-ins. After two failed watches in a row, and before one is repeated, a watch has no plug-ins. So does one between a failure and the repeat of a watch that may have been spoiled.
 - A plug-in that can't last a watch by itself is named for all that it adds to a combination that can.
 - What a removal avoids is the difference between the watches of the set in use and of what's left, if both have finished one. Otherwise it's the sum of the rows that would go.
 - A removal that leaves a combination which failed its watches says so even if watching isn't finished, or the removal has no figure. Each such combination is named. If it's all that would be left, no finished watch of a larger one clears it, as rule 17 asks. That matters only once a plug-in that was watched is marked `unused`.

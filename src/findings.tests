@@ -391,6 +391,15 @@ test "wherever a plug-in that spoils the next launch is listed, it alone is blam
   expect diagnosis.culprits == [rules.only("old")] and diagnosis.found == []
 }
 
+test "a spoiled launch and a spell don't add up to blame" {
+  set_time_limit(120s)
+  study = study_of(["a", "b", "old unused", each("c", "c needs a")])
+  sound = App { costs: [], crashes: [["old"]], spoilers: ["old"] }
+  spell = Spell { first: each(1..=run_to_end(study, sound).size), length: each(1, 2) }
+  diagnosis = Findings(study, run_to_end(study, App { ..sound, spells: [spell] })).diagnosis
+  expect diagnosis.culprits == [rules.only("old")] and diagnosis.found == []
+}
+
 // A few rules, and three costs that two or three plug-ins share, or pay only if all are loaded.
 fn tangled_studio(seed: Int) -> (Study, App) {
   var rng = random.new(seed)

@@ -5,7 +5,9 @@ import ./diagnosis { Diagnosis }
 import ./follow_up
 import ./rules { Combination, Rules, respects }
 import ./study { Pair, Study }
-import ./trials { Tallies, Trial, last_streak, longest_streak, repeats }
+import ./trials {
+  Tallies, Trial, do_failures_spoil, last_streak, longest_streak, may_have_been_spoiled, repeats,
+}
 
 pub table Purpose | text: Str {
   baseline        | "baseline"
@@ -41,18 +43,33 @@ pub fn next_step(study: Study, made: [Trial]) -> Step? {
     tallies,
   }
 
-  (wanted, purpose) = try checked(planner.wish(made), last_streak(made))
+  (wanted, purpose) =
+    try checked(planner.wish(made).map(wish => planner.second_look(made) else wish), made)
   loaded = study.rules.complete(wanted) else panic("the planner only wants what can be loaded")
   Step { loaded, purpose }
 }
 
 // A streak of failures may have nothing to do with the plug-ins. So a trial with none comes before
-// the streak grows long, before one of its failures is repeated, and before the plan ends on it.
-fn checked(take wish: (Combination, Purpose)?, streak: [Trial]) -> (Combination, Purpose)? {
+// the streak grows long, before one of its failures is repeated, and before the plan ends on it. It
+// also comes between a failure and a launch which that could spoil, if it would matter.
+fn checked(take wish: (Combination, Purpose)?, made: [Trial]) -> (Combination, Purpose)? {
+  streak = last_streak(made)
   if streak.is_empty() { return wish }
   (wanted, _) = wish else return (Set(), :check)
-  is_due = streak.size >= longest_streak or streak.any(trial => trial.loaded == wanted)
+  is_due = streak.size >= longest_streak
+    or streak.any(trial => trial.loaded == wanted)
+    or may_have_been_spoiled(made, wanted)
+    or do_failures_spoil(made)
   if is_due and not wanted.is_empty() { (Set(), :check) } else { wish }
+}
+
+// A run ends on a failure with no plug-ins, unless that's the one launch that a failure is known to
+// spoil.
+pub fn has_to_stop(made: [Trial]) -> Bool {
+  streak = last_streak(made)
+  last = streak.last() else return false
+  is_spoiled = streak is [first, _] and not first.loaded.is_empty() and do_failures_spoil(made)
+  last.loaded.is_empty() and not is_spoiled
 }
 
 fn Planner.wish(self, made: [Trial]) -> (Combination, Purpose)? {
@@ -63,6 +80,27 @@ fn Planner.wish(self, made: [Trial]) -> (Combination, Purpose)? {
   if @next_mixture() is some(loaded) { return (loaded, :mixture) }
   if @next_removal() is some(loaded) { return (loaded, :removal) }
   (try follow_up.next(@study, made, @untried_pairs()), :surprise)
+}
+
+// A spoiled launch and a spell could make two strikes between them, unless another's failure has
+// shown that launches aren't spoiled. This comes before any other wish, but isn't one by itself, so
+// that a record which was finished without it stays finished.
+fn Planner.second_look(self, made: [Trial]) -> (Combination, Purpose)? {
+  blamed = @diagnosis.culprits + @diagnosis.found.map(need => need.part)
+  harmless = lone_failures(made)
+  doubted = try blamed.first_where(
+    loaded => harmless.all(other => other == loaded) and may_have_been_spoiled(made, loaded)
+  )
+  (doubted, :failure)
+}
+
+// The combinations that have failed without spoiling the next launch, or following a failure.
+fn lone_failures(made: [Trial]) -> List<Combination> {
+  ended = made[..made.size - last_streak(made).size]
+  ended
+    .split_where(trial => trial.outcome is :settled(_))
+    .filter(streak => streak.size == 1)
+    .map(streak => streak[0].loaded)
 }
 
 fn Planner.untried_pairs(self) -> List<Pair> {

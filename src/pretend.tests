@@ -149,7 +149,7 @@ pub fn App.run(self, study: Study, edit made: List<Trial>) -> Bool {
   var rng = random.new(made.size)
   while planner.next_step(study, made) is some(step) {
     @launch(step.loaded, edit made, edit rng)
-    if step.loaded.is_empty() and made[made.size - 1].outcome is not :settled(_) {
+    if planner.has_to_stop(made) {
       if study.rules.allows(study.in_use) and not made.any(trial => trial.loaded == study.in_use) {
         @launch(study.in_use, edit made, edit rng)
       }

@@ -1,7 +1,6 @@
 // Makes the planned trials or watches one after another, and records each.
 import io
 import ./launcher { CannotRun }
-import ./outcome { Outcome }
 import ./planner { Step }
 import ./record { Record }
 import ./report
@@ -22,27 +21,22 @@ pub fn run(study: Study, record_path: Path, earlier: [Trial], limit: Int) {
   var made = copy earlier
   for count in 1..=limit {
     step = planner.next_step(study, made) else return
-    outcome = take_step(study, record_path, step, edit made)
-    if step.loaded.is_empty() and outcome is not :settled(_) {
+    take_step(study, record_path, step, edit made)
+    if planner.has_to_stop(made) {
       // The set in use may work all the same, so it gets its trial before the run ends.
       if count < limit
           and study.rules.allows(study.in_use)
           and not made.any(trial => trial.loaded == study.in_use) {
-        _ = take_step(
-          study,
-          record_path,
-          Step { loaded: study.in_use, purpose: :mixture },
-          edit made,
-        )
+        take_step(study, record_path, Step { loaded: study.in_use, purpose: :mixture }, edit made)
       }
 
-      if Tallies(made).of(step.loaded).has_settled() {
+      if Tallies(made).of(Set()).has_settled() {
         fail CannotRun {
           reason: "a trial with no plug-ins failed, though an earlier one settled. Run again to carry on",
         }
       }
 
-      prove times_settled(made, step.loaded) == 0  // Rule 8 in NOTES.md.
+      prove times_settled(made, Set()) == 0  // Rule 8 in NOTES.md.
       fail CannotRun {
         reason: "the application fails with no plug-ins. To see its output, use the command once",
       }
@@ -51,7 +45,7 @@ pub fn run(study: Study, record_path: Path, earlier: [Trial], limit: Int) {
 }
 
 // Adds the step's trial to those made, and tells the user how it ended.
-fn take_step(study: Study, record_path: Path, step: Step, edit made: List<Trial>) -> Outcome {
+fn take_step(study: Study, record_path: Path, step: Step, edit made: List<Trial>) {
   proved require study.has_plain_needs() and respects(study.rules, step.loaded)
 
   trial = make_trial(study, record_path, step.loaded)
@@ -59,7 +53,6 @@ fn take_step(study: Study, record_path: Path, step: Step, edit made: List<Trial>
 
   names = short_list(study, trial.loaded)
   io.print_error("trial {made.size} ({step.purpose.text}), {names}: {trial.outcome.describe()}")
-  trial.outcome
 }
 
 fn short_list(study: Study, loaded: Combination) -> Text {

@@ -51,10 +51,35 @@ pub fn last_streak(trials: [Trial]) -> [Trial] {
   trials[settled_at + 1..]
 }
 
+// Whether a failure seems to spoil the next launch, as when it leaves a stale lock. One spell can't
+// make it seem so: twice, a failure with plug-ins has led to one with none.
+pub fn do_failures_spoil(trials: [Trial]) -> Bool {
+  streaks = trials.split_where(trial => trial.outcome is :settled(_))
+  streaks.count(
+    streak => streak.first() is some(first)
+      and not first.loaded.is_empty()
+      and streak.any(trial => trial.loaded.is_empty())
+  ) >= repeats
+}
+
+// Whether the case against a combination rests on a launch that came straight after a failure, and
+// so may have been spoiled. If so, its next launch has to follow one that settled.
+pub fn may_have_been_spoiled(trials: [Trial], loaded: Combination) -> Bool {
+  var fair_failures = 0, has_unfair = false
+  for at, trial in trials {
+    if trial.loaded != loaded { continue }
+    if trial.outcome is :settled(_) { return false }
+    if last_streak(trials[..at]).is_empty() { fair_failures += 1 } else { has_unfair = true }
+  }
+
+  has_unfair and fair_failures < repeats
+}
+
 // Whether the failure at `at` counts against its combination. The application may have been failing
 // whatever was loaded, so only the combination's first failure in a streak does. No plug-in is to
-// blame for a streak in which the application failed with none, or that went on unchecked.
-fn is_strike(trials: [Trial], at: Size) -> Bool {
+// blame for a streak in which the application failed with none, or that went on unchecked. But if
+// failures spoil the next launch, the one that begins a streak counts, and no other.
+fn is_strike(trials: [Trial], at: Size, do_spoil: Bool) -> Bool {
   require at < trials.size
   claim if result
       and trials[at].outcome is not :settled(_)
@@ -64,6 +89,8 @@ fn is_strike(trials: [Trial], at: Size) -> Bool {
 
   (loaded, later) = (trials[at].loaded, trials[at..])
   before = last_streak(trials[..at])
+  if do_spoil { return before.is_empty() }
+
   rest = later[..later.find_where(trial => trial.outcome is :settled(_)) else later.size]
   is_spell = before.size + rest.size > longest_streak
     or trials[at - before.size..at + rest.size].any(trial => trial.loaded.is_empty())
@@ -135,6 +162,7 @@ fn key_of(loaded: Combination) -> List<Text> {
 pub fn Tallies.new(trials: [Trial]) -> Tallies {
   claim identical(result.trials, trials)
 
+  do_spoil = do_failures_spoil(trials)
   var by_names = Map<List<Text>, Tally>()
   for at, trial in trials {
     invariant are_tallied(by_names, trials[..at])
@@ -147,7 +175,7 @@ pub fn Tallies.new(trials: [Trial]) -> Tallies {
     if trial.outcome is :settled(usage) {
       tally.usages.push(usage)
     } else {
-      if is_strike(trials, at) {
+      if is_strike(trials, at, do_spoil) {
         proof equal_sets_count_alike(trials[..at], trial.loaded, tally.loaded)
         proof equal_sets_count_alike(trials[..at + 1], trial.loaded, tally.loaded)
         prove if tally.strikes > 0 { has_failed_apart(trials[..at + 1], tally.loaded) }

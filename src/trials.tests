@@ -82,3 +82,18 @@ test "tallies agree with the plain list of trials, whatever order the names came
   expect smallest?.size == between.map(loaded => loaded.size).min()
   if smallest is some(loaded) { expect between.has(loaded) }
 }
+
+test "once failures are seen to spoil the next launch, just the first in a row is a strike" {
+  round: List<Trial> = [settled([]), crashed(["old"]), crashed([])]
+  made = [settled([]), crashed(["old"]), crashed(["a"])] + round
+  expect Tallies(made + [settled([])]).culprits() == []
+
+  tallies = Tallies(made + round)
+  expect tallies.culprits() == [rules.only("old")]
+  expect tallies.of(rules.only("a")).strikes == 0 and tallies.of(Set()).strikes == 0
+}
+
+test "one spell doesn't pass for failures that spoil the next launch, however long it is" {
+  spell: List<Trial> = [crashed(["a"]), crashed([]), crashed(["a", "b"]), crashed([]), crashed([])]
+  expect not do_failures_spoil([crashed([]), settled([])] + spell + [settled([])])
+}

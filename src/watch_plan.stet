@@ -4,7 +4,7 @@ import ./planner
 import ./rules { Combination, respects }
 import ./study { Study }
 import ./tracing
-import ./trials { Tallies, Trial, last_streak, times_settled }
+import ./trials { Tallies, Trial, last_streak, may_have_been_spoiled, times_settled }
 import ./watches { Watch, as_trials }
 
 // Returns the study with the needs that were found, or none if it isn't ready to be watched.
@@ -30,10 +30,13 @@ pub fn next_watch(study: Study, made: [Watch]) -> Combination? {
   if not study.rules.allows(wanted) { panic("tracing only wants what can be loaded") }
 
   // A watch of no plug-ins tells a spell from combinations that fail. It also ends the streak, so
-  // that those alone don't end the command, and so that the next failure is a strike.
+  // that those alone don't end the command, and so that the next failure is a strike, and a fair
+  // one.
   as_made = as_trials(made)
   streak = last_streak(as_made)
-  if streak.size >= failures_to_stop - 1 or streak.any(failed => failed.loaded == wanted) {
+  if streak.size >= failures_to_stop - 1
+      or streak.any(failed => failed.loaded == wanted)
+      or (not streak.is_empty() and may_have_been_spoiled(as_made, wanted)) {
     return Set()
   }
 
