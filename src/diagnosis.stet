@@ -26,6 +26,9 @@ pub fn Diagnosis.new(stated: Study, tallies: Tallies) -> Diagnosis {
 
   // A need that's found can uncover another failure, which its part was taken to explain.
   while diagnosis.finished_search(stated.rules, tallies) is some(search) {
+    invariant every culprit in diagnosis.culprits { is_hopeless(tallies.trials, culprit) }
+    invariant every need in diagnosis.found { is_hopeless(tallies.trials, need.part) }
+
     diagnosis.add(FoundNeed {
       part: search.part,
       failing: diagnosis.study.rules.heads(search.part),
@@ -58,6 +61,11 @@ pub fn Diagnosis.blames_part_of(self, loaded: Combination) -> Bool {
 
 // The culprits in this combination, and the parts of it that lack a found need.
 pub fn Diagnosis.failing_parts(self, loaded: Combination) -> List<Combination> {
+  claim every part in result {
+    (any culprit in @culprits { identical(culprit, part) })
+      or any need in @found { identical(need.part, part) }
+  }
+
   lacking = @found.filter(need => not loaded.has_all(need.missing)).map(need => need.part)
   (@culprits + lacking).filter(part => loaded.has_all(part))
 }
@@ -93,6 +101,10 @@ data Search { part: Combination, whole: Combination }
 
 // The search that's nearest to its end comes first, since its answer can shorten the others.
 fn Diagnosis.searches(self, tallies: Tallies) -> List<Search> {
+  claim every search in result {
+    any culprit in @culprits { identical(culprit, search.part) }
+  }
+
   every_plugin = Set.of(@study.plugins)
   searches = @culprits.filter(part => not part.is_empty()).filter_map(part => {
     whole = tallies.smallest_settled(part, @study.in_use)

@@ -199,7 +199,8 @@ pub fn Findings.removal(self, unwanted: Combination) -> Removal {
   }
 
   // What's left is never said to fail if it has settled.
-  claim if result.warns_of_failure() {
+  claim if result.saving is :starts_failure(_) | :leaves_failure(_)
+      or not result.remaining_culprits.is_empty() {
     times_settled(@tallies.trials, @study.rules.without(@study.in_use, unwanted)) == 0
   }
 
@@ -210,7 +211,8 @@ pub fn Findings.removal(self, unwanted: Combination) -> Removal {
 
   // Rule 17 in NOTES.md. If what's left always fails, the answer says that something fails.
   claim if @tallies.always_fails(@study.rules.without(@study.in_use, unwanted)) {
-    result.warns_of_failure()
+    result.saving is :starts_failure(_) | :leaves_failure(_)
+      or not result.remaining_culprits.is_empty()
   }
 
   after = @study.rules.without(@study.in_use, unwanted)
@@ -224,6 +226,7 @@ fn Findings.diagnosed_removal(self, after: Combination) -> Removal {
   before = @study.in_use
   removed = before.difference(after)
   culprits = @diagnosis.failing_parts(before)
+  prove every culprit in culprits { is_hopeless(@tallies.trials, culprit) }
   if @tallies.of(before).has_settled() {
     return Removal { removed, saving: @saving_from_working(after, culprits) }
   }
