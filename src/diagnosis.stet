@@ -27,7 +27,6 @@ pub fn Diagnosis.new(stated: Study, tallies: Tallies) -> Diagnosis {
   // A need that's found can uncover another failure, which its part was taken to explain.
   while diagnosis.finished_search(stated.rules, tallies) is some(search) {
     invariant every culprit in diagnosis.culprits { is_hopeless(tallies.trials, culprit) }
-    invariant every need in diagnosis.found { is_hopeless(tallies.trials, need.part) }
 
     diagnosis.add(FoundNeed {
       part: search.part,

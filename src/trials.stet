@@ -176,7 +176,6 @@ pub fn Tallies.new(trials: [Trial]) -> Tallies {
       tally.usages.push(usage)
     } else {
       if is_strike(trials, at, do_spoil) {
-        proof equal_sets_count_alike(trials[..at], trial.loaded, tally.loaded)
         proof equal_sets_count_alike(trials[..at + 1], trial.loaded, tally.loaded)
         prove if tally.strikes > 0 { has_failed_apart(trials[..at + 1], tally.loaded) }
         tally.strikes += 1
