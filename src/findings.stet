@@ -16,6 +16,7 @@ pub type Findings {
   pub readonly diagnosis: Diagnosis,
   fits: List<Costs>,  // In the order of Metric.all, as the next is.
   scatters: List<Scatter>,
+  pub readonly contradicted: List<Metric> = [],  // See `find_contradicted`.
 }
   // These are the stated rules. Only the diagnosis has the needs that were found.
   claim @study.has_plain_needs() and keep_rules(@tallies.trials, @study.rules)
@@ -33,7 +34,9 @@ pub fn Findings.new(study: Study, made: [Trial]) -> Findings {
   diagnosis = Diagnosis(study, tallies)
   fits = Metric.all.map(metric => interactions.explain(diagnosis.study, made, metric))
   scatters = Metric.all.map(metric => Scatter(metric, study.criteria, tallies))
-  Findings { study, tallies, diagnosis, fits, scatters }
+  var findings = Findings { study, tallies, diagnosis, fits, scatters }
+  findings.contradicted = findings.find_contradicted()
+  findings
 }
 
 fn Findings.figures(self, ask: fn(Costs) -> Estimate?) -> Figures? {
@@ -122,7 +125,7 @@ pub fn Findings.unexplained(self) -> List<Metric> {
 }
 
 // The other metrics in which the fit doesn't bear out some measured saving.
-pub fn Findings.contradicted(self) -> List<Metric> {
+fn Findings.find_contradicted(self) -> List<Metric> {
   var metrics = Set<Metric>()
   for left in @tallies.settled_combinations() {
     if not @study.in_use.has_all(left) { continue }

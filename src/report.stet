@@ -101,12 +101,12 @@ pub fn why_rough(findings: Findings, removal: Removal) -> List<Text> {
     findings.far_apart(findings.study.in_use.difference(removal.removed))
       .map(metric => "{metric.title} is rough, because repeated launches were far apart")
   } else {
-    findings.contradicted().map(metric => "{metric.title} is rough, because {not_borne_out}")
+    findings.contradicted.map(metric => "{metric.title} is rough, because {not_borne_out}")
   }
 }
 
 fn contradictions(findings: Findings) -> Text {
-  findings.contradicted()
+  findings.contradicted
     .map(metric => "{metric.title}: {not_borne_out}, so these figures are rough.\n")
     .join("")
 }
