@@ -326,11 +326,15 @@ fn Launched.collect_dead(self, family: [Task]) -> List<Dead> {
 // Returns the processor time of a dead orphan, with that of its threads and of the children that it
 // waited for. It's none if the orphan can't be had yet, which leaves it for the next look.
 fn reap(pid: Int) -> Duration? {
-  :ok(orphan) = Exec.take_adopted(pid) else return none
-  _ = Exec.wait_without_reaping(orphan)
-  :ok(user_micros, system_micros, _) = Exec.resource_usage(orphan) else fail Interrupted {}
-  _ = exec.wait_for_end(orphan)
-  1us * (user_micros + system_micros)
+  // If Ctrl-C cut this short, dropping the orphan would kill its group with no SIGTERM first.
+  tasks.uncanceled(exit_grace, () => {
+    :ok(orphan) = Exec.take_adopted(pid) else return none
+    _ = Exec.wait_without_reaping(orphan)
+    :ok(user_micros, system_micros, _) =
+      Exec.resource_usage(orphan) else fail io.error("/proc/{pid}", :busy)
+    _ = exec.wait_for_end(orphan)
+    some(1us * (user_micros + system_micros))
+  })
 }
 
 type Ending = exited(code: Int) | killed(signal: Int)
