@@ -94,8 +94,8 @@ fn Diagnosis.add(edit self, take need: FoundNeed) {
   @found.push(need)
 }
 
-// A culprit, and the smallest set that has it and has settled. That's one of plug-ins in use, if
-// there's any.
+// A culprit, and the smallest set that has it and has settled. If possible, that adds only plug-ins
+// which are in use.
 data Search { part: Combination, whole: Combination }
 
 // The search that's nearest to its end comes first, since its answer can shorten the others.
@@ -106,7 +106,7 @@ fn Diagnosis.searches(self, tallies: Tallies) -> List<Search> {
 
   every_plugin = Set.of(@study.plugins)
   searches = @culprits.filter(part => not part.is_empty()).filter_map(part => {
-    whole = tallies.smallest_settled(part, @study.in_use)
+    whole = tallies.smallest_settled(part, @study.in_use.union(part))
       else tallies.smallest_settled(part, every_plugin)
     Search { part, whole: try whole }
   })

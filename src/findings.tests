@@ -303,6 +303,14 @@ test "whichever plug-ins are then marked as unused, no need is lost, and no fail
   }
 }
 
+test "a need stays as it was found once its plug-in is unused, though an unused one would do too" {
+  facts: Facts = [:either_need(3, 1, 0), :unused(0), :stated_need(0, 3)]
+  (study, app) = studio_of(facts)
+  made = app.planned_trials(study)
+  marked = studio_of(facts + [:unused(3)]).0
+  expect Findings(marked, made).diagnosis.found.map(need => need.missing) == [rules.only("p1")]
+}
+
 // Whatever is said to fail really does. A found need may also be met in some other way.
 fn expect_true_blame(study: Study, app: App, made: [Trial]) {
   findings = Findings(study, made)
