@@ -106,7 +106,7 @@ fn Diagnosis.searches(self, tallies: Tallies) -> List<Search> {
 
   every_plugin = Set.of(@study.plugins)
   searches = @culprits.filter(part => not part.is_empty()).filter_map(part => {
-    whole = tallies.smallest_settled(part, @study.in_use.union(part))
+    whole = tallies.smallest_settled(part, part.union(@study.in_use))
       else tallies.smallest_settled(part, every_plugin)
     Search { part, whole: try whole }
   })
