@@ -7,7 +7,7 @@ None.
 1. My application is never launched with a plug-in that lacks one it needs, or with two that exclude each other.
 2. Plug-ins that can never be tested apart get one combined figure, and never a made-up split.
 3. A trial that crashes or never settles is recorded as such, and never makes anything look cheap.
-4. A trial is measured only once the whole process family has settled, and all of that family is counted.
+4. A trial is measured only once the whole process family has settled, and all of that family is counted, with the work of its helpers whether or not they detach.
 5. A cost that plug-ins share is counted once, and is promised as a saving only when the last of them goes.
 6. Nothing from one trial is left running for the next, and no other process is counted or stopped.
 7. Stopping a run loses no finished trial.
@@ -16,55 +16,64 @@ None.
 10. I can always tell a saving that was measured from one that was only predicted.
 11. Ctrl-C never leaves any of the application running.
 12. A plug-in is named for a slow cost only if watches with and without just it, or its combined group, have shown that cost twice.
-13. A watch that fails or is cut short never makes anything look cheap.
+13. Every rule for trials holds for watches too, so a watch that fails or is cut short never makes anything look cheap. Watches change no trial's figure, blame or need.
 14. Every figure in `rank`'s table is the one that `savings` gives for the same removal.
 15. `rank` launches nothing and changes no file.
 16. A saving that's given as measured agrees with the readings of the two sets.
-17. I'm never offered a removal without a warning, when the trials or watches have shown that what's left fails.
-18. The work of a helper in the family counts whether or not it detaches.
-
-Every rule for trials holds for watches too, and watches change no trial's figure, blame or need.
+17. I'm never offered a removal without a warning, when the trials or watches have shown that what's left fails. Rule 8 outranks this until the set in use has been tried: a removal that only leaves a blamed plug-in among others has no warning then, since the others may be what it lacks.
 
 ## Other rules
+
+### Trials
 - Plug-ins are passed in the order of the study file. An exclusion works both ways.
-- Plug-ins also get one combined figure if no trial that settled had one without the other.
 - An application that exits, even with 0, has crashed, unless the study says `detaches`. So has a family in which a helper is killed by any signal but TERM, INT, HUP or PIPE, or an orphan exits with an error. That holds as soon as a process begins to die, so a slow core dump is cut short.
-- A family that stays steady from one window before its timeout settles, even if plugcost was held up, as by Ctrl-Z. The trial then takes longer than the timeout.
-- A steady load settles however high it is. A family with a stopped process doesn't.
-- A combination is blamed once it has two strikes and has never settled. The set in use is said to fail only then too. One that fails only sometimes is listed, and its settled trials count. Each such strike by chance adds one to the strikes that it takes to blame any combination, up to ten.
-- A failure is a strike, but a combination gets only one until some trial settles. Failures in a row are no strike against any plug-in if one of them had no plug-ins, or if there are more than three.
-- Failures count as spoiling the next launch once two separate rows of them have begun with plug-ins and included a trial with none. From then on, and for all of the record, the first failure in each row is a strike, and no other is. A trial with no plug-ins then follows every failure.
-- A combination that failed straight after another failure is repeated only after a trial that settled, until it has failed twice that way. If it's blamed before then, a run that has other trials to make tries it again first, unless another's failure has been seen to spoil nothing.
-- A run tries no plug-ins after three failures in a row, before it repeats one of those in a row, and before it would finish on a failure. So a finished record ends with a trial that settled.
-- A need that a run found binds later trials and the fit, but `check` and `once` know only the stated rules. It's kept whichever plug-ins are then marked `unused`, unless the failing one has settled with something in use instead. The set in use is launched even if it breaks that need. Until it has settled or been blamed, a removal that leaves the need broken gets no figure.
-- A found need's line leaves out what the stated rules bring along. Two plug-ins that need something only when they're together are written `a + b fails without c.`
-- A removal that would end a failure gets no figure, since what the failure costs is unknown. Nor does one that might, while the set in use has neither settled nor been blamed.
-- A removal that leaves a plug-in without what it was found to need gets no figure, and says that the application would fail. But it gets a figure if what's left has settled, or is untried and has a part in which that plug-in settled. If what's left has such a part, and has failed too seldom to be blamed, the answer is that too few trials have settled to tell. A removal takes out only what the stated rules do. While a need is still being looked for, a removal that may break it gets no figure.
-- A removal that leaves a combination with enough strikes to be blamed always says so, even before the set in use has been tried.
-- Savings start from the plug-ins that aren't marked `unused`, and are refused if those break a rule.
+- A steady load settles however high it is, and a family with a stopped process doesn't. One that stays steady from one window before its timeout settles even if plugcost was held up, as by Ctrl-Z, and the trial then takes longer than the timeout.
+- Jobs that a shell left to plugcost aren't in the family, and nor are their orphans, unless one starts a session of its own during a trial.
+- The family gets SIGTERM after each trial, and SIGKILL 2 s later. If plugcost itself gets SIGKILL, only the process that it launched is killed.
+- A run makes at most 12 trials for each figure and 40 more, unless `--trials` says otherwise. The report says if the plan isn't finished.
+- While a study is being run, whatever is saved at its name counts as the same study. Moving it or its folder gives it a new name.
+
+### The record
+- A trial that's interrupted, or whose program can't be started, isn't recorded.
+- A recorded trial or watch goes unused once the study would launch or judge it differently, and a trial that never settled is made again if the timeout is raised. Only the unused trials are counted in an answer. An update of the application or a plug-in isn't noticed, so start a new record then.
+- A record is refused if it has a load above 10,000,000%, which no machine could have.
+
+### Failures
+A streak is a row of failures with no settled trial between them.
+
+- **Strikes.** A combination's first failure in a streak is a strike. But a streak is a spell, and no strike against any plug-in, if it has a trial with no plug-ins or more than three failures. Once two separate streaks have begun with plug-ins and included a trial with none, failures count as spoiling the next launch. From then on, and for all of the record, the first failure in each streak is a strike, and no other is.
+- **Blame.** A combination is blamed once it has two strikes and has never settled, and only then is the set in use said to fail. One that fails only sometimes is listed, and its settled trials count. Each such strike by chance adds one to the strikes that it takes to blame any combination, up to ten.
+- **Checks.** A run tries no plug-ins after three failures in a row, before it repeats one of those, and before it would finish on a failure, so a finished record ends with a trial that settled. If failures spoil the next launch, it does so after every failure.
+- **Spoiled launches.** A combination that failed straight after another failure is repeated only after a trial that settled, until it has failed twice that way. If it's blamed before then, a run that has other trials to make tries it again first, unless another's failure has been seen to spoil nothing.
+- **Giving up.** A failure with no plug-ins is recorded, and ends the run once the set in use has had a trial. If an earlier one settled, the message says to run again. The run carries on if that's just the second failure in a row, and failures count as spoiling the next launch.
+- **Found needs.** A need that a run found binds later trials and the fit, but `check`, `once` and what a removal takes out go by the stated rules. It's kept whichever plug-ins are then marked `unused`, unless the failing one has settled with something in use instead. The set in use is launched even if it breaks that need. The need's line leaves out what the stated rules bring along, and two plug-ins that need something only when they're together are written `a + b fails without c.`
+
+### Figures
+- Plug-ins also get one combined figure if no trial that settled had one without the other.
+- A plug-in that clearly costs less than nothing is pointed out as suspect.
 - Readings are far apart if they differ by about six times what's usual for the study's repeats. That's never less than 2 MiB, half a thread, 3 points of CPU or what the window's ticks can blur, and about 28 MiB is always enough. The report's costs bear out a measured saving if they come that near it.
 - A measured saving goes by the readings near each set's middle one. If there are two that are far apart, the lower counts.
-- A plug-in that clearly costs less than nothing is pointed out as suspect.
-- A failure with no plug-ins is recorded, and ends the run once the set in use has had a trial. If an earlier one settled, the message says to run again. The run carries on if that's just the second failure in a row, and failures count as spoiling the next launch. A trial that's interrupted, or whose program can't be started, isn't recorded.
-- A run makes at most 12 trials for each figure and 40 more, unless `--trials` says otherwise. The report says if the plan isn't finished.
-- A recorded trial goes unused once the study would launch or judge it differently, and one that never settled is made again if the timeout is raised. An update of the application or a plug-in isn't noticed, so start a new record then.
-- A record is refused if it has a load above 10,000,000%, which no machine could have.
-- Jobs that a shell left to plugcost aren't in the family, and nor are their orphans, unless one starts a session of its own during a trial.
-- The family gets SIGTERM after each trial, and SIGKILL 2 s later. Pressing Ctrl-C again doesn't shorten that. If plugcost itself gets SIGKILL, only the process that it launched is killed.
-- While a study is being run, whatever is saved at its name counts as the same study. Moving it or its folder gives it a new name.
+
+### Removals
+- Savings start from the plug-ins that aren't marked `unused`, and are refused if those break a rule.
+- A removal that wasn't measured gets no figure in these cases, and the answer gives the first that applies:
+  1. It leaves a plug-in without what it was found to need, so the application would fail. That doesn't apply if what's left has settled, or isn't blamed and has a part in which that plug-in settled. Nor does it if the set in use breaks the need too, and hasn't settled.
+  2. What's left has enough strikes to be blamed, even if the set in use hasn't been tried. If the answer already says what the application would still fail with, that's warning enough.
+  3. It would end a failure of the set in use, and what a failure costs is unknown.
+  4. Too few trials have settled to tell. While the set in use has neither settled nor been blamed, that covers a removal which might end a failure or leaves a found need broken. Once it has settled, that covers a removal which may break a need that's still being looked for, or which leaves a set that breaks a found need and has failed too seldom to be blamed.
+- What a removal avoids is the difference between the watches of the set in use and of what's left, if both have finished one. Otherwise it's the sum of the rows that would go.
+- A removal that leaves combinations which failed their watches names each, even if watching isn't finished, or the removal has no figure. If one is all that would be left, no finished watch of a larger one clears it, as rule 17 asks. That matters only once a plug-in that was watched is marked `unused`.
+- In `rank`, two plug-ins that were only found to need each other have a row each, with `?`. A joined row's place in a tie is that of its first plug-in. `(together)` includes the rows that have `?`.
+- A remark that several rows have is made once, and none is made for a row that `--top` left out.
+- `rank` says that no plug-in is in use before it looks at the record.
+
+### Watches
 - `watch` treats a missing record as an unfinished run. It prints the report even if the application didn't last, and counts failures in a row from the start of the command.
 - A watch in which any process is seen to be stopped has crashed. If plugcost is held up, a watch goes on until it has seen a last window.
 - Memory that's read while a helper starts or ends isn't taken for a watch's lowest, unless all of its last window was like that.
-- Watches that no longer fit the study go unused without a word, and aren't counted among the unused trials.
 - If two watches of a combination disagree, a third is made, and the odd one out is ignored. Until then the lower counts.
-- A cause below the thresholds is looked for while the rest adds up to one, but not below 1.5 MiB, one thread or one point of CPU. A cost that takes three plug-ins at once, or is less than nothing, stays in `(not traced)`.
-- Rows of slow costs are in the order of their first plug-ins, whatever their kind. A figure that wasn't shown twice reads 0 in its row, and stays in `(not traced)`.
-- A combination is no longer watched once it has two more strikes than finished watches, unless it's the set in use or no plug-ins. After two failed watches in a row, and before one is repeated, a watch has no plug-ins. So does one between a failure and the repeat of a watch that may have been spoiled.
+- A combination is no longer watched once it has two more strikes than finished watches, unless it's the set in use or no plug-ins. A watch has no plug-ins after two failures in a row, before one of those is repeated, and between a failure and the repeat of a watch that may have been spoiled.
+- A cause below the thresholds is looked for while the rest adds up to one, but not below 1.5 MiB, one thread or one point of CPU. A cost that's less than nothing stays in `(not traced)`, and so does a figure that wasn't shown twice, which reads 0 in its row.
 - A plug-in that can't last a watch by itself is named for all that it adds to a combination that can.
-- What a removal avoids is the difference between the watches of the set in use and of what's left, if both have finished one. Otherwise it's the sum of the rows that would go.
-- A removal that leaves a combination which failed its watches says so even if watching isn't finished, or the removal has no figure. Each such combination is named. If it's all that would be left, no finished watch of a larger one clears it, as rule 17 asks. That matters only once a plug-in that was watched is marked `unused`.
-- `Some slow costs weren't traced.` is also added if the named rows come to a threshold more than the set in use has.
-- `rank` joins plug-ins in a row only if they're stated to need each other. Two that were found to need each other have a row each, with `?`. A joined row's place in a tie is that of its first plug-in.
-- `(together)` is one removal of all the plug-ins shown, including those whose rows have `?`.
-- `rank`'s remarks name the rows that weren't measured or watched directly, as rule 10 asks. A remark that several rows have is made once, and none is made for a row that `--top` left out.
-- `rank` says that no plug-in is in use before it looks at the record.
+- Rows of slow costs are in the order of their first plug-ins, whatever their kind.
+- `Some slow costs weren't traced.` is added if a threshold's worth is untraced, or if the named rows come to a threshold more than the set in use has.
