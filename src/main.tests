@@ -18,7 +18,7 @@ const study_text = """
   plugin both needs flat tones unused
   """
 
-fn with_tool(scene: fn()) {
+pub fn with_tool(scene: fn()) {
   scenarios.run(main, autostart: false, files: [("study", study_text)], scene)
 }
 
