@@ -1,14 +1,14 @@
 // The answers that a study's trials give.
 import ./costs { Cause, Costs }
-import ./diagnosis { Diagnosis, FoundNeed }
+import ./diagnosis { Diagnosis }
 import ./interactions
 import ./least_squares { Estimate }
 import ./metrics { Metric }
 import ./rows { Rows, has_settled_with, is_whole_row }
-import ./rules { Combination, go_together, meets_needs }
+import ./rules { Combination, go_together }
 import ./scatter { Measurement, Scatter }
 import ./study { Study }
-import ./trials { Tallies, Trial, is_hopeless, keep_rules, times_settled }
+import ./trials { Tallies, Trial, is_hopeless, keep_rules }
 
 pub type Findings {
   pub readonly study: read Study,
@@ -151,133 +151,11 @@ fn Findings.measured(self, left: Combination) -> List<Measurement>? {
   @scatters.map(scatter => scatter.difference(before.usages, after.usages))
 }
 
-pub type Saving =
-  | expected(figures: Figures, is_measured: Bool)
-  | ends_failure(culprit: Combination)  // What a failure costs isn't known, and it isn't nothing.
-  | starts_failure(unmet: List<FoundNeed>)
-  | leaves_failure(left: Combination)  // It always fails, and no need or culprit says why.
-  | unmeasured
-
-// `removed` includes the plug-ins that need the unwanted ones. `remaining_culprits` would still
-// make the application fail.
-pub data Removal {
-  removed: Combination,
-  saving: Saving,
-  remaining_culprits: List<Combination> = [],
+pub fn Findings.measured_saving(self, left: Combination) -> Figures? {
+  (try @measured(left)).map(found => found.estimate)
 }
 
-fn Removal.warns_of_failure(self) -> Bool {
-  @saving is :starts_failure(_) | :leaves_failure(_) or not @remaining_culprits.is_empty()
-}
-
-// Predicts the effect of taking plug-ins out of those in use.
-pub fn Findings.removal(self, unwanted: Combination) -> Removal {
-  // The unwanted plug-ins go, and so does each one that's stated to need one that goes.
-  claim result.removed == @study.in_use.difference(@study.rules.without(@study.in_use, unwanted))
-  claim every name in unwanted { result.removed.has(name) == @study.in_use.has(name) }
-  claim every need in @study.rules.needs {
-    if @study.in_use.has(need.plugin) and result.removed.has(need.needed) {
-      result.removed.has(need.plugin)
-    }
-  }
-
-  // Nothing goes that could have stayed.
-  claim every other: Combination {
-    if meets_needs(@study.rules, other)
-        and (every name in other { @study.in_use.has(name) and not unwanted.has(name) }) {
-      every name in other { not result.removed.has(name) }
-    }
-  }
-
-  // A figure counts as measured exactly when the set in use and what's left have both settled.
-  claim if result.saving is :expected(_, is_measured) {
-    is_measured
-      == (times_settled(@tallies.trials, @study.in_use) > 0
-        and times_settled(@tallies.trials, @study.rules.without(@study.in_use, unwanted)) > 0)
-  }
-
-  // The set in use is said to fail only if it has failed beyond one spell, and has never settled.
-  claim if result.saving is :ends_failure(_) or not result.remaining_culprits.is_empty() {
-    is_hopeless(@tallies.trials, @study.in_use)
-  }
-
-  // What's left is never said to fail if it has settled.
-  claim if result.saving is :starts_failure(_) | :leaves_failure(_)
-      or not result.remaining_culprits.is_empty() {
-    times_settled(@tallies.trials, @study.rules.without(@study.in_use, unwanted)) == 0
-  }
-
-  // Nor has a set that the answer blames ever settled, or failed in just one spell.
-  claim if result.saving is :ends_failure(culprit) { is_hopeless(@tallies.trials, culprit) }
-  claim if result.saving is :leaves_failure(left) { is_hopeless(@tallies.trials, left) }
-  claim every culprit in result.remaining_culprits { is_hopeless(@tallies.trials, culprit) }
-
-  // Rule 17 in NOTES.md. If what's left always fails, the answer says that something fails.
-  claim if @tallies.always_fails(@study.rules.without(@study.in_use, unwanted)) {
-    result.saving is :starts_failure(_) | :leaves_failure(_)
-      or not result.remaining_culprits.is_empty()
-  }
-
-  after = @study.rules.without(@study.in_use, unwanted)
-  removal = @diagnosed_removal(after)
-  if removal.warns_of_failure() or not @tallies.always_fails(after) { return removal }
-  Removal { removed: removal.removed, saving: :leaves_failure(after) }
-}
-
-// Goes by the needs and the culprits that have been found.
-fn Findings.diagnosed_removal(self, after: Combination) -> Removal {
-  before = @study.in_use
-  removed = before.difference(after)
-  culprits = @diagnosis.failing_parts(before)
-  prove every culprit in culprits { is_hopeless(@tallies.trials, culprit) }
-  if @tallies.of(before).has_settled() {
-    return Removal { removed, saving: @saving_from_working(after, culprits) }
-  }
-
-  is_blamed = not culprits.is_empty() and @tallies.always_fails(before)
-  ended = culprits.first_where(culprit => not after.has_all(culprit))
-  if @tallies.of(after).has_settled() {
-    if is_blamed {
-      return Removal { removed, saving: :ends_failure(ended else before) }
-    }
-
-    return Removal { removed, saving: if ended is none { @predicted(after) } else { :unmeasured } }
-  }
-
-  unmet = @diagnosis.unmet_by(after, @tallies)
-  taken_away = unmet.filter(need => before.has_all(need.missing))
-  if not taken_away.is_empty() {
-    return Removal { removed, saving: :starts_failure(taken_away) }
-  }
-
-  if not is_blamed {
-    // A part may fail just for want of the rest, so only trials of the whole can tell.
-    is_sound = ended is none and unmet.is_empty()
-    return Removal { removed, saving: if is_sound { @predicted(after) } else { :unmeasured } }
-  }
-
-  Removal {
-    removed,
-    saving: if ended is some(culprit) { :ends_failure(culprit) } else { @predicted(after) },
-    remaining_culprits: culprits.filter(culprit => after.has_all(culprit)),
-  }
-}
-
-// The set in use has settled, so its culprits are parts whose needs are still being looked for.
-fn Findings.saving_from_working(self, after: Combination, culprits: [Combination]) -> Saving {
-  if @measured(after) is some(found) { return :expected(found.map(one => one.estimate), true) }
-  unmet = @diagnosis.unmet_by(after, @tallies)
-  if not unmet.is_empty() { return :starts_failure(unmet) }
-  if not @diagnosis.study.rules.allows(after) and not @tallies.of(after).failures.is_empty() {
-    return :unmeasured  // It may have failed for want of a found need, or only in a spell.
-  }
-
-  may_fail =
-    culprits.any(part => after.has_all(part) and @tallies.smallest_settled(part, after) is none)
-  if may_fail { :unmeasured } else { @predicted(after) }
-}
-
-fn Findings.predicted(self, after: Combination) -> Saving {
-  figures = @figures(fitted => fitted.saving(@study.in_use, after)) else return :unmeasured
-  :expected(figures, false)
+// What the fit expects to be saved. It's none if the readings don't determine that.
+pub fn Findings.predicted_saving(self, left: Combination) -> Figures? {
+  @figures(fitted => fitted.saving(@study.in_use, left))
 }

@@ -1,12 +1,19 @@
 import random
 import ./pretend { App, Cost, Hidden, Spell, own, study_of }
+import ./removal { Removal }
 import ./rules
 import ./session
+import ./slow_costs { SlowCosts }
 
 fn mib(figures: Figures?) -> Text { figures.map(found => found[0].value.to_fixed(0)) else "?" }
 
 fn own_memory(findings: Findings) -> List<Text> {
   findings.own_costs().map(cost => "{cost.plugins.join("+")} {mib(cost.figures)}")
+}
+
+// The answer before anything has been watched.
+fn Findings.removal(self, unwanted: Combination) -> Removal {
+  Removal(self, SlowCosts(@diagnosis.study, []), unwanted)
 }
 
 fn saved_memory(findings: Findings, unwanted: [Text]) -> Text {
@@ -197,9 +204,7 @@ fn expect_no_false_alarm(study: Study, made: [Trial]) {
       expect was_tried(made, study.in_use) and not has_settled(made, study.in_use)
     }
 
-    if says_still_fails {
-      expect not has_settled(made, study.in_use.difference(removal.removed))
-    }
+    if says_still_fails { expect not has_settled(made, removal.split.left) }
   }
 }
 
@@ -245,7 +250,7 @@ fn expect_true_answers(facts: Facts, made: [Trial]) {
     after = study.rules.without(study.in_use, unwanted)
     answer = saved_memory(findings, unwanted.keys())
     truth = (app.true_usage(study.in_use).memory_kib - app.true_usage(after).memory_kib) / 1024
-    expect findings.removal(unwanted).removed == study.in_use.difference(after)
+    expect findings.removal(unwanted).split.removed == study.in_use.difference(after)
 
     // The plan doesn't try every set. It can miss a joint need, and where there's more than one
     // answer with no plug-in to spare, removals are judged by the one that it found.

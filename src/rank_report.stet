@@ -2,8 +2,9 @@
 import unicode
 import ./findings { Findings }
 import ./metrics { Metric }
-import ./ranking { Ranking, Row, RowCount }
+import ./ranking { Ranking, RowCount }
 import ./record { Record }
+import ./removal { Removal }
 import ./report
 import ./slow_costs { SlowCosts }
 import ./slow_report
@@ -28,9 +29,9 @@ pub fn describe(study: Study, record: Record, top: RowCount? = none) -> Text {
   report.paragraphs([table_of(lines, slow.is_finished), remarks.join("")])
 }
 
-data Line { label: Text, row: Row }
+data Line { label: Text, row: Removal }
 
-fn label(study: Study, row: Row) -> Text { study.names(row.unwanted).join(" + ") }
+fn label(study: Study, row: Removal) -> Text { study.names(row.unwanted).join(" + ") }
 
 fn table_of(lines: [Line], has_slow_columns: Bool) -> Text {
   var heading: List<Text> = ["Removing"]
@@ -48,16 +49,16 @@ fn table_of(lines: [Line], has_slow_columns: Bool) -> Text {
   unicode.format_table([heading] + rows, [:left, :right, :right, :right, :right, :right, :right])
 }
 
-fn saved_cells(row: Row) -> List<Text> {
-  :expected(figures, _) = row.removal.saving else return Metric.all.map(_ => "?")
+fn saved_cells(row: Removal) -> List<Text> {
+  :expected(figures, _) = row.saving else return Metric.all.map(_ => "?")
   figures.map(estimate => report.figure(estimate.value))
 }
 
 // `(together)` needs no remark of its own, since it takes out just what the rows do.
-fn also_removed(study: Study, rows: [Row]) -> Text {
+fn also_removed(study: Study, rows: [Removal]) -> Text {
   var text = ""
   for row in rows {
-    dependents = row.removal.removed.difference(row.unwanted)
+    dependents = row.dependents()
     if not dependents.is_empty() {
       text.add("Removing {label(study, row)} also removes {report.listed(study, dependents)}.\n")
     }
@@ -66,24 +67,24 @@ fn also_removed(study: Study, rows: [Row]) -> Text {
   text
 }
 
-fn remarks_on(findings: Findings, row: Row) -> List<Text> {
+fn remarks_on(findings: Findings, row: Removal) -> List<Text> {
   study = findings.study
   var remarks = List<Text>()
-  if row.removal.saving is :expected(_, is_measured) {
+  if row.saving is :expected(_, is_measured) {
     if not is_measured {
       remarks.push("the saving wasn't measured directly, so it's only a prediction")
     }
   } else {
-    remarks.push("no figure, because {report.why_no_figure(study, row.removal.saving)}")
+    remarks.push("no figure, because {report.why_no_figure(study, row.saving)}")
   }
 
-  remarks.append(report.why_rough(findings, row.removal))
+  remarks.append(report.why_rough(findings, row))
   if row.avoided is some(avoided) and not avoided.is_watched {
     remarks.push("what's avoided wasn't watched directly, so it's only a prediction")
   }
 
   for failed in row.failed_in_watches { remarks.push(slow_report.warning(study, failed)) }
-  for culprit in row.removal.remaining_culprits {
+  for culprit in row.remaining_culprits {
     remarks.push("the application would still fail with {report.listed(study, culprit)}")
   }
 
@@ -91,7 +92,7 @@ fn remarks_on(findings: Findings, row: Row) -> List<Text> {
 }
 
 // Makes each remark once, and says which rows have it.
-fn merged_remarks(lines: [Line], remarks_of: fn(Row) -> List<Text>) -> Text {
+fn merged_remarks(lines: [Line], remarks_of: fn(Removal) -> List<Text>) -> Text {
   var places = Map<Text, Set<Int>>()
   for at, line in lines {
     for remark in remarks_of(line.row) { places.get_or_insert(remark, Set()).add(at) }

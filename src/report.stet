@@ -1,11 +1,12 @@
 // Puts the findings into words and tables.
 import unicode
 import ./costs { Cause }
-import ./findings { Figures, Findings, Removal, Saving }
+import ./findings { Figures, Findings }
 import ./least_squares { Estimate }
 import ./metrics { Metric }
 import ./planner
 import ./record { Record }
+import ./removal { Removal, Saving }
 import ./rules { Combination, only }
 import ./slow_costs { SlowCosts }
 import ./slow_report
@@ -38,9 +39,10 @@ pub fn savings(study: Study, record: Record, unwanted: Combination) -> Text {
   proved require study.has_plain_needs() and keep_rules(record.trials, study.rules)
 
   findings = Findings(study, record.trials)
-  removal = findings.removal(unwanted)
+  slow = SlowCosts(findings.diagnosis.study, record.watches)
+  removal = Removal(findings, slow, unwanted)
   var removed = "Removing {listed(study, unwanted)}"
-  dependents = removal.removed.difference(unwanted)
+  dependents = removal.dependents()
   if not dependents.is_empty() {
     removed.add(" also removes {listed(study, dependents)}. That")
   }
@@ -56,15 +58,8 @@ pub fn savings(study: Study, record: Record, unwanted: Combination) -> Text {
   remaining = removal.remaining_culprits.map(
     culprit => "The application would still fail with {listed(study, culprit)}.\n"
   )
-  left = study.in_use.difference(removal.removed)
-  slow = SlowCosts(findings.diagnosis.study, record.watches)
-  avoided: Text = if removal.saving is :expected(_, _) {
-    slow_report.savings(slow, left)
-  } else {
-    ""
-  }
-
-  warnings = slow.failing_in(left).map(failed => "{slow_report.warning(study, failed)}.\n")
+  avoided = removal.avoided.map(known => slow_report.savings(slow, known)) else ""
+  warnings = removal.failed_in_watches.map(failed => "{slow_report.warning(study, failed)}.\n")
 
   paragraphs([
     answer + rough.join(""),
@@ -98,7 +93,7 @@ const not_borne_out = "the report's costs don't bear out a saving that was measu
 pub fn why_rough(findings: Findings, removal: Removal) -> List<Text> {
   :expected(_, is_measured) = removal.saving else return []
   if is_measured {
-    findings.far_apart(findings.study.in_use.difference(removal.removed))
+    findings.far_apart(removal.split.left)
       .map(metric => "{metric.title} is rough, because repeated launches were far apart")
   } else {
     findings.contradicted.map(metric => "{metric.title} is rough, because {not_borne_out}")

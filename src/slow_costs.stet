@@ -2,7 +2,7 @@
 import ./evidence { SlowCost, is_earned }
 import ./gain { Gain }
 import ./rules { Combination }
-import ./study { Study }
+import ./study { Split, Study }
 import ./tracing
 import ./trials { Tallies, repeats }
 import ./watches { Watch, as_trials, has_lasted, typical_gain }
@@ -40,10 +40,10 @@ pub fn SlowCosts.leaves_untraced(self) -> Bool {
 
 pub data Avoidance { gain: Gain, is_watched: Bool }
 
-// The combinations among these that have failed two watches and finished none, smallest first. One
-// that has lasted with others which aren't being removed is cleared, unless it's all that's left.
-pub fn SlowCosts.failing_in(self, left: Combination) -> List<Combination> {
-  removed = @study.in_use.difference(left)
+// The combinations in what's left that have failed two watches and finished none, smallest first.
+// One that has lasted with others which aren't being removed is cleared, unless nothing else stays.
+pub fn SlowCosts.failing_after(self, split: Split) -> List<Combination> {
+  (removed, left) = (split.removed, split.left)
   lasted = @made.filter(watch => watch.late is not none and not watch.loaded.has_any(removed))
   Tallies(as_trials(@made))
     .all()
@@ -54,19 +54,18 @@ pub fn SlowCosts.failing_in(self, left: Combination) -> List<Combination> {
     .sorted_by(failed => failed.size)
 }
 
-// What's avoided by loading just these, and not the whole set in use. It's none until watching is
-// finished, and if some of these have failed in their watches.
-pub fn SlowCosts.avoided_with(self, left: Combination) -> Avoidance? {
-  claim (result is not none) == (@is_finished and @failing_in(left).is_empty())
+// It's none until watching is finished, and if some of what's left has failed in its watches.
+pub fn SlowCosts.avoided_by(self, split: Split) -> Avoidance? {
+  claim (result is not none) == (@is_finished and @failing_after(split).is_empty())
   claim if result is some(avoided) {
-    avoided.is_watched == (has_lasted(@made, @study.in_use) and has_lasted(@made, left))
+    avoided.is_watched == (has_lasted(@made, @study.in_use) and has_lasted(@made, split.left))
   }
 
-  if not @is_finished or not @failing_in(left).is_empty() { return none }
-  if @in_use() is some(before) and typical_gain(@made, left) is some(after) {
+  if not @is_finished or not @failing_after(split).is_empty() { return none }
+  if @in_use() is some(before) and typical_gain(@made, split.left) is some(after) {
     return Avoidance { gain: before.minus(after), is_watched: true }
   }
 
-  ended = @named.filter(cost => cost.cause.times_saved(@study.in_use, left) == 1)
+  ended = @named.filter(cost => cost.cause.times_saved(@study.in_use, split.left) == 1)
   Avoidance { gain: evidence.total(ended, @study.in_use), is_watched: false }
 }

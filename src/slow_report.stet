@@ -5,7 +5,7 @@ import ./gain { Gain }
 import ./metrics { Metric }
 import ./report
 import ./rules { Combination }
-import ./slow_costs { SlowCosts }
+import ./slow_costs { Avoidance, SlowCosts }
 import ./study { Study }
 import ./trials { Tallies }
 import ./watches { Watch, as_trials }
@@ -21,9 +21,8 @@ pub fn costs(study: Study, made: [Watch]) -> List<Text> {
   ]
 }
 
-// What watches add to the figures for a removal that leaves these plug-ins.
-pub fn savings(slow: SlowCosts, left: Combination) -> Text {
-  avoided = slow.avoided_with(left) else return ""
+// What watches add to the figures for a removal.
+pub fn savings(slow: SlowCosts, avoided: Avoidance) -> Text {
   rows: List<List<Text>> =
     Metric.all.map(metric => ["  {title(metric)}", report.figure(avoided.gain.of(metric))])
   var text = "Over {length(slow.study.watch_time)}, it's expected to avoid:\n"

@@ -327,6 +327,15 @@ pub fn Study.cut_down(self, whole: Combination, optional: Combination) -> List<C
   cuts
 }
 
+// What a removal takes out of the set in use, and what it leaves.
+pub data Split { removed: Combination, left: Combination }
+
+// The plug-ins that need the unwanted ones go with them.
+pub fn Study.split(self, unwanted: Combination) -> Split {
+  left = @rules.without(@in_use, unwanted)
+  Split { removed: @in_use.difference(left), left }
+}
+
 // Says which rule the combination breaks.
 pub fn Study.objection(self, loaded: Combination) -> Text? {
   if @rules.unmet_need(loaded) is some(need) { return "{need.plugin} needs {need.needed}" }

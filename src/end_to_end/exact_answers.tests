@@ -52,10 +52,8 @@ test "a report points out a suspect, a joint need and an unused trial" with scen
 
     earlier_study = study.parse("{study_text_of(plugins)}\nwindow 9s")
     write(plugins, Record { trials: made })
-    write_file(
-      "record",
-      ((read_file("record") else "").bytes) + record.line_for(earlier_study, made[2]),
-    )
+    recorded = read_file("record") else panic("it was just written")
+    write_file("record", "{recorded}{record.line_for(earlier_study, made[2])}")
     expected = """
       18 trials: 16 settled, 2 crashed, 0 never settled.
 
