@@ -16,7 +16,7 @@ pub type Findings {
   pub readonly diagnosis: Diagnosis,
   fits: List<Costs>,  // In the order of Metric.all, as the next is.
   scatters: List<Scatter>,
-  pub readonly contradicted: List<Metric> = [],  // See `find_contradicted`.
+  pub readonly rough_fits: List<Rough> = [],  // These hold for all of the report.
 }
   // These are the stated rules. Only the diagnosis has the needs that were found.
   claim @study.has_plain_needs() and keep_rules(@tallies.trials, @study.rules)
@@ -35,7 +35,7 @@ pub fn Findings.new(study: Study, made: [Trial]) -> Findings {
   fits = Metric.all.map(metric => interactions.explain(diagnosis.study, made, metric))
   scatters = Metric.all.map(metric => Scatter(metric, study.criteria, tallies))
   var findings = Findings { study, tallies, diagnosis, fits, scatters }
-  findings.contradicted = findings.find_contradicted()
+  findings.rough_fits = findings.judge_fits()
   findings
 }
 
@@ -119,13 +119,30 @@ pub fn Findings.joint_costs(self) -> List<JointCost> {
   joint.sorted_by(cost => cost.amounts[0].map(memory => -memory.value) else 0.0)
 }
 
-// The metrics whose readings differ from the fit by more than noise.
-pub fn Findings.unexplained(self) -> List<Metric> {
-  Metric.all.filter(metric => @fits[Int(metric)].leaves_unexplained())
+// Why a figure is called rough. The first two are doubts about the fit, and the last is about the
+// readings that a measured saving rests on.
+pub table Doubt | reason: Str {
+  unexplained   | "some readings aren't explained by single plug-ins and pairs"
+  contradicted  | "the report's costs don't bear out a saving that was measured"
+  far_apart     | "repeated launches were far apart"
 }
 
-// The other metrics in which the fit doesn't bear out some measured saving.
-fn Findings.find_contradicted(self) -> List<Metric> {
+pub data Rough { metric: Metric, doubt: Doubt }
+
+fn rough_where(doubt_of: fn(Metric) -> Doubt?) -> List<Rough> {
+  Metric.all.filter_map(metric => Rough { metric, doubt: try doubt_of(metric) })
+}
+
+fn Findings.judge_fits(self) -> List<Rough> {
+  contradicted = @contradicted_metrics()
+  rough_where(metric => {
+    if @fits[Int(metric)].leaves_unexplained() { return :unexplained }
+    if contradicted.has(metric) { :contradicted } else { none }
+  })
+}
+
+// The metrics in which the fit doesn't bear out some measured saving.
+fn Findings.contradicted_metrics(self) -> Set<Metric> {
   var metrics = Set<Metric>()
   for left in @tallies.settled_combinations() {
     if not @study.in_use.has_all(left) { continue }
@@ -135,13 +152,14 @@ fn Findings.find_contradicted(self) -> List<Metric> {
     }
   }
 
-  Metric.all.filter(metric => metrics.has(metric) and not @unexplained().has(metric))
+  metrics
 }
 
-// The metrics in which a measured saving rests on repeats that were far apart.
-pub fn Findings.far_apart(self, left: Combination) -> List<Metric> {
-  found = @measured(left) else return []
-  Metric.all.filter(metric => found[Int(metric)].is_rough)
+// A measured saving is as rough as its readings, and a predicted one as the fit. Unexplained
+// readings are left out, since every answer has a caution about those.
+pub fn Findings.rough_saving(self, left: Combination) -> List<Rough> {
+  found = @measured(left) else return @rough_fits.filter(rough => rough.doubt is not :unexplained)
+  rough_where(metric => if found[Int(metric)].is_rough { :far_apart } else { none })
 }
 
 // What's saved in each metric by going from the set in use to this one, if both have settled.

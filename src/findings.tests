@@ -7,6 +7,10 @@ import ./slow_costs { SlowCosts }
 
 fn mib(figures: Figures?) -> Text { figures.map(found => found[0].value.to_fixed(0)) else "?" }
 
+fn Findings.unexplained(self) -> List<Metric> {
+  @rough_fits.filter(rough => rough.doubt is :unexplained).map(rough => rough.metric)
+}
+
 fn own_memory(findings: Findings) -> List<Text> {
   findings.own_costs().map(cost => "{cost.plugins.join("+")} {mib(cost.figures)}")
 }

@@ -21,7 +21,7 @@ pub fn describe(study: Study, record: Record, top: RowCount? = none) -> Text {
     + [Line { label: "(together)", row: ranking.together }]
   remarks = [
     also_removed(study, ranking.rows),
-    merged_remarks(lines, row => remarks_on(findings, row)),
+    merged_remarks(lines, row => remarks_on(study, row)),
     about_watches(slow),
     report.cautions(findings, record),
   ]
@@ -67,8 +67,7 @@ fn also_removed(study: Study, rows: [Removal]) -> Text {
   text
 }
 
-fn remarks_on(findings: Findings, row: Removal) -> List<Text> {
-  study = findings.study
+fn remarks_on(study: Study, row: Removal) -> List<Text> {
   var remarks = List<Text>()
   if row.saving is :expected(_, is_measured) {
     if not is_measured {
@@ -78,7 +77,7 @@ fn remarks_on(findings: Findings, row: Removal) -> List<Text> {
     remarks.push("no figure, because {report.why_no_figure(study, row.saving)}")
   }
 
-  remarks.append(report.why_rough(findings, row))
+  remarks.append(report.why_rough(row))
   if row.avoided is some(avoided) and not avoided.is_watched {
     remarks.push("what's avoided wasn't watched directly, so it's only a prediction")
   }

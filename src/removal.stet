@@ -1,7 +1,7 @@
 // The whole answer to what removing some plug-ins would do. `savings` words one of these, and
 // `rank` has one in each row.
 import ./diagnosis { FoundNeed }
-import ./findings { Figures, Findings }
+import ./findings { Figures, Findings, Rough }
 import ./rules { Combination, meets_needs }
 import ./slow_costs { Avoidance, SlowCosts }
 import ./study { Split }
@@ -11,6 +11,7 @@ pub data Removal {
   unwanted: Combination,
   split: Split,
   saving: Saving,
+  rough: List<Rough>,
   remaining_culprits: List<Combination>,  // These would still make the application fail.
   avoided: Avoidance?,
   failed_in_watches: List<Combination>,
@@ -84,12 +85,14 @@ pub fn Removal.new(findings: Findings, slow: SlowCosts, unwanted: Combination) -
   split = findings.study.split(unwanted)
   outlook = Outlook(findings, split.left)
   saving = outlook.saving()
+  has_figures = saving is :expected(_, _)
   Removal {
     unwanted,
     split,
     saving,
+    rough: if has_figures { findings.rough_saving(split.left) } else { [] },
     remaining_culprits: outlook.remaining_culprits(),
-    avoided: if saving is :expected(_, _) { slow.avoided_by(split) } else { none },
+    avoided: if has_figures { slow.avoided_by(split) } else { none },
     failed_in_watches: slow.failing_after(split),
   }
 }

@@ -1,7 +1,7 @@
 // Puts the findings into words and tables.
 import unicode
 import ./costs { Cause }
-import ./findings { Figures, Findings }
+import ./findings { Doubt, Figures, Findings }
 import ./least_squares { Estimate }
 import ./metrics { Metric }
 import ./planner
@@ -26,7 +26,7 @@ pub fn costs(study: Study, record: Record) -> Text {
     failures(findings),
     found_needs(findings),
     left_out(study),
-    cautions(findings, record) + contradictions(findings),
+    cautions(findings, record) + rough_fits(findings, :contradicted),
   ]
 
   of_watches = slow_report.costs(findings.diagnosis.study, record.watches)
@@ -54,7 +54,7 @@ pub fn savings(study: Study, record: Record, unwanted: Combination) -> Text {
       "{removed} has no figure, because {why_no_figure(study, removal.saving)}.\n"
   }
 
-  rough = why_rough(findings, removal).map(reason => "{reason}.\n")
+  rough = why_rough(removal).map(reason => "{reason}.\n")
   remaining = removal.remaining_culprits.map(
     culprit => "The application would still fail with {listed(study, culprit)}.\n"
   )
@@ -87,22 +87,14 @@ pub fn why_no_figure(study: Study, saving: Saving) -> Text {
   }
 }
 
-const not_borne_out = "the report's costs don't bear out a saving that was measured"
-
-// A reason for each of the removal's figures that's rough, beyond what the cautions say of all.
-pub fn why_rough(findings: Findings, removal: Removal) -> List<Text> {
-  :expected(_, is_measured) = removal.saving else return []
-  if is_measured {
-    findings.far_apart(removal.split.left)
-      .map(metric => "{metric.title} is rough, because repeated launches were far apart")
-  } else {
-    findings.contradicted.map(metric => "{metric.title} is rough, because {not_borne_out}")
-  }
+pub fn why_rough(removal: Removal) -> List<Text> {
+  removal.rough.map(rough => "{rough.metric.title} is rough, because {rough.doubt.reason}")
 }
 
-fn contradictions(findings: Findings) -> Text {
-  findings.contradicted
-    .map(metric => "{metric.title}: {not_borne_out}, so these figures are rough.\n")
+fn rough_fits(findings: Findings, doubt: Doubt) -> Text {
+  findings.rough_fits
+    .filter(rough => rough.doubt == doubt)
+    .map(rough => "{rough.metric.title}: {doubt.reason}, so these figures are rough.\n")
     .join("")
 }
 
@@ -228,12 +220,7 @@ pub fn cautions(findings: Findings, record: Record) -> Text {
     )
   }
 
-  for metric in findings.unexplained() {
-    text.add(
-      "{metric.title}: some readings aren't explained by single plug-ins and pairs, so these figures are rough.\n"
-    )
-  }
-
+  text.add(rough_fits(findings, :unexplained))
   if record.set_aside > 0 {
     text.add(
       "{record.set_aside.with_noun("trial", "trials")} from before the study was changed went unused.\n"
