@@ -1,6 +1,7 @@
 import ./rules
 import ./settling { Criteria, Usage }
-import ./trials { Tallies, Trial }
+import ./tallies { Tallies }
+import ./trials { Trial }
 
 fn threads_trial(names: [Text], threads: Size) -> Trial {
   Trial {

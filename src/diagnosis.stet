@@ -5,7 +5,8 @@
 // Only such a search is given trials, but one that has ended stands whatever is in use later.
 import ./rules { Combination, Need, Rules, only }
 import ./study { Study }
-import ./trials { Tallies, is_hopeless }
+import ./tallies { Tallies }
+import ./trials { is_hopeless }
 
 // A need that the study doesn't state: `failing` fails without all of `missing`. `part` is the
 // combination that showed it, which also has what `failing` was already known to need.

@@ -8,7 +8,8 @@ import ./rows { Rows, has_settled_with, is_whole_row }
 import ./rules { Combination, go_together }
 import ./scatter { Measurement, Scatter }
 import ./study { Study }
-import ./trials { Tallies, Trial, is_hopeless, keep_rules }
+import ./tallies { Tallies }
+import ./trials { Trial, is_hopeless, keep_rules }
 
 pub type Findings {
   pub readonly study: read Study,

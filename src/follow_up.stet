@@ -4,7 +4,8 @@ import ./interactions
 import ./metrics { Metric }
 import ./rules { Combination }
 import ./study { Pair, Study }
-import ./trials { Reading, Tallies, Trial, repeats }
+import ./tallies { Tallies }
+import ./trials { Reading, Trial, repeats }
 
 // A trial to make, and how much its answer could explain, in standard errors.
 type Lead { loaded: Combination, score: F64 }

@@ -5,7 +5,8 @@
 import ./costs { Cause, Costs }
 import ./metrics { Metric, Noise }
 import ./study { Pair, Study }
-import ./trials { Reading, Tallies, Trial }
+import ./tallies { Tallies }
+import ./trials { Reading, Trial }
 
 // In standard errors. Hundreds of pairs are weighed, so chance alone often reaches 3.
 pub const convincing = 4.0

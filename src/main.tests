@@ -5,7 +5,8 @@ import ./diagnosis { Diagnosis }
 import ./pretend { App, Cost, Hidden, Odd, Spell, needs, own }
 import ./settling { Usage, max_cpu_percent }
 import ./slow_pretend { SlowApp }
-import ./trials { Tallies, Trial }
+import ./tallies { Tallies }
+import ./trials { Trial }
 import ./watch_plan
 import ./watches { Watch }
 

@@ -1,6 +1,6 @@
 // The three things that are measured, and how noisy each is.
 import ./settling { Criteria, Usage }
-import ./trials { Tallies }
+import ./tallies { Tallies }
 
 // `blur` is the share of a total that's never trusted, even if repeats agree to the last digit,
 // since allocators and caches keep costs from adding up exactly. Figures that are within

@@ -5,8 +5,9 @@ import ./diagnosis { Diagnosis }
 import ./follow_up
 import ./rules { Combination, Rules, respects }
 import ./study { Pair, Study }
+import ./tallies { Tallies }
 import ./trials {
-  Tallies, Trial, do_failures_spoil, last_streak, longest_streak, may_have_been_spoiled, repeats,
+  Trial, do_failures_spoil, last_streak, longest_streak, may_have_been_spoiled, repeats,
 }
 
 pub table Purpose | text: Str {

@@ -3,7 +3,7 @@ import ./pretend { App, Cost, Odd, needs, own, study_of }
 import ./rules
 import ./settling { Usage }
 import ./slow_pretend { SlowApp, gaining }
-import ./trials { Tallies }
+import ./tallies { Tallies }
 import ./watches { Watch }
 
 fn finished(study: Study, app: App) -> Record { Record { trials: app.planned_trials(study) } }

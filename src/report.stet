@@ -11,7 +11,8 @@ import ./rules { Combination, only }
 import ./slow_costs { SlowCosts }
 import ./slow_report
 import ./study { Study }
-import ./trials { Tally, keep_rules }
+import ./tallies { Tally }
+import ./trials { keep_rules }
 
 pub fn costs(study: Study, record: Record) -> Text {
   proved require study.has_plain_needs() and keep_rules(record.trials, study.rules)

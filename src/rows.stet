@@ -3,7 +3,8 @@ part proofs/rows
 
 import ./rules { Combination, go_together }
 import ./study { Study }
-import ./trials { Tallies, Trial, keep_rules }
+import ./tallies { Tallies }
+import ./trials { Trial, keep_rules }
 
 // The study's groups. Groups are merged if no settled trial had one without the other, as when a
 // plug-in crashes unless another is there. Those that have never settled are kept apart.

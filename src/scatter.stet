@@ -2,7 +2,7 @@
 import ./least_squares { Estimate }
 import ./metrics { Metric }
 import ./settling { Criteria, Usage }
-import ./trials { Tallies }
+import ./tallies { Tallies }
 
 // How much one metric usually varies between repeated launches. The fit's Noise won't do here,
 // since one odd launch swells it, and so does a large application.

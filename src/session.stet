@@ -6,7 +6,8 @@ import ./record { Record }
 import ./report
 import ./rules { Combination, respects }
 import ./study { Study }
-import ./trials { Tallies, Trial, times_settled }
+import ./tallies { Tallies }
+import ./trials { Trial, times_settled }
 import ./watch_plan
 import ./watches { Watch }
 

@@ -4,7 +4,8 @@ import ./gain { Gain }
 import ./rules { Combination }
 import ./study { Split, Study }
 import ./tracing
-import ./trials { Tallies, repeats }
+import ./tallies { Tallies }
+import ./trials { repeats }
 import ./watches { Watch, as_trials, has_lasted, typical_gain }
 
 pub type SlowCosts {

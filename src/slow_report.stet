@@ -7,7 +7,7 @@ import ./report
 import ./rules { Combination }
 import ./slow_costs { Avoidance, SlowCosts }
 import ./study { Study }
-import ./trials { Tallies }
+import ./tallies { Tallies }
 import ./watches { Watch, as_trials }
 
 // The paragraphs that watches add to the report. The study has the needs that were found.

@@ -12,7 +12,8 @@ import ./gaps { Gap, Square, step_to }
 import ./metrics { Metric }
 import ./rules { Combination, only }
 import ./study { Study }
-import ./trials { Tallies, repeats }
+import ./tallies { Tallies }
+import ./trials { repeats }
 import ./watches { Watch, as_trials, are_conclusive, gains_of, spread, typical_gain }
 
 // The costs that have been found so far. Tracing is done if nothing is wanted.

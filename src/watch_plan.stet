@@ -4,7 +4,8 @@ import ./planner
 import ./rules { Combination, respects }
 import ./study { Study }
 import ./tracing
-import ./trials { Tallies, Trial, last_streak, may_have_been_spoiled, times_settled }
+import ./tallies { Tallies }
+import ./trials { Trial, last_streak, may_have_been_spoiled, times_settled }
 import ./watches { Watch, as_trials }
 
 // Returns the study with the needs that were found, or none if it isn't ready to be watched.

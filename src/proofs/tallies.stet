@@ -1,5 +1,5 @@
 // Why each trial is counted in its own combination's tally, and in no other.
-part of trials
+part of tallies
 
 spec fn is_key_of(key: [Text], loaded: Combination) -> Bool {
   key.strictly_sorted((a, b) => a < b)
