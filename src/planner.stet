@@ -4,11 +4,10 @@ import random
 import ./diagnosis { Diagnosis }
 import ./follow_up
 import ./rules { Combination, Rules, respects }
+import ./streaks
 import ./study { Pair, Study }
 import ./tallies { Tallies }
-import ./trials {
-  Trial, do_failures_spoil, last_streak, longest_streak, may_have_been_spoiled, repeats,
-}
+import ./trials { Trial, repeats }
 
 pub table Purpose | text: Str {
   baseline        | "baseline"
@@ -44,33 +43,22 @@ pub fn next_step(study: Study, made: [Trial]) -> Step? {
     tallies,
   }
 
-  (wanted, purpose) =
-    try checked(planner.wish(made).map(wish => planner.second_look(made) else wish), made)
+  (wanted, purpose) = try planner.choose(made)
   loaded = study.rules.complete(wanted) else panic("the planner only wants what can be loaded")
   Step { loaded, purpose }
 }
 
-// A streak of failures may have nothing to do with the plug-ins. So a trial with none comes before
-// the streak grows long, before one of its failures is repeated, and before the plan ends on it. It
-// also comes between a failure and a launch which that could spoil, if it would matter.
-fn checked(take wish: (Combination, Purpose)?, made: [Trial]) -> (Combination, Purpose)? {
-  streak = last_streak(made)
-  if streak.is_empty() { return wish }
-  (wanted, _) = wish else return (Set(), :check)
-  is_due = streak.size >= longest_streak
-    or streak.any(trial => trial.loaded == wanted)
-    or may_have_been_spoiled(made, wanted)
-    or do_failures_spoil(made)
-  if is_due and not wanted.is_empty() { (Set(), :check) } else { wish }
-}
+// Makes the plan's wish wait for whatever recent failures call for.
+fn Planner.choose(self, made: [Trial]) -> (Combination, Purpose)? {
+  wish = @wish(made) else {
+    return if streaks.ends_in_failure(made) { (Set(), :check) } else { none }
+  }
 
-// A run ends on a failure with no plug-ins, unless that's the one launch that a failure is known to
-// spoil.
-pub fn has_to_stop(made: [Trial]) -> Bool {
-  streak = last_streak(made)
-  last = streak.last() else return false
-  is_spoiled = streak is [first, _] and not first.loaded.is_empty() and do_failures_spoil(made)
-  last.loaded.is_empty() and not is_spoiled
+  // A second look comes before any wish, but isn't one by itself, so that a record which was
+  // finished without it stays finished.
+  (wanted, purpose) = @second_look(made) else wish
+  if not wanted.is_empty() and streaks.trial_needs_check(made, wanted) { return (Set(), :check) }
+  (wanted, purpose)
 }
 
 fn Planner.wish(self, made: [Trial]) -> (Combination, Purpose)? {
@@ -83,25 +71,9 @@ fn Planner.wish(self, made: [Trial]) -> (Combination, Purpose)? {
   (try follow_up.next(@study, made, @untried_pairs()), :surprise)
 }
 
-// A spoiled launch and a spell could make two strikes between them, unless another's failure has
-// shown that launches aren't spoiled. This comes before any other wish, but isn't one by itself, so
-// that a record which was finished without it stays finished.
 fn Planner.second_look(self, made: [Trial]) -> (Combination, Purpose)? {
   blamed = @diagnosis.culprits + @diagnosis.found.map(need => need.part)
-  harmless = lone_failures(made)
-  doubted = try blamed.first_where(
-    loaded => harmless.all(other => other == loaded) and may_have_been_spoiled(made, loaded)
-  )
-  (doubted, :failure)
-}
-
-// The combinations that have failed without spoiling the next launch, or following a failure.
-fn lone_failures(made: [Trial]) -> List<Combination> {
-  ended = made[..made.size - last_streak(made).size]
-  ended
-    .split_where(trial => trial.outcome is :settled(_))
-    .filter(streak => streak.size == 1)
-    .map(streak => streak[0].loaded)
+  (try streaks.first_in_doubt(made, blamed), :failure)
 }
 
 fn Planner.untried_pairs(self) -> List<Pair> {

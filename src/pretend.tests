@@ -4,6 +4,7 @@ import random
 import ./planner
 import ./rules { Combination }
 import ./settling { Usage }
+import ./streaks
 import ./study { Study }
 import ./trials { Trial }
 
@@ -152,7 +153,7 @@ pub fn App.run(self, study: Study, edit made: List<Trial>) -> Bool {
   var rng = random.new(made.size)
   while planner.next_step(study, made) is some(step) {
     @launch(step.loaded, edit made, edit rng)
-    if planner.has_to_stop(made) {
+    if streaks.ends_run(made) {
       if study.rules.allows(study.in_use) and not made.any(trial => trial.loaded == study.in_use) {
         @launch(study.in_use, edit made, edit rng)
       }

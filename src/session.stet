@@ -5,6 +5,7 @@ import ./planner { Step }
 import ./record { Record }
 import ./report
 import ./rules { Combination, respects }
+import ./streaks
 import ./study { Study }
 import ./tallies { Tallies }
 import ./trials { Trial, times_settled }
@@ -23,7 +24,7 @@ pub fn run(study: Study, record_path: Path, earlier: [Trial], limit: Int) {
   for count in 1..=limit {
     step = planner.next_step(study, made) else return
     take_step(study, record_path, step, edit made)
-    if planner.has_to_stop(made) {
+    if streaks.ends_run(made) {
       // The set in use may work all the same, so it gets its trial before the run ends.
       if count < limit
           and study.rules.allows(study.in_use)

@@ -4,10 +4,8 @@ part proofs/tallies
 import ./outcome { Outcome }
 import ./rules { Combination, Rules }
 import ./settling { Usage }
-import ./trials {
-  Trial, do_failures_spoil, has_failed_apart, is_hopeless, is_strike, repeats, times_failed,
-  times_settled,
-}
+import ./streaks { do_failures_spoil, is_strike }
+import ./trials { Trial, has_failed_apart, is_hopeless, repeats, times_failed, times_settled }
 
 // One that settles every other time fails this often in a row about once in a thousand.
 const most_strikes_to_blame = 10

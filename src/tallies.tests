@@ -2,9 +2,11 @@ import ./rules
 
 const usage = Usage { memory_kib: 1, threads: 1, cpu_percent: 0.0 }
 
-fn settled(names: [Text]) -> Trial { Trial { loaded: Set.of(names), outcome: :settled(usage) } }
+pub fn settled(names: [Text]) -> Trial { Trial { loaded: Set.of(names), outcome: :settled(usage) } }
 
-fn crashed(names: [Text]) -> Trial { Trial { loaded: Set.of(names), outcome: :crashed("boom") } }
+pub fn crashed(names: [Text]) -> Trial {
+  Trial { loaded: Set.of(names), outcome: :crashed("boom") }
+}
 
 // The application works after each of these failures.
 fn crashed_apart(times: Size, names: [Text]) -> List<Trial> {
@@ -35,14 +37,6 @@ test "each failure by chance makes it take one more to be blamed, up to ten" {
   expect tallies.of(rules.only("flaky")).tries() == by_chance + 1
   expect tallies.of(rules.only("b")).tries() == 0
   expect tallies.have_settled_together(rules.only("flaky"))
-}
-
-test "failures in a row count once, and not at all if they may have been a spell" {
-  (a, b, bare) = (crashed(["a"]), crashed(["b"]), crashed([]))
-  (streak, strikes): (List<Trial>, Int) =
-    each(([a, a], 1), ([b, a, b], 1), ([a, bare], 0), ([bare, a], 0), ([b, b, b, a], 0))
-  tally = Tallies([settled([])] + streak + [settled([])]).of(rules.only("a"))
-  expect tally.strikes == strikes and tally.failures.size == streak.count(trial => trial == a)
 }
 
 type Name = a | b | c
@@ -81,19 +75,4 @@ test "tallies agree with the plain list of trials, whatever order the names came
   smallest = tallies.smallest_settled(part, whole)
   expect smallest?.size == between.map(loaded => loaded.size).min()
   if smallest is some(loaded) { expect between.has(loaded) }
-}
-
-test "once failures are seen to spoil the next launch, just the first in a row is a strike" {
-  round: List<Trial> = [settled([]), crashed(["old"]), crashed([])]
-  made = [settled([]), crashed(["old"]), crashed(["a"])] + round
-  expect Tallies(made + [settled([])]).culprits() == []
-
-  tallies = Tallies(made + round)
-  expect tallies.culprits() == [rules.only("old")]
-  expect tallies.of(rules.only("a")).strikes == 0 and tallies.of(Set()).strikes == 0
-}
-
-test "one spell doesn't pass for failures that spoil the next launch, however long it is" {
-  spell: List<Trial> = [crashed(["a"]), crashed([]), crashed(["a", "b"]), crashed([]), crashed([])]
-  expect not do_failures_spoil([crashed([]), settled([])] + spell + [settled([])])
 }

@@ -2,10 +2,11 @@
 import ./diagnosis { Diagnosis }
 import ./planner
 import ./rules { Combination, respects }
+import ./streaks
 import ./study { Study }
 import ./tracing
 import ./tallies { Tallies }
-import ./trials { Trial, last_streak, may_have_been_spoiled, times_settled }
+import ./trials { Trial, times_settled }
 import ./watches { Watch, as_trials }
 
 // Returns the study with the needs that were found, or none if it isn't ready to be watched.
@@ -20,35 +21,20 @@ pub fn study_to_watch(study: Study, made: [Trial]) -> Study? {
   Diagnosis(study, tallies).study
 }
 
-// A command gives up after this many failed watches in a row.
-const failures_to_stop = 3
-
 // Returns none when tracing is done. The study has the needs that were found.
 pub fn next_watch(study: Study, made: [Watch]) -> Combination? {
   claim if result is some(loaded) { respects(study.rules, loaded) }
 
   wanted = try tracing.trace(study, made).wanted
   if not study.rules.allows(wanted) { panic("tracing only wants what can be loaded") }
-
-  // A watch of no plug-ins tells a spell from combinations that fail. It also ends the streak, so
-  // that those alone don't end the command, and so that the next failure is a strike, and a fair
-  // one.
-  as_made = as_trials(made)
-  streak = last_streak(as_made)
-  if streak.size >= failures_to_stop - 1
-      or streak.any(failed => failed.loaded == wanted)
-      or (not streak.is_empty() and may_have_been_spoiled(as_made, wanted)) {
-    return Set()
-  }
-
-  wanted
+  if streaks.watch_needs_check(as_trials(made), wanted) { Set() } else { wanted }
 }
 
 // Takes just the watches that this command has made.
 pub fn has_to_stop(in_use: Combination, made_now: [Watch]) -> Bool {
   as_made = as_trials(made_now)
   tallies = Tallies(as_made)
-  last_streak(as_made).size >= failures_to_stop
+  streaks.ends_watching(as_made)
     or tallies.of(in_use).failures.size >= 2
     or tallies.of(Set()).failures.size >= 2
 }
