@@ -7,6 +7,7 @@ import system
 import tasks
 import unix { SignalKind }
 import ./launcher { CannotRun, Interrupted }
+import ./measuring
 import ./overview
 import ./procfs
 import ./rank_report
@@ -21,13 +22,13 @@ import ./study_lock
 // Only a trial or a watch starts a program, and it has to keep the rules of a study just as that
 // was read.
 claim never uses exec.Exec.spawn except [launcher.launch]
-claim never uses launcher.launch except [launcher.run_trial, launcher.run_watch]
+claim never uses launcher.launch except [measuring.run_trial, measuring.run_watch]
 
-claim before launcher.run_trial(used, _, _) {
+claim before measuring.run_trial(used, _, _) {
   any study.parse(_) returned parsed { identical(parsed, used) }
 }
 
-claim before launcher.run_watch(used, _) {
+claim before measuring.run_watch(used, _) {
   any study.parse(_) returned parsed { identical(parsed, used) }
 }
 
@@ -143,7 +144,7 @@ fn launch_once(study_path: Path, names: [Text]) {
   }
 
   _locks = lock_study(study_path)
-  outcome = launcher.run_trial(study, loaded, shows_output: true)
+  outcome = measuring.run_trial(study, loaded, shows_output: true)
   if outcome is not :settled(_) { fail Stop { exit_code: failed, message: outcome.describe() } }
   print(outcome.describe())
 }

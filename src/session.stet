@@ -1,6 +1,7 @@
 // Makes the planned trials or watches one after another, and records each.
 import io
 import ./launcher { CannotRun }
+import ./measuring
 import ./planner { Step }
 import ./record { Record }
 import ./report
@@ -66,7 +67,7 @@ fn make_trial(study: Study, record_path: Path, loaded: Combination) -> Trial {
 
   // The run goes on only once the trial is in the record, just as it ended.
   claim if succeeds {
-    any launcher.run_trial(_, launched, _) returned outcome {
+    any measuring.run_trial(_, launched, _) returned outcome {
       any record.add(path, saved_for, saved) returned _ {
         identical(saved, Trial { loaded: launched, outcome })
           and identical(result, saved)
@@ -76,7 +77,7 @@ fn make_trial(study: Study, record_path: Path, loaded: Combination) -> Trial {
     }
   }
 
-  trial = Trial { loaded, outcome: launcher.run_trial(study, loaded) }
+  trial = Trial { loaded, outcome: measuring.run_trial(study, loaded) }
   as_cleanup(() => record.add(record_path, study, trial))  // Even if a signal has just come.
   trial
 }
@@ -88,7 +89,7 @@ pub fn watch(study: Study, record_path: Path, earlier: Record, limit: Int) -> Bo
   proved require study.has_plain_needs()
 
   // Nothing is watched until the set in use has settled.
-  claim before launcher.run_watch(_, _) { times_settled(earlier.trials, study.in_use) > 0 }
+  claim before measuring.run_watch(_, _) { times_settled(earlier.trials, study.in_use) > 0 }
 
   with_found_needs = watch_plan.study_to_watch(study, earlier.trials)
     else fail CannotRun { reason: "watching needs a finished run in which the set in use settled" }
@@ -111,7 +112,7 @@ fn make_watch(study: Study, record_path: Path, loaded: Combination) -> Watch {
 
   // Watching goes on only once the watch is in the record, just as it ended.
   claim if succeeds {
-    any launcher.run_watch(_, _) returned ended {
+    any measuring.run_watch(_, _) returned ended {
       any record.add_watch(path, saved_for, saved) returned _ {
         identical(saved, ended)
           and identical(result, saved)
@@ -123,10 +124,10 @@ fn make_watch(study: Study, record_path: Path, loaded: Combination) -> Watch {
 
   // One that's cut short is never recorded.
   claim before record.add_watch(_, _, saved) {
-    last launcher.run_watch(_, _) returned ended and identical(saved, ended)
+    last measuring.run_watch(_, _) returned ended and identical(saved, ended)
   }
 
-  ended = launcher.run_watch(study, loaded)
+  ended = measuring.run_watch(study, loaded)
   as_cleanup(() => record.add_watch(record_path, study, ended))  // Even if a signal has just come.
   ended
 }

@@ -1,8 +1,7 @@
-// The scripts in test/ run real trials.
 const launched = Launched { pid: 11, parent: 10, detaches: false }
 const detaching = Launched { pid: 11, parent: 10, detaches: true }
 
-fn alive(pid: Int, parent: Int) -> Task {
+pub fn alive(pid: Int, parent: Int) -> Task {
   Task {
     pid,
     parent,
@@ -15,7 +14,7 @@ fn alive(pid: Int, parent: Int) -> Task {
   }
 }
 
-fn dead(pid: Int, parent: Int, wait_status: Int) -> Task {
+pub fn dead(pid: Int, parent: Int, wait_status: Int) -> Task {
   Task { ..alive(pid, parent), state: 'Z', wait_status }
 }
 
@@ -37,14 +36,4 @@ test "a helper may finish or be sent away, but not die" {
     is none
   expect launched.crash_in([alive(11, 10), dead(12, 11, 9)]) == "a helper was killed by SIGKILL"
   expect launched.crash_in([alive(11, 10), dead(12, 10, 1 << 8)]) == "a helper exited with 1"
-}
-
-test "a family changes when a helper starts, begins to end or ends" {
-  (app, helper) = (alive(11, 10), alive(12, 11))
-  ending = Task { ..helper, is_ending: true }
-  expect not has_changed([app, helper], [app, helper])
-  expect not has_changed([app, dead(12, 11, 0)], [app])
-  expect has_changed([app], [app, helper])
-  expect has_changed([app, ending], [app, ending])
-  expect has_changed([app, helper], [app, dead(12, 11, 0)])
 }
