@@ -8,7 +8,7 @@ import exec
 import io
 import tasks
 import unix { SignalKind }
-import ./dead_helpers { Dead }
+import ./cpu_time { Dead }
 import ./deaths { Launched }
 import ./procfs { Task }
 

@@ -1,8 +1,7 @@
 // Makes one trial or watch: samples the family until it has settled, lasted or failed.
 import tasks
 import unix
-import ./cpu_meter { Meter }
-import ./dead_helpers { DeadHelpers }
+import ./cpu_time { TrialMeter, WatchMeter }
 import ./deaths { Launched }
 import ./last_window { Glance }
 import ./launcher { Interrupted }
@@ -87,14 +86,15 @@ fn settle(study: Study, pid: Int, strangers: [Task]) -> Outcome {
 
   // What's judged is each sample that was taken, up to the latest.
   claim before Criteria.settled_usage(_, samples) {
-    procfs.sample.calls.size == samples.size
-      and last procfs.sample(_, _, _) returned sample
-      and identical(samples.last(), some(sample))
+    procfs.snapshot.calls.size == samples.size
+      and last procfs.snapshot(_, _) returned snapshot
+      and last TrialMeter.used(_) returned used
+      and identical(samples.last(), some(snapshot.with_cpu(used)))
   }
 
   // No sample is judged until a later look at the family has found no crash.
   claim before Criteria.settled_usage(_, _) {
-    after procfs.sample(_, _, _) returned _ { procfs.descendants called }
+    after procfs.snapshot(_, _) returned _ { procfs.descendants called }
   }
 
   claim before Criteria.settled_usage(_, _) {
@@ -107,7 +107,7 @@ fn settle(study: Study, pid: Int, strangers: [Task]) -> Outcome {
   // It's given up on only once its time has run out.
   claim if succeeds and result is :never_settled(timeout_ms) {
     timeout_ms == study.timeout.ms()
-      and last procfs.sample(_, at, _) returned _
+      and last procfs.snapshot(_, at) returned _
       and at >= study.timeout
   }
 
@@ -121,14 +121,14 @@ fn settle(study: Study, pid: Int, strangers: [Task]) -> Outcome {
 
   started = Clock.monotonic()
   launched = Launched { pid, parent: Process.pid(), detaches: study.detaches }
-  var samples = List<Sample>(), dead = DeadHelpers()
+  var samples = List<Sample>(), meter = TrialMeter()
   var family = procfs.descendants(launched.parent, strangers)
   loop {
-    invariant procfs.sample.calls.size == samples.size
+    invariant procfs.snapshot.calls.size == samples.size
 
-    dead.add(family, launcher.collect_dead(launched, family))
-    sample = procfs.sample(family, Clock.monotonic() - started, dead.beyond_look())
-    samples.push(sample)
+    meter.add(family, launcher.collect_dead(launched, family))
+    snapshot = procfs.snapshot(family, Clock.monotonic() - started)
+    samples.push(snapshot.with_cpu(meter.used()))
 
     // This look comes after the sample, so a family that died while it was read isn't measured.
     if launched.crash_in(procfs.descendants(launched.parent, strangers)) is some(how) {
@@ -151,11 +151,11 @@ type Stay = lasted(late: Usage) | crashed(how: Text)
 fn stay(study: Study, pid: Int, strangers: [Task]) -> Stay {
   // It has lasted only if it was sampled after all of that time, and a later look found no crash.
   claim if succeeds and result is :lasted(_) {
-    last procfs.sample(_, at, _) returned _ and at >= study.watch_time
+    last procfs.snapshot(_, at) returned _ and at >= study.watch_time
   }
 
   claim if succeeds and result is :lasted(_) {
-    after procfs.sample(_, _, _) returned _ { procfs.descendants called }
+    after procfs.snapshot(_, _) returned _ { procfs.descendants called }
   }
 
   claim if succeeds and result is :lasted(_) {
@@ -167,10 +167,8 @@ fn stay(study: Study, pid: Int, strangers: [Task]) -> Stay {
 
   launched = Launched { pid, parent: Process.pid(), detaches: study.detaches }
   var earlier = procfs.descendants(launched.parent, strangers)
-  var meter = Meter(earlier), dead = DeadHelpers(), window = List<Glance>()
   started = Clock.monotonic()
-  dead.add(earlier, launcher.collect_dead(launched, earlier))
-  unshown_before = dead.unshown
+  var meter = WatchMeter(earlier, launcher.collect_dead(launched, earlier)), window = List<Glance>()
   loop {
     invariant every glance in window {
       glance.sample.at >= study.watch_time - study.criteria.window
@@ -178,22 +176,18 @@ fn stay(study: Study, pid: Int, strangers: [Task]) -> Stay {
 
     if tasks.sleep(study.criteria.interval()) is not :woke { fail Interrupted {} }
     family = procfs.descendants(launched.parent, strangers)
-    meter.add(family)
     at = Clock.monotonic() - started
-    dead.add(family, launcher.collect_dead(launched, family))
-    sample = procfs.sample(family, at)
+    meter.add(family, launcher.collect_dead(launched, family))
+    snapshot = procfs.snapshot(family, at)
     later = procfs.descendants(launched.parent, strangers)
     if launched.crash_in(later) is some(how) { return :crashed(how) }
 
     // A stopped process does no work and gains nothing, so it would look cheap.
-    if sample.is_paused { return :crashed("a process was stopped by a signal") }
+    if snapshot.is_paused { return :crashed("a process was stopped by a signal") }
 
     if at >= study.watch_time - study.criteria.window {
-      // The meter remembers the ticks of those that have gone. Rounding can leave an idle family
-      // just short of where it began.
-      cpu_time = max(meter.used() + dead.unshown - unshown_before, 0s)
       window.push(Glance {
-        sample: Sample { ..sample, at, cpu_time },
+        sample: snapshot.with_cpu(meter.used()),
         is_blurred: has_changed(earlier, family) or has_changed(family, later),
       })
 

@@ -228,16 +228,21 @@ pub fn run_time(task: Task) -> Duration? {
   1us * (nanoseconds / 1000)
 }
 
-// `beyond_look` is the processor time that the family has used, and these don't show.
-pub fn sample(family: [Task], at: Duration, beyond_look: Duration = 0s) -> Sample {
+// All of a sample but its processor time, which takes more than one look. See cpu_time.stet.
+pub data Snapshot { at: Duration, memory_kib: Size, threads: Size, is_paused: Bool }
+
+pub fn Snapshot.with_cpu(self, cpu_time: Duration) -> Sample {
+  Sample { at: @at, memory_kib: @memory_kib, threads: @threads, cpu_time, is_paused: @is_paused }
+}
+
+pub fn snapshot(family: [Task], at: Duration) -> Snapshot {
   living = family.filter(task => not task.is_dead())
   var total_kib = 0
   for task in living { total_kib += memory_kib(task) }
-  Sample {
+  Snapshot {
     at,
     memory_kib: total_kib,
     threads: living.sum(task => task.threads),
-    cpu_time: settling.tick * family.sum(task => task.cpu_ticks) + beyond_look,
     is_paused: living.any(task => task.state is 'T' | 't'),
   }
 }

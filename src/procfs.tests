@@ -1,4 +1,5 @@
 import system { FakeDisk }
+import ./cpu_time { TrialMeter }
 
 // Each process leads a session, and has used 1 + 2 ticks itself, and 3 + 4 in its children.
 fn stat_line(pid: Int, parent: Int, state: Str, threads: Int, flags: Int = 0) -> Text {
@@ -52,7 +53,10 @@ test "a stat line is read whatever the program is named" {
 }
 
 test "a sample adds up the whole family, and nothing else" {
-  expect sample(descendants(10, []), 1s)
+  family = descendants(10, [])
+  var meter = TrialMeter()
+  meter.add(family, [])
+  expect snapshot(family, 1s).with_cpu(meter.used())
     == Sample { at: 1s, memory_kib: 51_234, threads: 7, cpu_time: 400ms }
 }
 
@@ -61,7 +65,7 @@ test "strangers and their children are left out" {
   expect descendants(10, strangers).map(task => task.pid) == [14]
 }
 
-test "a stopped process is noticed" { expect sample(descendants(1, []), 1s).is_paused }
+test "a stopped process is noticed" { expect snapshot(descendants(1, []), 1s).is_paused }
 
 test "a process has ended once each of its threads is exiting or has taken a fatal signal" {
   (running, exiting, signaled) = (0x400040, 0x400044, 0x400640)
