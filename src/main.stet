@@ -15,6 +15,7 @@ import ./ranking { RowCount }
 import ./record { Record }
 import ./report
 import ./rules { Combination }
+import ./savings_report
 import ./session
 import ./study { Study }
 import ./study_lock
@@ -184,7 +185,7 @@ fn print_savings(study: Study, record_path: Path, names: [Text]) {
   }
 
   if study.in_use_problem() is some(message) { fail Stop { exit_code: bad_input, message } }
-  print(report.savings(study, read_record(study, record_path), unwanted))
+  print(savings_report.describe(study, read_record(study, record_path), unwanted))
 }
 
 fn print_ranking(study_path: Path, record_path: Path, options: RankOptions) {

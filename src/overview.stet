@@ -1,8 +1,8 @@
 // Tells the user how a study file was understood, before anything is launched.
 import shlex
-import ./report
 import ./rules { Combination }
 import ./study { Study }
+import ./wording
 
 pub fn describe(study: Study) -> Text {
   groups = study.groups()
@@ -13,7 +13,7 @@ pub fn describe(study: Study) -> Text {
     }
   }
 
-  text.add(report.left_out(study))
+  text.add(wording.left_out(study))
   text.add("With no plug-ins: {command_line(study, Set())}\n")
   if study.in_use_problem() is some(problem) {
     text.add("No savings can be predicted: {problem}.\n")

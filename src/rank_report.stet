@@ -1,15 +1,17 @@
 // Puts the ranking into a table, with remarks below it.
 import unicode
+import ./cautions
 import ./findings { Findings }
 import ./metrics { Metric }
 import ./ranking { Ranking, RowCount }
 import ./record { Record }
 import ./removal { Removal }
-import ./report
+import ./savings_report { watch_warnings, why_no_figure, why_rough }
 import ./slow_costs { SlowCosts }
 import ./slow_report
 import ./study { Study }
 import ./trials { keep_rules }
+import ./wording { figure, listed, paragraphs }
 
 pub fn describe(study: Study, record: Record, top: RowCount? = none) -> Text {
   proved require study.has_plain_needs() and keep_rules(record.trials, study.rules)
@@ -23,10 +25,10 @@ pub fn describe(study: Study, record: Record, top: RowCount? = none) -> Text {
     also_removed(study, ranking.rows),
     merged_remarks(lines, row => remarks_on(study, row)),
     about_watches(slow),
-    report.cautions(findings, record),
+    cautions.for_any_answer(findings, record),
   ]
 
-  report.paragraphs([table_of(lines, slow.is_finished), remarks.join("")])
+  paragraphs([table_of(lines, slow.is_finished), remarks.join("")])
 }
 
 data Line { label: Text, row: Removal }
@@ -51,7 +53,7 @@ fn table_of(lines: [Line], has_slow_columns: Bool) -> Text {
 
 fn saved_cells(row: Removal) -> List<Text> {
   :expected(figures, _) = row.saving else return Metric.all.map(_ => "?")
-  figures.map(estimate => report.figure(estimate.value))
+  figures.map(estimate => figure(estimate.value))
 }
 
 // `(together)` needs no remark of its own, since it takes out just what the rows do.
@@ -60,7 +62,7 @@ fn also_removed(study: Study, rows: [Removal]) -> Text {
   for row in rows {
     dependents = row.dependents()
     if not dependents.is_empty() {
-      text.add("Removing {label(study, row)} also removes {report.listed(study, dependents)}.\n")
+      text.add("Removing {label(study, row)} also removes {listed(study, dependents)}.\n")
     }
   }
 
@@ -74,17 +76,17 @@ fn remarks_on(study: Study, row: Removal) -> List<Text> {
       remarks.push("the saving wasn't measured directly, so it's only a prediction")
     }
   } else {
-    remarks.push("no figure, because {report.why_no_figure(study, row.saving)}")
+    remarks.push("no figure, because {why_no_figure(study, row.saving)}")
   }
 
-  remarks.append(report.why_rough(row))
+  remarks.append(why_rough(row))
   if row.avoided is some(avoided) and not avoided.is_watched {
     remarks.push("what's avoided wasn't watched directly, so it's only a prediction")
   }
 
-  for failed in row.failed_in_watches { remarks.push(slow_report.warning(study, failed)) }
+  remarks.append(watch_warnings(study, row))
   for culprit in row.remaining_culprits {
-    remarks.push("the application would still fail with {report.listed(study, culprit)}")
+    remarks.push("the application would still fail with {listed(study, culprit)}")
   }
 
   remarks

@@ -1,5 +1,6 @@
 import ./diagnosis { Diagnosis }
 import ./pretend { App, Cost, Odd, needs, own, study_of }
+import ./report
 import ./rules
 import ./settling { Usage }
 import ./slow_pretend { SlowApp, gaining }
@@ -322,7 +323,7 @@ fn with_late_crash(study: Study, early: [Cost], late: [Cost], plugin: Str, neede
 }
 
 fn answer_for(study: Study, record: Record, name: Str) -> Text {
-  report.savings(study, record, rules.only(name))
+  savings_report.describe(study, record, rules.only(name))
 }
 
 test "a removal that leaves what crashed in its watches avoids nothing that's known" {

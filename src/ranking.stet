@@ -2,10 +2,10 @@
 import ./findings { Findings }
 import ./metrics { Metric }
 import ./removal { Removal }
-import ./report
 import ./rules { Combination, go_together }
 import ./slow_costs { SlowCosts }
 import ./study { Study }
+import ./wording
 
 // `together` is one removal of all the rows' plug-ins. Their sum would miss a shared cost, and
 // count a clash or a plug-in that needs another twice.
@@ -83,5 +83,5 @@ fn plugins_of(rows: [Removal]) -> Combination {
 // Rows that read the same are tied, whatever digits the fit has beyond those.
 fn printed_mib(row: Removal) -> F64? {
   :expected(figures, _) = row.saving else return none
-  report.figure(figures[Int(Metric.memory)].value).to_float() else panic("a figure is a number")
+  wording.figure(figures[Int(Metric.memory)].value).to_float() else panic("a figure is a number")
 }

@@ -4,7 +4,6 @@ import ./launcher { CannotRun }
 import ./measuring
 import ./planner { Step }
 import ./record { Record }
-import ./report
 import ./rules { Combination, respects }
 import ./streaks
 import ./study { Study }
@@ -12,6 +11,7 @@ import ./tallies { Tallies }
 import ./trials { Trial, times_settled }
 import ./watch_plan
 import ./watches { Watch }
+import ./wording
 
 // A plan usually needs about half of this. An application that fails in many different
 // combinations could otherwise keep a run going for days.
@@ -59,7 +59,7 @@ fn take_step(study: Study, record_path: Path, step: Step, edit made: List<Trial>
 }
 
 fn short_list(study: Study, loaded: Combination) -> Text {
-  if loaded.size > 4 { "{loaded.size} plug-ins" } else { report.listed(study, loaded) }
+  if loaded.size > 4 { "{loaded.size} plug-ins" } else { wording.listed(study, loaded) }
 }
 
 fn make_trial(study: Study, record_path: Path, loaded: Combination) -> Trial {

@@ -3,14 +3,13 @@ import unicode
 import ./costs { Cause }
 import ./gain { Gain }
 import ./metrics { Metric }
-import ./report
-import ./rules { Combination }
-import ./slow_costs { Avoidance, SlowCosts }
+import ./slow_costs { SlowCosts }
 import ./study { Study }
 import ./tallies { Tallies }
 import ./watches { Watch, as_trials }
+import ./wording { describe_failures, figure, group_names, listed }
 
-// The paragraphs that watches add to the report. The study has the needs that were found.
+// The paragraphs that watches add to the  The study has the needs that were found.
 pub fn costs(study: Study, made: [Watch]) -> List<Text> {
   if made.is_empty() { return [] }
   slow = SlowCosts(study, made)
@@ -19,26 +18,6 @@ pub fn costs(study: Study, made: [Watch]) -> List<Text> {
     failures(study, made),
     if slow.is_finished { "" } else { "Watching isn't finished. Run watch again to carry on.\n" },
   ]
-}
-
-// What watches add to the figures for a removal.
-pub fn savings(slow: SlowCosts, avoided: Avoidance) -> Text {
-  rows: List<List<Text>> =
-    Metric.all.map(metric => ["  {title(metric)}", report.figure(avoided.gain.of(metric))])
-  var text = "Over {length(slow.study.watch_time)}, it's expected to avoid:\n"
-  text.add(unicode.format_table(rows, [:left, :right]))
-  if not avoided.is_watched {
-    text.add("That wasn't watched directly, so it's only a prediction.\n")
-  }
-
-  text + untraced(slow)
-}
-
-// Says only what the watches showed, since what's left may well have settled in a trial.
-pub fn warning(study: Study, failed: Combination) -> Text {
-  subject =
-    "{if failed.is_empty() { "the application with " } else { "" }}{report.listed(study, failed)}"
-  "{subject} failed in its watches and would be left, so what's avoided isn't known"
 }
 
 pub fn untraced(slow: SlowCosts) -> Text {
@@ -60,7 +39,7 @@ pub fn length(time: Duration) -> Text {
 fn row(name: Str, gain: Gain?) -> List<Text> { [copy name] + cells(gain) }
 
 pub fn cells(gain: Gain?) -> List<Text> {
-  Metric.all.map(metric => gain.map(known => report.figure(known.of(metric))) else "?")
+  Metric.all.map(metric => gain.map(known => figure(known.of(metric))) else "?")
 }
 
 fn cost_table(slow: SlowCosts) -> Text {
@@ -83,7 +62,7 @@ fn places(study: Study, cause: Cause) -> List<Int> {
 }
 
 fn label(study: Study, cause: Cause) -> Text {
-  names = report.group_names(study, cause)
+  names = group_names(study, cause)
   match cause {
     :application | :own(_) => names
     :shared(_) => "any of {names}"
@@ -96,6 +75,6 @@ fn failures(study: Study, made: [Watch]) -> Text {
   if failed.is_empty() { return "" }
   lines = failed
     .sorted_by(tally => tally.loaded.size)
-    .map(tally => "  {report.listed(study, tally.loaded)}: {report.describe_failures(tally)}\n")
+    .map(tally => "  {listed(study, tally.loaded)}: {describe_failures(tally)}\n")
   "Failed watches:\n{lines.join("")}"
 }

@@ -2,6 +2,8 @@ import random
 import ./diagnosis { Diagnosis }
 import ./pretend { App, Cost, needs, own, study_of }
 import ./record { Record }
+import ./report
+import ./savings_report
 import ./slow_pretend { SlowApp, gaining }
 
 test length {
@@ -155,8 +157,9 @@ test "shared costs and clashes are worded as such, with their plug-ins in the st
 // What the watches add to the end of the answer.
 fn added_to_saving(study: Study, record: Record, names: Str) -> Text {
   unwanted = Set.of(names.words().map(name => copy name))
-  before = report.savings(study, Record { trials: record.trials }, unwanted)
-  report.savings(study, record, unwanted).strip_prefix(before) else panic("the rest has changed")
+  before = savings_report.describe(study, Record { trials: record.trials }, unwanted)
+  savings_report.describe(study, record, unwanted).strip_prefix(before)
+    else panic("the rest has changed")
 }
 
 fn avoided_mib(study: Study, record: Record, names: Str) -> F64? {
@@ -278,7 +281,7 @@ test "whichever watches were made, a removal names just what has failed in them 
     named = answer.lines()
       .filter(line => line.contains(" failed in its watches"))
       .map(line => copy line.cut_text(" failed").0.trim_prefix("the application with "))
-    expect named.sorted() == failing.map(loaded => report.listed(study, loaded)).sorted()
+    expect named.sorted() == failing.map(loaded => listed(study, loaded)).sorted()
     if is_carried_on or not failing.is_empty() {
       expect answer.contains("gained") == failing.is_empty()
     }

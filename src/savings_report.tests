@@ -1,5 +1,7 @@
 import random
 import ./pretend { App, Cost, Odd, study_of }
+import ./report
+import ./rules { only }
 import ./trials { Trial }
 
 // Five plug-ins, with costs of one, two or three of them in every metric. The application is of any
@@ -64,8 +66,8 @@ test "a measured saving is what its readings differ by, and whatever they contra
   findings = Findings(study, record.trials)
   answers = pretend.subsets(study.plugins)
     .filter(left => left != study.in_use and study.rules.allows(left))
-    .map(left => (copy left, savings(study, record, study.in_use.difference(left))))
-  from_the_fit = [costs(study, record)]
+    .map(left => (copy left, describe(study, record, study.in_use.difference(left))))
+  from_the_fit = [report.costs(study, record)]
     + answers.filter(((_, answer)) => answer.contains(guess)).map(((_, answer)) => answer)
 
   for metric in Metric.all {
@@ -93,8 +95,8 @@ test "the usual noise of an application isn't called rough" {
   (base_mib, noise) = each((40, 0.3), (3000, 0.3))
   app = App { base_mib, costs: study.plugins.map(name => pretend.own(name, 20)), noise }
   record = Record { trials: app.planned_trials(study, seed: each(0..10)) }
-  expect not costs(study, record).contains("rough")
+  expect not report.costs(study, record).contains("rough")
   for name in study.plugins {
-    expect not savings(study, record, only(name)).contains("rough")
+    expect not describe(study, record, only(name)).contains("rough")
   }
 }
