@@ -1,5 +1,6 @@
 // The three things that are measured, and how noisy each is.
 import ./settling { Criteria, Usage }
+import ./statistics { mean, sum_of_squares }
 import ./tallies { Tallies }
 
 // `blur` is the share of a total that's never trusted, even if repeats agree to the last digit,
@@ -44,9 +45,8 @@ pub fn Noise.new(metric: Metric, criteria: Criteria, tallies: Tallies) -> Noise 
   for tally in tallies.all() {
     if tally.usages.size < 2 { continue }
     values = tally.usages.map(usage => metric.of(usage))
-    mean = values.sum() / F64(values.size)
-    squares += values.sum(value => (value - mean).powi(2))
-    units += mean * F64(values.size - 1)
+    squares += sum_of_squares(values)
+    units += mean(values) * F64(values.size - 1)
   }
 
   Noise {

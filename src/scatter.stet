@@ -2,6 +2,7 @@
 import ./least_squares { Estimate }
 import ./metrics { Metric }
 import ./settling { Criteria, Usage }
+import ./statistics { agreement, mean, middle, variance }
 import ./tallies { Tallies }
 
 // How much one metric usually varies between repeated launches. The fit's Noise won't do here,
@@ -44,33 +45,30 @@ pub fn Scatter.difference(self, before: [Usage], after: [Usage]) -> Measurement 
   }
 }
 
-// As with watches, the readings that count are those near the middle one, or the lower of two.
+// What one combination reads.
 fn Scatter.level(self, usages: [Usage]) -> Measurement {
   require usages.size > 0
 
   values = usages.map(usage => @metric.of(usage))
-  typical = middle(values)
-  deviation = (@resolution.powi(2) + @variance_per_unit * typical).sqrt()
-
-  // Launches that differ widely are far apart even if all of them do.
-  trusted_deviation = min(deviation, max(@resolution, @metric.threshold))
-  leeway = max(deviations_apart * trusted_deviation, @metric.precision)
+  agreed = agreement(values, typical => @leeway(typical))
+  leeway = @leeway(agreed.middle)
   Measurement {
     estimate: Estimate {
-      value: mean(values.filter(value => (value - typical).abs() <= leeway)),
-      error: (max(deviation.powi(2), variance(values)) / F64(values.size)).sqrt(),
+      value: mean(agreed.values),
+      error: (max(@deviation(agreed.middle).powi(2), variance(values)) / F64(values.size)).sqrt(),
     },
     leeway,
     is_rough: values.any(high => values.any(low => high - low > leeway)),
   }
 }
 
-fn mean(values: [F64]) -> F64 { values.sum() / F64(values.size) }
+// The standard deviation of one reading of this size.
+fn Scatter.deviation(self, value: F64) -> F64 {
+  (@resolution.powi(2) + @variance_per_unit * value).sqrt()
+}
 
-fn middle(values: [F64]) -> F64 { values.sorted_by(value => value)[(values.size - 1) / 2] }
-
-fn variance(values: [F64]) -> F64 {
-  if values.size < 2 { return 0.0 }
-  center = mean(values)
-  values.sum(value => (value - center).powi(2)) / F64(values.size - 1)
+// Launches that differ widely are far apart even if all of them do.
+fn Scatter.leeway(self, value: F64) -> F64 {
+  trusted_deviation = min(@deviation(value), max(@resolution, @metric.threshold))
+  max(deviations_apart * trusted_deviation, @metric.precision)
 }

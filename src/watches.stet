@@ -4,6 +4,7 @@ import ./metrics { Metric }
 import ./outcome { Outcome }
 import ./rules { Combination }
 import ./settling { Usage }
+import ./statistics { agreement, mean }
 import ./trials { Trial }
 
 // A trial that stays running once it has settled. `late` has the lowest memory and threads of its
@@ -56,14 +57,12 @@ pub proof fn failure_changes_no_gain(
   claim identical(gains_of(earlier + [failed] + later, loaded), gains_of(earlier + later, loaded))
 }
 
-// The figures that are near the middle one, or near the lower of two. An application can do
-// something of its own in one watch, so an odd one out is left out.
+// The figures that count, lowest first.
 fn agreeing(gains: [Gain], metric: Metric) -> List<F64> {
   require gains.size > 0
 
   figures = gains.map(gain => gain.of(metric)).sorted_by(figure => figure)
-  middle = figures[(figures.size - 1) / 2]
-  figures.filter(figure => (figure - middle).abs() <= metric.tolerance(middle))
+  agreement(figures, typical => metric.tolerance(typical)).values
 }
 
 // How far the figures that agree are from each other.
@@ -84,8 +83,5 @@ pub fn typical_gain(made: [Watch], loaded: Combination) -> Gain? {
 
   gains = gains_of(made, loaded)
   if gains.is_empty() { return none }
-  Gain.by(metric => {
-    figures = agreeing(gains, metric)
-    figures.sum() / F64(figures.size)
-  })
+  Gain.by(metric => mean(agreeing(gains, metric)))
 }
