@@ -1,5 +1,6 @@
 import random
 import ./findings { Findings }
+import ./metrics { Metric }
 import ./pretend { App, Cost, Flaky, Hidden, Spell, needs, own, study_of }
 import ./session
 import ./trials { Trial }
@@ -159,7 +160,7 @@ test "three needs among forty plug-ins are found within the usual limit" {
     expect measured.any(
       found => found.plugins == cost.plugins
         and found.figures is some(figures)
-        and (figures[0].value - F64(cost.mib)).abs() < 2.0
+        and (figures[Int(Metric.memory)].value - F64(cost.mib)).abs() < 2.0
     )
   }
 }

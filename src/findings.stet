@@ -52,6 +52,8 @@ pub fn Findings.baseline(self) -> Figures? { @figures(fitted => fitted.total(Set
 // What these plug-ins cost between them, apart from what they share with others or need.
 pub data OwnCost { plugins: List<Text>, figures: Figures? }
 
+fn OwnCost.mib(self) -> F64? { (try @figures)[Int(Metric.memory)].value }
+
 // A plug-in that clearly makes the application smaller has probably broken some part of it, such as
 // a helper whose crash couldn't be seen.
 pub fn OwnCost.is_too_good(self) -> Bool {
@@ -93,7 +95,7 @@ pub fn Findings.own_costs(self) -> List<OwnCost> {
 
   rows = Rows(@study, @tallies)
   measured = rows.measured.map(plugins => OwnCost { plugins, figures: @combined_figures(plugins) })
-  measured.sorted_by(cost => cost.figures.map(figures => -figures[0].value) else F64.infinity())
+  measured.sorted_by(cost => cost.mib().map(mib => -mib) else F64.infinity())
     + rows.unmeasured.map(plugins => OwnCost { plugins, figures: none })
 }
 
@@ -117,7 +119,7 @@ pub fn Findings.joint_costs(self) -> List<JointCost> {
     }),
   })
 
-  joint.sorted_by(cost => cost.amounts[0].map(memory => -memory.value) else 0.0)
+  joint.sorted_by(cost => cost.amounts[Int(Metric.memory)].map(memory => -memory.value) else 0.0)
 }
 
 // Why a figure is called rough. The first two are doubts about the fit, and the last is about the

@@ -5,7 +5,9 @@ import ./rules
 import ./session
 import ./slow_costs { SlowCosts }
 
-fn mib(figures: Figures?) -> Text { figures.map(found => found[0].value.to_fixed(0)) else "?" }
+fn mib(figures: Figures?) -> Text {
+  figures.map(found => found[Int(Metric.memory)].value.to_fixed(0)) else "?"
+}
 
 fn Findings.unexplained(self) -> List<Metric> {
   @rough_fits.filter(rough => rough.doubt is :unexplained).map(rough => rough.metric)
@@ -470,7 +472,7 @@ test "whatever plug-ins cost together, each one's figures are true or are called
 // The fit may be five deviations, or 2 MiB here, from each of the two without being called rough.
 fn expect_difference(figures: Figures, app: App, before: Combination, after: Combination) {
   truth = F64(app.true_usage(before).memory_kib - app.true_usage(after).memory_kib) / 1024.0
-  expect (figures[0].value - truth).abs() < 4.0
+  expect (figures[Int(Metric.memory)].value - truth).abs() < 4.0
 }
 
 test "whichever trials were made, each plug-in is in one row, and any figure is that row's true sum" (

@@ -22,20 +22,20 @@ const least_share = 0.05
 type TriedPair { pair: Pair, excess: F64, rows: List<Int> }
 
 // What every fit of one metric starts from.
-type Evidence { plugins: List<Text>, readings: List<Reading>, metric: Metric, noise: Noise }
+type FitInputs { plugins: List<Text>, readings: List<Reading>, metric: Metric, noise: Noise }
 
 pub fn explain(study: Study, made: [Trial], metric: Metric) -> Costs {
-  evidence = Evidence {
+  inputs = FitInputs {
     plugins: study.plugins,
     readings: trials.readings(made),
     metric,
     noise: Noise(metric, study.criteria, Tallies(made)),
   }
 
-  evidence.select(evidence.tried_pairs(study))
+  inputs.select(inputs.tried_pairs(study))
 }
 
-fn Evidence.tried_pairs(self, study: Study) -> List<TriedPair> {
+fn FitInputs.tried_pairs(self, study: Study) -> List<TriedPair> {
   singles = study.singles()
   alone = @readings.filter(reading => reading.loaded.is_empty() or singles.has(reading.loaded))
   separate = Costs(@plugins, alone, @metric, @noise)
@@ -52,7 +52,7 @@ fn Evidence.tried_pairs(self, study: Study) -> List<TriedPair> {
 
 // Stepwise selection: adds the cause that explains most, and drops any that this makes needless.
 // That's how a shared cost grows from a pair to all the plug-ins that share it.
-fn Evidence.select(self, pairs: [TriedPair]) -> Costs {
+fn FitInputs.select(self, pairs: [TriedPair]) -> Costs {
   var fitted = @fit([]), times_added = Map<Cause, Int>()
   loop {
     // A cause gets a second chance, since others may have hidden it, but no more, so this ends.
@@ -69,7 +69,7 @@ fn Evidence.select(self, pairs: [TriedPair]) -> Costs {
   }
 }
 
-fn Evidence.fit(self, causes: [Cause]) -> Costs {
+fn FitInputs.fit(self, causes: [Cause]) -> Costs {
   var fitted = Costs(@plugins, @readings, @metric, @noise)
   for cause in causes { fitted.add(cause, @readings) }
   fitted

@@ -145,10 +145,10 @@ fn settle(study: Study, pid: Int, strangers: [Task]) -> Outcome {
   }
 }
 
-type Stay = lasted(late: Usage) | crashed(how: Text)
+type StayEnding = lasted(late: Usage) | crashed(how: Text)
 
 // Follows a family that has just settled, for the study's watch time.
-fn stay(study: Study, pid: Int, strangers: [Task]) -> Stay {
+fn stay(study: Study, pid: Int, strangers: [Task]) -> StayEnding {
   // It has lasted only if it was sampled after all of that time, and a later look found no crash.
   claim if succeeds and result is :lasted(_) {
     last procfs.snapshot(_, at) returned _ and at >= study.watch_time
