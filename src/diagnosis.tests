@@ -1,11 +1,9 @@
 import random
 import ./findings { Findings }
 import ./metrics { Metric }
-import ./pretend { App, Cost, Flaky, Hidden, Spell, needs, own, study_of }
+import ./pretend { App, Cost, Flaky, Hidden, Spell, needs, numbered, own, study_of }
 import ./session
 import ./trials { Trial }
-
-fn numbered(count: Size) -> List<Text> { List.filled_by(count, index => "p{index}") }
 
 fn needs_found(study: Study, made: [Trial]) -> List<Text> {
   found = Diagnosis(study, Tallies(made)).found

@@ -1,5 +1,5 @@
 import random
-import ./pretend { App, Cost, Hidden, Spell, own, study_of }
+import ./pretend { App, Cost, Hidden, Spell, numbered, own, study_of }
 import ./removal { Removal }
 import ./rules
 import ./session
@@ -174,7 +174,7 @@ type Fact =
 type Facts = List<Fact> where it.size <= 6
 
 fn studio_of(facts: Facts) -> (Study, App) {
-  var lines = List.filled_by(5, index => "p{index}")
+  var lines = numbered(5)
   var app = App { costs: List.filled_by(5, index => own("p{index}", 10 << index)) }
   for fact in facts {
     match fact {

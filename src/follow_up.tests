@@ -1,12 +1,12 @@
 import random
-import ./pretend { App, Cost, study_of }
+import ./pretend { App, Cost, numbered, study_of }
 import ./rules
 import ./settling { Usage }
 
 // Plug-ins of all sizes, with some rules, shared runtimes and clashes, all drawn from the seed.
 fn studio(count: Size, runtimes: Size, clashes: Size, noise: F64, seed: Int) -> (Study, App) {
   var rng = random.new(seed)
-  names = List.filled_by(count, index => "p{index}")
+  names = numbered(count)
   var lines = copy names
   lines[0].add(" needs p1")
   lines[1].add(" needs p0")

@@ -4,11 +4,10 @@ import server/scenarios { CommandResult, read_file, run_command, write_file }
 import ./diagnosis { Diagnosis }
 import ./pretend { App, Cost, Hidden, Odd, Spell, needs, own }
 import ./settling { Usage, max_cpu_percent }
-import ./slow_pretend { SlowApp }
+import ./slow_pretend { SlowApp, gaining }
 import ./tallies { Tallies }
 import ./trials { Trial }
 import ./watch_plan
-import ./watches { Watch }
 
 const study_text = """
   launch app --on=\{loaded}
@@ -92,11 +91,15 @@ fn write_studio(trial_count: Size = 1000, text: Str = studio_text) {
   write_files(text, app.planned_trials(study.parse(text)).first_items(trial_count))
 }
 
-fn write_files(text: Str, made: [Trial]) {
+pub fn write_record(text: Str, made: Record) {
   parsed = study.parse(text)
+  lines = made.trials.map(trial => record.line_for(parsed, trial))
+    + made.watches.map(watch => record.line_for_watch(parsed, watch))
   write_file("study", text)
-  write_file("record", made.map(trial => record.line_for(parsed, trial)).join(""))
+  write_file("record", lines.join(""))
 }
+
+fn write_files(text: Str, made: [Trial]) { write_record(text, Record { trials: made }) }
 
 test "report shows own costs, shared costs, clashes and failures" with scenarios {
   with_tool(() => {
@@ -368,6 +371,8 @@ fn six_text() -> Text {
   "launch app \{each}\n{six_costs.map(((name, _)) => "plugin {name}\n").join("")}"
 }
 
+fn six_study() -> Study { study.parse(six_text()) }
+
 fn six_app() -> App {
   App { base_mib: 40, costs: six_costs.map(((name, mib)) => own(name, mib)) }
 }
@@ -411,7 +416,7 @@ test "a short spell of failures blames nothing" with scenarios {
     spell = Spell { first: each(4, 13, 17), length: each(1, 2, 3, 4, 6), leaks: each(false, true) }
     app = App { ..six_app(), spells: [spell] }
     var made = List<Trial>()
-    while not app.run(study.parse(six_text()), edit made) {}
+    while not app.run(six_study(), edit made) {}
     write_files(six_text(), made)
     expect report_text().contains("{spell.length} {if spell.leaks { "never" } else { "crashed" }}")
     expect_six_costs()
@@ -441,7 +446,7 @@ fn is_called_a_guess(answer: Str) -> Bool { answer.lines().get(4) == guess_line 
 test "a saving is called a guess once the set in use has no settled trial" with scenarios {
   with_tool(() => {
     (names, mib) = each(("tones", 30), ("tones fonts brushes sync panels lines", 105))
-    parsed = study.parse(six_text())
+    parsed = six_study()
     made = six_app().planned_trials(parsed)
     write_files(six_text(), made)
     expect_saving(names, mib)
@@ -558,17 +563,9 @@ test "watch launches nothing without a finished run in which the set in use sett
   })
 }
 
-fn write_watched(made: [Watch]) {
-  parsed = study.parse(six_text())
-  lines = six_app().planned_trials(parsed).map(trial => record.line_for(parsed, trial))
-    + made.map(watch => record.line_for_watch(parsed, watch))
-  write_file("study", six_text())
-  write_file("record", lines.join(""))
-}
-
 test "watch launches nothing once it's finished, and prints the report" with scenarios {
   with_tool(() => {
-    write_watched(slow_pretend.gaining([own("fonts", 60)]).planned_watches(study.parse(six_text())))
+    write_record(six_text(), gaining([own("fonts", 60)]).record(six_study(), six_app()))
     expect report_text().contains("\nSlow costs over 2m  ")
     expect run_command("watch study record") == CommandResult { stdout: report_text() }
   })
@@ -576,9 +573,9 @@ test "watch launches nothing once it's finished, and prints the report" with sce
 
 test "with another watch time, every answer is as it was without watches" with scenarios {
   with_tool(() => {
-    write_watched([])
+    write_files(six_text(), six_app().planned_trials(six_study()))
     before = report_text() + savings_for("fonts")
-    write_watched(slow_pretend.gaining([own("fonts", 60)]).planned_watches(study.parse(six_text())))
+    write_record(six_text(), gaining([own("fonts", 60)]).record(six_study(), six_app()))
     expect savings_for("fonts").contains("\n  Memory gained MiB  60.0\n")
     write_file("study", "{six_text()}watch 8s")
     expect report_text() + savings_for("fonts") == before
@@ -589,7 +586,7 @@ test "with another watch time, every answer is as it was without watches" with s
 test "a report survives any change to a watched study" with scenarios {
   with_tool(() => {
     costs = [own("fonts", 60), Cost { plugins: ["sync", "lines"], mib: 40 }]
-    write_watched(slow_pretend.gaining(costs).planned_watches(study.parse(six_text())))
+    write_record(six_text(), gaining(costs).record(six_study(), six_app()))
     line =
       each("fonts unused", "fonts needs lines", "fonts excludes sync", "other", "fonts\nplugin new")
     write_file("study", six_text().replace("plugin fonts", "plugin {line}"))
@@ -731,16 +728,8 @@ test "with noise, needs and watches, rank says just what savings does" with scen
     late = [own("fonts", 60), own("ink", 9), Cost { plugins: ["sync", "tones"], cpu: 8.0 }]
 
     (seed, limit, columns) = each((1, 5, 4), (2, 200, 7), (3, 200, 7))
-    made = app.planned_trials(parsed, seed: seed)
-    watches = SlowApp { ..slow_pretend.gaining(late), cpu_jitter: 0.03 }.planned_watches(
-      Diagnosis(parsed, Tallies(made)).study,
-      limit: limit,
-      seed: seed,
-    )
-    lines = made.map(trial => record.line_for(parsed, trial))
-      + watches.map(watch => record.line_for_watch(parsed, watch))
-    write_file("study", text)
-    write_file("record", lines.join(""))
+    slow = SlowApp { ..gaining(late), cpu_jitter: 0.03 }
+    write_record(text, slow.record(parsed, app, limit, seed))
     for top in [2, 7] { expect expect_rank_as_savings(top) == columns }
   })
 }
@@ -749,7 +738,7 @@ test "after an odd launch, rank calls rough just what savings does" with scenari
   with_tool(() => {
     var app = App { ..six_app(), odd: [Odd { launch: each(1, 15), mib: 50 }] }
     app.costs.push(Cost { plugins: ["sync", "lines"], mib: 20 })
-    write_files(six_text(), app.planned_trials(study.parse(six_text())))
+    write_files(six_text(), app.planned_trials(six_study()))
     expect run_command("rank study record").stdout.contains("MiB is rough, because repeated")
     for top in [2, 6] { expect expect_rank_as_savings(top) == 4 }
   })

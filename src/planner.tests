@@ -1,7 +1,5 @@
-import ./pretend { App, own, study_of }
+import ./pretend { App, numbered, own, study_of }
 import ./session
-
-fn numbered(count: Size) -> List<Text> { List.filled_by(count, index => "p{index}") }
 
 fn culprit_names(study: Study, made: [Trial]) -> List<List<Text>> {
   Tallies(made).culprits().map(culprit => study.names(culprit)).sorted()

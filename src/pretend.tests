@@ -46,12 +46,16 @@ pub fn own(plugin: Str, mib: Int) -> Cost { Cost { plugins: [plugin], mib } }
 
 pub fn needs(plugin: Str, needed: Str) -> Hidden { Hidden { plugins: [plugin], any_of: [needed] } }
 
+pub fn numbered(count: Size) -> List<Text> { List.filled_by(count, index => "p{index}") }
+
 // Each line is what follows the word `plugin`.
 pub fn study_text_of(lines: [Text]) -> Text {
   "launch app \{each}\n{lines.map(line => "plugin {line}\n").join("")}"
 }
 
 pub fn study_of(lines: [Text]) -> Study { study.parse(study_text_of(lines)) }
+
+pub fn numbered_study(count: Size) -> Study { study_of(numbered(count)) }
 
 pub fn App.true_usage(self, loaded: Combination) -> Usage {
   paid = @costs.filter(cost => cost.plugins.count(plugin => loaded.has(plugin)) >= cost.at_least)

@@ -1,10 +1,8 @@
-import ./diagnosis { Diagnosis }
 import ./pretend { App, Cost, Odd, needs, own, study_of }
 import ./report
 import ./rules
 import ./settling { Usage }
-import ./slow_pretend { SlowApp, gaining }
-import ./tallies { Tallies }
+import ./slow_pretend { gaining }
 import ./watches { Watch }
 
 fn finished(study: Study, app: App) -> Record { Record { trials: app.planned_trials(study) } }
@@ -259,13 +257,6 @@ test "rough figures and unused trials are pointed out" {
   ]
 }
 
-// A finished run of the application, and then watches in which it gains the late costs.
-fn watched(study: Study, app: App, late: [Cost], limit: Int = 200) -> Record {
-  trials = app.planned_trials(study)
-  with_found_needs = Diagnosis(study, Tallies(trials)).study
-  Record { trials, watches: gaining(late).planned_watches(with_found_needs, limit: limit) }
-}
-
 test "what a removal avoids is shown only once watching is finished" {
   study = Study { ..study_of(["fonts", "old unused"]), watch_time: 6s }
   (app, late) = (App { costs: [own("fonts", 10)] }, [own("fonts", 60)])
@@ -275,7 +266,7 @@ test "what a removal avoids is shown only once watching is finished" {
     (together)        10.0      0.0         0.0
 
     """
-  expect describe(study, watched(study, app, late, limit: each(0, 2))) == unfinished
+  expect describe(study, gaining(late).record(study, app, limit: each(0, 2))) == unfinished
   expected = """
     Removing    Memory MiB  Threads  Idle CPU %  Memory gained MiB  Threads gained  Average CPU %
     fonts             10.0      0.0         0.0               60.0             0.0            0.0
@@ -284,12 +275,12 @@ test "what a removal avoids is shown only once watching is finished" {
     The last three columns are what a removal is expected to avoid over 6s.
 
     """
-  expect describe(study, watched(study, app, late)) == expected
+  expect describe(study, gaining(late).record(study, app)) == expected
 }
 
 test "slow costs change no row's place, and a removal with no figure has none for them" {
   late = [Cost { plugins: ["panels"], mib: 90, threads: 4, cpu: 15.0 }, own("tones", 40)]
-  expect rows_of(describe(panels_study(), watched(panels_study(), panels_app(), late))) == [
+  expect rows_of(describe(panels_study(), gaining(late).record(panels_study(), panels_app()))) == [
     "lettering + fonts 30.0 0.0 0.0 0.0 0.0 0.0",
     "panels 12.0 0.0 0.0 90.0 4.0 15.0",
     "tones ? ? ? ? ? ?",
@@ -298,7 +289,7 @@ test "slow costs change no row's place, and a removal with no figure has none fo
 }
 
 test "a remark names just the rows that weren't watched directly" {
-  record = watched(host_study(), host_app(), [])
+  record = gaining([]).record(host_study(), host_app())
   expect remarks_of(describe(host_study(), record, top: 2)) == [
     "Removing host also removes brushes.",
     "For every row: what's avoided wasn't watched directly, so it's only a prediction.",
@@ -312,14 +303,8 @@ test "a remark names just the rows that weren't watched directly" {
 test "untraced slow costs are pointed out once" {
   study = study_of(["a", "b", "c"])
   late = [Cost { plugins: ["a", "b", "c"], at_least: 3, mib: 90 }]
-  answer = describe(study, watched(study, App { costs: [] }, late))
+  answer = describe(study, gaining(late).record(study))
   expect answer.count("\nSome slow costs weren't traced.\n") == 1
-}
-
-// A finished run and finished watching, in which the first plug-in crashes late without the second.
-fn with_late_crash(study: Study, early: [Cost], late: [Cost], plugin: Str, needed: Str) -> Record {
-  app = SlowApp { late: App { base_mib: 0, costs: copy late, hidden: [needs(plugin, needed)] } }
-  Record { ..finished(study, App { costs: copy early }), watches: app.planned_watches(study) }
 }
 
 fn answer_for(study: Study, record: Record, name: Str) -> Text {
@@ -328,14 +313,9 @@ fn answer_for(study: Study, record: Record, name: Str) -> Text {
 
 test "a removal that leaves what crashed in its watches avoids nothing that's known" {
   study = study_of(["tones", "panels", "lines"])
-  early = [own("tones", 30), own("panels", 12), own("lines", 5)]
-  record = with_late_crash(
-    study,
-    early,
-    [Cost { plugins: ["tones", "panels"], mib: 60 }],
-    "panels",
-    "tones",
-  )
+  early: List<Cost> = [own("tones", 30), own("panels", 12), own("lines", 5)]
+  shared = Cost { plugins: ["tones", "panels"], mib: 60 }
+  record = gaining([shared], [needs("panels", "tones")]).record(study, App { costs: early })
   answer = answer_for(study, record, "tones")
   expect answer.contains("Memory MiB  30.0 ")
     and answer.contains("\npanels, lines failed in its watches")
@@ -352,7 +332,7 @@ test "a removal that leaves what crashed in its watches avoids nothing that's kn
 
 test "a late crash is warned of even if what's left was never watched, unless it has been mended" {
   study = study_of(["tones", "fonts", "sync", "autosave", "panels", "lines"])
-  record = with_late_crash(study, [], [own("fonts", 60), own("lines", 20)], "fonts", "lines")
+  record = gaining([own("fonts", 60), own("lines", 20)], [needs("fonts", "lines")]).record(study)
   expect not record.watches.any(watch => watch.loaded.size == 5 and not watch.loaded.has("lines"))
   expect answer_for(study, record, "lines").contains("\nfonts failed in its watches")
   expect not answer_for(study, record, "lines").contains("gained")
@@ -364,7 +344,7 @@ test "a late crash is warned of even if what's left was never watched, unless it
 
 test "a watch with a plug-in that's now unused doesn't clear just what's left" {
   study = study_of(["tones", "panels", "lines"])
-  var record = watched(study, App { costs: [] }, [])
+  var record = gaining([]).record(study)
   usage = Usage { memory_kib: 1, threads: 1, cpu_percent: 0.0 }
   crash = Watch { loaded: rules.only("panels"), outcome: :crashed("boom") }
   lasted = Watch { loaded: Set.of(["tones", "panels"]), outcome: :settled(usage), late: usage }

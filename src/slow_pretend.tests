@@ -1,9 +1,12 @@
 // An imaginary application with known slow costs. It shares no logic with the tracing.
 import random
-import ./pretend { App, Cost }
+import ./diagnosis { Diagnosis }
+import ./pretend { App, Cost, Hidden }
+import ./record { Record }
 import ./rules { Combination }
 import ./settling { Usage }
 import ./study { Study }
+import ./tallies { Tallies }
 import ./watch_plan
 import ./watches { Watch, as_trials }
 
@@ -12,7 +15,10 @@ import ./watches { Watch, as_trials }
 // `cpu_jitter`.
 pub data SlowApp { late: App, odd_watch: Int = 0, odd_mib: Int = 50, cpu_jitter: F64 = 0.0 }
 
-pub fn gaining(costs: [Cost]) -> SlowApp { SlowApp { late: App { base_mib: 0, costs } } }
+// It fails late in a watch that lacks one of the `hidden` needs.
+pub fn gaining(costs: [Cost], hidden: [Hidden] = []) -> SlowApp {
+  SlowApp { late: App { base_mib: 0, costs, hidden } }
+}
 
 // Memory is given room to fall, and 4 is how many threads an App has by itself.
 const settled = Usage { memory_kib: 1024 * 1024, threads: 4, cpu_percent: 0.0 }
@@ -52,6 +58,19 @@ pub fn SlowApp.planned_watches(
   }
 
   made
+}
+
+// A finished run of `early`, and then these watches, which keep the needs that it found.
+pub fn SlowApp.record(
+  self,
+  study: Study,
+  early: App = App { costs: [] },
+  limit: Int = 200,
+  seed: Int = 1,
+) -> Record {
+  trials = early.planned_trials(study, seed: seed)
+  with_found_needs = Diagnosis(study, Tallies(trials)).study
+  Record { trials, watches: @planned_watches(with_found_needs, limit: limit, seed: seed) }
 }
 
 // Adds the watches of one command. Returns false if it ends since the application didn't last.

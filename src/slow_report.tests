@@ -1,5 +1,4 @@
 import random
-import ./diagnosis { Diagnosis }
 import ./pretend { App, Cost, needs, own, study_of }
 import ./record { Record }
 import ./report
@@ -17,18 +16,6 @@ test length {
 
 const six: List<Text> = ["tones", "fonts", "sync", "autosave", "panels", "lines"]
 
-// A finished run of `early`, and then the watches of `app`.
-fn record_of(
-  study: Study,
-  app: SlowApp,
-  early: App = App { costs: [] },
-  limit: Int = 200,
-) -> Record {
-  trials = early.planned_trials(study)
-  watches = app.planned_watches(Diagnosis(study, Tallies(trials)).study, limit: limit)
-  Record { trials, watches }
-}
-
 // What the watches add to the report, which has to be just before its last line.
 fn added(study: Study, record: Record) -> Text {
   (before, some(last_line)) = report.costs(study, Record { trials: record.trials })
@@ -41,7 +28,7 @@ fn added(study: Study, record: Record) -> Text {
 test "with nothing to trace, four watches give just the rows in brackets" {
   study = study_of(six)
   app = SlowApp { ..gaining([own("sync", 4)]), odd_watch: each(0..=4) }
-  record = record_of(study, app, App { costs: [own("tones", 30)] })
+  record = app.record(study, App { costs: [own("tones", 30)] })
   expected = """
     Slow costs over 2m  Memory gained MiB  Threads gained  Average CPU %
     (the application)                 0.0             0.0            1.0
@@ -67,7 +54,7 @@ test "failed watches are listed, and give no figure" {
     Watching isn't finished. Run watch again to carry on.
 
     """
-  expect added(study, record_of(study, app, limit: 2)) == expected
+  expect added(study, app.record(study, limit: 2)) == expected
 }
 
 fn studio_app() -> SlowApp {
@@ -94,7 +81,7 @@ test "each slow cost gets a row, in the study's order" {
     (in use)                         88.0             4.0           16.0
 
     """
-  expect added(study, record_of(study, studio_app(), App { costs: [own("tones", 30)] })) == expected
+  expect added(study, studio_app().record(study, App { costs: [own("tones", 30)] })) == expected
 }
 
 // The labels and memory of the rows that name a cause.
@@ -120,7 +107,7 @@ fn needy_study() -> Study {
 
 fn needy_record() -> Record {
   early = App { costs: [], hidden: [needs("panels", "tones")] }
-  record_of(needy_study(), gaining([own("fonts", 60), own("host", 30), own("old", 9)]), early)
+  gaining([own("fonts", 60), own("host", 30), own("old", 9)]).record(needy_study(), early)
 }
 
 test "watches keep the stated needs and the found ones, and combined groups get one row" {
@@ -137,8 +124,7 @@ test "watches keep the stated needs and the found ones, and combined groups get 
 test "two plug-ins that were found to need each other get one row" {
   study = study_of(six)
   early = App { costs: [], hidden: [needs("fonts", "lines"), needs("lines", "fonts")] }
-  expect causes(study, record_of(study, gaining([own("lines", 30)]), early))
-    == ["fonts + lines 30.0"]
+  expect causes(study, gaining([own("lines", 30)]).record(study, early)) == ["fonts + lines 30.0"]
 }
 
 fn joint_app() -> SlowApp {
@@ -150,7 +136,7 @@ fn joint_app() -> SlowApp {
 
 test "shared costs and clashes are worded as such, with their plug-ins in the study's order" {
   study = study_of(six)
-  expect causes(study, record_of(study, joint_app()))
+  expect causes(study, joint_app().record(study))
     == ["both tones, lines 25.0", "any of sync, autosave 40.0"]
 }
 
@@ -170,7 +156,7 @@ const prediction = "That wasn't watched directly, so it's only a prediction.\n"
 
 test "a saving ends with what it avoids, and says if that's only a prediction" {
   study = study_of(six)
-  record = record_of(study, studio_app())
+  record = studio_app().record(study)
   of_fonts = """
 
     Over 2m, it's expected to avoid:
@@ -193,7 +179,7 @@ test "a saving ends with what it avoids, and says if that's only a prediction" {
 
 test "a shared cost is avoided when its last plug-in goes, and a clash when its first does" {
   study = study_of(six)
-  record = record_of(study, joint_app())
+  record = joint_app().record(study)
   for unwanted in pretend.subsets(six)[1..] {
     shared = if unwanted.has("sync") and unwanted.has("autosave") { 40.0 } else { 0.0 }
     clash = if unwanted.has("tones") or unwanted.has("lines") { 25.0 } else { 0.0 }
@@ -214,7 +200,7 @@ test "a removal avoids what goes with it, and has no slow figures if it would fa
 
 test "a saving stays as it was until watching is finished" {
   study = study_of(six)
-  record = record_of(study, studio_app())
+  record = studio_app().record(study)
   for count in 0..record.watches.size {
     partial = Record { trials: record.trials, watches: record.watches[..count] }
     expect added_to_saving(study, partial, "fonts") == ""
@@ -223,7 +209,7 @@ test "a saving stays as it was until watching is finished" {
 
 test "a failed watch of what's left avoids nothing more, and is no direct watch" {
   study = study_of(six)
-  var record = record_of(study, studio_app())
+  var record = studio_app().record(study)
   before = added_to_saving(study, record, "fonts")
   record.watches.push(Watch {
     loaded: study.in_use.filter(name => name != "fonts"),
@@ -236,12 +222,12 @@ test "a failed watch of what's left avoids nothing more, and is no direct watch"
 test "a saving says when slow costs weren't traced, and counts them if it was watched" {
   study = study_of(six)
   untraced = "Some slow costs weren't traced.\n"
-  record = record_of(study, gaining([Cost { plugins: six[..3], at_least: 3, mib: 30 }]))
+  record = gaining([Cost { plugins: six[..3], at_least: 3, mib: 30 }]).record(study)
   expect added_to_saving(study, record, "fonts").ends_with(prediction + untraced)
   expect added_to_saving(study, record, six.join(" ")).ends_with(" 0.0\n" + untraced)
   expect avoided_mib(study, record, six.join(" ")) == 30.0
 
-  offset = record_of(study, gaining([own("fonts", 60), own("lines", -20)]))
+  offset = gaining([own("fonts", 60), own("lines", -20)]).record(study)
   expect added_to_saving(study, offset, "fonts").ends_with(untraced)
 }
 

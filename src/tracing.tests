@@ -1,8 +1,6 @@
 import random
-import ./pretend { App, Cost, Hidden, Spell, needs, own, study_of }
+import ./pretend { App, Cost, Hidden, Spell, needs, numbered_study, own, study_of }
 import ./slow_pretend { SlowApp, gaining }
-
-fn numbered(count: Int) -> Study { study_of(List.filled_by(count, index => "p{index}")) }
 
 // Such as "p1|p2 40 0 0" for a shared cost, and with & for a clash.
 fn described(cost: SlowCost) -> Text {
@@ -19,7 +17,7 @@ fn found(study: Study, app: SlowApp, most: Int = 100, seed: Int = 1) -> List<Tex
 
 test "three of forty plug-ins are found in well under fifty watches" {
   app = gaining([own("p3", 60), own("p17", 8), Cost { plugins: ["p38"], threads: 4 }])
-  expect found(numbered(40), app, most: 30) == ["p17 8 0 0", "p3 60 0 0", "p38 0 4 0"]
+  expect found(numbered_study(40), app, most: 30) == ["p17 8 0 0", "p3 60 0 0", "p38 0 4 0"]
 }
 
 test "a cost is charged to the plug-in that has it, and not to those that need it" {
@@ -29,12 +27,12 @@ test "a cost is charged to the plug-in that has it, and not to those that need i
 }
 
 test "each threshold is enough to be traced, and a row has all three of its figures" {
-  expect found(numbered(6), gaining([own("p2", 5)])) == ["p2 5 0 0"]
-  expect found(numbered(6), gaining([Cost { plugins: ["p2"], threads: 2 }])) == ["p2 0 2 0"]
-  expect found(numbered(6), gaining([Cost { plugins: ["p2"], mib: 3, threads: 1, cpu: 2.0 }]))
+  expect found(numbered_study(6), gaining([own("p2", 5)])) == ["p2 5 0 0"]
+  expect found(numbered_study(6), gaining([Cost { plugins: ["p2"], threads: 2 }])) == ["p2 0 2 0"]
+  expect found(numbered_study(6), gaining([Cost { plugins: ["p2"], mib: 3, threads: 1, cpu: 2.0 }]))
     == ["p2 3 1 2"]
   expect found(
-    numbered(6),
+    numbered_study(6),
     gaining([Cost { plugins: ["p2"], mib: 4, threads: 1, cpu: 1.9 }]),
     most: 4,
   ) == []
@@ -42,17 +40,17 @@ test "each threshold is enough to be traced, and a row has all three of its figu
 
 test "small causes are named until less than a threshold is left" {
   costs: List<Cost> = [own("p0", 3), own("p2", 3), own("p3", 40)]
-  expect found(numbered(6), gaining(costs + [own("p5", 2)]))
+  expect found(numbered_study(6), gaining(costs + [own("p5", 2)]))
     == ["p0 3 0 0", "p2 3 0 0", "p3 40 0 0"]
 
   // One more of the same size has to be looked at, since it might be the same cost.
-  expect found(numbered(6), gaining(costs + [own("p5", 3)]))
+  expect found(numbered_study(6), gaining(costs + [own("p5", 3)]))
     == ["p0 3 0 0", "p2 3 0 0", "p3 40 0 0", "p5 3 0 0"]
 }
 
 test "costs that are too small to tell from noise hide no large one" {
   small = List.filled_by(40, index => own("p{index}", 1))
-  expect found(numbered(40), gaining(small + [own("p31", 20)])) == ["p31 21 0 0"]
+  expect found(numbered_study(40), gaining(small + [own("p31", 20)])) == ["p31 21 0 0"]
 }
 
 test "with no plug-in in use, there's nothing to trace" {
@@ -64,8 +62,8 @@ fn clash(first: Str, second: Str, mib: Int) -> Cost {
 }
 
 test "a clash is told from its plug-ins' own costs" {
-  expect found(numbered(6), gaining([clash("p1", "p4", 25)])) == ["p1&p4 25 0 0"]
-  expect found(numbered(6), gaining([clash("p1", "p4", 25), own("p1", 60), own("p4", 25)]))
+  expect found(numbered_study(6), gaining([clash("p1", "p4", 25)])) == ["p1&p4 25 0 0"]
+  expect found(numbered_study(6), gaining([clash("p1", "p4", 25), own("p1", 60), own("p4", 25)]))
     == ["p1 60 0 0", "p1&p4 25 0 0", "p4 25 0 0"]
 }
 
@@ -74,15 +72,15 @@ test "a plug-in can be in several clashes, and with one that it doesn't need its
   app = gaining([clash("a", "c", 25), clash("b", "c", 25), clash("c", "e", 10)])
   expect found(study, app) == ["a&c 25 0 0", "b&c 25 0 0", "c&e 10 0 0"]
   expect found(
-    numbered(4),
+    numbered_study(4),
     gaining([clash("p0", "p3", 9), clash("p1", "p3", 9), clash("p2", "p3", 9)]),
   ) == ["p0&p3 9 0 0", "p1&p3 9 0 0", "p2&p3 9 0 0"]
 }
 
 test "a cost that takes three plug-ins names none of them, and hides no other" {
   three = Cost { plugins: ["p0", "p2", "p3"], at_least: 3, mib: 30 }
-  expect found(numbered(6), gaining([three])) == []
-  expect found(numbered(6), gaining([three, own("p1", 9), clash("p4", "p5", 25)]))
+  expect found(numbered_study(6), gaining([three])) == []
+  expect found(numbered_study(6), gaining([three, own("p1", 9), clash("p4", "p5", 25)]))
     == ["p1 9 0 0", "p4&p5 25 0 0"]
 }
 
@@ -91,31 +89,31 @@ fn sharing(names: Str, mib: Int) -> Cost {
 }
 
 test "a shared cost is counted once, with all who share it" {
-  expect found(numbered(6), gaining([sharing("p1 p4", 40)])) == ["p1|p4 40 0 0"]
-  expect found(numbered(6), gaining([sharing("p0 p2 p3 p5", 40)])) == ["p0|p2|p3|p5 40 0 0"]
-  expect found(numbered(40), gaining([sharing("p3 p9 p17 p30 p38", 40)]))
+  expect found(numbered_study(6), gaining([sharing("p1 p4", 40)])) == ["p1|p4 40 0 0"]
+  expect found(numbered_study(6), gaining([sharing("p0 p2 p3 p5", 40)])) == ["p0|p2|p3|p5 40 0 0"]
+  expect found(numbered_study(40), gaining([sharing("p3 p9 p17 p30 p38", 40)]))
     == ["p17|p3|p30|p38|p9 40 0 0"]
 }
 
 test "a shared cost is told from own costs, even of the same size" {
-  expect found(numbered(6), gaining([sharing("p1 p4", 40), own("p2", 40), own("p5", 40)]))
+  expect found(numbered_study(6), gaining([sharing("p1 p4", 40), own("p2", 40), own("p5", 40)]))
     == ["p1|p4 40 0 0", "p2 40 0 0", "p5 40 0 0"]
-  expect found(numbered(6), gaining([sharing("p1 p4", 40), own("p1", 10), own("p4", 40)]))
+  expect found(numbered_study(6), gaining([sharing("p1 p4", 40), own("p1", 10), own("p4", 40)]))
     == ["p1 10 0 0", "p1|p4 40 0 0", "p4 40 0 0"]
 }
 
 test "a plug-in can share several costs" {
-  expect found(numbered(6), gaining([sharing("p0 p1", 40), sharing("p0 p2", 40)]))
+  expect found(numbered_study(6), gaining([sharing("p0 p1", 40), sharing("p0 p2", 40)]))
     == ["p0|p1 40 0 0", "p0|p2 40 0 0"]
-  expect found(numbered(6), gaining([sharing("p0 p1 p2", 15), sharing("p0 p1", 25)]))
+  expect found(numbered_study(6), gaining([sharing("p0 p1 p2", 15), sharing("p0 p1", 25)]))
     == ["p0|p1 25 0 0", "p0|p1|p2 15 0 0"]
-  expect found(numbered(6), gaining([sharing("p0 p1 p2", 10), own("p0", 10)]))
+  expect found(numbered_study(6), gaining([sharing("p0 p1 p2", 10), own("p0", 10)]))
     == ["p0 10 0 0", "p0|p1|p2 10 0 0"]
 }
 
 test "two can share memory and clash in their load" {
   app = gaining([sharing("p1 p4", 40), Cost { plugins: ["p1", "p4"], at_least: 2, cpu: 9.0 }])
-  expect found(numbered(6), app) == ["p1&p4 0 0 9", "p1|p4 40 0 0"]
+  expect found(numbered_study(6), app) == ["p1&p4 0 0 9", "p1|p4 40 0 0"]
 }
 
 test "a sharer is found though it needs a plug-in that has a cost" {
@@ -126,7 +124,7 @@ test "a sharer is found though it needs a plug-in that has a cost" {
 
 // Makes one command's watches, which mustn't be stopped by failures, nor repeat any too often.
 fn found_despite(hidden: List<Hidden>, costs: List<Cost>, count: Int = 6) -> List<Text> {
-  (study, app) = (numbered(count), SlowApp { late: App { base_mib: 0, costs, hidden } })
+  (study, app) = (numbered_study(count), SlowApp { late: App { base_mib: 0, costs, hidden } })
   var made = List<Watch>()
   expect app.run(study, edit made) and made.size <= 100
   expect Tallies(as_trials(made)).all().all(tally => tally.failures.size <= 2)
@@ -155,14 +153,14 @@ test "a spell of failed watches changes nothing that's found" {
   costs = [own("p1", 60), clash("p2", "p5", 25)]
   app = SlowApp { late: App { base_mib: 0, costs, spells: [spell] } }
   var made = List<Watch>()
-  while not app.run(numbered(6), edit made) {}
-  expect trace(numbered(6), made).costs.map(cost => described(cost))
+  while not app.run(numbered_study(6), edit made) {}
+  expect trace(numbered_study(6), made).costs.map(cost => described(cost))
     == ["p1 60 0 0", "p2&p5 25 0 0"]
 }
 
 // Whichever watch is odd, the same is found, and every watched combination has its true gain.
 fn expect_despite_odd_watch(costs: List<Cost>, expected: List<Text>) {
-  study = numbered(6)
+  study = numbered_study(6)
   count = gaining(costs).planned_watches(study).size
   app = SlowApp { ..gaining(costs), odd_watch: each(1..=count), odd_mib: each(50, 25, -20) }
   made = app.planned_watches(study, limit: 60)
@@ -193,7 +191,7 @@ test "a noisy load gets no other plug-in named" {
     Cost { plugins: ["p0", "p4"], cpu: 9.0 },
   ]
   app = SlowApp { late: App { base_mib: 20, costs, noise: 0.3 }, cpu_jitter: 0.05 }
-  expect found(numbered(6), app, seed: each(1..=40)).map(cost => copy cost.cut(' ').0)
+  expect found(numbered_study(6), app, seed: each(1..=40)).map(cost => copy cost.cut(' ').0)
     == ["p0|p4", "p1", "p3"]
 }
 
@@ -204,16 +202,17 @@ test "the small load of taking memory isn't taken to be shared with a large one"
     Cost { plugins: ["p1", "p3"], at_least: 2, cpu: -1.4 },
   ]
 
-  expect found(numbered(6), gaining(costs)) == ["p1 60 0 1", "p3 0 0 15"]
+  expect found(numbered_study(6), gaining(costs)) == ["p1 60 0 1", "p3 0 0 15"]
 }
 
 test "a small cost is found on top of a high load that's steady" {
   costs = [Cost { plugins: [], at_least: 0, cpu: 60.0 }, Cost { plugins: ["p4"], cpu: 3.0 }]
-  expect found(numbered(6), SlowApp { late: App { costs }, cpu_jitter: 0.003 }) == ["p4 0 0 3"]
+  expect found(numbered_study(6), SlowApp { late: App { costs }, cpu_jitter: 0.003 })
+    == ["p4 0 0 3"]
 }
 
 test "small own costs beside a shared one are named if they add up" {
-  expect found(numbered(6), gaining([sharing("p1 p4", 40), own("p1", 4), own("p4", 4)]))
+  expect found(numbered_study(6), gaining([sharing("p1 p4", 40), own("p1", 4), own("p4", 4)]))
     == ["p1 4 0 0", "p1|p4 40 0 0"]
 }
 
@@ -226,7 +225,7 @@ test "any three causes of one or two plug-ins among forty are found within fifty
   seed: Int,
 ) {
   set_time_limit(120s)
-  study = numbered(40)
+  study = numbered_study(40)
   var names = copy study.plugins, rng = random.new(seed)
   rng.shuffle(edit names)
 

@@ -1,6 +1,6 @@
 // Whole answers, word for word, for wording that the other tests see only in part.
 import server/scenarios { CommandResult, read_file, run_command, write_file }
-import /src/main { with_tool }
+import /src/main { with_tool, write_record }
 import /src/pretend { App, Cost, Hidden, needs, own, study_of, study_text_of }
 import /src/record { Record }
 import /src/rules { Combination, only }
@@ -15,14 +15,6 @@ fn trials_of(plugins: [Text], app: App) -> List<Trial> {
   App { ..app, costs: app.costs + [quiet] }.all_trials(study_of(plugins))
 }
 
-fn write(plugins: [Text], made: Record) {
-  study = study_of(plugins)
-  lines = made.trials.map(trial => record.line_for(study, trial))
-    + made.watches.map(watch => record.line_for_watch(study, watch))
-  write_file("study", study_text_of(plugins))
-  write_file("record", lines.join(""))
-}
-
 fn lasted(loaded: Combination) -> Watch {
   usage = Usage { memory_kib: 100 * 1024, threads: 1, cpu_percent: 0.0 }
   Watch { loaded, outcome: :settled(usage), late: usage }
@@ -30,7 +22,7 @@ fn lasted(loaded: Combination) -> Watch {
 
 test "check says when no savings can be predicted" with scenarios {
   with_tool(() => {
-    write(["tones needs brushes", "brushes unused", "lines"], Record {})
+    write_record(study_text_of(["tones needs brushes", "brushes unused", "lines"]), Record {})
     expected = """
       3 plug-ins, which can get 3 figures.
       With no plug-ins: app
@@ -51,7 +43,7 @@ test "a report points out a suspect, a joint need and an unused trial" with scen
     })
 
     earlier_study = study.parse("{study_text_of(plugins)}\nwindow 9s")
-    write(plugins, Record { trials: made })
+    write_record(study_text_of(plugins), Record { trials: made })
     recorded = read_file("record") else panic("it was just written")
     write_file("record", "{recorded}{record.line_for(earlier_study, made[2])}")
     expected = """
@@ -89,7 +81,7 @@ test "a removal that breaks two needs names both, and avoids nothing" with scena
     })
 
     (bare, full) = (lasted(Set()), lasted(Set.of(plugins)))
-    write(plugins, Record { trials: made, watches: [bare, full, bare, full] })
+    write_record(study_text_of(plugins), Record { trials: made, watches: [bare, full, bare, full] })
     expected = """
       Removing fonts has no figure, because the application would fail with lettering and without fonts, and also with panels and without fonts.
 
@@ -102,7 +94,7 @@ test "a removal that would end a failure says what to do instead" with scenarios
   with_tool(() => {
     plugins: List<Text> = ["tones", "old"]
     app = App { base_mib: 40, costs: [own("tones", 30)], crashes: [["old"]] }
-    write(plugins, Record { trials: trials_of(plugins, app) })
+    write_record(study_text_of(plugins), Record { trials: trials_of(plugins, app) })
     expected = """
       Removing old has no figure, because the application fails with old, and this would end that. Mark a plug-in as unused to see what the others would save.
 
@@ -125,7 +117,7 @@ test "a removal with no figure still names what failed its watches" with scenari
       outcome: :crashed("the application was killed by SIGSEGV"),
     }
 
-    write(plugins, Record {
+    write_record(study_text_of(plugins), Record {
       trials: made,
       watches: [lasted(Set()), crashed, lasted(Set()), crashed],
     })
@@ -145,7 +137,7 @@ test "a ranking has a remark for each figure whose repeats were far apart" with 
     plugins: List<Text> = ["tones", "sync"]
     var made = trials_of(plugins, App { base_mib: 40, costs: [own("tones", 30), own("sync", 10)] })
     made[7].outcome = :settled(Usage { memory_kib: 80 * 1024, threads: 5, cpu_percent: 20.0 })
-    write(plugins, Record { trials: made })
+    write_record(study_text_of(plugins), Record { trials: made })
     expected = """
       Removing    Memory MiB  Threads  Idle CPU %
       tones             30.0      0.0         0.0
@@ -169,7 +161,7 @@ test "before the set in use is tried, a ranking warns only of just what has fail
       crashes: [["lettering", "fonts"]],
     })
 
-    write(plugins, Record { trials: made[..16] })
+    write_record(study_text_of(plugins), Record { trials: made[..16] })
     expected = """
       Removing    Memory MiB  Threads  Idle CPU %
       tones                ?        ?           ?
@@ -196,7 +188,7 @@ test "a prediction is rough if the costs don't bear out a measured saving" with 
     }
 
     made = trials_of(plugins, app).filter(trial => trial.loaded != only("tones"))
-    write(plugins, Record { trials: made })
+    write_record(study_text_of(plugins), Record { trials: made })
     expected = """
       Removing sync, backup is expected to save:
         Memory MiB  29.2 ±10.5
