@@ -1,6 +1,6 @@
 // Whole answers, word for word, for wording that the other tests see only in part.
 import server/scenarios { CommandResult, read_file, run_command, write_file }
-import /src/main { with_tool, write_record }
+import /src/main { with_tool }
 import /src/pretend { App, Cost, Hidden, needs, own, study_of, study_text_of }
 import /src/record { Record }
 import /src/rules { Combination, only }
@@ -8,6 +8,7 @@ import /src/settling { Usage }
 import /src/study
 import /src/trials { Trial }
 import /src/watches { Watch }
+import ./fixtures { write_record }
 
 // Every combination's trials, of an application that has one thread and no load.
 fn trials_of(plugins: [Text], app: App) -> List<Trial> {
