@@ -1,6 +1,6 @@
 // Whole studies of five plug-ins with drawn rules and faults, checked against the truth.
 import random
-import ./findings { Figures, Findings, mib, unexplained }
+import ./findings { Figures, Findings, mib, own_memory, unexplained }
 import ./metrics { Metric }
 import ./pretend { App, Cost, Hidden, Spell, numbered, own, study_of }
 import ./removal { Removal, removal_of, saved_memory }
@@ -95,12 +95,56 @@ test "if the set in use works, each removal gets its true saving or is said to f
   expect_true_answers(facts, made)
 }
 
+test "own costs that no trial can split get no figure, and the others still do" {
+  facts: Facts = [
+    :either_need(0, 1, 2),
+    :hidden_need(2, 0),
+    :crash(2, 1),
+    :unused(1),
+    :stated_need(1, 0),
+  ]
+  (study, app) = studio_of(facts)
+  made = app.planned_trials(study)
+  expect own_memory(Findings(study, made)) == ["p4 160", "p3 80", "p0 ?", "p1 ?", "p2 ?"]
+  expect study.plugins.filter(name => can_be_split_off(study, app, [name])) == ["p3", "p4"]
+  expect_true_answers(facts, made)
+}
+
+// Whether trials could tell what these plug-ins cost. They can't if there's a way to shift costs
+// among the five that changes the sum for these, and the total of no combination that works.
+fn can_be_split_off(study: Study, app: App, plugins: [Text]) -> Bool {
+  working = pretend.subsets(study.plugins)
+    .filter(loaded => study.rules.allows(loaded) and works(app, loaded))
+  var shifts: List<List<Int>> = [[]]
+  for _ in study.plugins {
+    shifts = shifts.flat_map(shift => [-2, -1, 0, 1, 2].map(amount => shift + [amount]))
+  }
+
+  not shifts.any(
+    shift => shifted(study, shift, Set.of(plugins)) != 0
+      and working.all(loaded => shifted(study, shift, loaded) == 0)
+  )
+}
+
+fn shifted(study: Study, shift: [Int], loaded: Combination) -> Int {
+  var total = 0
+  for at, name in study.plugins {
+    if loaded.has(name) { total += shift[at] }
+  }
+
+  total
+}
+
 // The set in use works, and the study is finished.
 fn expect_true_answers(facts: Facts, made: [Trial]) {
   (study, app) = studio_of(facts)
   findings = Findings(study, made)
-  expect findings.own_costs()
-    .all(cost => cost.plugins.all(name => not study.in_use.has(name)) or cost.figures is not none)
+  for cost in findings.own_costs() {
+    if cost.figures is none and cost.plugins.any(name => study.in_use.has(name)) {
+      expect not can_be_split_off(study, app, cost.plugins)
+    }
+  }
+
   for need in findings.diagnosis.found {
     whole = study.rules.with_needs(need.part.union(need.missing))
     expect not works(app, need.part) and works(app, whole)
