@@ -82,6 +82,7 @@ def expect_rank_as_savings(record, *options):
     for label, cells in rows.items():
         names = shown if label == "(together)" else label.split(" + ")
         saving = plugcost("savings", "study", record, *names).stdout
-        assert cells == ["?" if "has no figure" in saving else row_of(saving, title)[0] for title in titles], saving
+        known = 0 if "has no figure" in saving else 3 if "failed in its watches" in saving else len(titles)
+        assert cells == [row_of(saving, title)[0] for title in titles[:known]] + ["?"] * len(titles[known:]), saving
         shown = shown + names
     return answer
