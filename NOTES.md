@@ -29,14 +29,16 @@ None.
 - An application that exits, even with 0, has crashed, unless the study says `detaches`. So has a family in which a helper is killed by any signal but TERM, INT, HUP or PIPE, or an orphan exits with an error. That holds as soon as a process begins to die, so a slow core dump is cut short.
 - A steady load settles however high it is, and a family with a stopped process doesn't. One that stays steady from one window before its timeout settles even if plugcost was held up, as by Ctrl-Z, and the trial then takes longer than the timeout.
 - Jobs that a shell left to plugcost aren't in the family, and nor are their orphans, unless one starts a session of its own during a trial.
-- The family gets SIGTERM after each trial, and SIGKILL 2 s later. If plugcost itself gets SIGKILL, only the process that it launched is killed.
+- The family gets SIGTERM after each trial, and SIGKILL 2 s later. Pressing Ctrl-C again doesn't shorten that. If plugcost itself gets SIGKILL, only the process that it launched is killed.
+- A run tries no plug-ins, each one with just what it needs, the set in use, and then random mixtures until every pair that can meet has. If the set in use works, it leaves each plug-in out of that. Costs are fitted by least squares, and where readings don't add up, the likeliest pairs are launched by themselves.
 - A run makes at most 12 trials for each figure and 40 more, unless `--trials` says otherwise. The report says if the plan isn't finished.
-- While a study is being run, whatever is saved at its name counts as the same study. Moving it or its folder gives it a new name.
+- While a study is being run, whatever is saved at its name counts as the same study. Moving it or its folder gives it a new name. plugcost locks the file, and an empty folder for the name, `/tmp/plugcost-NUMBER.lock`, which stays behind and holds up no later run. Where that can't be made, saving the study or making it read-only can let a second run start.
 
 ### The record
 - A trial that's interrupted, or whose program can't be started, isn't recorded.
-- A recorded trial or watch goes unused once the study would launch or judge it differently, and a trial that never settled is made again if the timeout is raised. Only the unused trials are counted in an answer. An update of the application or a plug-in isn't noticed, so start a new record then.
+- A recorded trial or watch goes unused once the study would launch or judge it differently, and a trial that never settled is made again if the timeout is raised. Watches also go unused when `watch` is changed. Only the unused trials are counted in an answer. An update of the application or a plug-in isn't noticed, so start a new record then.
 - A record is refused if it has a load above 10,000,000%, which no machine could have.
+- A record from an earlier version may need a few more trials to confirm its failures. If it was finished by blaming a plug-in whose launches were only spoiled, start a new one. Versions from before `watch` can't read a record that has watches.
 
 ### Failures
 A streak is a row of failures with no settled trial between them.
@@ -46,11 +48,11 @@ A streak is a row of failures with no settled trial between them.
 - **Checks.** A run tries no plug-ins after three failures in a row, before it repeats one of those, and before it would finish on a failure, so a finished record ends with a trial that settled. If failures spoil the next launch, it does so after every failure.
 - **Spoiled launches.** A combination that failed straight after another failure is repeated only after a trial that settled, until it has failed twice that way. If it's blamed before then, a run that has other trials to make tries it again first, unless another's failure has been seen to spoil nothing.
 - **Giving up.** A failure with no plug-ins is recorded, and ends the run once the set in use has had a trial. If an earlier one settled, the message says to run again. The run carries on if that's just the second failure in a row, and failures count as spoiling the next launch.
-- **Found needs.** A need that a run found binds later trials and the fit, but `check`, `once` and what a removal takes out go by the stated rules. It's kept whichever plug-ins are then marked `unused`, unless the failing one has settled with something in use instead. The set in use is launched even if it breaks that need. The need's line leaves out what the stated rules bring along, and two plug-ins that need something only when they're together are written `a + b fails without c.`
+- **Found needs.** A need that a run found has no plug-in to spare. It binds later trials and the fit, but `check`, `once` and what a removal takes out go by the stated rules. It's kept whichever plug-ins are then marked `unused`, unless the failing one has settled with something in use instead. The set in use is launched whenever the stated rules allow it, even if it breaks that need. The need's line leaves out what the stated rules bring along, and two plug-ins that need something only when they're together are written `a + b fails without c.`
 
 ### Figures
 - Plug-ins also get one combined figure if no trial that settled had one without the other.
-- A plug-in that clearly costs less than nothing is pointed out as suspect.
+- A plug-in that clearly costs less than nothing is pointed out as suspect. Every report with figures ends by saying how long each trial was measured.
 - Readings are far apart if they differ by about six times what's usual for the study's repeats. That's never less than 2 MiB, half a thread, 3 points of CPU or what the window's ticks can blur, and about 28 MiB is always enough. The report's costs bear out a measured saving if they come that near it.
 - A measured saving goes by the readings near each set's middle one. If there are two that are far apart, the lower counts.
 
@@ -62,15 +64,16 @@ A streak is a row of failures with no settled trial between them.
   3. It would end a failure of the set in use, and what a failure costs is unknown.
   4. Too few trials have settled to tell. While the set in use has neither settled nor been blamed, that covers a removal which might end a failure or leaves a found need broken. Once it has settled, that covers a removal which may break a need that's still being looked for, or which leaves a set that breaks a found need and has failed too seldom to be blamed.
 - What a removal avoids is the difference between the watches of the set in use and of what's left, if both have finished one. Otherwise it's the sum of the rows that would go.
-- A removal that leaves combinations which failed their watches names each, even if watching isn't finished, or the removal has no figure. If one is all that would be left, no finished watch of a larger one clears it, as rule 17 asks. That matters only once a plug-in that was watched is marked `unused`.
-- In `rank`, two plug-ins that were only found to need each other have a row each, with `?`. A joined row's place in a tie is that of its first plug-in. `(together)` includes the rows that have `?`.
-- A remark that several rows have is made once, and none is made for a row that `--top` left out.
-- `rank` says that no plug-in is in use before it looks at the record.
+- A removal that leaves combinations which have failed two watches and finished none names each, and has no figures for what it avoids. It does so even if watching isn't finished, or the removal has no figure. A finished watch clears such a combination if it had all of it and nothing that's being removed. But none clears one that's all that would be left, as rule 17 asks.
+- `rank` orders its rows by memory as it's printed, and slow costs don't change that. Ties keep the study's order, and rows with `?` come last. Plug-ins share a row only if they're stated to need each other, and it goes by the first of them in a tie. Two that were only found to need each other have a row each, with `?`. `(together)` includes the rows that have `?`.
+- `rank`'s cells have no margins, and at least two spaces between them. Its remarks come after a blank line, and include the watch time and the cautions of `savings`. A remark that several rows have is made once, and none is made for a row that `--top` left out.
+- `rank` refuses whatever study or record `savings` would. It refuses a study with no plug-in in use before it looks at the record.
 
 ### Watches
-- `watch` treats a missing record as an unfinished run. It prints the report even if the application didn't last, and counts failures in a row from the start of the command.
+- `watch` treats a missing record as an unfinished run. One command makes at most 100 watches, or `--trials N`. It ends with 1 if three of its own fail in a row, or if two of the set in use or of no plug-ins fail, and it prints the report even then.
+- Forty plug-ins with three causes take at most fifty watches if each cause is one or two plug-ins. But rule 12 comes first, so each further plug-in that shares a cost adds about seven, and needs, failed watches and noise can add more.
 - A watch in which any process is seen to be stopped has crashed. If plugcost is held up, a watch goes on until it has seen a last window.
-- Memory that's read while a helper starts or ends isn't taken for a watch's lowest, unless all of its last window was like that.
+- The family is looked at twenty times in each `window`. Memory that's read while a helper starts or ends isn't taken for a watch's lowest, unless all of its last window was like that.
 - If two watches of a combination disagree, a third is made, and the odd one out is ignored. Until then the lower counts.
 - A combination is no longer watched once it has two more strikes than finished watches, unless it's the set in use or no plug-ins. A watch has no plug-ins after two failures in a row, before one of those is repeated, and between a failure and the repeat of a watch that may have been spoiled.
 - A cause below the thresholds is looked for while the rest adds up to one, but not below 1.5 MiB, one thread or one point of CPU. A cost that's less than nothing stays in `(not traced)`, and so does a figure that wasn't shown twice, which reads 0 in its row.
